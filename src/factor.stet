@@ -1,0 +1,57 @@
+// The factors that terms are made of. Each carries what the algebra needs to know about it, so
+// only parsing and printing look names up.
+
+// What happens when a factor is swapped with its neighbor.
+pub type Exchange = commuting | anticommuting | ordered
+
+// What happens when two of a factor's indices are swapped. A Kronecker delta is symmetric.
+pub type Symmetry = unsymmetric | symmetric | antisymmetric | kronecker
+
+// Ids count in the order of declaration, which is also the order in which factors are sorted.
+pub data Symbol { id: Size, exchange: Exchange, symmetry: Symmetry = :unsymmetric }
+
+// A declared index name and the number that may follow it, as in x or x2.
+pub data IndexName { id: Size, suffix: Size? = none }
+
+// A summed index has no name. It's a position in its term's list of sums.
+pub type Index = number(Size) | free(IndexName) | summed(Size)
+
+pub type IndexKey = (Int, Int, Int)
+
+// Numbers sort first, then free indices, then summed ones.
+pub fn Index.key(self) -> IndexKey {
+  match self {
+    :number(value) => (0, value, 0)
+    :free(name) => (1, name.id, name.suffix else -1)
+    :summed(id) => (2, id, 0)
+  }
+}
+
+pub data Factor { symbol: Symbol, indices: List<Index> = [] }
+
+pub fn Factor.commutes(self) -> Bool { @symbol.exchange is :commuting }
+pub fn Factor.anticommutes(self) -> Bool { @symbol.exchange is :anticommuting }
+pub fn Factor.is_ordered(self) -> Bool { @symbol.exchange is :ordered }
+
+pub fn Factor.renamed(self, rename: fn(Index) -> Index) -> Factor {
+  Factor { symbol: @symbol, indices: @indices.map(rename) }
+}
+
+// Returns each factor's zone, which no allowed swap can change. Commuting factors are in zone 0.
+// After that, each ordered factor is a zone, and so is each run of anticommuting factors before,
+// between or after them, even an empty one.
+pub fn zones(factors: [Factor]) -> List<Int> {
+  var found = List<Int>(), current_run = 1
+  for factor in factors {
+    match factor.symbol.exchange {
+      :commuting => found.push(0)
+      :anticommuting => found.push(current_run)
+      :ordered => {
+        found.push(current_run + 1)
+        current_run += 2
+      }
+    }
+  }
+
+  found
+}

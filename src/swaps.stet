@@ -1,0 +1,110 @@
+// The one place where the factors of a term change places. Sorting a term and gathering the factors
+// that a rule has matched both give each factor a rank, and leave the moves and the sign to this.
+import ./factor { Exchange, Factor }
+import ./fraction { Sign }
+
+pub data Ranked { rank: Int, factor: Factor }
+
+// The sign that swapping two neighbors costs, or none if they may not be swapped.
+table swap_sign(left: Exchange, right: Exchange) -> Sign? {
+  :commuting     | _              => :plus
+  _              | :commuting     => :plus
+  :anticommuting | :anticommuting => :minus
+  _              | _              => none
+}
+
+// Sorts the row by rank, as far as allowed swaps of neighbors can, and returns the sign they cost.
+pub fn sort(edit row: List<Ranked>) -> Sign {
+  claim is_permutation(row, old row)
+
+  // Ordered factors keep their order, and no anticommuting factor passes one.
+  claim row.filter(item => item.factor.is_ordered())
+    == (old row).filter(item => item.factor.is_ordered())
+  claim every chosen: Ranked { among_ordered(row, chosen) == among_ordered(old row, chosen) }
+
+  // The sign is that of the permutation of the anticommuting factors, whichever swaps made it.
+  claim (result is :plus) == ((inversions(old row) - inversions(row)) % 2 == 0)
+
+  // Neighbors are only left out of order if they may not be swapped.
+  claim every i in 1..row.size { is_settled(row[i - 1], row[i]) }
+
+  var sign = Sign.plus, at = 1
+  while at < row.size {
+    invariant at >= 1 and is_permutation(row, old row)
+    invariant row.filter(item => item.factor.is_ordered())
+      == (old row).filter(item => item.factor.is_ordered())
+    invariant every chosen: Ranked { among_ordered(row, chosen) == among_ordered(old row, chosen) }
+    invariant (sign is :plus) == ((inversions(old row) - inversions(row)) % 2 == 0)
+    invariant every i in 1..min(at, row.size) { is_settled(row[i - 1], row[i]) }
+
+    cost = swap_sign(row[at - 1].factor.symbol.exchange, row[at].factor.symbol.exchange)
+    if row[at - 1].rank > row[at].rank and cost is some(flip) {
+      proof swap_removes_inversion(row, at)
+      proof swap_keeps_filter(row, at, item => item.factor.is_ordered())
+      prove every chosen: Ranked {
+        among_ordered(row.swapped(at - 1, at), chosen) == among_ordered(row, chosen)
+      } by {
+        swap_keeps_filter(row, at, item => is_tracked(item, chosen))
+      }
+
+      row.swap(at - 1, at)
+      sign = sign.times(flip)
+      at = max(at - 1, 1)
+    } else {
+      at += 1
+    }
+  }
+
+  sign
+}
+
+spec fn is_settled(left: Ranked, right: Ranked) -> Bool {
+  left.rank <= right.rank
+    or (left.factor.is_ordered() and not right.factor.commutes())
+    or (right.factor.is_ordered() and not left.factor.commutes())
+}
+
+spec fn is_tracked(item: Ranked, chosen: Ranked) -> Bool {
+  item.factor.is_ordered() or (item.factor.anticommutes() and item == chosen)
+}
+
+// The ordered factors, with `chosen` in its place among them if it's anticommuting.
+spec fn among_ordered(row: [Ranked], chosen: Ranked) -> [Ranked] {
+  row.filter(item => is_tracked(item, chosen))
+}
+
+spec fn is_inversion(left: Ranked, right: Ranked) -> Bool {
+  left.factor.anticommutes() and right.factor.anticommutes() and left.rank > right.rank
+}
+
+// The number of pairs of anticommuting factors that are out of order, neighbors or not.
+spec fn inversions(row: [Ranked]) -> Int {
+  last = row.last() else return 0
+  before = row[..row.size - 1]
+  inversions(before) + before.count(item => is_inversion(item, last))
+}
+
+proof fn swap_removes_inversion(row: [Ranked], at: Int) {
+  require 1 <= at < row.size, row[at - 1].rank > row[at].rank
+  claim inversions(row.swapped(at - 1, at))
+    == inversions(row) - Int(is_inversion(row[at - 1], row[at]))
+
+  swapped = row.swapped(at - 1, at)
+  end = row.size - 1
+  if at < end {
+    swap_removes_inversion(row[..end], at)
+    prove swapped[..end] == row[..end].swapped(at - 1, at)
+  } else {
+    prove swapped[..end] == row[..end - 1] + [row[end]]
+    prove row[..end] == row[..end - 1] + [row[end - 1]]
+    prove swapped[..end][..end - 1] == row[..end][..end - 1]
+  }
+}
+
+proof fn swap_keeps_filter(row: [Ranked], at: Int, keeps: fn(Ranked) -> Bool) {
+  require 1 <= at < row.size, not (keeps(row[at - 1]) and keeps(row[at]))
+  claim row.swapped(at - 1, at).filter(keeps) == row.filter(keeps)
+
+  prove row == row[..at - 1] + [row[at - 1]] + [row[at]] + row[at + 1..]
+  prove row.swapped(at - 1, at) == row[..at - 1] + [row[at]] + [row[at - 1]] + row[at + 1..]
+}
