@@ -37,6 +37,10 @@ pub fn Factor.renamed(self, rename: fn(Index) -> Index) -> Factor {
   Factor { symbol: @symbol, indices: @indices.map(rename) }
 }
 
+pub fn Factor.with_replaced(self, from: Index, to: Index) -> Factor {
+  @renamed(index => if index == from { to } else { index })
+}
+
 // Returns each factor's zone, which no allowed swap can change. Commuting factors are in zone 0.
 // After that, each ordered factor is a zone, and so is each run of anticommuting factors before,
 // between or after them, even an empty one.

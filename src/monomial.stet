@@ -1,0 +1,104 @@
+// Products of factors under sums, and the ways to combine them without mixing up their indices.
+import ./factor { Factor, Index, IndexName, Symbol }
+import ./fraction { Fraction }
+
+pub type UpperBound = number(Size) | scalar(Symbol)
+
+// The values that an index runs over, such as 0..3 or 1..N. Both ends are included.
+pub data Range { id: Size, first: Size, last: UpperBound }
+
+// A power of a scalar, which is a commuting symbol with no indices. The exponent may be negative.
+pub data Power { symbol: Symbol, exponent: Int }
+
+// A term without its coefficient. The index `:summed(k)` runs over `sums[k]`.
+pub data Monomial { powers: List<Power> = [], sums: List<Range> = [], factors: List<Factor> = [] }
+  where factors.all(factor => factor.indices.all(index => is_in_scope(index, sums.size)))
+
+fn is_in_scope(index: Index, sum_count: Int) -> Bool {
+  if index is :summed(id) { id < sum_count } else { true }
+}
+
+pub data Term { coefficient: Fraction, monomial: Monomial }
+
+// The indices that stand in for a rule's free ones.
+pub type Bindings = Map<IndexName, Index>
+
+// Returns this product with `guest` put in before the factor at `at`. Multiplication and every
+// replacement go through here, so this is what keeps their summed indices apart.
+pub fn Monomial.with_inserted(self, at: Size, guest: Monomial, bindings: Bindings) -> Monomial {
+  require at <= @factors.size
+  require bindings.all((_, index) => is_in_scope(index, @sums.size))
+
+  // The term's own factors stay as they were, around the guest's.
+  claim result.factors.size == @factors.size + guest.factors.size
+  claim result.factors[..at] == @factors[..at]
+  claim result.factors[at + guest.factors.size..] == @factors[at..]
+  claim every i, factor in guest.factors {
+    result.factors[at + i].symbol == factor.symbol
+      and result.factors[at + i].indices.size == factor.indices.size
+  }
+
+  // Each index that the guest sums over gets a sum of its own, and is new to the term. No other
+  // index of the guest's is caught by one of those sums.
+  claim result.sums == @sums + guest.sums
+  claim every i, factor in guest.factors {
+    every slot, index in factor.indices {
+      placed = result.factors[at + i].indices[slot]
+      if index is :summed(id) {
+        placed is :summed(new_id)
+          and new_id == @sums.size + id
+          and every own in @factors { not own.indices.has(placed) }
+      } else {
+        not (placed is :summed(old_id) and old_id >= @sums.size)
+      }
+    }
+  }
+
+  inserted = guest.factors.map(factor => factor.renamed(index => match index {
+    :number(_) => index
+    :free(name) => bindings.get(name) else index
+    :summed(id) => :summed(@sums.size + id)
+  }))
+
+  Monomial {
+    powers: @powers + guest.powers,
+    sums: @sums + guest.sums,
+    factors: @factors[..at] + inserted + @factors[at..],
+  }
+}
+
+pub fn Monomial.times(self, right: Monomial) -> Monomial {
+  @with_inserted(@factors.size, right, Map())
+}
+
+pub fn Monomial.summed_over(self, name: IndexName, range: Range) -> Monomial {
+  Monomial {
+    powers: @powers,
+    sums: @sums + [range],
+    factors: @factors.map(factor => factor.with_replaced(:free(name), :summed(@sums.size))),
+  }
+}
+
+// Keeps just the listed sums, renumbered in that order. No factor may use any other.
+pub fn Monomial.with_sums(self, kept: [Size]) -> Monomial {
+  var new_ids = List<Size?>.filled(@sums.size, none)
+  for new_id, id in kept { new_ids[id] = new_id }
+
+  factors = @factors.map(factor => factor.renamed(index => {
+    :summed(id) = index else return index
+    :summed(new_ids[id] else panic("a sum was dropped while its index is in use"))
+  }))
+
+  Monomial { powers: @powers, sums: kept.map(id => @sums[id]), factors }
+}
+
+// The number of times that an index appears.
+pub fn Monomial.uses_of(self, index: Index) -> Int {
+  @factors.sum(factor => factor.indices.count(other => other == index))
+}
+
+pub fn Monomial.free_names(self) -> List<IndexName> {
+  @factors.flat_map(factor => {
+    factor.indices.filter_map(index => if index is :free(name) { some(name) } else { none })
+  })
+}
