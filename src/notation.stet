@@ -1,0 +1,151 @@
+// Reads and prints a single product, such as `sum(i) m^2 psi(i) M(i, 1)`.
+import scan { Scanner }
+import ./declarations { DeclaredSymbol, Declarations }
+import ./factor { Factor, Index, IndexName }
+import ./fraction { Fraction }
+import ./monomial { Monomial, Power, Range, Term }
+import ./tokens
+
+// Reads the `(i, j)` after `sum`.
+pub fn read_summed_names(edit input: Scanner, declared: Declarations) -> List<IndexName> {
+  var names = List<IndexName>()
+  input.expect_token("(")
+  tokens.each_in_list(edit input, (edit item) => {
+    at = tokens.next_offset(edit item)
+    name = declared.read_index_name(edit item)
+    if names.has(name) { fail item.error_at(at, "this index is listed twice") }
+    names.push(name)
+  })
+
+  input.expect_token(")")
+  names
+}
+
+// Reads the `^2` or `^-1` that may come next.
+pub fn read_exponent(edit input: Scanner) -> Int? {
+  if not input.eat_token("^") { return none }
+  if input.eat_token("-") { -tokens.read_count(edit input) } else { tokens.read_count(edit input) }
+}
+
+// Reads one symbol with its indices.
+pub fn read_factor(edit input: Scanner, declared: Declarations) -> Monomial {
+  entry = declared.read_symbol(edit input)
+  if entry.is_scalar() {
+    return Monomial { powers: [Power { symbol: entry.symbol, exponent: 1 }] }
+  }
+
+  var indices = List<Index>()
+  for slot, range in entry.slots {
+    if not input.eat_token(if slot == 0 { "(" } else { "," }) { fail wrong_count(input, entry) }
+    indices.push(read_index(edit input, declared, range))
+  }
+
+  if not indices.is_empty() and not input.eat_token(")") { fail wrong_count(input, entry) }
+
+  Monomial { factors: [Factor { symbol: entry.symbol, indices }] }
+}
+
+fn wrong_count(input: Scanner, entry: DeclaredSymbol) -> scan.ParseError {
+  input.error("{entry.name} takes {entry.slots.size.with_noun("index", "indices")} in parentheses")
+}
+
+fn read_index(edit input: Scanner, declared: Declarations, range: Range) -> Index {
+  at = tokens.next_offset(edit input)
+  example = declared.index_text(IndexName { id: range.id })
+  if input.peek() is some(c) and c.is_digit() {
+    number = tokens.read_count(edit input)
+    if number < range.first or (range.last is :number(last) and number > last) {
+      fail input.error_at(at, "{number} is outside the range of {example}")
+    }
+
+    return :number(number)
+  }
+
+  name = declared.read_index_name(edit input)
+  if declared.range_of(name) != range {
+    fail input.error_at(at, "expected an index of the same kind as {example}")
+  }
+
+  :free(name)
+}
+
+// Reads an optional `sum(…)` and then one or more factors, and keeps them in the order written.
+pub fn read_monomial(edit input: Scanner, declared: Declarations) -> Monomial {
+  var summed_names = List<IndexName>(), product = Monomial {}
+  if tokens.eat_word(edit input, "sum") { summed_names = read_summed_names(edit input, declared) }
+  loop {
+    product = product.times(read_raised_factor(edit input, declared))
+    if not input.eat_token("*") and not tokens.is_at_name(input) { break }
+  }
+
+  for name in summed_names { product = product.summed_over(name, declared.range_of(name)) }
+  product
+}
+
+fn read_raised_factor(edit input: Scanner, declared: Declarations) -> Monomial {
+  at = tokens.next_offset(edit input)
+  base = read_factor(edit input, declared)
+  exponent = read_exponent(edit input) else return base
+  if base.powers is [power] { return Monomial { powers: [Power { ..power, exponent }] } }
+  if exponent < 0 {
+    fail input.error_at(at, "only a scalar can have a negative exponent")
+  }
+
+  Monomial { factors: List.filled(exponent, base.factors[0]) }
+}
+
+// No summed index is printed with a name in `free_names`.
+pub data Printer { declared: Declarations, free_names: Set<IndexName> }
+
+// The text begins with its sign, as in `- 1/2 m sum(i) v(i)`, and can be read back.
+pub fn Printer.term_text(self, term: Term) -> Text {
+  sign = term.coefficient.sign()
+  magnitude = term.coefficient.times_sign(sign)
+  var words: List<Text> = [if sign is :minus { "-" } else { "+" }]
+  if magnitude != Fraction(1) or term.monomial == Monomial {} { words.push("{magnitude}") }
+  (words + @words_of(term.monomial)).join(" ")
+}
+
+fn Printer.words_of(self, monomial: Monomial) -> List<Text> {
+  var words = monomial.powers.map(power => {
+    name = @declared.symbols[power.symbol.id].name
+    if power.exponent == 1 { "{name}" } else { "{name}^{power.exponent}" }
+  })
+
+  summed_names = @choose_names(monomial.sums).map(name => @declared.index_text(name))
+  if not summed_names.is_empty() { words.push("sum({summed_names.join(", ")})") }
+
+  for factor in monomial.factors {
+    name = @declared.symbols[factor.symbol.id].name
+    indices = factor.indices.map(index => match index {
+      :number(number) => "{number}"
+      :free(free) => @declared.index_text(free)
+      :summed(id) => summed_names[id]
+    })
+
+    words.push(if indices.is_empty() { name } else { "{name}({indices.join(", ")})" })
+  }
+
+  words
+}
+
+// Each sum gets the first unused name of its kind. After those come x1, x2 and so on.
+fn Printer.choose_names(self, sums: [Range]) -> List<IndexName> {
+  var chosen = List<IndexName>()
+  for range in sums {
+    declared_count = @declared.indices.count(index => index.range == range)
+    var name = IndexName { id: range.id }, tried = 0
+    while chosen.has(name) or @free_names.has(name) {
+      tried += 1
+      name = if tried < declared_count {
+        IndexName { id: range.id + tried }
+      } else {
+        IndexName { id: range.id, suffix: tried - declared_count + 1 }
+      }
+    }
+
+    chosen.push(name)
+  }
+
+  chosen
+}

@@ -1,0 +1,23 @@
+import ./samples { once, product, text_of }
+
+fn reprinted(text: Str) -> Text {
+  text_of([once(product(text))]) catch e { "{e.column}: {e.message}" }
+}
+
+test reprinted {
+  "chi(1) * psi(j2) m N^-2 B^2" => "+ m N^-2 chi(1) psi(j2) B B"
+  "sum(k, c) U(k, c) v(i)"      => "+ sum(j, a) U(j, a) v(i)"
+  "sum(a5, a6, a7) eta(a5, a6) eta(a7, a1) U(1, b)" => "+ sum(a, c, a2) eta(a, c) eta(a2, a1) U(1, b)"
+  "sum(i, i) v(i)"              => "8: this index is listed twice"
+  "M(i)"                        => "4: M takes 2 indices in parentheses"
+  "v(i, j)"                     => "4: v takes 1 index in parentheses"
+  "v(a)"                        => "3: expected an index of the same kind as i"
+  "v(0)"                        => "3: 0 is outside the range of i"
+  "v(4)"                        => "3: 4 is outside the range of i"
+  "B^-1"                        => "1: only a scalar can have a negative exponent"
+}
+
+test "a coefficient follows the sign, and 1 is only printed when it's alone" {
+  expect text_of([Term { coefficient: Fraction(-3), monomial: product("m") }]) == "- 3 m"
+  expect text_of([Term { coefficient: Fraction(-1), monomial: Monomial {} }]) == "- 1"
+}

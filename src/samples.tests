@@ -1,0 +1,39 @@
+// The symbols that the tests share.
+import ./declarations { Declarations }
+import ./fraction { Fraction }
+import ./monomial { Monomial, Term }
+import ./notation { Printer }
+import ./tokens
+
+pub const prelude = """
+  commuting N, m
+  indices i, j, k, l in 1..3
+  indices a, b, c in 1..N
+  commuting delta(i, j) kronecker, unit(a, b) kronecker, eps(i, j, k) antisymmetric
+  commuting S(i, j) symmetric, F(i, j) antisymmetric, M(i, j), v(i), U(i, a)
+  anticommuting psi(i), chi(i), theta, eta(a, b) symmetric
+  ordered A(i), B, G(i, j) antisymmetric, gamma(i)
+  """
+
+pub fn declared() -> Declarations {
+  var input = tokens.scanner(prelude), found = Declarations()
+  while found.read_declaration(edit input) {}
+  input.expect_end()
+  found
+}
+
+// The product exactly as it's written.
+pub fn product(text: Text) -> Monomial {
+  var input = tokens.scanner(text)
+  found = notation.read_monomial(edit input, declared())
+  input.expect_end()
+  found
+}
+
+pub fn once(monomial: Monomial) -> Term { Term { coefficient: Fraction(1), monomial } }
+
+pub fn text_of(terms: [Term]) -> Text {
+  free_names = Set.of(terms.flat_map(term => term.monomial.free_names()))
+  printer = Printer { declared: declared(), free_names }
+  if terms.is_empty() { "0" } else { terms.map(term => printer.term_text(term)).join(" ") }
+}
