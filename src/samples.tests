@@ -3,6 +3,7 @@ import ./declarations { Declarations }
 import ./fraction { Fraction }
 import ./monomial { Monomial, Term }
 import ./notation { Printer }
+import ./ordering { Signed }
 import ./tokens
 
 pub const prelude = """
@@ -15,25 +16,33 @@ pub const prelude = """
   ordered A(i), B, G(i, j) antisymmetric, gamma(i)
   """
 
-pub fn declared() -> Declarations {
+pub const all_names = "delta unit eps S F M v U psi chi theta eta A B G"
+
+pub const declared = read_prelude()
+
+fn read_prelude() -> Declarations {
   var input = tokens.scanner(prelude), found = Declarations()
-  while found.read_declaration(edit input) {}
-  input.expect_end()
+  while (found.read_declaration(edit input) catch _ { panic("the prelude has a mistake") }) {}
   found
 }
 
 // The product exactly as it's written.
 pub fn product(text: Text) -> Monomial {
   var input = tokens.scanner(text)
-  found = notation.read_monomial(edit input, declared())
+  found = notation.read_monomial(edit input, declared)
   input.expect_end()
   found
 }
 
 pub fn once(monomial: Monomial) -> Term { Term { coefficient: Fraction(1), monomial } }
 
+pub fn terms_of(signed: Signed?) -> List<Term> {
+  found = signed else return []
+  [Term { coefficient: Fraction(1).times_sign(found.sign), monomial: found.monomial }]
+}
+
 pub fn text_of(terms: [Term]) -> Text {
   free_names = Set.of(terms.flat_map(term => term.monomial.free_names()))
-  printer = Printer { declared: declared(), free_names }
+  printer = Printer { declared: declared, free_names }
   if terms.is_empty() { "0" } else { terms.map(term => printer.term_text(term)).join(" ") }
 }

@@ -1,0 +1,152 @@
+// What a term means, worked out with numbers and none of the program's algebra. Every sum is
+// written out. Commuting factors become numbers modulo a prime, and the others stay as a word of
+// letters.
+import random
+import splitmix
+import ./factor { Exchange, Factor, Index, IndexName }
+import ./monomial { Monomial, Range, Term }
+import ./samples
+
+const prime = 1_000_000_007
+const value_of_n = 2
+const value_of_m = 12_345
+
+pub data Letter { name: Text, values: List<Int>, exchange: Exchange }
+pub type Value = Map<List<Letter>, Int>
+
+// Compares two sums for several choices of the free indices.
+pub fn are_equal(left: [Term], right: [Term]) -> Bool {
+  [0, 1, 3, 4, 5].all(choice => value(left, choice) == value(right, choice))
+}
+
+fn value(terms: [Term], choice: Int) -> Value {
+  var total: Value = Map()
+  for term in terms {
+    weight = scalar_part(term)
+    for summed in assignments(term.monomial.sums) {
+      var amount = weight, word = List<Letter>()
+      for factor in term.monomial.factors {
+        values = factor.indices.map(index => index_value(index, choice, summed))
+        amount = (amount * append(edit word, factor, values)).floor_mod(prime)
+      }
+
+      amount *= simplify(edit word)
+      total[word] = ((total.get(word) else 0) + amount).floor_mod(prime)
+    }
+  }
+
+  total.retain((_, amount) => amount != 0)
+  total
+}
+
+fn size_of(range: Range) -> Int {
+  if range.last is :number(last) { last } else { value_of_n }
+}
+
+fn assignments(sums: [Range]) -> List<List<Int>> {
+  var all: List<List<Int>> = [[]]
+  for range in sums {
+    all = all.flat_map(start => List.filled_by(size_of(range), at => start + [at + 1]))
+  }
+
+  all
+}
+
+fn index_value(index: Index, choice: Int, summed: [Int]) -> Int {
+  match index {
+    :number(number) => number
+    :free(name) =>
+      1 + (choice / 3.pow(name.id % 2) + name.id / 2) % size_of(samples.declared.range_of(name))
+    :summed(id) => summed[id]
+  }
+}
+
+fn power(base: Int, exponent: Int) -> Int {
+  if exponent < 0 { return power(power(base, prime - 2), -exponent) }
+  if exponent == 0 { return 1 }
+  half = power(base * base % prime, exponent / 2)
+  if exponent % 2 == 1 { half * base % prime } else { half }
+}
+
+fn scalar_part(term: Term) -> Int {
+  var product = 1
+  for at, digits in "{term.coefficient}".split('/').list() {
+    number = (digits.to_int() else panic("too large for the model")).floor_mod(prime)
+    product = product * power(number, if at == 0 { 1 } else { -1 }) % prime
+  }
+
+  for raised in term.monomial.powers {
+    base = if raised.symbol.id == 0 { value_of_n } else { value_of_m }
+    product = product * power(base, raised.exponent) % prime
+  }
+
+  product
+}
+
+// Adds the factor to the word unless it commutes, and returns the number that it contributes.
+fn append(edit word: List<Letter>, factor: Factor, take values: List<Int>) -> Int {
+  symmetry = factor.symbol.symmetry
+  if symmetry is :kronecker { return Int(values[0] == values[1]) }
+
+  var sign = 1
+  if symmetry is :antisymmetric {
+    for at, later in values {
+      for earlier in values[..at] { sign *= (later - earlier).sign() }
+    }
+  }
+
+  if symmetry is not :unsymmetric { values.sort() }
+
+  if factor.symbol.exchange is :commuting {
+    var hash = splitmix.mix(u64(factor.symbol.id))
+    for each_value in values { hash = splitmix.mix(hash +% u64(each_value)) }
+    return sign * Int(hash % prime)
+  }
+
+  name = samples.declared.symbols[factor.symbol.id].name
+  word.push(Letter { name, values, exchange: factor.symbol.exchange })
+  sign
+}
+
+// Grassmann numbers anticommute and square to 0. Gamma matrices anticommute and square to 1.
+// Nothing else moves. Returns the sign, or 0.
+fn simplify(edit word: List<Letter>) -> Int {
+  for at in 1..word.size {
+    (left, right) = (word[at - 1], word[at])
+    are_grassmann = left.exchange is :anticommuting and right.exchange is :anticommuting
+    if not are_grassmann and not (left.name == "gamma" and right.name == "gamma") { continue }
+    if left == right {
+      word.remove_range(at - 1, at + 1)
+      return if are_grassmann { 0 } else { simplify(edit word) }
+    }
+
+    if (left.name, left.values) > (right.name, right.values) {
+      word.swap(at - 1, at)
+      return -simplify(edit word)
+    }
+  }
+
+  1
+}
+
+// A product of the named symbols, under at most four sums.
+pub fn random_product(edit rng: random.Rng, names: Text, max_factors: Int) -> Monomial {
+  choices = samples.declared.symbols.filter(entry => names.words().has(entry.name))
+  var sums = List<Range>(), factors = List<Factor>()
+  for _ in 0..=rng.below(max_factors) {
+    entry = rng.choice(choices) else panic("no such symbols")
+    var indices = List<Index>()
+    for range in entry.slots { indices.push(random_index(edit rng, range, edit sums)) }
+    factors.push(Factor { symbol: entry.symbol, indices })
+  }
+
+  Monomial { sums, factors }
+}
+
+fn random_index(edit rng: random.Rng, range: Range, edit sums: List<Range>) -> Index {
+  id = rng.below(min(sums.size + 1, 4))
+  if id == sums.size { sums.push(range) }
+  if sums[id] == range and rng.chance(0.7) { return :summed(id) }
+  if rng.chance(0.3) { return :number(1 + rng.below(2)) }
+  :free(IndexName { id: range.id + rng.below(2) })
+}
