@@ -1,0 +1,103 @@
+import random
+import ./factor { Index }
+import ./model
+import ./samples { once, product, terms_of, text_of }
+
+fn canonical_text(text: Text) -> Text { text_of(terms_of(canonical(product(text)))) }
+
+test canonical_text {
+  "sum(l, k) v(l) M(k, l)"                       => "+ sum(i, j) M(i, j) v(j)"
+  "sum(i, j) psi(j) psi(i) M(i, j)"              => "- sum(i, j) M(i, j) psi(i) psi(j)"
+  "sum(i, j) psi(i) psi(j)"                      => "0"
+  "sum(i, j) S(i, j) F(i, j)"                    => "0"
+  "sum(i, j) S(i, j) psi(i) psi(j)"              => "0"
+  "sum(i, j) S(i, j) A(j) A(i)"                  => "+ sum(i, j) S(i, j) A(i) A(j)"
+  "sum(i, j, k) F(i, j) F(j, k) F(k, i)"         => "0"
+  "sum(i, j, k) eps(k, j, i) v(i) psi(j) chi(k)" => "- sum(i, j, k) eps(i, j, k) v(i) psi(j) chi(k)"
+}
+
+test "renaming doesn't change a product's value" (seed: u32) {
+  var rng = random.new(seed)
+  for _ in 0..5 {
+    given = model.random_product(edit rng, samples.all_names, 6)
+    expect model.are_equal([once(given)], terms_of(canonical(given)))
+  }
+}
+
+// Writes the same product another way, with new names and random swaps of factors and indices.
+fn disguised(edit rng: random.Rng, monomial: Monomial) -> Signed {
+  var order = List<Size>.filled_by(monomial.sums.size, id => id)
+  rng.shuffle(edit order)
+  renamed = monomial.with_sums(order)
+
+  var factors = renamed.factors, flips = 0
+  for _ in 0..factors.size * factors.size * 2 {
+    at = rng.below(factors.size)
+    symmetry = factors[at].symbol.symmetry
+    if symmetry is not :unsymmetric {
+      factors[at].indices.swap(0, 1 + rng.below(factors[at].indices.size - 1))
+      if symmetry is :antisymmetric { flips += 1 }
+    }
+
+    if at == 0 { continue }
+    are_both_odd = factors[at - 1].anticommutes() and factors[at].anticommutes()
+    if are_both_odd or factors[at - 1].commutes() or factors[at].commutes() {
+      factors.swap(at - 1, at)
+      if are_both_odd { flips += 1 }
+    }
+  }
+
+  Signed {
+    sign: if flips % 2 == 0 { :plus } else { :minus },
+    monomial: Monomial { ..renamed, factors },
+  }
+}
+
+fn expect_recognized(edit rng: random.Rng, given: Monomial) {
+  disguise = disguised(edit rng, given)
+  found = canonical(disguise.monomial)
+  expect found.map(signed => Signed { ..signed, sign: signed.sign.times(disguise.sign) })
+    == canonical(given)
+}
+
+test "a product is recognized however it's written" (seed: u32) {
+  var rng = random.new(seed)
+  for _ in 0..10 {
+    expect_recognized(edit rng, model.random_product(edit rng, samples.all_names, 8))
+  }
+}
+
+// Each layer links every index to one other, so all the indices look alike until one is singled
+// out.
+fn network(edit rng: random.Rng, size: Size) -> Monomial {
+  var factors = List<Factor>()
+  for _ in 0..=rng.below(2) {
+    link = product(["M(i, j)", "S(i, j)", "F(i, j)"][rng.below(3)]).factors[0].symbol
+    var targets = List<Size>.filled_by(size, id => id)
+    rng.shuffle(edit targets)
+    for id, target in targets {
+      factors.push(Factor { symbol: link, indices: [:summed(id), :summed(target)] })
+    }
+  }
+
+  if rng.chance(0.3) {
+    psi = product("psi(i)").factors[0]
+    for id in 0..size { factors.push(psi.renamed(_ => Index.summed(id))) }
+  }
+
+  Monomial { sums: List.filled(size, samples.declared.indices[0].range), factors }
+}
+
+test "a network of lookalike indices is recognized, and keeps its value" (seed: u32) {
+  var rng = random.new(seed)
+  for size in 2..=10 { expect_recognized(edit rng, network(edit rng, size)) }
+
+  small = network(edit rng, 2 + rng.below(3))
+  expect model.are_equal([once(small)], terms_of(canonical(small)))
+}
+
+test "twenty equal sums don't need 20! numberings" {
+  var power = Monomial {}
+  for _ in 0..20 { power = power.times(product("sum(i) psi(i) chi(i)")) }
+  expect canonical(power)?.monomial.sums.size == 20
+}
