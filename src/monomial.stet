@@ -92,6 +92,10 @@ pub fn Monomial.with_sums(self, kept: [Size]) -> Monomial {
   Monomial { powers: @powers, sums: kept.map(id => @sums[id]), factors }
 }
 
+pub fn Monomial.without_sums(self, dropped: [Size]) -> Monomial {
+  @with_sums(List<Size>.filled_by(@sums.size, id => id).filter(id => not dropped.has(id)))
+}
+
 // The number of times that an index appears.
 pub fn Monomial.uses_of(self, index: Index) -> Int {
   @factors.sum(factor => factor.indices.count(other => other == index))

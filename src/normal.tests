@@ -1,0 +1,47 @@
+import random
+import ./model
+import ./samples { once, product, text_of }
+
+fn normal_terms(monomial: Monomial) -> List<Term> {
+  if of(once(monomial)) is some(found) { [found.term] } else { [] }
+}
+
+fn normal_text(text: Text) -> Text { text_of(normal_terms(product(text))) }
+
+test normal_text {
+  "m N m^2 N^-1"                      => "+ m^3"
+  "sum(i, j, a) m"                    => "+ 9 N m"
+  "sum(j) delta(i, j) A(j) v(j)"      => "+ v(i) A(i)"
+  "sum(i, j) delta(i, j) M(i, j)"     => "+ sum(i) M(i, i)"
+  "sum(i, j) delta(i, j) delta(j, i)" => "+ 3"
+  "sum(a) unit(a, a) N^-1"            => "+ 1"
+  "delta(i, i)"                       => "+ 1"
+  "delta(1, 2)"                       => "0"
+  "delta(i, 1) delta(i, 2)"           => "0"
+  "delta(j, i) delta(i, j) v(j)"      => "+ delta(i, j) v(i)"
+  "delta(k, j) delta(k, i)"           => "+ delta(i, j) delta(i, k)"
+  "delta(i, j) psi(i) psi(j)"         => "0"
+}
+
+test "an exponent doesn't wrap around" {
+  huge = Power { ..product("m").powers[0], exponent: Int.max_value() }
+  expect merged([huge, huge]) fails ExponentTooLarge {}
+}
+
+test "the normal form has the term's value, and is its own normal form" (seed: u32) {
+  var rng = random.new(seed)
+  for names in [samples.all_names, "delta unit U psi A", "delta eps"] {
+    given = model.random_product(edit rng, names, 6)
+    found = normal_terms(given)
+    expect model.are_equal([once(given)], found)
+    for term in found { expect normal_terms(term.monomial) == [once(term.monomial)] }
+  }
+}
+
+test "the order in which deltas are written makes no difference" (seed: u32) {
+  var rng = random.new(seed)
+  given = model.random_product(edit rng, "delta M", 7)
+  var factors = given.factors
+  rng.shuffle(edit factors)
+  expect normal_terms(Monomial { ..given, factors }) == normal_terms(given)
+}
