@@ -1,0 +1,73 @@
+// A sum of terms in normal form, in which equal terms are collected as they arrive.
+import ./fraction { Fraction }
+import ./monomial { Monomial, Term }
+import ./normal { Normal }
+import ./ordering
+
+pub type Polynomial { coefficients: Map<Monomial, Fraction> }
+  // Terms that cancel are gone, so they're neither counted nor printed.
+  claim every _, coefficient in @coefficients { coefficient.top() != 0 }
+
+pub fn Polynomial.new() -> Polynomial { Polynomial { coefficients: Map() } }
+
+pub fn Polynomial.collect(edit self, addend: Normal) {
+  spec key = addend.term.monomial
+  spec amount = addend.term.coefficient
+
+  // The matching term's coefficient grows by exactly the amount, and no other term changes.
+  claim match ((old @coefficients).get(key), @coefficients.get(key)) {
+    (some(before), some(after)) => after.is_sum_of(before, amount)
+    (some(before), none) => before.top() * amount.bottom() + amount.top() * before.bottom() == 0
+    (none, some(after)) => after == amount
+    (none, none) => amount.top() == 0
+  }
+
+  claim every other: Monomial {
+    if other != key { @coefficients.get(other) == (old @coefficients).get(other) }
+  }
+
+  term = addend.term
+  total =
+    @coefficients.get(term.monomial).map(had => had.plus(term.coefficient)) else term.coefficient
+  if total.is_zero() {
+    _ = @coefficients.swap_remove(term.monomial)
+  } else {
+    @coefficients[term.monomial] = total
+  }
+}
+
+pub fn Polynomial.add(edit self, take term: Term) {
+  if normal.of(term) is some(found) { @collect(found) }
+}
+
+pub fn Polynomial.term_count(self) -> Size { @coefficients.size }
+
+// Visits the terms in no particular order.
+pub fn Polynomial.each_term<E>(self, visit: fn(Monomial, Fraction) fails E) {
+  for monomial, coefficient in @coefficients { visit(monomial, coefficient) }
+}
+
+pub fn Polynomial.times(self, other: Polynomial) -> Polynomial {
+  var product = Polynomial()
+  for left, left_coefficient in @coefficients {
+    for right, right_coefficient in other.coefficients {
+      coefficient = left_coefficient.times(right_coefficient)
+      product.add(Term { coefficient, monomial: left.times(right) })
+    }
+  }
+
+  product
+}
+
+// The terms in the order that they're printed, which doesn't depend on how they arose.
+pub fn Polynomial.terms(self) -> List<Term> {
+  var terms = @coefficients.map((monomial, coefficient) => Term { coefficient, monomial })
+  terms.sort_by(
+    term => (
+      term.monomial.factors.size,
+      term.monomial.factors.map(ordering.factor_key),
+      term.monomial.powers.map(power => (power.symbol.id, power.exponent)),
+    )
+  )
+  terms
+}
