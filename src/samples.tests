@@ -1,5 +1,6 @@
 // The symbols that the tests share.
 import ./declarations { Declarations }
+import ./expression
 import ./fraction { Fraction }
 import ./monomial { Monomial, Term }
 import ./notation { Printer }
@@ -32,6 +33,13 @@ pub fn product(text: Text) -> Monomial {
   found = notation.read_monomial(edit input, declared)
   input.expect_end()
   found
+}
+
+pub fn expansion(text: Text) -> List<Term> {
+  var input = tokens.scanner(text)
+  found = expression.read(edit input, declared)
+  input.expect_end()
+  found.expanded().terms()
 }
 
 pub fn once(monomial: Monomial) -> Term { Term { coefficient: Fraction(1), monomial } }

@@ -21,8 +21,14 @@ pub fn next_offset(edit input: Scanner) -> Size {
   input.offset()
 }
 
+// The first byte of the next token.
+pub fn peek_byte(input: Scanner) -> u8? {
+  var ahead = input
+  ahead.skip_to_token()
+}
+
 // Combining accents are allowed, for a barred or hatted letter.
-fn continues_word(c: Char) -> Bool {
+pub fn continues_word(c: Char) -> Bool {
   unicode.is_letter(c) or c.is_digit() or c == '_' or 0x300 <= Int(c) <= 0x36f
 }
 

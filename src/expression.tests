@@ -1,0 +1,52 @@
+import random
+import ./model
+import ./samples { expansion, text_of }
+
+fn expanded_text(text: Text) -> Text {
+  text_of(expansion(text)) catch scan.ParseError(e) { "{e.column}: {e.message}" }
+}
+
+test expanded_text {
+  "1/2 + 1/3 - m + m"                     => "+ 5/6"
+  "-2^2 + 2^-1"                           => "- 7/2"
+  "(1 + m)^3"                             => "+ 1 + 3 m + 3 m^2 + m^3"
+  "(A(i) + B) (A(i) - B)"                 => "+ A(i) A(i) - A(i) B + B A(i) - B B"
+  "(psi(1) + psi(2))^2"                   => "0"
+  "(psi(1) + psi(2)) * (psi(1) - psi(2))" => "- 2 psi(1) psi(2)"
+  "1/2 m / (3 N) * N^-1 B^0"              => "+ 1/6 N^-2 m"
+  "(sum(i) A(i))^2"                       => "+ sum(i, j) A(i) A(j)"
+  "v(i) sum(i) A(i) + v(i)"               => "+ v(i) + sum(j) v(i) A(j)"
+  "sum(i) v(i) sum(i) A(i)"               => "+ sum(i, j) v(i) A(j)"
+  "sum(i) (1 + v(i))"                     => "+ 3 + sum(i) v(i)"
+  "1/(m - m)"                             => "3: this divides by zero"
+  "1/(1 + m)"                             => "3: only a product of numbers and scalars can be divided by"
+  "B^-1"                                  => "1: only a product of numbers and scalars can be divided by"
+  "0.5"                                   => "2: write a fraction, such as 3/2, and not a decimal"
+  "1/2N"                                  => "4: expected a space or `*` after the number"
+  "m +"                                   => "4: expected a number, a symbol, `sum` or `(`"
+}
+
+expect expansion("1 000") fails scan.ParseError { column: 3, .. }
+expect expansion("(".repeat(2000)) fails TooDeep {}
+expect expansion("(".repeat(990) + "m" + ")".repeat(990)) == expansion("m")
+
+test "what's printed reads back as the same terms" (seed: u32) {
+  var rng = random.new(seed), total = Polynomial()
+  for _ in 0..4 {
+    monomial = model.random_product(edit rng, samples.all_names, 6)
+    total.add(Term { coefficient: Fraction(rng.between(-3, 3)), monomial })
+  }
+
+  expect expansion(text_of(total.terms())) == total.terms()
+}
+
+test "how a product is bracketed makes no difference" (seed: u32) {
+  var rng = random.new(seed), parts = List<Text>()
+  for _ in 0..3 {
+    monomial = model.random_product(edit rng, samples.all_names, 3)
+    parts.push("(theta {text_of([samples.once(monomial)])})")
+  }
+
+  expect expansion("({parts[0]} {parts[1]}) {parts[2]}")
+    == expansion("{parts[0]} ({parts[1]} {parts[2]})")
+}
