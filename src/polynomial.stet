@@ -1,4 +1,5 @@
 // A sum of terms in normal form, in which equal terms are collected as they arrive.
+import ./factor { IndexName }
 import ./fraction { Fraction }
 import ./monomial { Monomial, Term }
 import ./normal { Normal }
@@ -41,6 +42,12 @@ pub fn Polynomial.add(edit self, take term: Term) {
 }
 
 pub fn Polynomial.term_count(self) -> Size { @coefficients.size }
+
+pub fn Polynomial.free_names(self) -> Set<IndexName> {
+  var names = Set<IndexName>()
+  for monomial, _ in @coefficients { names.extend(monomial.free_names()) }
+  names
+}
 
 // Visits the terms in no particular order.
 pub fn Polynomial.each_term<E>(self, visit: fn(Monomial, Fraction) fails E) {
