@@ -61,8 +61,8 @@ pub fn Monomial.with_inserted(self, at: Size, guest: Monomial, bindings: Binding
   }))
 
   Monomial {
-    powers: @powers + guest.powers,
-    sums: @sums + guest.sums,
+    powers: copy @powers + guest.powers,
+    sums: copy @sums + guest.sums,
     factors: @factors[..at] + inserted + @factors[at..],
   }
 }
@@ -73,8 +73,8 @@ pub fn Monomial.times(self, right: Monomial) -> Monomial {
 
 pub fn Monomial.summed_over(self, name: IndexName, range: Range) -> Monomial {
   Monomial {
-    powers: @powers,
-    sums: @sums + [range],
+    powers: copy @powers,
+    sums: copy @sums + [range],
     factors: @factors.map(factor => factor.with_replaced(:free(name), :summed(@sums.size))),
   }
 }
@@ -89,7 +89,7 @@ pub fn Monomial.with_sums(self, kept: [Size]) -> Monomial {
     :summed(new_ids[id] else panic("a sum was dropped while its index is in use"))
   }))
 
-  Monomial { powers: @powers, sums: kept.map(id => @sums[id]), factors }
+  Monomial { powers: copy @powers, sums: kept.map(id => @sums[id]), factors }
 }
 
 pub fn Monomial.without_sums(self, dropped: [Size]) -> Monomial {

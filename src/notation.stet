@@ -91,6 +91,7 @@ fn read_raised_factor(edit input: Scanner, declared: Declarations) -> Monomial {
     fail input.error_at(at, "only a scalar can have a negative exponent")
   }
 
+  // allow(slow-guard): this runs once, as a pattern is read.
   Monomial { factors: List.filled(exponent, base.factors[0]) }
 }
 

@@ -115,7 +115,7 @@ fn Search.explore(edit self, monomial: Monomial, colors: Colors, path: List<Size
     if color != shared or @images_of(tried, path).has(chosen) { continue }
 
     singled_out = ranks(List.filled_by(colors.size, id => (colors[id], id != chosen)))
-    depth = @explore(monomial, refined(monomial, singled_out), path + [chosen])
+    depth = @explore(monomial, refined(monomial, singled_out), copy path + [chosen])
     if depth < path.size { return depth }
     tried.push(chosen)
   }
