@@ -4,7 +4,7 @@ import ./fraction { Sign }
 import ./monomial { Bindings, Monomial, Power }
 import ./swaps { Ranked }
 
-// Requires one of the pattern's indices, or a number, to sort before another.
+// Requires what one of the pattern's indices has matched to sort before what another has.
 pub data Condition { lesser: Index, greater: Index }
 
 // Each free index of a pattern is a variable. Each summed one only matches an index that the term

@@ -1,0 +1,111 @@
+// Replacement rules, such as `rule square: gamma(mu) gamma(mu) -> 1`.
+import scan { Scanner }
+import ./declarations { Declarations }
+import ./expression
+import ./factor { Index }
+import ./fraction { Fraction }
+import ./matching { Condition, Pattern }
+import ./monomial { Monomial, Term }
+import ./normal
+import ./notation
+import ./tokens
+
+pub data Rule { name: Text, pattern: Pattern, replacement: List<Term> }
+
+// Reads what follows `rule NAME:`.
+pub fn read(edit input: Scanner, name: Str, declared: Declarations) -> Rule {
+  product = read_pattern(edit input, declared)
+  input.expect_token("->")
+
+  at = tokens.next_offset(edit input)
+  replacement = expression.read(edit input, declared).expanded().terms()
+  for term in replacement {
+    if mismatch(product, term.monomial, declared) is some(problem) {
+      fail input.error_at(at, problem)
+    }
+  }
+
+  var conditions = List<Condition>()
+  if tokens.eat_word(edit input, "if") {
+    tokens.each_in_list(edit input, (edit item) => {
+      conditions.push(read_condition(edit item, product, declared))
+    })
+  }
+
+  Rule { name, pattern: Pattern(product, conditions), replacement }
+}
+
+// `N -> 3` also means `N^-1 -> 1/3`. This returns that second rule, if the pattern is a positive
+// power of one scalar and the replacement has an inverse.
+pub fn Rule.reciprocal(self) -> Rule? {
+  if not (@pattern.product.powers is [power] and power.exponent > 0) { return none }
+
+  pattern = try expression.inverse([Term { coefficient: Fraction(1), monomial: @pattern.product }])
+  replacement = try expression.inverse(@replacement)
+  Rule {
+    name: @name,
+    pattern: Pattern(pattern.monomial, @pattern.conditions),
+    replacement: [replacement],
+  }
+}
+
+fn read_pattern(edit input: Scanner, declared: Declarations) -> Monomial {
+  at = tokens.next_offset(edit input)
+  var product = notation.read_monomial(edit input, declared)
+  product.powers = normal.merged(product.powers)
+  if product == Monomial {} {
+    fail input.error_at(at, "this pattern is 1, and would match every term")
+  }
+
+  for id in 0..product.sums.size {
+    if product.uses_of(:summed(id)) == 0 {
+      fail input.error_at(at, "this pattern sums over an index that it doesn't use")
+    }
+  }
+
+  product
+}
+
+// Says why `replacement` can't be a term of something that equals `pattern`.
+fn mismatch(pattern: Monomial, replacement: Monomial, declared: Declarations) -> Text? {
+  // Such an index could collide with a free index of the term.
+  variables = pattern.free_names()
+  if replacement.free_names().first_where(name => not variables.has(name)) is some(name) {
+    return "the index {declared.index_text(name)} has to be summed here, or be free in the pattern"
+  }
+
+  if is_odd(pattern) is some(before) and is_odd(replacement) is some(after) and before != after {
+    return "one side has an odd number of anticommuting factors and the other an even number, "
+      + "so the sign would be arbitrary"
+  }
+
+  none
+}
+
+// Returns none if there's an ordered factor, which could be either.
+fn is_odd(product: Monomial) -> Bool? {
+  if product.factors.any(factor => factor.is_ordered()) { return none }
+  product.factors.count(factor => factor.anticommutes()) % 2 == 1
+}
+
+fn read_condition(edit input: Scanner, pattern: Monomial, declared: Declarations) -> Condition {
+  left = read_operand(edit input, pattern, declared)
+  is_less = input.eat_token("<")
+  if not is_less and not input.eat_token(">") { fail input.error("expected `<` or `>`") }
+  right = read_operand(edit input, pattern, declared)
+  if is_less {
+    Condition { lesser: left, greater: right }
+  } else {
+    Condition { lesser: right, greater: left }
+  }
+}
+
+fn read_operand(edit input: Scanner, pattern: Monomial, declared: Declarations) -> Index {
+  at = tokens.next_offset(edit input)
+  name = declared.read_index_name(edit input)
+  if not pattern.free_names().has(name) {
+    fail input.error_at(at, "a condition can only compare indices that are free in the pattern")
+  }
+
+  :free(name)
+}

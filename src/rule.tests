@@ -1,0 +1,52 @@
+import ./samples { expansion, product }
+
+fn parsed(text: Str) -> Rule {
+  var input = tokens.scanner(text)
+  found = read(edit input, "test", samples.declared)
+  input.expect_end()
+  found
+}
+
+fn refusal(text: Str) -> Text {
+  _ = parsed(text) catch scan.ParseError(e) { return "{e.column}: {e.message}" }
+  "accepted"
+}
+
+test refusal {
+  "psi(i) -> sum(j) M(i, j) chi(j) + B" => "accepted"
+  "psi(i) chi(j) -> M(i, j)"            => "accepted"
+  "theta -> 0"                          => "accepted"
+  "v(i) -> M(i, j)"                     => "9: the index j has to be summed here, or be free in the pattern"
+  "sum(i) v(i) -> A(i)"                 => "16: the index i has to be summed here, or be free in the pattern"
+  "sum(j) v(i) -> 1"                    => "1: this pattern sums over an index that it doesn't use"
+  "m m^-1 -> 1"                         => "1: this pattern is 1, and would match every term"
+  "2 m -> 1"                            => "1: expected a symbol"
+  "v(i) -> 1 if i = i"                  => "16: expected `<` or `>`"
+  "v(i) -> 1 if i < j"                  => "18: a condition can only compare indices that are free in the pattern"
+}
+
+expect refusal("theta -> 1 + psi(1)").ends_with("the sign would be arbitrary")
+
+test "a condition compares how indices sort: numbers, then free ones, then summed ones" {
+  pattern = parsed(each("A(j) A(i) -> 0 if i < j", "A(j) A(i) -> 0 if j > i")).pattern
+  for term in [
+    "A(2) A(1)",
+    "A(i) A(3)",
+    "A(l) A(k)",
+    "sum(i) A(i) A(l)",
+    "sum(i, j) M(i, j) A(j) A(i)",
+  ] {
+    expect pattern.cut_from(expansion(term)[0].monomial) is not none
+  }
+
+  for term in ["A(1) A(2)", "A(i) A(i)", "sum(i, j) A(j) A(i)"] {
+    expect pattern.cut_from(expansion(term)[0].monomial) is none
+  }
+}
+
+test "a rule for a scalar gives one for its inverse" {
+  reciprocal = parsed("N -> 3 m").reciprocal()
+  expect reciprocal?.pattern.product == product("N^-1")
+  expect reciprocal?.replacement == expansion("1/(3 m)")
+  expect parsed(each("N -> 0", "N -> 1 + m", "N^-1 -> m", "N B -> 2")).reciprocal() is none
+}
