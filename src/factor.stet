@@ -8,7 +8,18 @@ pub type Exchange = commuting | anticommuting | ordered
 pub type Symmetry = unsymmetric | symmetric | antisymmetric | kronecker
 
 // Ids count in the order of declaration, which is also the order in which factors are sorted.
-pub data Symbol { id: Size, exchange: Exchange, symmetry: Symmetry = :unsymmetric }
+// `is_pending` is only set during a stage that doesn't repeat, on factors that it may still
+// replace.
+pub data Symbol {
+  id: Size,
+  exchange: Exchange,
+  symmetry: Symmetry = :unsymmetric,
+  is_pending: Bool = false,
+}
+
+pub type SymbolKey = (Int, Bool)
+
+pub fn Symbol.key(self) -> SymbolKey { (@id, @is_pending) }
 
 // A declared index name and the number that may follow it, as in x or x2.
 pub data IndexName { id: Size, suffix: Size? = none }

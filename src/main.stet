@@ -6,20 +6,27 @@ import ./normal
 import ./notation { Printer }
 import ./program
 import ./report
+import ./stage { StageError }
 
 // Expands a sum of products, applies identities to it in stages, and collects equal terms.
 data Options {
-  file: cli.File?,  // the declarations, expression and rules (default: standard input)
+  file: cli.File?,    // the declarations, expression and rules (default: standard input)
+  max_rounds: Size?,  // give up on a stage that needs more than N rounds of replacements
 }
 
 Options is cli.Cli { file as "FILE" }
 
-fn run(source: Str) {
+fn run(options: Options, source: Str) {
   given = program.parse(source)
-  current = given.input.expanded()
+  var current = given.input.expanded()
   Console.print(report.count_line("input", current.term_count()))
 
   printer = Printer { declared: given.declared, free_names: current.free_names() }
+  for next in given.stages {
+    current = next.apply(current, options.max_rounds)
+    Console.print(report.count_line("stage {next.name}", current.term_count()))
+  }
+
   Console.print("\nresult:\n{report.numbered_terms(current.terms(), printer)}")
 }
 
@@ -34,11 +41,15 @@ fn main() -> u8 {
   bytes = io.reader_or_stdin(options.file?.path()).read_all() catch e { return complain(2, "{e}") }
   source = bytes.utf8() else return complain(2, "{file_name} isn't UTF-8")
 
-  run(source.trim_prefix("\u{feff}")) catch failure {
+  run(options, source.trim_prefix("\u{feff}")) catch failure {
     return match failure {
       scan.ParseError(e) => complain(1, "{file_name}:{e.line}:{e.column}: {e.message}")
       TooDeep(_) => complain(1, "an expression is nested too deeply")
       normal.ExponentTooLarge(_) => complain(1, "an exponent doesn't fit in 64 bits")
+      StageError(:loops(name)) =>
+        complain(1, "stage {name} goes in circles: its rules turn a term back into itself")
+      StageError(:too_many_rounds(name)) =>
+        complain(1, "stage {name} needs more rounds than --max-rounds allows")
     }
   }
 

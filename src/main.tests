@@ -34,12 +34,35 @@ test "a mistake in the input exits with 1, and says where it is" with scenarios 
       == refused(1, "<stdin>:2:10: the symbol n isn't declared")
     expect run_command("", input: "")
       == refused(1, "<stdin>:1:1: expected `expand` and an expression")
+    expect run_command("", input: "stage s: r")
+      == refused(1, "<stdin>:1:10: no rule above is named r")
+    expect run_command("", input: "ordered A rule r: A -> 1 rule r: A -> 2")
+      == refused(1, "<stdin>:1:31: there's already a rule named r")
     expect run_command("", input: "expand 1 expand 2")
       == refused(1, "<stdin>:1:10: there can only be one `expand`")
     expect run_command("", input: "expand " + "(".repeat(1001))
       == refused(1, "an expression is nested too deeply")
     expect run_command("", input: "commuting m expand {"(".repeat(20)}m{")^9".repeat(20)}")
       == refused(1, "an exponent doesn't fit in 64 bits")
+  })
+}
+
+test "a stage that doesn't finish is reported after the counts so far" with scenarios {
+  with_tool(() => {
+    counts = "input: 4 terms\n"
+    expect run_command("", input: "{square} rule r: A -> -A  stage s: repeat r") == CommandResult {
+      ..refused(1, "stage s goes in circles: its rules turn a term back into itself"),
+      stdout: counts,
+    }
+
+    expect run_command("--max-rounds 1", input: "{square} rule r: A -> B  stage s: r")
+      == CommandResult {
+        ..refused(1, "stage s needs more rounds than --max-rounds allows"),
+        stdout: counts,
+      }
+
+    expect run_command("--max-rounds 2", input: "{square} rule r: A -> -m B  stage s: r")
+      == printed("{counts}stage s: 0 terms\n\nresult:\n  0")
   })
 }
 

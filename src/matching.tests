@@ -1,5 +1,4 @@
 import random
-import ./factor { Factor }
 import ./model
 import ./normal
 import ./ordering { Signed }

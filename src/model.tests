@@ -97,13 +97,14 @@ fn append(edit word: List<Letter>, factor: Factor, take values: List<Int>) -> In
 
   if symmetry is not :unsymmetric { values.sort() }
 
+  name = samples.declared.symbols[factor.symbol.id].name
+  if name == "eps" { return sign }
   if factor.symbol.exchange is :commuting {
     var hash = splitmix.mix(u64(factor.symbol.id))
     for each_value in values { hash = splitmix.mix(hash +% u64(each_value)) }
     return sign * Int(hash % prime)
   }
 
-  name = samples.declared.symbols[factor.symbol.id].name
   word.push(Letter { name, values, exchange: factor.symbol.exchange })
   sign
 }

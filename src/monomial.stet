@@ -96,6 +96,14 @@ pub fn Monomial.without_sums(self, dropped: [Size]) -> Monomial {
   @with_sums(List<Size>.filled_by(@sums.size, id => id).filter(id => not dropped.has(id)))
 }
 
+// Marks or unmarks every factor and power.
+pub fn Monomial.with_pending(self, is_pending: Bool) -> Monomial {
+  var powers = @powers, factors = @factors
+  for edit power in powers { power.symbol.is_pending = is_pending }
+  for edit factor in factors { factor.symbol.is_pending = is_pending }
+  Monomial { powers, sums: @sums, factors }
+}
+
 // The number of times that an index appears.
 pub fn Monomial.uses_of(self, index: Index) -> Int {
   @factors.sum(factor => factor.indices.count(other => other == index))

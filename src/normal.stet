@@ -76,7 +76,7 @@ fn take_idle_sums(edit monomial: Monomial) -> Fraction {
 // Returns one power for each scalar, in order, and none whose exponent is 0.
 pub fn merged(powers: [Power]) -> List<Power> {
   var totals = List<Power>()
-  for power in powers.sorted_by(power => power.symbol.id) {
+  for power in powers.sorted_by(power => power.symbol.key()) {
     if edit totals.last() is some(total) and total.symbol == power.symbol {
       total.exponent = total.exponent.checked_add(power.exponent) else fail ExponentTooLarge {}
     } else {

@@ -1,5 +1,5 @@
 // Puts a product's factors, and the indices of its symmetric ones, into their standard order.
-import ./factor { Factor, IndexKey, zones }
+import ./factor { Factor, IndexKey, SymbolKey, zones }
 import ./fraction { Sign }
 import ./monomial { Monomial }
 import ./swaps { Ranked }
@@ -53,10 +53,10 @@ pub fn rank_factors(factors: [Factor]) -> List<Size> {
   ranks(List.filled_by(factors.size, at => (factor_zones[at], factor_key(factors[at]))))
 }
 
-pub fn factor_key(factor: Factor) -> (Int, List<IndexKey>) {
+pub fn factor_key(factor: Factor) -> (SymbolKey, List<IndexKey>) {
   var keys = factor.indices.map(index => index.key())
   if factor.symbol.symmetry is not :unsymmetric { keys.sort() }
-  (factor.symbol.id, keys)
+  (factor.symbol.key(), keys)
 }
 
 // Returns, for each key, how many of the keys are smaller.

@@ -49,6 +49,12 @@ pub fn Polynomial.free_names(self) -> Set<IndexName> {
   names
 }
 
+// Whether the terms are the same, apart from their coefficients.
+pub fn Polynomial.has_same_monomials(self, other: Polynomial) -> Bool {
+  @term_count() == other.term_count()
+    and @coefficients.all((monomial, _) => other.coefficients.has(monomial))
+}
+
 // Visits the terms in no particular order.
 pub fn Polynomial.each_term<E>(self, visit: fn(Monomial, Fraction) fails E) {
   for monomial, coefficient in @coefficients { visit(monomial, coefficient) }

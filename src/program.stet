@@ -1,24 +1,75 @@
-// A whole input file.
+// A whole input file. Each name has to be declared before it's used.
+import scan { Scanner }
 import ./declarations { Declarations }
 import ./expression { Expression }
+import ./rule { Rule }
+import ./stage { Stage }
 import ./tokens
 
-pub data Program { declared: Declarations, input: Expression }
+pub data Program { declared: Declarations, input: Expression, stages: List<Stage> }
 
 pub fn parse(source: Str) -> Program {
-  var input = tokens.scanner(source), declared = Declarations(), to_expand: Expression? = none
-  while input.skip_to_token() is not none {
-    at = input.offset()
-    if tokens.eat_word(edit input, "expand") {
-      if to_expand is not none { fail input.error_at(at, "there can only be one `expand`") }
-      to_expand = expression.read(edit input, declared)
-    } else if not declared.read_declaration(edit input) {
-      fail input.error("expected an operator, a declaration, `expand`, `rule` or `stage`")
+  var input = tokens.scanner(source), draft = Draft { declared: Declarations() }
+  while input.skip_to_token() is not none { draft.read_statement(edit input) }
+
+  to_expand = draft.to_expand else fail input.error("expected `expand` and an expression")
+  Program { declared: draft.declared, input: to_expand, stages: draft.stages }
+}
+
+// The statements that have been read so far.
+data Draft {
+  declared: Declarations,
+  to_expand: Expression? = none,
+  rules: List<Rule> = [],
+  stages: List<Stage> = [],
+}
+
+fn Draft.read_statement(edit self, edit input: Scanner) {
+  at = input.offset()
+  if tokens.eat_word(edit input, "expand") {
+    if @to_expand is not none { fail input.error_at(at, "there can only be one `expand`") }
+    @to_expand = expression.read(edit input, @declared)
+  } else if tokens.eat_word(edit input, "rule") {
+    @read_rule(edit input)
+  } else if tokens.eat_word(edit input, "stage") {
+    @read_stage(edit input)
+  } else if not @declared.read_declaration(edit input) {
+    fail input.error("expected an operator, a declaration, `expand`, `rule` or `stage`")
+  }
+}
+
+fn Draft.read_rule(edit self, edit input: Scanner) {
+  name = read_label(edit input, "rule", @rules.map(known => known.name))
+  written = rule.read(edit input, name, @declared)
+  @rules.push(written)
+  if written.reciprocal() is some(implied) { @rules.push(implied) }
+}
+
+// Reads `NAME: [repeat] RULE, RULE, …`.
+fn Draft.read_stage(edit self, edit input: Scanner) {
+  name = read_label(edit input, "stage", @stages.map(known => known.name))
+  repeats = tokens.eat_word(edit input, "repeat")
+
+  var chosen = List<Rule>()
+  tokens.each_in_list(edit input, (edit item) => {
+    wanted = tokens.read_name(edit item, "a rule's name")
+    found = @rules.filter(known => known.name == wanted.text)
+    if found.is_empty() {
+      fail item.error_at(wanted.at, "no rule above is named {wanted.text}")
     }
+
+    chosen.append(found)
+  })
+
+  @stages.push(Stage(name, repeats, chosen))
+}
+
+fn read_label(edit input: Scanner, kind: Str, taken: [Text]) -> Text {
+  name = tokens.read_name(edit input, "a name for the {kind}")
+  if taken.has(name.text) {
+    fail input.error_at(name.at, "there's already a {kind} named {name.text}")
   }
 
-  Program {
-    declared,
-    input: to_expand else fail input.error("expected `expand` and an expression"),
-  }
+  input.expect_token(":")
+  name.text
 }

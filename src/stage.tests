@@ -1,0 +1,85 @@
+import random
+import ./model
+import ./program
+import ./samples { expansion, once, text_of }
+
+fn result_of(statements: Text) -> List<Term> {
+  given = program.parse("{samples.prelude}\n{statements}")
+  var terms = given.input.expanded()
+  for next in given.stages { terms = next.apply(terms, 200) }
+  terms.terms()
+}
+
+fn applied(rule_text: Text, input: Text) -> Text {
+  text_of(result_of("rule r: {rule_text}  expand {input}  stage s: r"))
+}
+
+test applied {
+  "m -> 1 + m", "m^2"                                 => "+ 1 + 2 m + m^2"
+  "N -> 3", "(N^2 - 1) / (2 N)"                       => "+ 4/3"
+  "B -> 1 + m B", "B A(1) B"                          => "+ A(1) + m A(1) B + m B A(1) + m^2 B A(1) B"
+  "psi(i) chi(j) -> M(i, j)", "psi(1) psi(2) chi(3)"  => "- M(1, 3) psi(2)"
+  "psi(i) -> chi(i)", "psi(2) chi(1)"                 => "- chi(1) chi(2)"
+  "A(i) A(i) -> 1", "sum(i) A(i) A(i)"                => "+ 3"
+  "sum(i) A(i) A(i) -> m", "sum(i, j) A(i) A(i) v(j)" => "+ m sum(i) v(i)"
+  "A(i) -> sum(j) M(i, j) A(j)", "A(j)"               => "+ sum(i) M(j, i) A(i)"
+  "A(i) -> sum(j) M(i, j) A(j)", "sum(j) A(j) A(j)"   => "+ sum(i, j, k) M(i, j) M(i, k) A(j) A(k)"
+}
+
+test "a stage that doesn't repeat makes its replacements at the same time" {
+  exchange = "rule p: psi(i) -> chi(i)  rule c: chi(i) -> psi(i)  expand psi(1) chi(1)"
+  expect result_of("{exchange} stage both: p, c") == expansion("chi(1) psi(1)")
+  expect result_of("{exchange} stage first: p  stage second: c") == []
+}
+
+test "the rule that a stage lists first wins" {
+  rules = "rule pair: B B -> m  rule single: B -> N  expand B^3"
+  expect result_of("{rules} stage s: pair, single") == expansion("m N")
+  expect result_of("{rules} stage s: single, pair") == expansion("N^3")
+}
+
+test "a stage that repeats goes on until no rule matches" {
+  commutator = "rule r: A(i) B -> B A(i) + 1  expand A(1) B^3"
+  expect result_of("{commutator} stage s: r") == expansion("B A(1) B^2 + B^2")
+  expect result_of("{commutator} stage s: repeat r") == expansion("B^3 A(1) + 3 B^2")
+}
+
+test "rules that never finish are stopped" {
+  cycle = "rule p: A(1) -> A(2)  rule q: A(2) -> 2 A(3) + m  rule r: A(3) -> A(1)"
+  expect result_of("{cycle} expand A(1) stage s: repeat p, q, r") fails StageError.loops("s")
+  expect result_of(
+    "rule r: m -> m^2  expand m  stage s: repeat r"
+  ) fails StageError.too_many_rounds("s")
+}
+
+// These hold in the model.
+const identities = """
+  rule square: gamma(i) gamma(i) -> 1
+  rule sandwich: sum(i) gamma(i) gamma(j) gamma(i) -> -gamma(j)
+  rule clifford: gamma(j) gamma(i) -> 2 delta(i, j) - gamma(i) gamma(j) if i < j
+  rule epsilons: sum(i) eps(i, j, k) eps(i, j1, k1)
+    -> delta(j, j1) delta(k, k1) - delta(j, k1) delta(k, j1)
+  rule determinant: eps(i, j, k) eps(i1, j1, k1)
+    -> delta(i, i1) (delta(j, j1) delta(k, k1) - delta(j, k1) delta(k, j1))
+    - delta(i, j1) (delta(j, i1) delta(k, k1) - delta(j, k1) delta(k, i1))
+    + delta(i, k1) (delta(j, i1) delta(k, j1) - delta(j, j1) delta(k, i1))
+  rule dual: F(i, j) -> 1/2 sum(k, i1, j1) eps(k, i, j) eps(k, i1, j1) F(i1, j1)
+  rule flip: chi(i) psi(j) -> -psi(j) chi(i)
+  """
+
+test "true identities keep an expression's value" (seed: u32) {
+  var rng = random.new(seed)
+  for names in ["gamma", "gamma S F v", "eps gamma", "psi chi gamma delta"] {
+    given = [once(model.random_product(edit rng, names, 6))]
+    stages = "stage s: flip  stage t: repeat sandwich, square, clifford, epsilons"
+    expect model.are_equal(given, result_of("{identities} expand {text_of(given)} {stages}"))
+  }
+}
+
+test "an identity that brings in new sums keeps an expression's value" {
+  input = each("F(k, i1)", "sum(k) F(k, 1) F(k, j)", "sum(i1, j1) F(i1, j1) psi(i1) psi(j1)")
+  expect model.are_equal(expansion(input), result_of("{identities} expand {input} stage s: dual"))
+  expect result_of(
+    "{identities} expand {input} stage s: dual  stage t: repeat epsilons, determinant"
+  ) == expansion(input)
+}
