@@ -61,14 +61,28 @@ pub fn inverse(terms: [Term]) -> Term? {
 }
 
 pub fn read(edit input: Scanner, declared: Declarations) -> Expression {
-  var summands: List<Expression> = [read_summand(edit input, declared)]
-  while is_at_sign(input) { summands.push(read_summand(edit input, declared)) }
-  if summands is [only] { only } else { :total(summands) }
+  var parts = List<Expression>()
+  for summand in read_summands(edit input, declared) { parts.push(summand.expression) }
+  :total(parts)
+}
+
+// A product with its sign, and the bytes of the source that it was read from.
+pub data Summand { expression: Expression, start: Size, end: Size }
+
+pub fn read_summands(edit input: Scanner, declared: Declarations) -> List<Summand> {
+  var summands = List<Summand>()
+  while summands.is_empty() or is_at_sign(input) {
+    start = tokens.next_offset(edit input)
+    expression = read_signed_product(edit input, declared)
+    summands.push(Summand { expression, start, end: input.offset() })
+  }
+
+  summands
 }
 
 fn is_at_sign(input: Scanner) -> Bool { tokens.peek_byte(input) is some('+' | '-') }
 
-fn read_summand(edit input: Scanner, declared: Declarations) -> Expression {
+fn read_signed_product(edit input: Scanner, declared: Declarations) -> Expression {
   if input.eat_token("-") {
     return :product([number(Fraction(-1)), read_product(edit input, declared)])
   }

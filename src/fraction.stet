@@ -68,7 +68,7 @@ pub fn Fraction.plus(self, other: Fraction) -> Fraction {
   claim result.is_sum_of(self, other)
 
   left = @numerator.mul(other.denominator.to_integer())
-  right = other.numerator.mul(@denominator.to_integer())
+  right = other.numerator.mul((copy @denominator).to_integer())
   in_lowest_terms(left.add(right), @denominator.mul(other.denominator))
 }
 

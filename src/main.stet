@@ -2,6 +2,7 @@
 import cli
 import io
 import scan
+import ./history { History }
 import ./normal
 import ./notation { Printer }
 import ./program
@@ -18,12 +19,13 @@ Options is cli.Cli { file as "FILE" }
 
 fn run(options: Options, source: Str) {
   given = program.parse(source)
-  var current = given.input.expanded()
+  var history = History(false)
+  var current = given.expanded_input(edit history)
   Console.print(report.count_line("input", current.term_count()))
 
   printer = Printer { declared: given.declared, free_names: current.free_names() }
   for next in given.stages {
-    current = next.apply(current, options.max_rounds)
+    current = next.apply(current, options.max_rounds, edit history)
     Console.print(report.count_line("stage {next.name}", current.term_count()))
   }
 

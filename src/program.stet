@@ -1,12 +1,29 @@
 // A whole input file. Each name has to be declared before it's used.
 import scan { Scanner }
 import ./declarations { Declarations }
-import ./expression { Expression }
+import ./expression { Summand }
+import ./history { History, Pool }
+import ./monomial { Term }
+import ./normal
+import ./polynomial { Polynomial }
 import ./rule { Rule }
 import ./stage { Stage }
 import ./tokens
 
-pub data Program { declared: Declarations, input: Expression, stages: List<Stage> }
+pub data Program { declared: Declarations, input: List<Summand>, stages: List<Stage> }
+
+pub fn Program.expanded_input(self, edit history: History) -> Polynomial {
+  var total = Polynomial()
+  for at, summand in @input {
+    summand.expression.expanded().each_term((monomial, coefficient) => {
+      added = normal.of(Term { coefficient, monomial }) else return
+      total.collect(added)
+      history.record(Pool { stage: 0 }, added, :written(at))
+    })
+  }
+
+  total
+}
 
 pub fn parse(source: Str) -> Program {
   var input = tokens.scanner(source), draft = Draft { declared: Declarations() }
@@ -19,7 +36,7 @@ pub fn parse(source: Str) -> Program {
 // The statements that have been read so far.
 data Draft {
   declared: Declarations,
-  to_expand: Expression? = none,
+  to_expand: List<Summand>? = none,
   rules: List<Rule> = [],
   stages: List<Stage> = [],
 }
@@ -28,7 +45,7 @@ fn Draft.read_statement(edit self, edit input: Scanner) {
   at = input.offset()
   if tokens.eat_word(edit input, "expand") {
     if @to_expand is not none { fail input.error_at(at, "there can only be one `expand`") }
-    @to_expand = expression.read(edit input, @declared)
+    @to_expand = expression.read_summands(edit input, @declared)
   } else if tokens.eat_word(edit input, "rule") {
     @read_rule(edit input)
   } else if tokens.eat_word(edit input, "stage") {
@@ -61,7 +78,7 @@ fn Draft.read_stage(edit self, edit input: Scanner) {
     chosen.append(found)
   })
 
-  @stages.push(Stage(name, repeats, chosen))
+  @stages.push(Stage(name, @stages.size + 1, repeats, chosen))
 }
 
 fn read_label(edit input: Scanner, kind: Str, taken: [Text]) -> Text {

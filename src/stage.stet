@@ -3,49 +3,91 @@
 // A stage works in rounds. In each, every term has one match replaced, by the first rule that has
 // one, and the new terms are collected before the next. A term that no rule matches is finished.
 import ./fraction { Fraction }
+import ./history { History, Pool }
 import ./matching { Gap, Pattern }
 import ./monomial { Monomial, Term }
+import ./normal
 import ./polynomial { Polynomial }
 import ./rule { Rule }
 
 // In a stage that doesn't repeat, the factors that it starts with are marked as pending, and so are
 // its patterns'. A replacement's factors aren't, so they're never matched.
-pub type Stage { pub readonly name: Text, repeats: Bool, rules: List<Rule> }
+pub type Stage { pub readonly name: Text, number: Size, repeats: Bool, rules: List<Rule> }
 
 pub type StageError = loops(stage: Text) | too_many_rounds(stage: Text)
 
-pub fn Stage.new(name: Str, repeats: Bool, take rules: List<Rule>) -> Stage {
+// Stages are numbered from 1.
+pub fn Stage.new(name: Str, number: Size, repeats: Bool, take rules: List<Rule>) -> Stage {
   for edit each_rule in rules {
     product = each_rule.pattern.product.with_pending(not repeats)
     each_rule.pattern = Pattern(product, each_rule.pattern.conditions)
   }
 
-  Stage { name, repeats, rules }
+  Stage { name, number, repeats, rules }
 }
 
-pub fn Stage.apply(self, take terms: Polynomial, max_rounds: Size?) -> Polynomial {
+pub fn Stage.apply(
+  self,
+  take terms: Polynomial,
+  max_rounds: Size?,
+  edit history: History,
+) -> Polynomial {
   var finished = Polynomial(), round = 0, checkpoint = Polynomial()
   while terms.term_count() > 0 {
+    if max_rounds is some(limit) and round > limit { fail StageError.too_many_rounds(@name) }
+
     // The same terms can only come back if one of them is rewritten into itself. Checkpoints at
     // powers of two catch a cycle of any length (Brent's method).
     if terms.has_same_monomials(checkpoint) { fail StageError.loops(@name) }
     if round.count_ones() == 1 { checkpoint = copy terms }
 
-    var rewritten = Polynomial()
-    terms.each_term((monomial, coefficient) => {
-      subject = if round == 0 { monomial.with_pending(not @repeats) } else { monomial }
-      (matched, gap) = @first_match(subject)
-        else return finished.add(Term { coefficient, monomial: subject.with_pending(false) })
-
-      if round == max_rounds { fail StageError.too_many_rounds(@name) }
-      for part in @rules[matched].replacement { rewritten.add(replaced(coefficient, gap, part)) }
-    })
-
-    terms = rewritten
+    terms = @run_round(round, terms, edit finished, edit history)
     round += 1
   }
 
   finished
+}
+
+// Returns the replacements of the terms that match a rule, and adds the others to `finished`.
+fn Stage.run_round(
+  self,
+  round: Size,
+  terms: Polynomial,
+  edit finished: Polynomial,
+  edit history: History,
+) -> Polynomial {
+  source_pool = if round == 0 {
+    Pool { stage: @number - 1 }
+  } else {
+    Pool { stage: @number, round }
+  }
+
+  next_pool = Pool { stage: @number, round: round + 1 }
+
+  var rewritten = Polynomial()
+  terms.each_term((monomial, coefficient) => {
+    recorded_as = history.find(source_pool, monomial)
+    subject = if round == 0 { monomial.with_pending(not @repeats) } else { monomial }
+    if @first_match(subject) is some((at, gap)) {
+      matched = @rules[at]
+      if recorded_as is some(parent) { history.record_replaced(parent, matched.name) }
+      for part in matched.replacement {
+        added = normal.of(replaced(coefficient, gap, part)) else continue
+        rewritten.collect(added)
+        if recorded_as is some(parent) {
+          swap_sign = gap.sign.times(added.swap_sign)
+          history.record(next_pool, added, :derived(parent, matched.name, swap_sign))
+        }
+      }
+    } else if normal.of(Term { coefficient, monomial: subject.with_pending(false) }) is some(kept) {
+      finished.collect(kept)
+      if recorded_as is some(parent) {
+        history.record(Pool { stage: @number }, kept, :derived(parent, none, kept.swap_sign))
+      }
+    }
+  })
+
+  rewritten
 }
 
 // Returns the position of the first rule that matches, and the gap that it leaves.

@@ -4,9 +4,14 @@ import ./program
 import ./samples { expansion, once, text_of }
 
 fn result_of(statements: Text) -> List<Term> {
+  var history = History(false)
+  recorded_result(statements, edit history)
+}
+
+fn recorded_result(statements: Text, edit history: History) -> List<Term> {
   given = program.parse("{samples.prelude}\n{statements}")
-  var terms = given.input.expanded()
-  for next in given.stages { terms = next.apply(terms, 200) }
+  var terms = given.expanded_input(edit history)
+  for next in given.stages { terms = next.apply(terms, 200, edit history) }
   terms.terms()
 }
 
@@ -82,4 +87,33 @@ test "an identity that brings in new sums keeps an expression's value" {
   expect result_of(
     "{identities} expand {input} stage s: dual  stage t: repeat epsilons, determinant"
   ) == expansion(input)
+}
+
+test "the history accounts for every coefficient" (seed: u32) {
+  var rng = random.new(seed), history = History(true), given = List<Term>()
+  for _ in 0..3 {
+    given.push(once(model.random_product(edit rng, "psi chi gamma", 5)))
+  }
+
+  stages = "stage s: flip  stage t: repeat square, clifford"
+  statements = "{identities} expand {text_of(given)} {stages}"
+  found = recorded_result(statements, edit history)
+  expect found == result_of(statements)
+
+  // The last entries add up to the result.
+  last = history.entries.filter(entry => entry.pool == Pool { stage: 2 }).map(entry => entry.term())
+  expect Set.of(last.filter(term => not term.coefficient.is_zero())) == Set.of(found)
+
+  // Every other entry equals what it passed on.
+  var passed_on = List.filled(history.entries.size, List<Term>())
+  for entry in history.entries {
+    for contribution in entry.contributions {
+      :derived(parent, _, _) = contribution.origin else continue
+      passed_on[parent].push(Term { ..entry.term(), coefficient: contribution.amount })
+    }
+  }
+
+  for id, entry in history.entries {
+    if entry.pool != Pool { stage: 2 } { expect model.are_equal([entry.term()], passed_on[id]) }
+  }
 }
