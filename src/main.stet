@@ -2,6 +2,7 @@
 import cli
 import io
 import scan
+import ./explanation
 import ./history { History }
 import ./normal
 import ./notation { Printer }
@@ -11,15 +12,18 @@ import ./stage { StageError }
 
 // Expands a sum of products, applies identities to it in stages, and collects equal terms.
 data Options {
-  file: cli.File?,    // the declarations, expression and rules (default: standard input)
-  max_rounds: Size?,  // give up on a stage that needs more than N rounds of replacements
+  file: cli.File?,      // the declarations, expression and rules (default: standard input)
+  history: List<Text>,  // explain a term, given by its number in the result or written out
+  max_rounds: Size?,    // give up on a stage that needs more than N rounds of replacements
 }
 
-Options is cli.Cli { file as "FILE" }
+Options is cli.Cli { file as "FILE", history as "--history TERM" }
 
 fn run(options: Options, source: Str) {
   given = program.parse(source)
-  var history = History(false)
+  choices = options.history.map(text => explanation.parse_choice(text, given))
+
+  var history = History(not choices.is_empty())
   var current = given.expanded_input(edit history)
   Console.print(report.count_line("input", current.term_count()))
 
@@ -29,7 +33,13 @@ fn run(options: Options, source: Str) {
     Console.print(report.count_line("stage {next.name}", current.term_count()))
   }
 
-  Console.print("\nresult:\n{report.numbered_terms(current.terms(), printer)}")
+  terms = current.terms()
+  Console.print("\nresult:\n{report.numbered_terms(terms, printer)}")
+
+  finished = explanation.Run { source, given, history, terms, printer }
+  for at, choice in choices {
+    Console.print("\nhistory of term {options.history[at]}:\n{finished.explain(choice)}")
+  }
 }
 
 fn complain(exit_code: u8, message: Str) -> u8 {
@@ -46,6 +56,7 @@ fn main() -> u8 {
   run(options, source.trim_prefix("\u{feff}")) catch failure {
     return match failure {
       scan.ParseError(e) => complain(1, "{file_name}:{e.line}:{e.column}: {e.message}")
+      explanation.BadChoice(e) => complain(2, "--history: {e.message}")
       TooDeep(_) => complain(1, "an expression is nested too deeply")
       normal.ExponentTooLarge(_) => complain(1, "an exponent doesn't fit in 64 bits")
       StageError(:loops(name)) =>

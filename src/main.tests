@@ -81,3 +81,81 @@ test "a reader that goes away ends the tool with 141" with scenarios {
     expect process.wait_for_exit(1m) == 141
   })
 }
+
+// What's printed below the heading of the history.
+fn history_of(choice: Str, source: Str) -> Text {
+  output = run_command("--history {choice}", input: source).stdout
+  (output.cut_text("history of term {choice}:\n").1 else panic("no history was printed")).trim_end()
+}
+
+test "a history shows each rule and multiplier that led to a term" with scenarios {
+  source = """
+    commuting m  anticommuting a, b, c
+    rule pair: c a -> 1/2 m
+    rule mass: m -> 3
+    expand 4 a  # a comment
+      b c + b + c
+    stage first: pair
+    stage second: mass
+    """
+  with_tool(() => {
+    expect history_of(each("1", "b"), source).starts_with("  input\n    (1) + 4 a b c\n")
+    expect history_of("1", source).lines() == [
+      "  input",
+      "    (1) + 4 a b c",
+      "          +4 from line 4: 4 a b c",
+      "    (2) + b",
+      "          +1 from line 5: + b",
+      "  stage first",
+      "    (3) + 2 m b",
+      "          +2 from (1) by rule pair, times 1/2",
+      "  stage second",
+      "    (4) + 6 b",
+      "          +6 from (3) by rule mass, times 3",
+      "    (5) + 7 b",
+      "          +1 from (2)",
+      "          +6 from (4)",
+      "  (5) is term 1 of the result.",
+    ]
+    expect history_of("b*m", source).ends_with("(2) is replaced by rule mass in stage second.")
+    expect history_of("a", source) == "  It's neither in the expanded input, nor made by any rule."
+  })
+}
+
+test "a term that canceled has a history too" with scenarios {
+  with_tool(() => {
+    expect history_of("b*a", "anticommuting a, b, c  rule r: c -> a  expand a b + b c  stage s: r")
+        .lines()
+      == [
+        "  input",
+        "    (1) + a b",
+        "          +1 from line 1: a b",
+        "    (2) + b c",
+        "          +1 from line 1: + b c",
+        "  stage s",
+        "    (3) - a b",
+        "          -1 from (2) by rule r, sign flipped by swaps",
+        "    (4) + 0 a b",
+        "          +1 from (1)",
+        "          -1 from (3)",
+        "  (4) cancels.",
+      ]
+
+    midway = "ordered A, B, C, X  rule p: A -> C  rule q: B -> C  expand (A - B) X  stage s: p, q"
+    expect history_of("C*X", midway).ends_with("(3) cancels.")
+  })
+}
+
+test "a term that can't be chosen exits with 2" with scenarios {
+  with_tool(() => {
+    expect run_command("square --history C") == refused(2, "--history: the symbol C isn't declared")
+    expect run_command("square --history A+B")
+      == refused(2, "--history: A+B comes to 2 terms, and not one")
+
+    number = each(0, 5)
+    expect run_command("square --history {number}") == CommandResult {
+      ..refused(2, "--history: the result has no term {number}"),
+      stdout: run_command("square").stdout,
+    }
+  })
+}
