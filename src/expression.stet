@@ -32,11 +32,7 @@ pub fn Expression.expanded(self) -> Polynomial {
       found = operands[0].expanded()
       for operand in operands[1..] { found = found.times(operand.expanded()) }
     }
-    :power(base, exponent) => {
-      multiplier = base.expanded()
-      found = number(Fraction(1)).expanded()
-      for _ in 0..exponent { found = found.times(multiplier) }
-    }
+    :power(base, exponent) => found = base.expanded().raised(exponent)
     :summed(indices, body) => body.expanded().each_term((summand, coefficient) => {
       var monomial = summand
       for (name, range) in indices { monomial = monomial.summed_over(name, range) }

@@ -26,6 +26,8 @@ test expanded_text {
   "m +"                                   => "4: expected a number, a symbol, `sum` or `(`"
 }
 
+expect expanded_text("(-m)^1000000000001 + (theta + psi(1))^1000000000000") == "- m^1000000000001"
+expect expanded_text("(2 A(1) B)^3") == "+ 8 A(1) B A(1) B A(1) B"
 expect expansion("1 000") fails scan.ParseError { column: 3, .. }
 expect expansion("(".repeat(2000)) fails TooDeep {}
 expect expansion("(".repeat(990) + "m" + ")".repeat(990)) == expansion("m")

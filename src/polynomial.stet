@@ -72,6 +72,23 @@ pub fn Polynomial.times(self, other: Polynomial) -> Polynomial {
   product
 }
 
+pub fn Polynomial.raised(self, exponent: Size) -> Polynomial {
+  // Squaring only pays for a single term. Longer halves would have too many pairs to multiply.
+  if @term_count() == 1 and exponent > 1 {
+    even_part = @times(self).raised(exponent / 2)
+    return if exponent % 2 == 0 { even_part } else { even_part.times(self) }
+  }
+
+  var power = Polynomial()
+  power.add(Term { coefficient: Fraction(1), monomial: Monomial {} })
+  for _ in 0..exponent {
+    if power.term_count() == 0 { break }
+    power = power.times(self)
+  }
+
+  power
+}
+
 // The terms in the order that they're printed, which doesn't depend on how they arose.
 pub fn Polynomial.terms(self) -> List<Term> {
   var terms = @coefficients.map((monomial, coefficient) => Term { coefficient, monomial })
