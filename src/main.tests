@@ -159,3 +159,22 @@ test "a term that can't be chosen exits with 2" with scenarios {
     }
   })
 }
+
+const gamma: [u8] = embed "../examples/gamma.ops"
+const fierz: [u8] = embed "../examples/fierz.ops"
+const determinant: [u8] = embed "../examples/determinant.ops"
+
+fn result_lines(source: [u8]) -> List<Text> {
+  write_file("example", source)
+  run_command("example").stdout
+    .lines()
+    .filter_map(line => line.cut_text("] ").1.map(term => "{term}"))
+}
+
+test "the examples give the textbook results" with scenarios {
+  with_tool(() => {
+    expect result_lines(gamma) == ["+ 4 m", "- 2 sum(mu) p(mu) gamma(mu)"]
+    expect result_lines(fierz) == ["+ 1/4 N^-1", "- 1/4 N"]
+    expect result_lines(determinant) == ["+ M(1, 1) M(2, 2)", "- M(1, 2) M(2, 1)"]
+  })
+}

@@ -1,0 +1,48 @@
+#!/bin/sh
+# Runs the built program, $PROGRAM, on long products whose answers are known.
+set -eu
+
+expect_lines() {
+  found=$(grep -c -- "$2" out || true)
+  [ "$found" = "$1" ] || { echo "expected $1 lines with '$2', but got $found"; exit 1; }
+}
+
+# Wick's theorem for seven fermions gives a determinant: 7! terms, half of them negative.
+"$PROGRAM" --history 5040 > out <<'END'
+indices i, j in 1..100
+commuting delta(i, j) kronecker
+ordered a(i), c(i), vacuum
+rule anticommutator: a(i) c(j) -> delta(i, j) - c(j) a(i)
+rule annihilate: a(i) vacuum -> 0
+expand a(i7) a(i6) a(i5) a(i4) a(i3) a(i2) a(i1) c(j1) c(j2) c(j3) c(j4) c(j5) c(j6) c(j7) vacuum
+stage wick: repeat annihilate, anticommutator
+END
+expect_lines 1 '^stage wick: 5040 terms$'
+expect_lines 2520 '] - delta'
+expect_lines 1 '\[1] + delta(i1, j1) delta(i2, j2) .* delta(i7, j7) vacuum$'
+expect_lines 1 'is term 5040 of the result'
+
+# No two words of ordered factors are collected, until a rule lets them commute.
+"$PROGRAM" > out <<'END'
+ordered A, B
+rule commute: B A -> A B
+expand (A + B)^12
+stage sort: repeat commute
+END
+expect_lines 1 '^input: 4096 terms$'
+expect_lines 1 '^stage sort: 13 terms$'
+expect_lines 1 '] + 924 A A A A A A B B B B B B$'
+
+# The middle coefficient is (100 choose 50) / 2^100.
+echo 'commuting x  expand (1/2 + x/2)^100' | "$PROGRAM" > out
+expect_lines 1 '] + 12611418068195524166851562157/158456325028528675187087900672 x^50$'
+
+# A hopping expansion has one term for each order, here with up to 40 summed indices.
+"$PROGRAM" > out <<'END'
+indices x, y in 1..4096
+commuting kappa, H(x, y)
+anticommuting psibar(x), psi(x)
+expand (1 + kappa sum(x, y) psibar(x) H(x, y) psi(y))^20
+END
+expect_lines 1 '^input: 21 terms$'
+expect_lines 1 '] - 184756 kappa^10 sum'
