@@ -16,3 +16,23 @@
    and collecting never changes the value of my expression.
 6. If my identities are true, the result equals the expression that I wrote.
 7. A term's history accounts for the whole of its coefficient.
+
+## Other rules
+- A term that equals its own negative after renaming is dropped, such as `sum(i, j) psi(i) psi(j)`.
+  Identities that depend on a range's size, such as Schouten's, take a rule.
+- Terms are printed with the fewest factors first, not counting scalars. Ties, and the factors that
+  may move, go by the order of declaration.
+- A summed index is printed with the first unused name of its kind that isn't free in the input.
+- A delta between free indices stays, and gives the other factors the lesser one: `delta(i, j) v(j)`
+  is `delta(i, j) v(i)`. Patterns are matched after that. Each kind of index has at most one delta.
+- A range that ends at a scalar starts at 1, and is taken to include any number used as its index.
+- A replacement goes where the match's first ordered factor was, or else its first anticommuting
+  one, or else at the front of the term.
+- A rule is refused if it turns an odd number of anticommuting factors into an even one, or back,
+  with no ordered factor on either side.
+- `N -> 3` also replaces `N^-1`. If the replacement has no inverse, as with `N -> 0` or `N -> 1 + m`,
+  negative powers stay.
+- `1/2N`, `0.5` and `1 000` are refused, and so is nesting more than 1,000 deep. Exponents and index
+  values are written up to 2^56, and a computed exponent has to fit in 64 bits.
+- A history starts from the expanded summands of the input. Partway through a stage that doesn't
+  repeat, it shows new factors apart from those still to be replaced, as in `m m` for `m^2`.
