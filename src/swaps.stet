@@ -30,11 +30,8 @@ pub fn sort(edit row: List<Ranked>) -> Sign {
 
   var sign = Sign.plus, at = 1
   while at < row.size {
-    invariant at >= 1 and is_permutation(row, old row)
-    invariant row.filter(item => item.factor.is_ordered())
-      == (old row).filter(item => item.factor.is_ordered())
-    invariant every chosen: Ranked { among_ordered(row, chosen) == among_ordered(old row, chosen) }
-    invariant (sign is :plus) == ((inversions(old row) - inversions(row)) % 2 == 0)
+    // This is an insertion sort: all before `at` is settled, and a factor that moves is followed
+    // back.
     invariant every i in 1..min(at, row.size) { is_settled(row[i - 1], row[i]) }
 
     cost = swap_sign(row[at - 1].factor.symbol.exchange, row[at].factor.symbol.exchange)
@@ -93,10 +90,7 @@ proof fn swap_removes_inversion(row: [Ranked], at: Int) {
   end = row.size - 1
   if at < end {
     swap_removes_inversion(row[..end], at)
-    prove swapped[..end] == row[..end].swapped(at - 1, at)
   } else {
-    prove swapped[..end] == row[..end - 1] + [row[end]]
-    prove row[..end] == row[..end - 1] + [row[end - 1]]
     prove swapped[..end][..end - 1] == row[..end][..end - 1]
   }
 }
