@@ -28,6 +28,14 @@ test "an expression is expanded, from a file or standard input" with scenarios {
   })
 }
 
+test "an unused sum counts both ends of its range" with scenarios {
+  with_tool(() => {
+    (range, size) = each(("0..3", 4), ("0..0", 1), ("5..7", 3))
+    expect run_command("", input: "indices mu in {range} expand sum(mu) 1")
+      == printed("input: 1 term\n\nresult:\n  [1] + {size}")
+  })
+}
+
 test "a mistake in the input exits with 1, and says where it is" with scenarios {
   with_tool(() => {
     expect run_command("", input: "commuting m\nexpand m n")

@@ -39,14 +39,18 @@ fn value(terms: [Term], choice: Int) -> Value {
   total
 }
 
-fn size_of(range: Range) -> Int {
-  if range.last is :number(last) { last } else { value_of_n }
+// The values are listed, so that the model has no formula for their number.
+fn values_in(range: Range) -> List<Int> {
+  last = if range.last is :number(number) { number } else { value_of_n }
+  var values = List<Int>()
+  for number in range.first..=last { values.push(number) }
+  values
 }
 
 fn assignments(sums: [Range]) -> List<List<Int>> {
   var all: List<List<Int>> = [[]]
   for range in sums {
-    all = all.flat_map(start => List.filled_by(size_of(range), at => start + [at + 1]))
+    all = all.flat_map(start => values_in(range).map(number => start + [number]))
   }
 
   all
@@ -55,10 +59,15 @@ fn assignments(sums: [Range]) -> List<List<Int>> {
 fn index_value(index: Index, choice: Int, summed: [Int]) -> Int {
   match index {
     :number(number) => number
-    :free(name) =>
-      1 + (choice / 3.pow(name.id % 2) + name.id / 2) % size_of(samples.declared.range_of(name))
+    :free(name) => free_value(name, choice)
     :summed(id) => summed[id]
   }
+}
+
+fn free_value(name: IndexName, choice: Int) -> Int {
+  values = values_in(samples.declared.range_of(name))
+  shift = name.id / 2 + (name.suffix else 0) * choice
+  values[(choice / 3.pow(name.id % 2) + shift) % values.size]
 }
 
 fn power(base: Int, exponent: Int) -> Int {
@@ -148,6 +157,6 @@ fn random_index(edit rng: random.Rng, range: Range, edit sums: List<Range>) -> I
   id = rng.below(min(sums.size + 1, 4))
   if id == sums.size { sums.push(range) }
   if sums[id] == range and rng.chance(0.7) { return :summed(id) }
-  if rng.chance(0.3) { return :number(1 + rng.below(2)) }
+  if rng.chance(0.3) { return :number(range.first + rng.below(2)) }
   :free(IndexName { id: range.id + rng.below(2) })
 }

@@ -11,6 +11,10 @@ fn normal_text(text: Text) -> Text { text_of(normal_terms(product(text))) }
 test normal_text {
   "m N m^2 N^-1"                      => "+ m^3"
   "sum(i, j, a) m"                    => "+ 9 N m"
+  "sum(x) m"                          => "+ 3 m"
+  "sum(s) m"                          => "+ 2 m"
+  "sum(x, y, s) same(x, y)"           => "+ 6"
+  "sum(x) same(x, 0) H(x, y)"         => "+ H(0, y)"
   "sum(j) delta(i, j) A(j) v(j)"      => "+ v(i) A(i)"
   "sum(i, j) delta(i, j) M(i, j)"     => "+ sum(i) M(i, i)"
   "sum(i, j) delta(i, j) delta(j, i)" => "+ 3"
@@ -30,7 +34,7 @@ test "an exponent doesn't wrap around" {
 
 test "the normal form has the term's value, and is its own normal form" (seed: u32) {
   var rng = random.new(seed)
-  for names in [samples.all_names, "delta unit U psi A", "delta eps"] {
+  for names in [samples.all_names, "delta unit U psi A", "delta eps", samples.lattice_names] {
     given = model.random_product(edit rng, names, 6)
     found = normal_terms(given)
     expect model.are_equal([once(given)], found)

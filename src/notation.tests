@@ -14,6 +14,8 @@ test reprinted {
   "v(a)"                        => "3: expected an index of the same kind as i"
   "v(0)"                        => "3: 0 is outside the range of i"
   "v(4)"                        => "3: 4 is outside the range of i"
+  "H(0, 2) phi(0, 2)"           => "+ H(0, 2) phi(0, 2)"
+  "phi(0, 1)"                   => "8: 1 is outside the range of s"
   "B^-1"                        => "1: only a scalar can have a negative exponent"
 }
 

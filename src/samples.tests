@@ -15,9 +15,16 @@ pub const prelude = """
   commuting S(i, j) symmetric, F(i, j) antisymmetric, M(i, j), v(i), U(i, a)
   anticommuting psi(i), chi(i), theta, eta(a, b) symmetric
   ordered A(i), B, G(i, j) antisymmetric, gamma(i)
+  indices x, y in 0..2
+  indices s, t in 2..3
+  commuting same(x, y) kronecker, H(x, y)
+  anticommuting phi(x, s)
   """
 
 pub const all_names = "delta unit eps S F M v U psi chi theta eta A B G"
+
+// These symbols' indices have ranges that don't start at 1.
+pub const lattice_names = "same H phi"
 
 pub const declared = read_prelude()
 

@@ -26,6 +26,7 @@ test applied {
   "psi(i) chi(j) -> M(i, j)", "psi(1) psi(2) chi(3)"  => "- M(1, 3) psi(2)"
   "psi(i) -> chi(i)", "psi(2) chi(1)"                 => "- chi(1) chi(2)"
   "A(i) A(i) -> 1", "sum(i) A(i) A(i)"                => "+ 3"
+  "H(x, x) -> 1", "sum(x, y) H(x, x) H(y, y)"         => "+ 9"
   "sum(i) A(i) A(i) -> m", "sum(i, j) A(i) A(i) v(j)" => "+ m sum(i) v(i)"
   "A(i) -> sum(j) M(i, j) A(j)", "A(j)"               => "+ sum(i) M(j, i) A(i)"
   "A(i) -> sum(j) M(i, j) A(j)", "sum(j) A(j) A(j)"   => "+ sum(i, j, k) M(i, j) M(i, k) A(j) A(k)"
