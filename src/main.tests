@@ -154,6 +154,13 @@ test "a term that canceled has a history too" with scenarios {
   })
 }
 
+test "a term that's replaced partway through a stage names that stage" with scenarios {
+  with_tool(() => {
+    chain = "ordered A, B, C  rule p: A -> B  rule q: B -> C  expand A  stage s: repeat p, q"
+    expect history_of("B", "{chain}  stage t: p").ends_with("(2) is replaced by rule q in stage s.")
+  })
+}
+
 test "a term that can't be chosen exits with 2" with scenarios {
   with_tool(() => {
     expect run_command("square --history C") == refused(2, "--history: the symbol C isn't declared")
