@@ -1,6 +1,7 @@
 import random
 import ./model
 import ./samples { expansion, text_of }
+import ./written
 
 fn expanded_text(text: Text) -> Text {
   text_of(expansion(text)) catch scan.ParseError(e) { "{e.column}: {e.message}" }
@@ -51,4 +52,14 @@ test "how a product is bracketed makes no difference" (seed: u32) {
 
   expect expansion("({parts[0]} {parts[1]}) {parts[2]}")
     == expansion("{parts[0]} ({parts[1]} {parts[2]})")
+}
+
+test "an expansion has the value of the expression as it's written" (seed: u32) {
+  var rng = random.new(seed)
+  for names in [
+    "m N v A psi", "psi chi F delta", "N unit U eta B", "m same H phi", "gamma eps S G",
+  ] {
+    given = written.random_expression(edit rng, names, 6)
+    expect written.has_value(given, expansion(given.text()))
+  }
 }

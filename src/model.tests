@@ -3,7 +3,8 @@
 // letters.
 import random
 import splitmix
-import ./factor { Exchange, Factor, Index, IndexName }
+import ./declarations { DeclaredSymbol }
+import ./factor { Exchange, Factor, Index, IndexName, Symbol }
 import ./monomial { Monomial, Range, Term }
 import ./samples
 
@@ -14,12 +15,14 @@ const value_of_m = 12_345
 pub data Letter { name: Text, values: List<Int>, exchange: Exchange }
 pub type Value = Map<List<Letter>, Int>
 
-// Compares two sums for several choices of the free indices.
+// Each of these gives the free indices other values.
+pub const choices = [0, 1, 3, 4, 5]
+
 pub fn are_equal(left: [Term], right: [Term]) -> Bool {
-  [0, 1, 3, 4, 5].all(choice => value(left, choice) == value(right, choice))
+  choices.all(choice => value(left, choice) == value(right, choice))
 }
 
-fn value(terms: [Term], choice: Int) -> Value {
+pub fn value(terms: [Term], choice: Int) -> Value {
   var total: Value = Map()
   for term in terms {
     weight = scalar_part(term)
@@ -27,7 +30,7 @@ fn value(terms: [Term], choice: Int) -> Value {
       var amount = weight, word = List<Letter>()
       for factor in term.monomial.factors {
         values = factor.indices.map(index => index_value(index, choice, summed))
-        amount = (amount * append(edit word, factor, values)).floor_mod(prime)
+        amount = (amount * append(edit word, factor.symbol, values)).floor_mod(prime)
       }
 
       amount *= simplify(edit word)
@@ -39,8 +42,45 @@ fn value(terms: [Term], choice: Int) -> Value {
   total
 }
 
+pub fn constant(number: Int) -> Value {
+  if number == 0 { Map() } else { Map.of_pairs([(List<Letter>(), number.floor_mod(prime))]) }
+}
+
+// One symbol, whose indices have these values.
+pub fn symbol_value(entry: DeclaredSymbol, values: List<Int>) -> Value {
+  if entry.is_scalar() { return constant(scalar_value(entry.symbol)) }
+
+  var word = List<Letter>()
+  amount = append(edit word, entry.symbol, values)
+  times(constant(amount), Map.of_pairs([(word, 1)]))
+}
+
+pub fn plus(take total: Value, addend: Value) -> Value {
+  for word, amount in addend { total[word] = ((total.get(word) else 0) + amount) % prime }
+  total.retain((_, amount) => amount != 0)
+  total
+}
+
+pub fn times(left: Value, right: Value) -> Value {
+  var total: Value = Map()
+  for left_word, left_amount in left {
+    for right_word, right_amount in right {
+      var word = copy left_word + right_word
+      amount = simplify(edit word) * left_amount * right_amount
+      total[word] = ((total.get(word) else 0) + amount).floor_mod(prime)
+    }
+  }
+
+  total.retain((_, amount) => amount != 0)
+  total
+}
+
+pub fn reciprocal(number: Value) -> Value {
+  constant(power(number.get(List<Letter>()) else panic("the test divides by zero"), -1))
+}
+
 // The values are listed, so that the model has no formula for their number.
-fn values_in(range: Range) -> List<Int> {
+pub fn values_in(range: Range) -> List<Int> {
   last = if range.last is :number(number) { number } else { value_of_n }
   var values = List<Int>()
   for number in range.first..=last { values.push(number) }
@@ -64,7 +104,7 @@ fn index_value(index: Index, choice: Int, summed: [Int]) -> Int {
   }
 }
 
-fn free_value(name: IndexName, choice: Int) -> Int {
+pub fn free_value(name: IndexName, choice: Int) -> Int {
   values = values_in(samples.declared.range_of(name))
   shift = name.id / 2 + (name.suffix else 0) * choice
   values[(choice / 3.pow(name.id % 2) + shift) % values.size]
@@ -80,21 +120,26 @@ fn power(base: Int, exponent: Int) -> Int {
 fn scalar_part(term: Term) -> Int {
   var product = 1
   for at, digits in "{term.coefficient}".split('/').list() {
-    number = (digits.to_int() else panic("too large for the model")).floor_mod(prime)
+    var number = 0
+    for digit in digits.trim_prefix("-").bytes { number = (number * 10 + (digit - '0')) % prime }
+    if digits.starts_with("-") { number = prime - number }
     product = product * power(number, if at == 0 { 1 } else { -1 }) % prime
   }
 
   for raised in term.monomial.powers {
-    base = if raised.symbol.id == 0 { value_of_n } else { value_of_m }
-    product = product * power(base, raised.exponent) % prime
+    product = product * power(scalar_value(raised.symbol), raised.exponent) % prime
   }
 
   product
 }
 
+fn scalar_value(symbol: Symbol) -> Int {
+  if symbol.id == 0 { value_of_n } else { value_of_m }
+}
+
 // Adds the factor to the word unless it commutes, and returns the number that it contributes.
-fn append(edit word: List<Letter>, factor: Factor, take values: List<Int>) -> Int {
-  symmetry = factor.symbol.symmetry
+fn append(edit word: List<Letter>, symbol: Symbol, take values: List<Int>) -> Int {
+  symmetry = symbol.symmetry
   if symmetry is :kronecker { return Int(values[0] == values[1]) }
 
   var sign = 1
@@ -106,15 +151,15 @@ fn append(edit word: List<Letter>, factor: Factor, take values: List<Int>) -> In
 
   if symmetry is not :unsymmetric { values.sort() }
 
-  name = samples.declared.symbols[factor.symbol.id].name
+  name = samples.declared.symbols[symbol.id].name
   if name == "eps" { return sign }
-  if factor.symbol.exchange is :commuting {
-    var hash = splitmix.mix(u64(factor.symbol.id))
+  if symbol.exchange is :commuting {
+    var hash = splitmix.mix(u64(symbol.id))
     for each_value in values { hash = splitmix.mix(hash +% u64(each_value)) }
     return sign * Int(hash % prime)
   }
 
-  word.push(Letter { name, values, exchange: factor.symbol.exchange })
+  word.push(Letter { name, values, exchange: symbol.exchange })
   sign
 }
 
@@ -141,10 +186,10 @@ fn simplify(edit word: List<Letter>) -> Int {
 
 // A product of the named symbols, under at most four sums.
 pub fn random_product(edit rng: random.Rng, names: Text, max_factors: Int) -> Monomial {
-  choices = samples.declared.symbols.filter(entry => names.words().has(entry.name))
+  entries = samples.declared.symbols.filter(entry => names.words().has(entry.name))
   var sums = List<Range>(), factors = List<Factor>()
   for _ in 0..=rng.below(max_factors) {
-    entry = rng.choice(choices) else panic("no such symbols")
+    entry = rng.choice(entries) else panic("no such symbols")
     var indices = List<Index>()
     for range in entry.slots { indices.push(random_index(edit rng, range, edit sums)) }
     factors.push(Factor { symbol: entry.symbol, indices })

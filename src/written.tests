@@ -1,0 +1,173 @@
+// What a written expression means. It's worked out in the model's numbers straight from its tree,
+// without the program's parser or any expanding. A sum just gives its name each value in turn.
+import random
+import ./declarations { DeclaredSymbol }
+import ./factor { IndexName }
+import ./model { Value }
+import ./monomial { Range, Term }
+import ./samples
+
+pub type Slot = number(Int) | named(IndexName)
+
+pub type Written =
+  | number(Int)
+  | symbol(DeclaredSymbol, List<Slot>)
+  | negated(Written)
+  | plus(Written, Written)
+  | minus(Written, Written)
+  | times(Written, Written)
+  | over(Written, Written)
+  | power(Written, Int)
+  | sum(List<IndexName>, Written)
+
+// `bound` has the indices of the enclosing sums, and `choice` gives the others their values.
+data Scope { choice: Int, bound: Map<IndexName, Int> = Map() }
+
+pub fn has_value(given: Written, terms: [Term]) -> Bool {
+  model.choices.all(choice => given.value(Scope { choice }) == model.value(terms, choice))
+}
+
+fn Written.value(self, scope: Scope) -> Value {
+  match self {
+    :number(number) => model.constant(number)
+    :symbol(entry, slots) => model.symbol_value(entry, slots.map(slot => slot.value(scope)))
+    :negated(operand) => model.times(model.constant(-1), operand.value(scope))
+    :plus(left, right) => model.plus(left.value(scope), right.value(scope))
+    :minus(left, right) => model.plus(left.value(scope), Written.negated(right).value(scope))
+    :times(left, right) => model.times(left.value(scope), right.value(scope))
+    :over(left, right) => model.times(left.value(scope), model.reciprocal(right.value(scope)))
+    :power(base, exponent) => {
+      factor = base.value(scope)
+      var product = model.constant(1)
+      for _ in 0..exponent.abs() { product = model.times(product, factor) }
+      if exponent < 0 { model.reciprocal(product) } else { product }
+    }
+    :sum(names, body) => {
+      name = names.first() else return body.value(scope)
+      var total = model.constant(0), inner = scope
+      for number in model.values_in(samples.declared.range_of(name)) {
+        inner.bound[name] = number
+        total = model.plus(total, Written.sum(copy names[1..], body).value(inner))
+      }
+
+      total
+    }
+  }
+}
+
+fn Slot.value(self, scope: Scope) -> Int {
+  match self {
+    :number(number) => number
+    :named(name) => scope.bound.get(name) else model.free_value(name, scope.choice)
+  }
+}
+
+// The text has only the parentheses that it needs, so reading it tests the operators' precedence.
+pub fn Written.text(self) -> Text {
+  match self {
+    :negated(operand) => "-{operand.product_text()}"
+    :plus(left, right) => "{left.text()} + {right.product_text()}"
+    :minus(left, right) => "{left.text()} - {right.product_text()}"
+    else => @product_text()
+  }
+}
+
+// A sum covers the rest of its product, so it needs parentheses unless it's last.
+fn Written.product_text(self, is_last: Bool = true) -> Text {
+  match self {
+    :sum(names, body) if is_last =>
+      "sum({names.map(name => samples.declared.index_text(name)).join(", ")}) {body.product_text()}"
+    :times(left, right) => {
+      rest = right.product_text(is_last)
+      "{left.product_text(false)} {if rest[0].is_digit() { "* " } else { "" }}{rest}"
+    }
+    :over(left, right) => "{left.product_text(false)} / {right.power_text()}"
+    else => @power_text()
+  }
+}
+
+fn Written.power_text(self) -> Text {
+  if self is :power(base, exponent) { "{base.atom_text()}^{exponent}" } else { @atom_text() }
+}
+
+fn Written.atom_text(self) -> Text {
+  match self {
+    :number(number) => "{number}"
+    :symbol(entry, slots) if slots.is_empty() => entry.name
+    :symbol(entry, slots) => "{entry.name}({slots.map(slot => slot.text()).join(", ")})"
+    else => "({@text()})"
+  }
+}
+
+fn Slot.text(self) -> Text {
+  match self {
+    :number(number) => "{number}"
+    :named(name) => samples.declared.index_text(name)
+  }
+}
+
+// An expression in the named symbols, which multiplies at most `size` factors and sums together.
+// Each kind of index has just two names, so sums often reuse a name that's free or summed outside.
+pub fn random_expression(edit rng: random.Rng, names: Text, size: Int) -> Written {
+  entries = samples.declared.symbols.filter(entry => names.words().has(entry.name))
+  if size <= 1 {
+    if rng.chance(0.1) { return :number(rng.below(4)) }
+    entry = rng.choice(entries) else panic("no such symbols")
+    return :symbol(entry, entry.slots.map(range => random_slot(edit rng, range)))
+  }
+
+  part = rng.between(1, size - 1)
+  ranges = entries.flat_map(entry => entry.slots)
+  match rng.below(12) {
+    0 => :negated(random_expression(edit rng, names, size))
+    1 => :plus(
+      random_expression(edit rng, names, size - 1),
+      random_expression(edit rng, names, part),
+    )
+    2 => :minus(
+      random_expression(edit rng, names, part),
+      random_expression(edit rng, names, size - 1),
+    )
+    3 => :over(random_expression(edit rng, names, size - 1), random_divisor(edit rng))
+    4 => {
+      exponent = rng.below(min(size, 3) + 1)
+      :power(random_expression(edit rng, names, size / max(exponent, 1)), exponent)
+    }
+    5..=8 if not ranges.is_empty() => {
+      var summed = List<IndexName>()
+      for _ in 0..min(part, 2) {
+        summed.push_unique(random_name(edit rng, ranges[rng.below(ranges.size)]))
+      }
+
+      :sum(summed, random_expression(edit rng, names, size - summed.size))
+    }
+    else => :times(
+      random_expression(edit rng, names, part),
+      random_expression(edit rng, names, size - part),
+    )
+  }
+}
+
+// Something that expands to one nonzero product of numbers and scalars.
+fn random_divisor(edit rng: random.Rng) -> Written {
+  match rng.below(9) {
+    0 => :negated(random_divisor(edit rng))
+    1 => :times(random_divisor(edit rng), random_divisor(edit rng))
+    2 => :power(random_divisor(edit rng), rng.between(-2, 2))
+    3 => :sum([IndexName { id: rng.below(samples.declared.indices.size) }], :number(1))
+    4..=6 => :symbol(samples.declared.symbols[rng.below(2)], [])
+    else => :number(rng.between(1, 6))
+  }
+}
+
+fn random_name(edit rng: random.Rng, range: Range) -> IndexName {
+  IndexName { id: range.id + rng.below(2) }
+}
+
+fn random_slot(edit rng: random.Rng, range: Range) -> Slot {
+  if rng.chance(0.15) {
+    :number(range.first + rng.below(2))
+  } else {
+    :named(random_name(edit rng, range))
+  }
+}
