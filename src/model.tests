@@ -186,7 +186,7 @@ fn simplify(edit word: List<Letter>) -> Int {
 
 // A product of the named symbols, under at most four sums.
 pub fn random_product(edit rng: random.Rng, names: Text, max_factors: Int) -> Monomial {
-  entries = samples.declared.symbols.filter(entry => names.words().has(entry.name))
+  entries = samples.symbols_named(names)
   var sums = List<Range>(), factors = List<Factor>()
   for _ in 0..=rng.below(max_factors) {
     entry = rng.choice(entries) else panic("no such symbols")

@@ -1,5 +1,5 @@
 // The symbols that the tests share.
-import ./declarations { Declarations }
+import ./declarations { Declarations, DeclaredSymbol }
 import ./expression
 import ./fraction { Fraction }
 import ./monomial { Monomial, Term }
@@ -32,6 +32,10 @@ fn read_prelude() -> Declarations {
   var input = tokens.scanner(prelude), found = Declarations()
   while (found.read_declaration(edit input) catch _ { panic("the prelude has a mistake") }) {}
   found
+}
+
+pub fn symbols_named(names: Text) -> List<DeclaredSymbol> {
+  declared.symbols.filter(entry => names.words().has(entry.name))
 }
 
 // The product exactly as it's written.

@@ -2,6 +2,7 @@ import random
 import ./model
 import ./program
 import ./samples { expansion, once, text_of }
+import ./written { Written }
 
 fn result_of(statements: Text) -> List<Term> {
   var history = History(false)
@@ -88,6 +89,24 @@ test "an identity that brings in new sums keeps an expression's value" {
   expect result_of(
     "{identities} expand {input} stage s: dual  stage t: repeat epsilons, determinant"
   ) == expansion(input)
+}
+
+// The definitions use the same names for their indices as the input does, and use each other.
+test "random replacements give the value of the input with their definitions put in" (seed: u32) {
+  var rng = random.new(seed), definitions: written.Definitions = Map(), rules = ""
+  for (name, parts) in [("A", "A v psi delta"), ("v", "v M F delta"), ("psi", "v M delta")] {
+    var body = written.random_expression(edit rng, parts, 2)
+    if name == "psi" {
+      body = :times(body, written.random_symbol(edit rng, "psi chi"))
+    }
+
+    definitions[name] = :sum([written.j], body)
+    rules += " rule {name}: {name}(i) -> {definitions[name].text()}"
+  }
+
+  given = written.random_expression(edit rng, "A v psi chi", 4)
+  found = result_of("{rules} expand {given.text()} stage s: A, v, psi")
+  expect written.has_value(given, found, definitions)
 }
 
 test "the history accounts for every coefficient" (seed: u32) {

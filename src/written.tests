@@ -21,16 +21,28 @@ pub type Written =
   | sum(List<IndexName>, Written)
 
 // `bound` has the indices of the enclosing sums, and `choice` gives the others their values.
-data Scope { choice: Int, bound: Map<IndexName, Int> = Map() }
+data Scope { choice: Int, bound: Map<IndexName, Int> = Map(), definitions: Definitions = Map() }
 
-pub fn has_value(given: Written, terms: [Term]) -> Bool {
-  model.choices.all(choice => given.value(Scope { choice }) == model.value(terms, choice))
+// What some symbols stand for, by name. Each takes one index, which its definition calls i.
+pub type Definitions = Map<Text, Written>
+
+pub const i = IndexName { id: 0 }
+pub const j = IndexName { id: 1 }
+
+pub fn has_value(given: Written, terms: [Term], definitions: Definitions = Map()) -> Bool {
+  model.choices.all(
+    choice => given.value(Scope { choice, definitions }) == model.value(terms, choice)
+  )
 }
 
 fn Written.value(self, scope: Scope) -> Value {
   match self {
     :number(number) => model.constant(number)
-    :symbol(entry, slots) => model.symbol_value(entry, slots.map(slot => slot.value(scope)))
+    :symbol(entry, slots) => {
+      values = slots.map(slot => slot.value(scope))
+      definition = scope.definitions.get(entry.name) else return model.symbol_value(entry, values)
+      definition.value(Scope { choice: scope.choice, bound: Map.of_pairs([(i, values[0])]) })
+    }
     :negated(operand) => model.times(model.constant(-1), operand.value(scope))
     :plus(left, right) => model.plus(left.value(scope), right.value(scope))
     :minus(left, right) => model.plus(left.value(scope), Written.negated(right).value(scope))
@@ -109,15 +121,12 @@ fn Slot.text(self) -> Text {
 // An expression in the named symbols, which multiplies at most `size` factors and sums together.
 // Each kind of index has just two names, so sums often reuse a name that's free or summed outside.
 pub fn random_expression(edit rng: random.Rng, names: Text, size: Int) -> Written {
-  entries = samples.declared.symbols.filter(entry => names.words().has(entry.name))
   if size <= 1 {
-    if rng.chance(0.1) { return :number(rng.below(4)) }
-    entry = rng.choice(entries) else panic("no such symbols")
-    return :symbol(entry, entry.slots.map(range => random_slot(edit rng, range)))
+    return if rng.chance(0.1) { :number(rng.below(4)) } else { random_symbol(edit rng, names) }
   }
 
   part = rng.between(1, size - 1)
-  ranges = entries.flat_map(entry => entry.slots)
+  ranges = samples.symbols_named(names).flat_map(entry => entry.slots)
   match rng.below(12) {
     0 => :negated(random_expression(edit rng, names, size))
     1 => :plus(
@@ -146,6 +155,11 @@ pub fn random_expression(edit rng: random.Rng, names: Text, size: Int) -> Writte
       random_expression(edit rng, names, size - part),
     )
   }
+}
+
+pub fn random_symbol(edit rng: random.Rng, names: Text) -> Written {
+  entry = rng.choice(samples.symbols_named(names)) else panic("no such symbols")
+  :symbol(entry, entry.slots.map(range => random_slot(edit rng, range)))
 }
 
 // Something that expands to one nonzero product of numbers and scalars.
