@@ -54,6 +54,21 @@ pub fn Monomial.with_inserted(self, at: Size, guest: Monomial, bindings: Binding
     }
   }
 
+  // The guest's free indices become the ones that they're bound to, and its numbers stay.
+  claim every i, factor in guest.factors {
+    every slot, index in factor.indices {
+      placed = result.factors[at + i].indices[slot]
+      match index {
+        :number(_) => placed == index
+        :free(name) => placed == if bindings.has(name) { bindings[name] } else { index }
+        :summed(_) => true
+      }
+    }
+  }
+
+  // The scalars of both are kept, with their exponents.
+  claim result.powers == @powers + guest.powers
+
   inserted = guest.factors.map(factor => factor.renamed(index => match index {
     :number(_) => index
     :free(name) => bindings.get(name) else index
@@ -68,10 +83,29 @@ pub fn Monomial.with_inserted(self, at: Size, guest: Monomial, bindings: Binding
 }
 
 pub fn Monomial.times(self, right: Monomial) -> Monomial {
+  // The right side comes last, and only its summed indices change, to follow the left side's.
+  claim result.powers == @powers + right.powers and result.sums == @sums + right.sums
+  claim result.factors[..@factors.size] == @factors
+  claim is_renamed(right.factors, result.factors[@factors.size..], (index, placed) => {
+    if index is :summed(id) {
+      placed is :summed(new_id) and new_id == @sums.size + id
+    } else {
+      placed == index
+    }
+  })
+
   @with_inserted(@factors.size, right, Map())
 }
 
 pub fn Monomial.summed_over(self, name: IndexName, range: Range) -> Monomial {
+  // The new sum catches every use of the name, and nothing else.
+  claim result.powers == @powers and result.sums == @sums + [range]
+  claim is_renamed(@factors, result.factors, (index, placed) => {
+    if index == :free(name) { placed == :summed(@sums.size) } else { placed == index }
+  })
+
+  claim keeps_indices_apart(@factors, result.factors)
+
   Monomial {
     powers: copy @powers,
     sums: copy @sums + [range],
@@ -81,8 +115,17 @@ pub fn Monomial.summed_over(self, name: IndexName, range: Range) -> Monomial {
 
 // Keeps just the listed sums, renumbered in that order. No factor may use any other.
 pub fn Monomial.with_sums(self, kept: [Size]) -> Monomial {
+  claim is_renumbered(self, kept, result)
+  claim keeps_indices_apart(@factors, result.factors)
+
   var new_ids = List<Size?>.filled(@sums.size, none)
-  for new_id, id in kept { new_ids[id] = new_id }
+  for new_id, id in kept {
+    invariant every old_id, found in new_ids {
+      if found is some(at) { at < new_id and kept[at] == old_id }
+    }
+
+    new_ids[id] = new_id
+  }
 
   factors = @factors.map(factor => factor.renamed(index => {
     :summed(id) = index else return index
@@ -93,7 +136,14 @@ pub fn Monomial.with_sums(self, kept: [Size]) -> Monomial {
 }
 
 pub fn Monomial.without_sums(self, dropped: [Size]) -> Monomial {
-  @with_sums(List<Size>.filled_by(@sums.size, id => id).filter(id => not dropped.has(id)))
+  claim is_renumbered(self, sums_left(@sums.size, dropped), result)
+  claim keeps_indices_apart(@factors, result.factors)
+
+  ids = List<Size>.filled_by(@sums.size, id => id)
+  prove ids == range_list(0, @sums.size)
+  kept = ids.filter(id => not dropped.has(id))
+  prove kept == sums_left(@sums.size, dropped)
+  @with_sums(kept)
 }
 
 // Marks or unmarks every factor and power.
@@ -113,4 +163,44 @@ pub fn Monomial.free_names(self) -> List<IndexName> {
   @factors.flat_map(factor => {
     factor.indices.filter_map(index => if index is :free(name) { some(name) } else { none })
   })
+}
+
+// Says that the factors are the same, in the same order, except that each index of `before` has
+// become one that `becomes` allows.
+pub spec fn is_renamed(
+  before: [Factor],
+  after: [Factor],
+  becomes: fn(Index, Index) -> Bool,
+) -> Bool {
+  after.size == before.size and every i, factor in before {
+    after[i].symbol == factor.symbol
+      and after[i].indices.size == factor.indices.size
+      and every slot, index in factor.indices { becomes(index, after[i].indices[slot]) }
+  }
+}
+
+// Says that two slots have the same index afterward if, and only if, they did before.
+pub spec fn keeps_indices_apart(before: [Factor], after: [Factor]) -> Bool {
+  is_renamed(before, after, (index, placed) => {
+    is_renamed(before, after, (other, other_placed) => (index == other) == (placed == other_placed))
+  })
+}
+
+// Says that `after` has just the sums in `kept`, in that order, and that each index has followed
+// its sum.
+pub spec fn is_renumbered(before: Monomial, kept: [Size], after: Monomial) -> Bool {
+  after.powers == before.powers
+    and after.sums.size == kept.size
+    and (every new_id, id in kept { before.sums.get(id) == after.sums[new_id] })
+    and is_renamed(before.factors, after.factors, (index, placed) => {
+      if index is :summed(id) {
+        placed is :summed(new_id) and kept.get(new_id) == id
+      } else {
+        placed == index
+      }
+    })
+}
+
+pub spec fn sums_left(count: Size, dropped: [Size]) -> [Size] {
+  range_list(0, count).filter(id => not dropped.has(id))
 }
