@@ -38,6 +38,9 @@ pub fn Index.key(self) -> IndexKey {
   }
 }
 
+// Different indices never tie, so a list of them has only one sorted order.
+pub proof fn keys_differ(a: Index, b: Index) { claim (a.key() == b.key()) == (a == b) }
+
 pub data Factor { symbol: Symbol, indices: List<Index> = [] }
 
 pub fn Factor.commutes(self) -> Bool { @symbol.exchange is :commuting }

@@ -5,6 +5,8 @@ import system
 pub type Sign = plus | minus
 
 pub fn Sign.times(self, other: Sign) -> Sign {
+  claim (result is :minus) == ((self is :minus) != (other is :minus))
+
   if self == other { :plus } else { :minus }
 }
 

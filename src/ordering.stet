@@ -1,5 +1,5 @@
 // Puts a product's factors, and the indices of its symmetric ones, into their standard order.
-import ./factor { Factor, IndexKey, SymbolKey, zones }
+import ./factor { Factor, Index, IndexKey, SymbolKey, zones }
 import ./fraction { Sign }
 import ./monomial { Monomial }
 import ./swaps { Ranked }
@@ -8,13 +8,33 @@ pub data Signed { sign: Sign, monomial: Monomial }
 
 // Sorts a product without renaming its summed indices. Returns none if that shows it to be zero.
 pub fn sorted(take monomial: Monomial) -> Signed? {
+  claim if result is some(found) {
+    is_sorting(monomial, found.monomial, found.sign)
+  } else {
+    is_plainly_zero(monomial)
+  }
+
+  spec given = monomial.factors
   var sign = Sign.plus, factors = take monomial.factors
-  for edit factor in factors { sign = sign.times(try sort_indices(edit factor)) }
+  for at, edit factor in factors {
+    invariant factors.size == given.size and factors[at..] == given[at..]
+    invariant every i in 0..at { has_indices_sorted(given[i], factors[i]) }
+    invariant sign == index_sign(given[..at])
+
+    sign = sign.times(try sort_indices(edit factor))
+  }
+
+  spec tidied = factors
+  prove have_indices_sorted(given, tidied)
+  prove sign == index_sign(given)
 
   factor_ranks = rank_factors(factors)
   var row = List<Ranked>()
   for at, factor in take factors { row.push(Ranked { rank: factor_ranks[at], factor }) }
+  prove swaps.factors_of(row) == tidied
   sign = sign.times(swaps.sort(edit row))
+  prove swaps.is_reordering(tidied, swaps.factors_of(row), sign.times(index_sign(given)))
+  prove is_rearranged(given, swaps.factors_of(row), sign)
 
   // An anticommuting factor's square is zero.
   for at in 1..row.size {
@@ -30,12 +50,26 @@ pub fn sorted(take monomial: Monomial) -> Signed? {
 
 // Returns the sign that the sorting costs, or none if the factor is zero.
 fn sort_indices(edit factor: Factor) -> Sign? {
+  claim (result is none) == has_repeated_index(old factor)
+  claim if result is some(sign) {
+    has_indices_sorted(old factor, factor) and (sign is :plus) == (index_flips(old factor) % 2 == 0)
+  }
+
   if factor.symbol.symmetry is :unsymmetric { return :plus }
 
   var sign = Sign.plus
   if factor.symbol.symmetry is :antisymmetric {
     for slot, later in factor.indices {
-      for earlier in factor.indices[..slot] {
+      invariant (sign is :plus) == (index_inversions(factor.indices[..slot]) % 2 == 0)
+      invariant factor.indices[..slot].all_distinct(index => index)
+
+      for at, earlier in factor.indices[..slot] {
+        invariant (sign is :plus)
+          == ((
+            index_inversions(factor.indices[..slot]) + count_greater(factor.indices[..at], later)
+          ) % 2 == 0)
+        invariant every i in 0..at { factor.indices[i] != later }
+
         if earlier == later { return none }
         if earlier.key() > later.key() { sign = sign.times(:minus) }
       }
@@ -71,4 +105,71 @@ pub fn ranks<K: Ordered>(keys: [K]) -> List<Size> {
   }
 
   found
+}
+
+// Says that `before` is `sign` times `after`, and that only the order of things has changed.
+pub spec fn is_sorting(before: Monomial, after: Monomial, sign: Sign) -> Bool {
+  after.powers == before.powers
+    and after.sums == before.sums
+    and is_rearranged(before.factors, after.factors, sign)
+}
+
+// The indices are sorted, and then the factors are swapped. `sign` has the cost of each just once.
+spec fn is_rearranged(before: [Factor], after: [Factor], sign: Sign) -> Bool {
+  any tidied: List<Factor> {
+    have_indices_sorted(before, tidied)
+      and swaps.is_reordering(tidied, after, sign.times(index_sign(before)))
+  }
+}
+
+// Says that an antisymmetric factor has an index twice, or that two equal anticommuting factors
+// can be brought together.
+pub spec fn is_plainly_zero(monomial: Monomial) -> Bool {
+  (any factor in monomial.factors { has_repeated_index(factor) }) or any after: List<Factor> {
+    has_square(after) and any sign: Sign { is_rearranged(monomial.factors, after, sign) }
+  }
+}
+
+spec fn has_square(factors: [Factor]) -> Bool {
+  any at in 1..factors.size {
+    factors[at].symbol.exchange is :anticommuting and factors[at] == factors[at - 1]
+  }
+}
+
+spec fn has_repeated_index(factor: Factor) -> Bool {
+  factor.symbol.symmetry is :antisymmetric and not factor.indices.all_distinct(index => index)
+}
+
+spec fn have_indices_sorted(before: [Factor], after: [Factor]) -> Bool {
+  after.size == before.size and every i, factor in before { has_indices_sorted(factor, after[i]) }
+}
+
+// A factor that has no symmetry stays as it is.
+spec fn has_indices_sorted(before: Factor, after: Factor) -> Bool {
+  if before.symbol.symmetry is :unsymmetric { return after == before }
+  after.symbol == before.symbol
+    and is_permutation(after.indices, before.indices)
+    and every i in 1..after.indices.size { after.indices[i - 1].key() <= after.indices[i].key() }
+}
+
+// The product of the signs of the permutations that sort the antisymmetric factors' indices.
+spec fn index_sign(factors: [Factor]) -> Sign {
+  if factors.sum(factor => index_flips(factor)) % 2 == 0 { :plus } else { :minus }
+}
+
+spec fn index_flips(factor: Factor) -> Int {
+  if factor.symbol.symmetry is :antisymmetric { index_inversions(factor.indices) } else { 0 }
+}
+
+// The number of pairs of indices that are out of order, neighbors or not.
+spec fn index_inversions(indices: [Index]) -> Int {
+  claim result >= 0
+
+  last = indices.last() else return 0
+  before = indices[..indices.size - 1]
+  index_inversions(before) + count_greater(before, last)
+}
+
+spec fn count_greater(indices: [Index], than: Index) -> Int {
+  indices.count(index => index.key() > than.key())
 }

@@ -16,6 +16,7 @@ table swap_sign(left: Exchange, right: Exchange) -> Sign? {
 // Sorts the row by rank, as far as allowed swaps of neighbors can, and returns the sign they cost.
 pub fn sort(edit row: List<Ranked>) -> Sign {
   claim is_permutation(row, old row)
+  claim is_reordering(factors_of(old row), factors_of(row), result)
 
   // Ordered factors keep their order, and no anticommuting factor passes one.
   claim row.filter(item => item.factor.is_ordered())
@@ -29,7 +30,10 @@ pub fn sort(edit row: List<Ranked>) -> Sign {
   claim every i in 1..row.size { is_settled(row[i - 1], row[i]) }
 
   var sign = Sign.plus, at = 1
+  proof no_swaps(factors_of(row))
   while at < row.size {
+    invariant is_reordering(factors_of(old row), factors_of(row), sign)
+
     // This is an insertion sort: all before `at` is settled, and a factor that moves is followed
     // back.
     invariant every i in 1..min(at, row.size) { is_settled(row[i - 1], row[i]) }
@@ -44,6 +48,9 @@ pub fn sort(edit row: List<Ranked>) -> Sign {
         swap_keeps_filter(row, at, item => is_tracked(item, chosen))
       }
 
+      proof one_more_swap(factors_of(old row), factors_of(row), sign, at)
+      prove factors_of(row.swapped(at - 1, at)) == factors_of(row).swapped(at - 1, at)
+
       row.swap(at - 1, at)
       sign = sign.times(flip)
       at = max(at - 1, 1)
@@ -53,6 +60,75 @@ pub fn sort(edit row: List<Ranked>) -> Sign {
   }
 
   sign
+}
+
+pub spec fn factors_of(row: [Ranked]) -> [Factor] { row.map(item => item.factor) }
+
+// Says that allowed swaps of neighbors turn `before` into `after`, and that together they cost
+// `sign`. Every other claim about the order of factors is stated with this.
+pub spec fn is_reordering(before: [Factor], after: [Factor], sign: Sign) -> Bool {
+  opaque
+  any swaps: Swaps { leads_to(before, swaps.places, after, sign) }
+}
+
+// Each swap is of the factor at that place with the one before it.
+spec data Swaps { places: List<Int> }
+
+spec fn leads_to(before: [Factor], places: [Int], after: [Factor], sign: Sign) -> Bool {
+  at = places.last() else return after == before and sign is :plus
+  1 <= at < after.size
+    and may_swap(after[at - 1], after[at])
+    and leads_to(
+      before,
+      places[..places.size - 1],
+      after.swapped(at - 1, at),
+      sign.times(cost_of(after[at - 1], after[at])),
+    )
+}
+
+spec fn may_swap(left: Factor, right: Factor) -> Bool {
+  left.symbol.exchange is :commuting
+    or right.symbol.exchange is :commuting
+    or cost_of(left, right) is :minus
+}
+
+spec fn cost_of(left: Factor, right: Factor) -> Sign {
+  if left.symbol.exchange is :anticommuting and right.symbol.exchange is :anticommuting {
+    :minus
+  } else {
+    :plus
+  }
+}
+
+proof fn no_swaps(factors: [Factor]) {
+  claim is_reordering(factors, factors, :plus)
+
+  is_witness(factors, Swaps { places: [] }, factors, :plus)
+}
+
+proof fn one_more_swap(before: [Factor], after: [Factor], sign: Sign, at: Int) {
+  require is_reordering(before, after, sign),
+    1 <= at < after.size,
+    may_swap(after[at - 1], after[at])
+  claim is_reordering(
+    before,
+    after.swapped(at - 1, at),
+    sign.times(cost_of(after[at - 1], after[at])),
+  )
+
+  (swapped, new_sign) = (after.swapped(at - 1, at), sign.times(cost_of(after[at - 1], after[at])))
+  prove swapped.swapped(at - 1, at) == after
+  prove every swaps: Swaps {
+    if leads_to(before, swaps.places, after, sign) { is_reordering(before, swapped, new_sign) }
+  } by {
+    prove (swaps.places + [at])[..swaps.places.size] == swaps.places
+    is_witness(before, Swaps { places: swaps.places + [at] }, swapped, new_sign)
+  }
+}
+
+proof fn is_witness(before: [Factor], swaps: Swaps, after: [Factor], sign: Sign) {
+  require leads_to(before, swaps.places, after, sign)
+  claim is_reordering(before, after, sign)
 }
 
 spec fn is_settled(left: Ranked, right: Ranked) -> Bool {
