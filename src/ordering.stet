@@ -95,6 +95,8 @@ pub fn factor_key(factor: Factor) -> (SymbolKey, List<IndexKey>) {
 
 // Returns, for each key, how many of the keys are smaller.
 pub fn ranks<K: Ordered>(keys: [K]) -> List<Size> {
+  claim result.size == keys.size
+
   var order = List.filled_by(keys.size, at => at)
   order.sort_with((a, b) => keys[a] < keys[b])
 
@@ -109,6 +111,7 @@ pub fn ranks<K: Ordered>(keys: [K]) -> List<Size> {
 
 // Says that `before` is `sign` times `after`, and that only the order of things has changed.
 pub spec fn is_sorting(before: Monomial, after: Monomial, sign: Sign) -> Bool {
+  opaque
   after.powers == before.powers
     and after.sums == before.sums
     and is_rearranged(before.factors, after.factors, sign)
@@ -125,6 +128,7 @@ spec fn is_rearranged(before: [Factor], after: [Factor], sign: Sign) -> Bool {
 // Says that an antisymmetric factor has an index twice, or that two equal anticommuting factors
 // can be brought together.
 pub spec fn is_plainly_zero(monomial: Monomial) -> Bool {
+  opaque
   (any factor in monomial.factors { has_repeated_index(factor) }) or any after: List<Factor> {
     has_square(after) and any sign: Sign { is_rearranged(monomial.factors, after, sign) }
   }

@@ -7,7 +7,7 @@
 import graph { Graph }
 import ./factor { Factor }
 import ./fraction { Sign }
-import ./monomial { Monomial }
+import ./monomial { Monomial, is_renumbered }
 import ./ordering { Signed, ranks }
 
 // Each summed index's color, which is the number of indices that sort before it. Once all the
@@ -24,6 +24,13 @@ type Vanishes {}
 
 // Returns none if the product is zero, as it is when it equals its own negative.
 pub fn canonical(take monomial: Monomial) -> Signed? {
+  claim if result is some(found) {
+    is_equivalent(monomial, found.monomial, found.sign)
+  } else {
+    is_zero(monomial)
+  }
+
+  prove is_renaming(monomial, monomial)
   if monomial.sums.size <= 1 { return ordering.sorted(monomial) }
 
   var search = Search { leaves: Map(), symmetries: [] }
@@ -34,14 +41,27 @@ pub fn canonical(take monomial: Monomial) -> Signed? {
     panic("the search ended without a numbering")
   }
 
+  prove sorts_to(monomial, least.key, least.value.sign)
   Signed { sign: least.value.sign, monomial: numbered_as_read(least.key) }
 }
 
 // This only makes the product easier to read, since it's canonical already.
 fn numbered_as_read(monomial: Monomial) -> Monomial {
+  claim is_renaming(monomial, result)
+
   var order = Set.of(monomial.factors.flat_map(summed_ids))
-  for id in 0..monomial.sums.size { order.add(id) }
-  monomial.with_sums(order.keys())
+  for id in 0..monomial.sums.size {
+    invariant every earlier in 0..id { order.has(earlier) }
+
+    order.add(id)
+  }
+
+  kept = order.keys()
+  renamed = monomial.with_sums(kept)
+  prove every id in kept { id < monomial.sums.size }
+  proof pigeonhole_in_range(kept, id => id, 0, monomial.sums.size)
+  prove lists_each_once(kept, monomial.sums.size)
+  renamed
 }
 
 fn summed_ids(factor: Factor) -> List<Size> {
@@ -49,6 +69,8 @@ fn summed_ids(factor: Factor) -> List<Size> {
 }
 
 fn first_colors(monomial: Monomial) -> Colors {
+  claim result.size == monomial.sums.size
+
   colors = refined(monomial, ranks(monomial.sums.map(range => range.id)))
   if first_shared(colors) is none { return colors }
 
@@ -79,6 +101,8 @@ fn recolored(factors: [Factor], colors: [Size]) -> List<Factor> {
 
 // Splits each color by the factors and slots in which its indices appear, until none splits.
 fn refined(monomial: Monomial, take colors: Colors) -> Colors {
+  claim result.size == colors.size
+
   while first_shared(colors) is not none {
     factor_ranks = ordering.rank_factors(recolored(monomial.factors, colors))
     var signatures = colors.map(color => (color, List<(Int, Int)>()))
@@ -101,17 +125,35 @@ fn refined(monomial: Monomial, take colors: Colors) -> Colors {
 
 // The least color that several indices have.
 fn first_shared(colors: [Size]) -> Size? {
+  claim if result is none { colors.all_distinct(color => color) }
+
   var counts = List.filled(colors.size, 0)
-  for color in colors { counts[color] += 1 }
+  for at, color in colors {
+    invariant counts.size == colors.size and every count in counts { count >= 0 }
+    invariant every i in 0..at { colors[i] < counts.size and counts[colors[i]] >= 1 }
+    invariant every i in 0..at {
+      every j in 0..i {
+        if colors[i] == colors[j] { counts[colors[i]] > 1 }
+      }
+    }
+
+    counts[color] += 1
+  }
+
   counts.find_where(count => count > 1)
 }
 
 // Searches below `path`, and returns the depth at which the search should go on.
 fn Search.explore(edit self, monomial: Monomial, colors: Colors, path: List<Size>) -> Int {
+  proved require colors.size == monomial.sums.size, @has_only_forms_of(monomial)
+  claim if succeeds { @has_only_forms_of(monomial) } else { is_zero(monomial) }
+
   shared = first_shared(colors) else return @add_leaf(monomial, colors, path)
 
   var tried = List<Size>()
   for chosen, color in colors {
+    invariant @has_only_forms_of(monomial)
+
     if color != shared or @images_of(tried, path).has(chosen) { continue }
 
     singled_out = ranks(List.filled_by(colors.size, id => (colors[id], id != chosen)))
@@ -130,10 +172,23 @@ fn Search.images_of(self, tried: [Size], path: [Size]) -> Set<Size> {
 }
 
 fn Search.add_leaf(edit self, monomial: Monomial, numbering: Colors, path: List<Size>) -> Int {
-  var by_number = List<Size>.filled(numbering.size, 0)
-  for id, number in numbering { by_number[number] = id }
+  proved require numbering.size == monomial.sums.size, numbering.all_distinct(number => number)
+  proved require @has_only_forms_of(monomial)
+  claim if succeeds { @has_only_forms_of(monomial) } else { is_zero(monomial) }
 
-  found = ordering.sorted(monomial.with_sums(by_number)) else fail Vanishes {}
+  var by_number = List<Size>.filled(numbering.size, 0)
+  for id, number in numbering {
+    invariant by_number.size == numbering.size
+    invariant every earlier in 0..id { by_number.get(numbering[earlier]) == earlier }
+
+    by_number[number] = id
+  }
+
+  prove lists_each_once(by_number, monomial.sums.size)
+  renamed = monomial.with_sums(by_number)
+  prove is_renaming(monomial, renamed)
+  found = ordering.sorted(renamed) else fail Vanishes {}
+  prove sorts_to(monomial, found.monomial, found.sign)
   twin = @leaves.get(found.monomial) else {
     @leaves[found.monomial] = Leaf { path, numbering, sign: found.sign }
     return path.size
@@ -146,4 +201,43 @@ fn Search.add_leaf(edit self, monomial: Monomial, numbering: Colors, path: List<
   var depth = 0
   while twin.path[depth] == path[depth] { depth += 1 }
   depth
+}
+
+// Says that `before` is `sign` times `after`: it's renamed, sorted at that cost, and renamed again.
+pub spec fn is_equivalent(before: Monomial, after: Monomial, sign: Sign) -> Bool {
+  any in_order: Monomial {
+    sorts_to(before, in_order, sign) and is_renaming(in_order, after)
+  }
+}
+
+// Says that under some names the product is plainly zero, or that it's both a product and that
+// product's negative.
+pub spec fn is_zero(monomial: Monomial) -> Bool {
+  (any renamed: Monomial {
+    is_renaming(monomial, renamed) and ordering.is_plainly_zero(renamed)
+  })
+    or any form: Monomial {
+      sorts_to(monomial, form, :plus) and sorts_to(monomial, form, :minus)
+    }
+}
+
+spec fn sorts_to(before: Monomial, after: Monomial, sign: Sign) -> Bool {
+  any renamed: Monomial {
+    is_renaming(before, renamed) and ordering.is_sorting(renamed, after, sign)
+  }
+}
+
+spec fn is_renaming(before: Monomial, after: Monomial) -> Bool {
+  after == before or any kept: List<Size> {
+    lists_each_once(kept, before.sums.size) and is_renumbered(before, kept, after)
+  }
+}
+
+// With every id listed, there's no room for a repeat.
+spec fn lists_each_once(ids: [Size], count: Int) -> Bool {
+  ids.size <= count and every id in 0..count { ids.has(id) }
+}
+
+spec fn Search.has_only_forms_of(self, monomial: Monomial) -> Bool {
+  every form, leaf in @leaves { sorts_to(monomial, form, leaf.sign) }
 }
