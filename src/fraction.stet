@@ -10,6 +10,10 @@ pub fn Sign.times(self, other: Sign) -> Sign {
   if self == other { :plus } else { :minus }
 }
 
+pub spec fn Sign.value(self) -> Int {
+  if self is :minus { -1 } else { 1 }
+}
+
 // A Fraction is kept in lowest terms, so that `==` compares values.
 pub type Fraction { numerator: Integer, denominator: Nat }
   claim @denominator.value() > 0
@@ -20,6 +24,15 @@ pub spec fn Fraction.bottom(self) -> Int { @denominator.value() }
 // Says that this is a + b, without dividing.
 pub spec fn Fraction.is_sum_of(self, a: Fraction, b: Fraction) -> Bool {
   @top() * (a.bottom() * b.bottom()) == (a.top() * b.bottom() + b.top() * a.bottom()) * @bottom()
+}
+
+pub spec fn Fraction.is_product_of(self, a: Fraction, b: Fraction) -> Bool {
+  @top() * (a.bottom() * b.bottom()) == a.top() * b.top() * @bottom()
+}
+
+// Says that this is `whole` times `other`.
+pub spec fn Fraction.is_multiple_of(self, other: Fraction, whole: Int) -> Bool {
+  @top() * other.bottom() == whole * other.top() * @bottom()
 }
 
 pub fn Fraction.new(whole: Int) -> Fraction {
@@ -75,9 +88,21 @@ pub fn Fraction.plus(self, other: Fraction) -> Fraction {
 }
 
 pub fn Fraction.times(self, other: Fraction) -> Fraction {
-  claim result.top() * (@bottom() * other.bottom()) == @top() * other.top() * result.bottom()
+  claim result.is_product_of(self, other)
 
   in_lowest_terms(@numerator.mul(other.numerator), @denominator.mul(other.denominator))
+}
+
+pub proof fn times_whole(product: Fraction, left: Fraction, right: Fraction, whole: Int) {
+  require product.is_product_of(left, right), right.top() == whole * right.bottom()
+  claim product.is_multiple_of(left, whole)
+
+  cancels(product.top() * left.bottom(), whole * left.top() * product.bottom(), right.bottom())
+}
+
+pub proof fn cancels(a: Int, b: Int, common: Int) {
+  require common > 0, a * common == b * common
+  claim a == b
 }
 
 pub fn Fraction.times_sign(self, sign: Sign) -> Fraction {

@@ -6,6 +6,7 @@ pub type UpperBound = number(Size) | scalar(Symbol)
 
 // The values that an index runs over, such as 0..3 or 1..N. Both ends are included.
 pub data Range { id: Size, first: Size, last: UpperBound }
+  where not (last is :number(number) and number < first)
 
 // A power of a scalar, which is a commuting symbol with no indices. The exponent may be negative.
 pub data Power { symbol: Symbol, exponent: Int }
@@ -156,6 +157,8 @@ pub fn Monomial.with_pending(self, is_pending: Bool) -> Monomial {
 
 // The number of times that an index appears.
 pub fn Monomial.uses_of(self, index: Index) -> Int {
+  claim result >= 0 and (result > 0) == any factor in @factors { factor.indices.has(index) }
+
   @factors.sum(factor => factor.indices.count(other => other == index))
 }
 

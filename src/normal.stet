@@ -1,7 +1,7 @@
 // The normal form of a term, which is the same for all the terms that should be collected with it.
-import ./factor { Index }
+import ./factor { Factor, Index, Symbol }
 import ./fraction { Fraction, Sign }
-import ./monomial { Monomial, Power, Term }
+import ./monomial { Monomial, Power, Term, is_renumbered, sums_left }
 import ./renaming
 
 // `swap_sign` is what reordering cost. It's already part of the term's coefficient.
@@ -11,11 +11,45 @@ pub type ExponentTooLarge {}
 
 // Returns none if the term is zero.
 pub fn of(take term: Term) -> Normal? {
+  claim if succeeds and with_deltas_applied(term.monomial) returns some(contracted) {
+    if result is some(found) {
+      any reduced: Monomial {
+        is_reduction(contracted, reduced)
+          and renaming.is_equivalent(reduced, found.term.monomial, found.swap_sign)
+      }
+    } else {
+      term.coefficient.top() == 0 or any reduced: Monomial {
+        is_reduction(contracted, reduced) and renaming.is_zero(reduced)
+      }
+    }
+  }
+
+  // The coefficient is multiplied by that sign once, by the sizes of idle sums, and by nothing
+  // else.
+  claim if succeeds
+      and result is some(found)
+      and with_deltas_applied(term.monomial) returns some(contracted) {
+    size = idle_size(contracted, contracted.sums.size)
+    found.term.coefficient.is_multiple_of(term.coefficient, found.swap_sign.value() * size)
+  }
+
   if term.coefficient.is_zero() { return none }
 
+  spec given = term.coefficient
   var monomial = try with_deltas_applied(take term.monomial)
-  coefficient = term.coefficient.times(take_idle_sums(edit monomial))
+  spec contracted = monomial
+  multiplier = take_idle_sums(edit monomial)
+  coefficient = term.coefficient.times(multiplier)
+  proof fraction.times_whole(
+    coefficient,
+    given,
+    multiplier,
+    idle_size(contracted, contracted.sums.size),
+  )
+  prove coefficient.is_multiple_of(given, idle_size(contracted, contracted.sums.size))
   monomial.powers = merged(monomial.powers)
+
+  prove is_reduction(contracted, monomial)
 
   found = try renaming.canonical(monomial)
   Normal {
@@ -27,7 +61,24 @@ pub fn of(take term: Term) -> Normal? {
 // A Kronecker delta makes its two indices equal, so the other factors get the lesser of them. The
 // delta itself only stays if the greater is free. Returns none if a delta is zero.
 fn with_deltas_applied(take monomial: Monomial) -> Monomial? {
+  // The other factors keep their order, so there's no sign, and a term without deltas is unchanged.
+  claim if result is some(after) {
+    after.powers == monomial.powers
+      and other_symbols(after.factors) == other_symbols(monomial.factors)
+  }
+
+  claim if not monomial.factors.any(factor => factor.symbol.symmetry is :kronecker) {
+    result == monomial
+  }
+
+  spec given = monomial
   while find_active_delta(monomial) is some(at) {
+    invariant monomial.powers == given.powers
+    invariant other_symbols(monomial.factors) == other_symbols(given.factors)
+    invariant if not given.factors.any(factor => factor.symbol.symmetry is :kronecker) {
+      monomial == given
+    }
+
     delta = monomial.factors[at]
     (lesser, greater) = in_order(delta.indices[0], delta.indices[1])
     if lesser != greater and greater is :number(_) { return none }
@@ -35,9 +86,21 @@ fn with_deltas_applied(take monomial: Monomial) -> Monomial? {
     others = monomial.factors[..at] + monomial.factors[at + 1..]
     var factors = others.map(factor => factor.with_replaced(greater, lesser))
     if lesser != greater and greater is :free(_) { factors.push(delta) }
+    prove symbols_of(others)
+      == symbols_of(monomial.factors)[..at] + symbols_of(monomial.factors)[at + 1..]
+    prove symbols_of(monomial.factors)
+      == symbols_of(monomial.factors)[..at]
+        + [delta.symbol]
+        + symbols_of(monomial.factors)[at + 1..]
+    prove other_symbols(others) == other_symbols(monomial.factors)
+    prove symbols_of(factors) == symbols_of(others)
+      or symbols_of(factors) == symbols_of(others) + [delta.symbol]
+    prove other_symbols(factors) == other_symbols(others)
     monomial = Monomial { ..monomial, factors }
 
+    spec symbols = symbols_of(monomial.factors)
     if lesser != greater and greater is :summed(id) { monomial = monomial.without_sums([id]) }
+    prove symbols_of(monomial.factors) == symbols
   }
 
   monomial
@@ -58,25 +121,59 @@ fn in_order(a: Index, b: Index) -> (Index, Index) {
 // A sum whose index appears nowhere just multiplies by the size of its range. This removes those
 // sums, adds symbolic sizes to the powers, and returns the product of the numeric ones.
 fn take_idle_sums(edit monomial: Monomial) -> Fraction {
+  claim result.top() == idle_size(old monomial, (old monomial).sums.size) * result.bottom()
+  claim is_reduction(old monomial, monomial)
+
+  spec given = monomial
   var idle = List<Size>(), multiplier = Fraction(1)
   for id in 0..monomial.sums.size {
+    invariant monomial.sums == given.sums and monomial.factors == given.factors
+    invariant multiplier.top() == idle_size(given, id) * multiplier.bottom()
+    invariant every other: Size { idle.has(other) == (other < id and is_idle(given, other)) }
+    invariant every symbol: Symbol {
+      exponent_of(symbol, monomial.powers)
+        == exponent_of(symbol, given.powers) + idle_exponent(symbol, given, id)
+    }
+
     if monomial.uses_of(:summed(id)) > 0 { continue }
     idle.push(id)
     range = monomial.sums[id]
     match range.last {
-      :number(last) => multiplier = multiplier.times(Fraction(last - range.first + 1))
+      :number(last) => {
+        spec before = multiplier
+        spec size = last - range.first + 1
+        multiplier = multiplier.times(Fraction(last - range.first + 1))
+        prove idle_size(given, id + 1) == idle_size(given, id) * size
+        prove multiplier.top() * before.bottom() == size * before.top() * multiplier.bottom()
+        proof fraction.cancels(
+          multiplier.top(),
+          idle_size(given, id) * size * multiplier.bottom(),
+          before.bottom(),
+        )
+      }
       :scalar(symbol) => monomial.powers.push(Power { symbol, exponent: 1 })
     }
   }
 
+  prove sums_left(given.sums.size, idle) == used_sums(given)
+  prove if idle.is_empty() { used_sums(given) == range_list(0, given.sums.size) }
   if not idle.is_empty() { monomial = monomial.without_sums(idle) }
   multiplier
 }
 
 // Returns one power for each scalar, in order, and none whose exponent is 0.
 pub fn merged(powers: [Power]) -> List<Power> {
+  claim if succeeds {
+    every symbol: Symbol { exponent_of(symbol, result) == exponent_of(symbol, powers) }
+  }
+
   var totals = List<Power>()
-  for power in powers.sorted_by(power => power.symbol.key()) {
+  by_symbol = powers.sorted_by(power => power.symbol.key())
+  for at, power in by_symbol {
+    invariant every symbol: Symbol {
+      exponent_of(symbol, totals) == exponent_of(symbol, by_symbol[..at])
+    }
+
     if edit totals.last() is some(total) and total.symbol == power.symbol {
       total.exponent = total.exponent.checked_add(power.exponent) else fail ExponentTooLarge {}
     } else {
@@ -86,4 +183,52 @@ pub fn merged(powers: [Power]) -> List<Power> {
 
   totals.retain(total => total.exponent != 0)
   totals
+}
+
+spec fn symbols_of(factors: [Factor]) -> [Symbol] { factors.map(factor => factor.symbol) }
+
+spec fn other_symbols(factors: [Factor]) -> [Symbol] {
+  symbols_of(factors).filter(symbol => symbol.symmetry is not :kronecker)
+}
+
+// Says that the idle sums are gone, that each scalar has gained a power for each one that ran up to
+// it, and that the rest is as it was.
+spec fn is_reduction(before: Monomial, after: Monomial) -> Bool {
+  is_renumbered(Monomial { ..before, powers: after.powers }, used_sums(before), after)
+    and every symbol: Symbol {
+      exponent_of(symbol, after.powers)
+        == exponent_of(symbol, before.powers) + idle_exponent(symbol, before, before.sums.size)
+    }
+}
+
+spec fn used_sums(monomial: Monomial) -> [Size] {
+  range_list(0, monomial.sums.size).filter(id => not is_idle(monomial, id))
+}
+
+spec fn is_idle(monomial: Monomial, id: Size) -> Bool {
+  every factor in monomial.factors { not factor.indices.has(:summed(id)) }
+}
+
+// How many values the idle sums among the first `count` run over together, if they end at numbers.
+spec fn idle_size(monomial: Monomial, count: Size) -> Int {
+  if count == 0 or count > monomial.sums.size { return 1 }
+  range = monomial.sums[count - 1]
+  size = if is_idle(monomial, count - 1) and range.last is :number(last) {
+    range_list(range.first, last + 1).size
+  } else {
+    1
+  }
+
+  idle_size(monomial, count - 1) * size
+}
+
+// How many of the first `count` sums are idle, and run up to this scalar.
+spec fn idle_exponent(symbol: Symbol, monomial: Monomial, count: Size) -> Int {
+  if count == 0 or count > monomial.sums.size { return 0 }
+  idle_exponent(symbol, monomial, count - 1)
+    + Int(is_idle(monomial, count - 1) and monomial.sums[count - 1].last == :scalar(symbol))
+}
+
+spec fn exponent_of(symbol: Symbol, powers: [Power]) -> Int {
+  powers.sum(power => if power.symbol == symbol { power.exponent } else { 0 })
 }
