@@ -1,5 +1,5 @@
 // Finds a rule's pattern in a term, up to the swaps that the declarations allow, and cuts it out.
-import ./factor { Index, zones }
+import ./factor { Factor, Index, zones }
 import ./fraction { Sign }
 import ./monomial { Bindings, Monomial, Power }
 import ./swaps { Ranked }
@@ -73,11 +73,21 @@ type Search {
 
 // Matches the rest of the pattern, and returns the sign from reordering antisymmetric indices.
 fn Search.match_factors(edit self) -> Sign? {
+  proved require @is_consistent()
+  claim @is_consistent() and @continues(old self)
+  claim if result is some(sign) {
+    @positions.size == @pattern.product.factors.size and @matches_from((old @positions).size, sign)
+  } else {
+    @positions == old @positions and @bound == old @bound
+  }
+
   if @positions.size == @pattern.product.factors.size {
     return if @meets_conditions() and not @is_interrupted() { :plus } else { none }
   }
 
   for at in 0..@term.factors.size {
+    invariant @continues(old self) and @positions == old @positions and @bound == old @bound
+
     if not @can_be_next(at) { continue }
     @positions.push(at)
     if @match_indices([]) is some(sign) { return sign }
@@ -106,19 +116,44 @@ fn Search.can_be_next(self, at: Size) -> Bool {
 // Matches the rest of the latest factor's indices, and then the rest of the pattern. `used` has the
 // slots of the term's factor that are matched so far.
 fn Search.match_indices(edit self, used: [Size]) -> Sign? {
+  proved require @is_consistent(), @positions.size > 0, used.all_distinct(slot => slot)
+  claim @is_consistent() and @continues(old self)
+  claim if result is some(sign) {
+    @positions.size == @pattern.product.factors.size
+      and any slots: List<Size> { @matches_by((old @positions).size - 1, used, slots, sign) }
+  } else {
+    @positions == old @positions and @bound == old @bound
+  }
+
   latest = @positions.size - 1
   wanted = @pattern.product.factors[latest]
-  if used.size == wanted.indices.size { return @match_factors() }
+  if used.size == wanted.indices.size {
+    found = @match_factors()
+    prove if found is some(sign) { @matches_by(latest, used, used, sign) }
+    return found
+  }
 
   symmetry = wanted.symbol.symmetry
   bound_before = @bound.size
   for slot in 0..wanted.indices.size {
+    invariant @continues(old self) and @positions == old @positions and @bound == old @bound
+
     if used.has(slot) or (symmetry is :unsymmetric and slot != used.size) { continue }
 
     index = @term.factors[@positions[latest]].indices[slot]
     if @bind(wanted.indices[used.size], index)
         and @match_indices(copy used + [slot]) is some(sign) {
       is_flipped = symmetry is :antisymmetric and used.count(other => other > slot) % 2 == 1
+      spec longer = used + [slot]
+      spec total = if is_flipped { sign.times(:minus) } else { sign }
+      prove longer[..used.size] == used
+      prove slot_inversions(longer) == slot_inversions(used) + used.count(other => other > slot)
+      prove @slot_sign(latest, longer).times(sign) == @slot_sign(latest, used).times(total)
+      prove stands_for(@bound, wanted.indices[used.size], index)
+      prove every slots: List<Size> {
+        if @matches_by(latest, longer, slots, sign) { @matches_by(latest, used, slots, total) }
+      }
+
       return if is_flipped { sign.times(:minus) } else { sign }
     }
 
@@ -134,6 +169,10 @@ fn Search.value_of(self, variable: Index) -> Index? {
 }
 
 fn Search.bind(edit self, variable: Index, index: Index) -> Bool {
+  proved require @is_consistent()
+  claim @is_consistent() and @continues(old self) and @positions == old @positions
+  claim if result { stands_for(@bound, variable, index) }
+
   if @value_of(variable) is some(value) { return value == index }
 
   if variable is :summed(_) {
@@ -213,4 +252,75 @@ fn Search.powers_left(self) -> List<Power> {
       @pattern.product.powers.first_where(power => power.symbol == had.symbol) else return had
     Power { ..had, exponent: had.exponent - matched.exponent }
   })
+}
+
+// No factor of the term is matched twice, and no index of the pattern stands for two.
+spec fn Search.is_consistent(self) -> Bool {
+  @positions.size <= @pattern.product.factors.size
+    and @positions.all_distinct(at => at)
+    and (every k, at in @positions {
+      at < @term.factors.size and @term.factors[at].symbol == @pattern.product.factors[k].symbol
+    })
+    and @bound.all_distinct(pair => pair.0)
+}
+
+spec fn Search.continues(self, earlier: Search) -> Bool {
+  @pattern == earlier.pattern
+    and @term == earlier.term
+    and earlier.positions.is_prefix_of(@positions)
+    and earlier.bound.is_prefix_of(@bound)
+}
+
+spec fn stands_for(bound: [(Index, Index)], variable: Index, index: Index) -> Bool {
+  if variable is :number(_) { index == variable } else { bound.has((variable, index)) }
+}
+
+// Says that the pattern's factors from `first` on have the indices of the term's at `positions`,
+// in orders that together cost `sign`.
+spec fn Search.matches_from(self, first: Int, sign: Sign) -> Bool {
+  decreases @positions.size - first
+
+  if first < 0 or first >= @positions.size { return sign is :plus }
+  any slots: List<Size> {
+    @has_indices_at(first, slots, 0)
+      and @matches_from(first + 1, sign.times(@slot_sign(first, slots)))
+  }
+}
+
+// The same, partway through that first factor, whose `slots` begin with `used`.
+spec fn Search.matches_by(self, first: Int, used: [Size], slots: [Size], sign: Sign) -> Bool {
+  used.is_prefix_of(slots)
+    and @has_indices_at(first, slots, used.size)
+    and @matches_from(
+      first + 1,
+      sign.times(@slot_sign(first, slots)).times(@slot_sign(first, used)),
+    )
+}
+
+// Says that the indices of the pattern's factor `k`, from `first` on, are in these slots of the
+// term's. Only a symmetry lets them be out of order.
+spec fn Search.has_indices_at(self, k: Int, slots: [Size], first: Int) -> Bool {
+  wanted = @pattern.product.factors.get(k) else return false
+  position = @positions.get(k) else return false
+  found = @term.factors.get(position) else return false
+  slots.size == wanted.indices.size
+    and slots.all_distinct(slot => slot)
+    and every i in max(first, 0)..slots.size {
+      (slots[i] == i or wanted.symbol.symmetry is not :unsymmetric)
+        and found.indices.get(slots[i]) is some(index)
+        and stands_for(@bound, wanted.indices[i], index)
+    }
+}
+
+spec fn Search.slot_sign(self, k: Int, slots: [Size]) -> Sign {
+  is_antisymmetric =
+    @pattern.product.factors.get(k) is some(wanted) and wanted.symbol.symmetry is :antisymmetric
+  if is_antisymmetric and slot_inversions(slots) % 2 != 0 { :minus } else { :plus }
+}
+
+// The number of pairs of slots that are out of order.
+spec fn slot_inversions(slots: [Size]) -> Int {
+  last = slots.last() else return 0
+  before = slots[..slots.size - 1]
+  slot_inversions(before) + before.count(other => other > last)
 }
