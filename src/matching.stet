@@ -1,7 +1,9 @@
 // Finds a rule's pattern in a term, up to the swaps that the declarations allow, and cuts it out.
+part proofs/gathering
+
 import ./factor { Factor, Index, zones }
 import ./fraction { Sign }
-import ./monomial { Bindings, Monomial, Power }
+import ./monomial { Bindings, Monomial, Power, is_renumbered, sums_left }
 import ./swaps { Ranked }
 
 // Requires what one of the pattern's indices has matched to sort before what another has.
@@ -29,11 +31,26 @@ pub type Gap {
 }
 
 pub fn Gap.filled_with(self, replacement: Monomial) -> Monomial {
+  // The replacement goes where the match was, with its indices, and just the match's sums go.
+  claim if @rest.with_inserted(@at, replacement, @bindings) returns inserted {
+    is_renumbered(inserted, sums_left(inserted.sums.size, @matched_sums), result)
+  }
+
   @rest.with_inserted(@at, replacement, @bindings).without_sums(@matched_sums)
 }
 
 // Cuts the leftmost match out of a term in normal form.
 pub fn Pattern.cut_from(self, term: Monomial) -> Gap? {
+  // What's cut out is the pattern, with the term's indices for its own. The gap's sign has the cost
+  // of reordering those indices once, and that of the swaps that gather the match once.
+  claim if result is some(gap) {
+    any found: Search {
+      found.pattern == self and found.term == term and any index_sign: Sign {
+        found.is_whole_match(index_sign) and found.leaves(gap, index_sign)
+      }
+    }
+  }
+
   if not has_enough_of_each_symbol(term, @product) { return none }
 
   var search = Search {
@@ -219,18 +236,38 @@ fn Search.anchor(self) -> Size {
 
 // Brings the matched factors together in the pattern's order, and removes them.
 fn Search.gap(self, index_sign: Sign) -> Gap {
+  proved require @is_consistent()
+  claim @leaves(result, index_sign)
+
   anchor = @anchor()
   var row = List<Ranked>()
   for position, factor in @term.factors {
+    invariant swaps.factors_of(row) == @term.factors[..position]
+    invariant every i, item in row {
+      if @positions.has(i) {
+        @positions.get(item.rank) == i
+      } else {
+        item.rank < 0 or item.rank >= @positions.size
+      }
+    }
+
     side = if position < anchor { -1 } else { @positions.size }
     row.push(Ranked { rank: @positions.find(position) else side, factor })
   }
 
+  spec unsorted = row
   sign = swaps.sort(edit row).times(index_sign)
   if not row.map(item => item.rank).is_sorted() { panic("a match can't be brought together") }
 
   at = row.count(item => item.rank < 0)
+  spec gathered = row
+  proof ranks_are_together(unsorted, gathered, @positions, at)
+  prove swaps.factors_of(gathered)[at..at + @positions.size] == @matched_factors()
   row.remove_range(at, at + @positions.size)
+  prove swaps.factors_of(row)[..at] == swaps.factors_of(gathered)[..at]
+  prove swaps.factors_of(row)[at..] == swaps.factors_of(gathered)[at + @positions.size..]
+  prove swaps.factors_of(row)[..at] + @matched_factors() + swaps.factors_of(row)[at..]
+    == swaps.factors_of(gathered)
   rest = Monomial {
     powers: @powers_left(),
     sums: @term.sums,
@@ -238,7 +275,9 @@ fn Search.gap(self, index_sign: Sign) -> Gap {
   }
 
   var bindings: Bindings = Map(), matched_sums = List<Size>()
-  for (variable, index) in @bound {
+  for done, (variable, index) in @bound {
+    invariant are_bindings_of(@bound[..done], bindings, matched_sums)
+
     if variable is :free(name) { bindings[name] = index }
     if variable is :summed(_) and index is :summed(id) { matched_sums.push(id) }
   }
@@ -252,6 +291,42 @@ fn Search.powers_left(self) -> List<Power> {
       @pattern.product.powers.first_where(power => power.symbol == had.symbol) else return had
     Power { ..had, exponent: had.exponent - matched.exponent }
   })
+}
+
+spec fn Search.is_whole_match(self, index_sign: Sign) -> Bool {
+  @is_consistent()
+    and @positions.size == @pattern.product.factors.size
+    and @matches_from(0, index_sign)
+}
+
+// Says that allowed swaps gather the matched factors at the gap, in the pattern's order, and leave
+// the rest around it.
+spec fn Search.leaves(self, gap: Gap, index_sign: Sign) -> Bool {
+  rest = gap.rest.factors
+  @is_consistent()
+    and gap.at <= rest.size
+    and swaps.is_reordering(
+      @term.factors,
+      rest[..gap.at] + @matched_factors() + rest[gap.at..],
+      gap.sign.times(index_sign),
+    )
+    and gap.rest.sums == @term.sums
+    and are_bindings_of(@bound, gap.bindings, gap.matched_sums)
+}
+
+spec fn Search.matched_factors(self) -> [Factor] {
+  require every at in @positions { at < @term.factors.size }
+
+  @positions.map(at => @term.factors[at])
+}
+
+spec fn are_bindings_of(bound: [(Index, Index)], bindings: Bindings, sums: [Size]) -> Bool {
+  (every pair in bound {
+    if pair.0 is :free(name) { bindings.get(name) == pair.1 }
+  })
+    and every id: Size {
+      sums.has(id) == any pair in bound { pair.0 is :summed(_) and pair.1 == :summed(id) }
+    }
 }
 
 // No factor of the term is matched twice, and no index of the pattern stands for two.

@@ -100,6 +100,11 @@ fn Stage.first_match(self, monomial: Monomial) -> (Size, Gap)? {
 }
 
 fn replaced(coefficient: Fraction, gap: Gap, part: Term) -> Term {
+  // The gap's sign reaches the coefficient once.
+  claim result.coefficient.top() * (coefficient.bottom() * part.coefficient.bottom())
+    == gap.sign.value() * coefficient.top() * part.coefficient.top() * result.coefficient.bottom()
+  claim if gap.filled_with(part.monomial) returns filled { result.monomial == filled }
+
   Term {
     coefficient: coefficient.times(part.coefficient).times_sign(gap.sign),
     monomial: gap.filled_with(part.monomial),
