@@ -22,7 +22,8 @@
   Identities that depend on a range's size, such as Schouten's, take a rule.
 - Terms are printed with the fewest factors first, not counting scalars. Ties, and the factors that
   may move, go by the order of declaration.
-- A summed index is printed with the first unused name of its kind that isn't free in the input.
+- A summed index is printed with the first unused name of its kind that isn't free in the
+  expanded input, or in its own term.
 - A delta between free indices stays, and gives the other factors the lesser one: `delta(i, j) v(j)`
   is `delta(i, j) v(i)`. Patterns are matched after that. Each kind of index has at most one delta.
 - A range that ends at a scalar starts at 1, and is taken to include any number used as its index.

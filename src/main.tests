@@ -161,6 +161,23 @@ test "a term that's replaced partway through a stage names that stage" with scen
   })
 }
 
+const vectors = "indices i, j, k in 1..3  commuting v(i)  ordered A(i)"
+
+test "a summed index isn't printed with a name that's free in the input" with scenarios {
+  with_tool(() => {
+    expect run_command("", input: "{vectors} expand A(i) + A(j) sum(i) v(i)")
+      == printed("input: 2 terms\n\nresult:\n  [1] + A(i)\n  [2] + sum(k) v(k) A(j)")
+  })
+}
+
+test "a sum doesn't catch a free index of a term that canceled in the input" with scenarios {
+  with_tool(() => {
+    term = "sum(j)v(j)A(i)"
+    expect history_of(term, "{vectors} expand {term} - {term}").lines()[1]
+      == "    (1) + 0 sum(j) v(j) A(i)"
+  })
+}
+
 test "a term that can't be chosen exits with 2" with scenarios {
   with_tool(() => {
     expect run_command("square --history C") == refused(2, "--history: the symbol C isn't declared")

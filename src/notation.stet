@@ -95,7 +95,7 @@ fn read_raised_factor(edit input: Scanner, declared: Declarations) -> Monomial {
   Monomial { factors: List.filled(exponent, base.factors[0]) }
 }
 
-// No summed index is printed with a name in `free_names`.
+// No summed index is printed with a name in `free_names`, or one that's free in its own term.
 pub data Printer { declared: Declarations, free_names: Set<IndexName> }
 
 // The text begins with its sign, as in `- 1/2 m sum(i) v(i)`, and can be read back.
@@ -113,7 +113,7 @@ fn Printer.words_of(self, monomial: Monomial) -> List<Text> {
     if power.exponent == 1 { "{name}" } else { "{name}^{power.exponent}" }
   })
 
-  summed_names = @choose_names(monomial.sums).map(name => @declared.index_text(name))
+  summed_names = @choose_names(monomial).map(name => @declared.index_text(name))
   if not summed_names.is_empty() { words.push("sum({summed_names.join(", ")})") }
 
   for factor in monomial.factors {
@@ -131,12 +131,20 @@ fn Printer.words_of(self, monomial: Monomial) -> List<Text> {
 }
 
 // Each sum gets the first unused name of its kind. After those come x1, x2 and so on.
-fn Printer.choose_names(self, sums: [Range]) -> List<IndexName> {
+fn Printer.choose_names(self, monomial: Monomial) -> List<IndexName> {
+  // No two sums share a name, and none catches a free index.
+  claim result.size == monomial.sums.size and result.all_distinct(name => name)
+  claim every name in result {
+    not @free_names.has(name)
+      and every factor in monomial.factors { not factor.indices.has(:free(name)) }
+  }
+
+  // A history also shows terms that canceled, whose names may be missing from `free_names`.
   var chosen = List<IndexName>()
-  for range in sums {
+  for range in monomial.sums {
     declared_count = @declared.indices.count(index => index.range == range)
     var name = IndexName { id: range.id }, tried = 0
-    while chosen.has(name) or @free_names.has(name) {
+    while chosen.has(name) or @free_names.has(name) or monomial.uses_of(:free(name)) > 0 {
       tried += 1
       name = if tried < declared_count {
         IndexName { id: range.id + tried }
