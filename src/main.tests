@@ -42,6 +42,10 @@ test "a mistake in the input exits with 1, and says where it is" with scenarios 
       == refused(1, "<stdin>:2:10: the symbol n isn't declared")
     expect run_command("", input: "")
       == refused(1, "<stdin>:1:1: expected `expand` and an expression")
+    expect run_command("", input: "expand 1 000") == refused(
+      1,
+      "<stdin>:1:10: expected an operator, a declaration, `expand`, `rule` or `stage`",
+    )
     expect run_command("", input: "stage s: r")
       == refused(1, "<stdin>:1:10: no rule above is named r")
     expect run_command("", input: "ordered A rule r: A -> 1 rule r: A -> 2")

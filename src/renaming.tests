@@ -96,6 +96,35 @@ test "a network of lookalike indices is recognized, and keeps its value" (seed: 
   expect model.are_equal([once(small)], terms_of(canonical(small)))
 }
 
+// Sixteen sites on a 4 by 4 torus, each linked to those that are one of these steps away.
+fn torus(steps: [(Int, Int)]) -> Monomial {
+  link = product("S(i, j)").factors[0].symbol
+  var factors = List<Factor>()
+  for site in 0..16 {
+    for (across, down) in steps {
+      neighbor = (site + across) % 4 + (site / 4 + down) % 4 * 4
+      ends: List<Index> = [:summed(min(site, neighbor)), :summed(max(site, neighbor))]
+      factors.push_unique(Factor { symbol: link, indices: ends })
+    }
+  }
+
+  Monomial { sums: List.filled(16, samples.declared.indices[0].range), factors }
+}
+
+// These are the Shrikhande graph and the 4 by 4 rook's graph. Even once a site is singled out,
+// others look alike that no symmetry exchanges.
+test "a product of lookalike lattices is recognized however it's written" {
+  var rng = random.new(1)
+  lattices = torus([(1, 0), (0, 1), (1, 1)]).times(torus([(1, 0), (0, 1), (2, 0), (0, 2)]))
+  for _ in 0..10 { expect_recognized(edit rng, lattices) }
+}
+
+test "a branch is only pruned by symmetries that leave the path to it alone" {
+  search = Search { leaves: Map(), symmetries: [[0, 2, 1, 3], [3, 1, 2, 0], [1, 0, 2, 3]] }
+  expect search.images_of([1], [0]) == Set<Size>.of([1, 2])
+  expect search.images_of([1], []).size == 4
+}
+
 test "twenty equal sums don't need 20! numberings" {
   var power = Monomial {}
   for _ in 0..20 { power = power.times(product("sum(i) psi(i) chi(i)")) }

@@ -109,6 +109,12 @@ test "random replacements give the value of the input with their definitions put
   expect written.has_value(given, found, definitions)
 }
 
+test "no terms are kept for a history unless one is asked for" {
+  var history = History(false)
+  _ = recorded_result("rule r: B -> m  expand B^2  stage s: r", edit history)
+  expect history.entries.is_empty()
+}
+
 test "the history accounts for every coefficient" (seed: u32) {
   var rng = random.new(seed), history = History(true), given = List<Term>()
   for _ in 0..3 {

@@ -46,3 +46,22 @@ expand (1 + kappa sum(x, y) psibar(x) H(x, y) psi(y))^20
 END
 expect_lines 1 '^input: 21 terms$'
 expect_lines 1 '] - 184756 kappa^10 sum'
+
+# Traces of ten different lengths look alike index by index. Trying every order of them would take
+# hours. The second product lists them the other way round, and has to be collected with the first.
+trace() {
+  sites=x1 links=
+  for site in $(seq 2 "$1"); do
+    sites="$sites, x$site" links="$links H(x$((site - 1)), x$site)"
+  done
+  printf '(sum(%s) %s H(x%s, x1)) ' "$sites" "$links" "$1"
+}
+
+{
+  echo 'indices x in 0..15  commuting H(x, x)  expand'
+  for length in $(seq 2 11); do trace "$length"; done
+  echo +
+  for length in $(seq 11 -1 2); do trace "$length"; done
+} | timeout 60 "$PROGRAM" > out
+expect_lines 1 '^input: 1 term$'
+expect_lines 1 '] + 2 sum'
