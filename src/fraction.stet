@@ -96,8 +96,6 @@ pub fn Fraction.times(self, other: Fraction) -> Fraction {
 pub proof fn times_whole(product: Fraction, left: Fraction, right: Fraction, whole: Int) {
   require product.is_product_of(left, right), right.top() == whole * right.bottom()
   claim product.is_multiple_of(left, whole)
-
-  cancels(product.top() * left.bottom(), whole * left.top() * product.bottom(), right.bottom())
 }
 
 pub proof fn cancels(a: Int, b: Int, common: Int) {

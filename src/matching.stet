@@ -144,17 +144,11 @@ fn Search.match_indices(edit self, used: [Size]) -> Sign? {
 
   latest = @positions.size - 1
   wanted = @pattern.product.factors[latest]
-  if used.size == wanted.indices.size {
-    found = @match_factors()
-    prove if found is some(sign) { @matches_by(latest, used, used, sign) }
-    return found
-  }
+  if used.size == wanted.indices.size { return @match_factors() }
 
   symmetry = wanted.symbol.symmetry
   bound_before = @bound.size
   for slot in 0..wanted.indices.size {
-    invariant @continues(old self) and @positions == old @positions and @bound == old @bound
-
     if used.has(slot) or (symmetry is :unsymmetric and slot != used.size) { continue }
 
     index = @term.factors[@positions[latest]].indices[slot]
@@ -162,14 +156,8 @@ fn Search.match_indices(edit self, used: [Size]) -> Sign? {
         and @match_indices(copy used + [slot]) is some(sign) {
       is_flipped = symmetry is :antisymmetric and used.count(other => other > slot) % 2 == 1
       spec longer = used + [slot]
-      spec total = if is_flipped { sign.times(:minus) } else { sign }
-      prove longer[..used.size] == used
       prove slot_inversions(longer) == slot_inversions(used) + used.count(other => other > slot)
-      prove @slot_sign(latest, longer).times(sign) == @slot_sign(latest, used).times(total)
       prove stands_for(@bound, wanted.indices[used.size], index)
-      prove every slots: List<Size> {
-        if @matches_by(latest, longer, slots, sign) { @matches_by(latest, used, slots, total) }
-      }
 
       return if is_flipped { sign.times(:minus) } else { sign }
     }

@@ -141,7 +141,6 @@ pub fn Monomial.without_sums(self, dropped: [Size]) -> Monomial {
   claim keeps_indices_apart(@factors, result.factors)
 
   ids = List<Size>.filled_by(@sums.size, id => id)
-  prove ids == range_list(0, @sums.size)
   kept = ids.filter(id => not dropped.has(id))
   prove kept == sums_left(@sums.size, dropped)
   @with_sums(kept)

@@ -11,6 +11,8 @@ pub type ExponentTooLarge {}
 
 // Returns none if the term is zero.
 pub fn of(take term: Term) -> Normal? {
+  // Once its deltas are applied, the term only loses its idle sums, and is renamed and sorted at
+  // the cost of `swap_sign`. It's only dropped if that shows it to be zero.
   claim if succeeds and with_deltas_applied(term.monomial) returns some(contracted) {
     if result is some(found) {
       any reduced: Monomial {
@@ -46,10 +48,7 @@ pub fn of(take term: Term) -> Normal? {
     multiplier,
     idle_size(contracted, contracted.sums.size),
   )
-  prove coefficient.is_multiple_of(given, idle_size(contracted, contracted.sums.size))
   monomial.powers = merged(monomial.powers)
-
-  prove is_reduction(contracted, monomial)
 
   found = try renaming.canonical(monomial)
   Normal {
@@ -95,7 +94,6 @@ fn with_deltas_applied(take monomial: Monomial) -> Monomial? {
     prove other_symbols(others) == other_symbols(monomial.factors)
     prove symbols_of(factors) == symbols_of(others)
       or symbols_of(factors) == symbols_of(others) + [delta.symbol]
-    prove other_symbols(factors) == other_symbols(others)
     monomial = Monomial { ..monomial, factors }
 
     spec symbols = symbols_of(monomial.factors)
@@ -127,7 +125,6 @@ fn take_idle_sums(edit monomial: Monomial) -> Fraction {
   spec given = monomial
   var idle = List<Size>(), multiplier = Fraction(1)
   for id in 0..monomial.sums.size {
-    invariant monomial.sums == given.sums and monomial.factors == given.factors
     invariant multiplier.top() == idle_size(given, id) * multiplier.bottom()
     invariant every other: Size { idle.has(other) == (other < id and is_idle(given, other)) }
     invariant every symbol: Symbol {
@@ -144,7 +141,6 @@ fn take_idle_sums(edit monomial: Monomial) -> Fraction {
         spec size = last - range.first + 1
         multiplier = multiplier.times(Fraction(last - range.first + 1))
         prove idle_size(given, id + 1) == idle_size(given, id) * size
-        prove multiplier.top() * before.bottom() == size * before.top() * multiplier.bottom()
         proof fraction.cancels(
           multiplier.top(),
           idle_size(given, id) * size * multiplier.bottom(),

@@ -17,8 +17,6 @@ pub fn sorted(take monomial: Monomial) -> Signed? {
   spec given = monomial.factors
   var sign = Sign.plus, factors = take monomial.factors
   for at, edit factor in factors {
-    invariant factors.size == given.size and factors[at..] == given[at..]
-    invariant every i in 0..at { has_indices_sorted(given[i], factors[i]) }
     invariant sign == index_sign(given[..at])
 
     sign = sign.times(try sort_indices(edit factor))
@@ -26,7 +24,6 @@ pub fn sorted(take monomial: Monomial) -> Signed? {
 
   spec tidied = factors
   prove have_indices_sorted(given, tidied)
-  prove sign == index_sign(given)
 
   factor_ranks = rank_factors(factors)
   var row = List<Ranked>()
@@ -34,7 +31,6 @@ pub fn sorted(take monomial: Monomial) -> Signed? {
   prove swaps.factors_of(row) == tidied
   sign = sign.times(swaps.sort(edit row))
   prove swaps.is_reordering(tidied, swaps.factors_of(row), sign.times(index_sign(given)))
-  prove is_rearranged(given, swaps.factors_of(row), sign)
 
   // An anticommuting factor's square is zero.
   for at in 1..row.size {
@@ -61,7 +57,6 @@ fn sort_indices(edit factor: Factor) -> Sign? {
   if factor.symbol.symmetry is :antisymmetric {
     for slot, later in factor.indices {
       invariant (sign is :plus) == (index_inversions(factor.indices[..slot]) % 2 == 0)
-      invariant factor.indices[..slot].all_distinct(index => index)
 
       for at, earlier in factor.indices[..slot] {
         invariant (sign is :plus)

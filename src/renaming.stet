@@ -30,7 +30,6 @@ pub fn canonical(take monomial: Monomial) -> Signed? {
     is_zero(monomial)
   }
 
-  prove is_renaming(monomial, monomial)
   if monomial.sums.size <= 1 { return ordering.sorted(monomial) }
 
   var search = Search { leaves: Map(), symmetries: [] }
@@ -41,7 +40,6 @@ pub fn canonical(take monomial: Monomial) -> Signed? {
     panic("the search ended without a numbering")
   }
 
-  prove sorts_to(monomial, least.key, least.value.sign)
   Signed { sign: least.value.sign, monomial: numbered_as_read(least.key) }
 }
 
@@ -50,15 +48,12 @@ fn numbered_as_read(monomial: Monomial) -> Monomial {
   claim is_renaming(monomial, result)
 
   var order = Set.of(monomial.factors.flat_map(summed_ids))
-  for id in 0..monomial.sums.size {
-    invariant every earlier in 0..id { order.has(earlier) }
-
-    order.add(id)
-  }
+  for id in 0..monomial.sums.size { order.add(id) }
 
   kept = order.keys()
   renamed = monomial.with_sums(kept)
-  prove every id in kept { id < monomial.sums.size }
+
+  // Every id is there, none twice and none out of range, so that's all that there is.
   proof pigeonhole_in_range(kept, id => id, 0, monomial.sums.size)
   prove lists_each_once(kept, monomial.sums.size)
   renamed
@@ -129,8 +124,6 @@ fn first_shared(colors: [Size]) -> Size? {
 
   var counts = List.filled(colors.size, 0)
   for at, color in colors {
-    invariant counts.size == colors.size and every count in counts { count >= 0 }
-    invariant every i in 0..at { colors[i] < counts.size and counts[colors[i]] >= 1 }
     invariant every i in 0..at {
       every j in 0..i {
         if colors[i] == colors[j] { counts[colors[i]] > 1 }
@@ -152,8 +145,6 @@ fn Search.explore(edit self, monomial: Monomial, colors: Colors, path: List<Size
 
   var tried = List<Size>()
   for chosen, color in colors {
-    invariant @has_only_forms_of(monomial)
-
     if color != shared or @images_of(tried, path).has(chosen) { continue }
 
     singled_out = ranks(List.filled_by(colors.size, id => (colors[id], id != chosen)))
@@ -177,18 +168,10 @@ fn Search.add_leaf(edit self, monomial: Monomial, numbering: Colors, path: List<
   claim if succeeds { @has_only_forms_of(monomial) } else { is_zero(monomial) }
 
   var by_number = List<Size>.filled(numbering.size, 0)
-  for id, number in numbering {
-    invariant by_number.size == numbering.size
-    invariant every earlier in 0..id { by_number.get(numbering[earlier]) == earlier }
-
-    by_number[number] = id
-  }
+  for id, number in numbering { by_number[number] = id }
 
   prove lists_each_once(by_number, monomial.sums.size)
-  renamed = monomial.with_sums(by_number)
-  prove is_renaming(monomial, renamed)
-  found = ordering.sorted(renamed) else fail Vanishes {}
-  prove sorts_to(monomial, found.monomial, found.sign)
+  found = ordering.sorted(monomial.with_sums(by_number)) else fail Vanishes {}
   twin = @leaves.get(found.monomial) else {
     @leaves[found.monomial] = Leaf { path, numbering, sign: found.sign }
     return path.size

@@ -30,7 +30,6 @@ pub fn sort(edit row: List<Ranked>) -> Sign {
   claim every i in 1..row.size { is_settled(row[i - 1], row[i]) }
 
   var sign = Sign.plus, at = 1
-  proof no_swaps(factors_of(row))
   while at < row.size {
     invariant is_reordering(factors_of(old row), factors_of(row), sign)
 
@@ -49,7 +48,6 @@ pub fn sort(edit row: List<Ranked>) -> Sign {
       }
 
       proof one_more_swap(factors_of(old row), factors_of(row), sign, at)
-      prove factors_of(row.swapped(at - 1, at)) == factors_of(row).swapped(at - 1, at)
 
       row.swap(at - 1, at)
       sign = sign.times(flip)
@@ -65,7 +63,7 @@ pub fn sort(edit row: List<Ranked>) -> Sign {
 pub spec fn factors_of(row: [Ranked]) -> [Factor] { row.map(item => item.factor) }
 
 // Says that allowed swaps of neighbors turn `before` into `after`, and that together they cost
-// `sign`. Every other claim about the order of factors is stated with this.
+// `sign`. Sorting and matching both state their signs with this.
 pub spec fn is_reordering(before: [Factor], after: [Factor], sign: Sign) -> Bool {
   opaque
   any swaps: Swaps { leads_to(before, swaps.places, after, sign) }
@@ -98,12 +96,6 @@ spec fn cost_of(left: Factor, right: Factor) -> Sign {
   } else {
     :plus
   }
-}
-
-proof fn no_swaps(factors: [Factor]) {
-  claim is_reordering(factors, factors, :plus)
-
-  is_witness(factors, Swaps { places: [] }, factors, :plus)
 }
 
 proof fn one_more_swap(before: [Factor], after: [Factor], sign: Sign, at: Int) {
@@ -162,13 +154,8 @@ proof fn swap_removes_inversion(row: [Ranked], at: Int) {
   claim inversions(row.swapped(at - 1, at))
     == inversions(row) - Int(is_inversion(row[at - 1], row[at]))
 
-  swapped = row.swapped(at - 1, at)
   end = row.size - 1
-  if at < end {
-    swap_removes_inversion(row[..end], at)
-  } else {
-    prove swapped[..end][..end - 1] == row[..end][..end - 1]
-  }
+  if at < end { swap_removes_inversion(row[..end], at) }
 }
 
 proof fn swap_keeps_filter(row: [Ranked], at: Int, keeps: fn(Ranked) -> Bool) {

@@ -11,17 +11,11 @@ proof fn ranks_are_together(row: [Ranked], sorted: [Ranked], positions: [Size], 
 
   prove every k in 0..=positions.size { count_below(sorted, k) == start + k } by {
     counts_ranks(row, positions, k)
-    permutation_filter(sorted, row, item => item.rank < k)
-    permutation_filter(sorted, row, item => item.rank < 0)
   }
 
   prove count_below(sorted, positions.size) == start + positions.size
   prove every k, at in positions { sorted[start + k] == row[at] } by {
-    prove count_below(sorted, k) == start + k and count_below(sorted, k + 1) == start + k + 1
     lesser_come_first(sorted, k)
-    lesser_come_first(sorted, k + 1)
-    prove sorted[start + k].rank == k
-    prove row.has(sorted[start + k])
   }
 }
 
@@ -53,15 +47,7 @@ proof fn counts_ranks(row: [Ranked], positions: [Size], k: Int) {
     counts_ranks(row, positions, k - 1)
     at = positions[k - 1]
     prove every i, item in row { (item.rank == k - 1) == (i == at) }
-    one_has_rank(row, k - 1, at)
   }
-}
-
-proof fn one_has_rank(row: [Ranked], rank: Int, at: Int) {
-  require at >= 0, every i, item in row { (item.rank == rank) == (i == at) }
-  claim count_below(row, rank + 1) == count_below(row, rank) + Int(at < row.size)
-
-  if row.size > 0 { one_has_rank(row[..row.size - 1], rank, at) }
 }
 
 proof fn lesser_come_first(row: [Ranked], rank: Int) {
