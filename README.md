@@ -96,21 +96,41 @@ listed rule that has one. Rules that go in circles are reported. Rules that make
 run until you stop them, or until `--max-rounds`.
 
 ## What's proved, and what's tested
+Each proof is about one step, and no proof joins the steps into a whole run.
+
 Proved:
-- Adding, multiplying, negating and inverting fractions is exact. (That canceling a common divisor
-  leaves no remainder is checked on every call.)
-- The sort that reorders a term's factors loses none, and returns the sign of the permutation of the
-  anticommuting ones. It keeps ordered factors in order, and takes no anticommuting factor past one.
-  Carrying that sign into the coefficient is only tested.
-- When a replacement or a second product is put into a term, its summed indices are new to the term,
-  and its sums catch no other index. (That each summed index has a sum is checked at run time.)
-  Renumbering them afterwards is only tested.
-- Collecting a term adds exactly its coefficient to the identical term, changes no other, and keeps
-  no zero.
+- **Fractions.** Adding, multiplying, negating and inverting them is exact.
+- **Signs.** When a term is put in its standard form, its factors only move by allowed swaps of
+  neighbors. Its coefficient changes sign once for each swap of two anticommuting factors, and once
+  for each swap of an antisymmetric factor's indices. Ordered factors keep their order, and no
+  anticommuting factor passes one.
+- **Standard form.** Besides that sorting, and its Kronecker deltas, a term only has its summed
+  indices renamed and its unused sums removed. Each of those multiplies it by the size of its range,
+  and each scalar otherwise keeps its total power. It's only dropped if it has a zero coefficient, a
+  repeated antisymmetric index or an anticommuting square, or equals its own negative. Deltas move
+  no other factor, but what they do to indices, and when they give zero, is only tested.
+- **Matches.** The factors that a rule replaces are its pattern's, with one index of the term for
+  each of the pattern's. They're gathered by allowed swaps. The sign of those swaps, and that of
+  reordering antisymmetric indices to fit, each multiply the new coefficient once. Finding a match,
+  conditions, matching a pattern's sums and taking out its scalars are only tested.
+- **Indices.** When a replacement or a second product is put into a term, its summed indices are new
+  to the term, and its sums catch no other index. A rule's free indices become the ones that they
+  matched, and both sides' scalars are kept. A `sum` catches every free use of its name and nothing
+  else. Renumbering sums keeps different indices apart, and so do the names chosen to print them.
+- **Collecting** a term adds exactly its coefficient to the identical term, changes no other, and
+  keeps no zero.
+
+Checked at run time, on every call:
+- Canceling a common divisor leaves no remainder.
+- Each summed index has a sum, and no sum is dropped while its index is in use.
+- A match's factors did come together.
 
 Only tested:
-- Sorting, renaming, deltas, matching and stages keep an expression's value. Random terms are
-  compared with a separate model that writes out every sum in numbers.
+- A whole run keeps an expression's value. A separate model writes out every sum in numbers, over
+  ranges that start at 0, 1 or 2. It's compared with the program on random terms, on random written
+  expressions with brackets, powers, division and nested sums, and on random replacement rules.
 - Terms that differ only by allowed swaps and renaming come out identical, and patterns are found.
-- Histories add up to the result, fractions are in lowest terms, and what's printed reads back.
+- Stages apply their rules as described above, and circles are reported.
+- Histories add up to the result, and their multipliers and notes about signs account for each step.
+- Fractions are in lowest terms, and what's printed reads back.
 - Reading the file, and the command itself.
