@@ -27,6 +27,18 @@ test refusal {
 
 expect refusal("theta -> 1 + psi(1)").ends_with("the sign would be arbitrary")
 
+test "a pattern whose deltas come to a number is refused" {
+  rule_text = each(
+    "sum(i) delta(i, i) -> m",
+    "sum(a) unit(a, a) B -> 3 B",
+    "delta(i, i) -> 3",
+    "delta(i, i) B -> A(i)",
+    "delta(1, 2) -> m",
+  )
+  expect refusal(rule_text)
+    == "1: deltas are contracted before any rule is tried, and this pattern's come to a number"
+}
+
 test "a condition compares how indices sort: numbers, then free ones, then summed ones" {
   pattern = parsed(each("A(j) A(i) -> 0 if i < j", "A(j) A(i) -> 0 if j > i")).pattern
   for term in [

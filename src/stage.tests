@@ -33,6 +33,18 @@ test applied {
   "A(i) -> sum(j) M(i, j) A(j)", "sum(j) A(j) A(j)"   => "+ sum(i, j, k) M(i, j) M(i, k) A(j) A(k)"
 }
 
+test "a pattern with a delta finds the term in which that delta has been contracted" {
+  square = "sum(i, j) delta(i, j) v(i) v(j)"
+  expect applied("{square} -> m^2", "B {square}") == "+ m^2 B"
+  expect applied("same(x, y) H(x, y) -> m same(x, y)", "same(x, y) H(x, y)") == "+ m same(x, y)"
+}
+
+test "a rule that only restates a delta's contraction changes nothing" {
+  restated = each("sum(j) delta(i, j) v(j) -> v(i)", "sum(i) delta(i, i) -> 3", "delta(1, 2) -> 0")
+  rules = "rule r: {restated}  rule s: v(i) -> A(i)"
+  expect result_of("{rules} expand v(1) stage s: {each("", "repeat")} r, s") == expansion("A(1)")
+}
+
 test "a stage that doesn't repeat makes its replacements at the same time" {
   exchange = "rule p: psi(i) -> chi(i)  rule c: chi(i) -> psi(i)  expand psi(1) chi(1)"
   expect result_of("{exchange} stage both: p, c") == expansion("chi(1) psi(1)")
