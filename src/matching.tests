@@ -37,7 +37,7 @@ test "putting the pattern back in its gap gives the term's value" (seed: u32) {
   for names in ["psi chi", "psi A", "psi chi B v", "F eps G", "S M v"] {
     term = normal.of(once(model.random_product(edit rng, names, 7)))?.term.monomial else continue
     for _ in 0..5 {
-      pattern = random_pattern(edit rng, names)
+      pattern = model.random_pattern(edit rng, names)
       gap = Pattern(pattern, []).cut_from(term) else continue
       restored = Signed { sign: gap.sign, monomial: gap.filled_with(pattern) }
       expect model.are_equal([once(term)], terms_of(restored))
@@ -48,17 +48,10 @@ test "putting the pattern back in its gap gives the term's value" (seed: u32) {
 test "a pattern is found wherever it's been multiplied in" (seed: u32) {
   var rng = random.new(seed)
   for names in ["psi chi theta eta", "psi chi A B v", "F eps G", "S M v U"] {
-    pattern = random_pattern(edit rng, names)
+    pattern = model.random_pattern(edit rng, names)
     host = model.random_product(edit rng, names, 5)
     planted = host.with_inserted(rng.below(host.factors.size + 1), pattern, Map())
     term = normal.of(once(planted))?.term.monomial else continue
     expect Pattern(pattern, []).cut_from(term) is not none
   }
-}
-
-// A rule is refused if its pattern sums over an index that it doesn't use.
-fn random_pattern(edit rng: random.Rng, names: Text) -> Monomial {
-  drawn = model.random_product(edit rng, names, 3)
-  ids = List<Size>.filled_by(drawn.sums.size, id => id)
-  drawn.with_sums(ids.filter(id => drawn.uses_of(:summed(id)) > 0))
 }

@@ -198,6 +198,13 @@ pub fn random_product(edit rng: random.Rng, names: Text, max_factors: Int) -> Mo
   Monomial { sums, factors }
 }
 
+// A rule is refused if its pattern sums over an index that it doesn't use.
+pub fn random_pattern(edit rng: random.Rng, names: Text) -> Monomial {
+  drawn = random_product(edit rng, names, 3)
+  ids = List<Size>.filled_by(drawn.sums.size, id => id)
+  drawn.with_sums(ids.filter(id => drawn.uses_of(:summed(id)) > 0))
+}
+
 fn random_index(edit rng: random.Rng, range: Range, edit sums: List<Range>) -> Index {
   id = rng.below(min(sums.size + 1, 4))
   if id == sums.size { sums.push(range) }

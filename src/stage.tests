@@ -1,4 +1,5 @@
 import random
+import scan
 import ./model
 import ./program
 import ./samples { expansion, once, text_of }
@@ -101,6 +102,32 @@ test "an identity that brings in new sums keeps an expression's value" {
   expect result_of(
     "{identities} expand {input} stage s: dual  stage t: repeat epsilons, determinant"
   ) == expansion(input)
+}
+
+test "a rule replaces its own left side, unless its deltas get it refused" (seed: u32) {
+  var rng = random.new(seed)
+  for names in [samples.all_names, "delta M v", "delta eps psi A", samples.lattice_names] {
+    pattern = model.random_pattern(edit rng, names)
+    left = text_of([once(pattern)]).replace("+ ", "")
+    found = result_of(
+      "rule r: {left} -> m {left}  expand {left}  stage s: r"
+    ) catch scan.ParseError(e) {
+      expect e.message.ends_with("come to a number") and has_detached_delta(pattern)
+      continue
+    }
+
+    expect found == expansion("m {left}")
+  }
+}
+
+// Whether a delta shares no named index with a factor of another kind.
+fn has_detached_delta(product: Monomial) -> Bool {
+  others = product.factors.filter(factor => factor.symbol.symmetry is not :kronecker)
+  product.factors.filter(factor => factor.symbol.symmetry is :kronecker).any(delta => {
+    delta.indices.all(index => {
+      index is :number(_) or not others.any(other => other.indices.has(index))
+    })
+  })
 }
 
 // The definitions use the same names for their indices as the input does, and use each other.
