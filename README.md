@@ -84,6 +84,8 @@ A sum whose index no longer appears becomes the size of its range. Sums are neve
 declarations allow, with the sign that it costs.
 - A free index in the pattern matches any index, and a number only matches itself.
 - An index under the pattern's own `sum(...)` only matches a summed index that appears nowhere else.
+- A pattern's deltas are contracted as a term's are, so `sum(i, j) delta(i, j) M(i, j)` finds
+  `sum(i) M(i, i)`. If they come to a number, as `sum(i) delta(i, i)` does, no rule can change it.
 - Any other index in the replacement has to be summed there, and gets a fresh name each time.
 - `if mu < nu, nu < rho` restricts a rule by how the matched indices *sort*, not by their values:
   numbers, then free indices as declared, then summed ones as they first appear in the term. Use it

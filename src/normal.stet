@@ -59,7 +59,7 @@ pub fn of(take term: Term) -> Normal? {
 
 // A Kronecker delta makes its two indices equal, so the other factors get the lesser of them. The
 // delta itself only stays if the greater is free. Returns none if a delta is zero.
-fn with_deltas_applied(take monomial: Monomial) -> Monomial? {
+pub fn with_deltas_applied(take monomial: Monomial) -> Monomial? {
   // The other factors keep their order, so there's no sign, and a term without deltas is unchanged.
   claim if result is some(after) {
     after.powers == monomial.powers

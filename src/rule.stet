@@ -1,8 +1,8 @@
 // Replacement rules, such as `rule square: gamma(mu) gamma(mu) -> 1`.
 import scan { Scanner }
 import ./declarations { Declarations }
-import ./expression
-import ./factor { Index }
+import ./expression { Expression }
+import ./factor { Factor, Index }
 import ./fraction { Fraction }
 import ./matching { Condition, Pattern }
 import ./monomial { Monomial, Term }
@@ -14,6 +14,7 @@ pub data Rule { name: Text, pattern: Pattern, replacement: List<Term> }
 
 // Reads what follows `rule NAME:`.
 pub fn read(edit input: Scanner, name: Str, declared: Declarations) -> Rule {
+  pattern_at = tokens.next_offset(edit input)
   product = read_pattern(edit input, declared)
   input.expect_token("->")
 
@@ -32,7 +33,42 @@ pub fn read(edit input: Scanner, name: Str, declared: Declarations) -> Rule {
     })
   }
 
-  Rule { name, pattern: Pattern(product, conditions), replacement }
+  sought = as_found_in_terms(product, replacement) else fail input.error_at(
+    pattern_at,
+    "deltas are contracted before any rule is tried, and this pattern's come to a number",
+  )
+  Rule { name, pattern: Pattern(sought, conditions), replacement }
+}
+
+// A term's deltas are contracted, so `sum(i, j) delta(i, j) M(i, j)` has to be looked for as
+// `sum(i) M(i, i)`. Returns none if a term would keep no trace of some part of the pattern.
+fn as_found_in_terms(pattern: Monomial, replacement: [Term]) -> Monomial? {
+  if pattern.factors.all(factor => can_survive_contraction(factor, pattern)) { return pattern }
+
+  // A rule that only restates the contraction has nothing left to do. Contracted, it would turn a
+  // term into itself.
+  left_side = Expression.term(Term { coefficient: Fraction(1), monomial: pattern })
+  if left_side.expanded().terms() == replacement { return pattern }
+
+  contracted = try normal.with_deltas_applied(pattern)
+  has_lost_index = pattern.free_names().any(name => contracted.uses_of(:free(name)) == 0)
+  if contracted == Monomial {} or has_idle_sum(contracted) or has_lost_index { return none }
+  contracted
+}
+
+// A delta only stays in a term if it has no summed index, and a free one that's used nowhere else.
+fn can_survive_contraction(factor: Factor, pattern: Monomial) -> Bool {
+  if factor.symbol.symmetry is not :kronecker { return true }
+  factor.indices.all(index => index is not :summed(_))
+    and factor.indices.any(index => index is :free(_) and pattern.uses_of(index) == 1)
+}
+
+fn has_idle_sum(product: Monomial) -> Bool {
+  for id in 0..product.sums.size {
+    if product.uses_of(:summed(id)) == 0 { return true }
+  }
+
+  false
 }
 
 // `N -> 3` also means `N^-1 -> 1/3`. This returns that second rule, if the pattern is a positive
@@ -57,10 +93,8 @@ fn read_pattern(edit input: Scanner, declared: Declarations) -> Monomial {
     fail input.error_at(at, "this pattern is 1, and would match every term")
   }
 
-  for id in 0..product.sums.size {
-    if product.uses_of(:summed(id)) == 0 {
-      fail input.error_at(at, "this pattern sums over an index that it doesn't use")
-    }
+  if has_idle_sum(product) {
+    fail input.error_at(at, "this pattern sums over an index that it doesn't use")
   }
 
   product
