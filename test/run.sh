@@ -28,3 +28,16 @@ expect_text err 'no such file or folder'
 
 expect_exit 0 "$PROGRAM" --help
 expect_text out usage
+
+# A run that's stopped in a stage that never ends has already written the counts before it.
+echo 'commuting m  expand m  rule grow: m -> m^2  stage once: grow  stage forever: repeat grow' > in
+printf 'input: 1 term\nstage once: 1 term\n' > expected
+timeout 30 "$PROGRAM" in > counts &
+running=$!
+for _ in $(seq 200); do
+  if cmp -s expected counts; then break; fi
+  sleep 0.1
+done
+kill "$running"
+wait "$running" || true
+diff expected counts
