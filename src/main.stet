@@ -25,21 +25,27 @@ fn run(options: Options, source: Str) {
 
   var history = History(not choices.is_empty())
   var current = given.expanded_input(edit history)
-  Console.print(report.count_line("input", current.term_count()))
+  print_now(report.count_line("input", current.term_count()))
 
   printer = Printer { declared: given.declared, free_names: current.free_names() }
   for next in given.stages {
     current = next.apply(current, options.max_rounds, edit history)
-    Console.print(report.count_line("stage {next.name}", current.term_count()))
+    print_now(report.count_line("stage {next.name}", current.term_count()))
   }
 
   terms = current.terms()
-  Console.print("\nresult:\n{report.numbered_terms(terms, printer)}")
+  print_now("\nresult:\n{report.numbered_terms(terms, printer)}")
 
   finished = explanation.Run { source, given, history, terms, printer }
   for at, choice in choices {
-    Console.print("\nhistory of term {options.history[at]}:\n{finished.explain(choice)}")
+    print_now("\nhistory of term {options.history[at]}:\n{finished.explain(choice)}")
   }
+}
+
+// What comes next may run until it's killed, which would lose anything left in the buffer.
+fn print_now(text: Str) {
+  Console.print(text)
+  _ = Stdout.flush()  // Output that was lost is reported when the program exits.
 }
 
 fn complain(exit_code: u8, message: Str) -> u8 {
