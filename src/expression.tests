@@ -27,6 +27,11 @@ test expanded_text {
   "m +"                                   => "4: expected a number, a symbol, `sum` or `(`"
 }
 
+test "an index on a symbol that takes none isn't read as a factor" {
+  expect expanded_text("B(2) B(3)") == "2: B takes no indices: to multiply, write a space or `*`"
+  expect expanded_text(each("B (2)", "B*(2)", "B(1 + 1)", "B(2 m)/m", "2 B(m)/m")) == "+ 2 B"
+}
+
 expect expanded_text("(-m)^1000000000001 + (theta + psi(1))^1000000000000") == "- m^1000000000001"
 expect expanded_text("(2 A(1) B)^3") == "+ 8 A(1) B A(1) B A(1) B"
 expect expansion("1 000") fails scan.ParseError { column: 3, .. }
