@@ -32,6 +32,22 @@ test "an index on a symbol that takes none isn't read as a factor" {
   expect expanded_text(each("B (2)", "B*(2)", "B(1 + 1)", "B(2 m)/m", "2 B(m)/m")) == "+ 2 B"
 }
 
+test "every symbol is refused with any number of indices but its own" {
+  entry = samples.declared.symbols[each(0..samples.declared.symbols.size)]
+  count = each(1..=4)
+  are_named = each(false, true)
+  indices = List.filled_by(count, slot => {
+    if are_named {
+      samples.declared.indices[entry.slots.get(slot)?.id else 0].name
+    } else {
+      "2"
+    }
+  })
+
+  outcome = expanded_text("{entry.name}({indices.join(", ")})")
+  expect outcome.contains("{entry.name} takes ") == (count != entry.slots.size)
+}
+
 expect expanded_text("(-m)^1000000000001 + (theta + psi(1))^1000000000000") == "- m^1000000000001"
 expect expanded_text("(2 A(1) B)^3") == "+ 8 A(1) B A(1) B A(1) B"
 expect expansion("1 000") fails scan.ParseError { column: 3, .. }
