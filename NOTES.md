@@ -37,5 +37,6 @@
   negative powers stay.
 - `1/2N`, `0.5` and `1 000` are refused, and so is nesting more than 1,000 deep. Exponents and index
   values are written up to 2^56, and a computed exponent has to fit in 64 bits.
+- `B(2)` and `B(i)` are refused if B takes no indices. `B (2)` and `B(1 + m)` are products.
 - A history starts from the expanded summands of the input. Partway through a stage that doesn't
   repeat, it shows new factors apart from those still to be replaced, as in `m m` for `m^2`.

@@ -41,7 +41,7 @@ pub fn Declarations.read_index_name(self, edit input: Scanner) -> IndexName {
 }
 
 // Declaring x also declares x0, x1, x2 and so on, but not x01.
-fn Declarations.find_index(self, text: Str) -> IndexName? {
+pub fn Declarations.find_index(self, text: Str) -> IndexName? {
   stem_size = text.find_in(tokens.digits) else text.size
   id = try @indices.find_where(declared => declared.name == text[..stem_size])
   if stem_size == text.size { return IndexName { id } }

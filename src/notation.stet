@@ -30,6 +30,10 @@ pub fn read_exponent(edit input: Scanner) -> Int? {
 // Reads one symbol with its indices.
 pub fn read_factor(edit input: Scanner, declared: Declarations) -> Monomial {
   entry = declared.read_symbol(edit input)
+  if entry.slots.is_empty() and is_at_indices(input, declared) {
+    fail input.error("{entry.name} takes no indices: to multiply, write a space or `*`")
+  }
+
   if entry.is_scalar() {
     return Monomial { powers: [Power { symbol: entry.symbol, exponent: 1 }] }
   }
@@ -43,6 +47,17 @@ pub fn read_factor(edit input: Scanner, declared: Declarations) -> Monomial {
   if not indices.is_empty() and not input.eat_token(")") { fail wrong_count(input, entry) }
 
   Monomial { factors: [Factor { symbol: entry.symbol, indices }] }
+}
+
+// Whether `(2)` or `(i, j)` follows with no space, as opposed to a factor such as `(1 + m)`.
+fn is_at_indices(input: Scanner, declared: Declarations) -> Bool {
+  var ahead = input
+  if not ahead.eat("(") { return false }
+
+  _ = ahead.skip_to_token()
+  word = ahead.eat_chars_while(tokens.continues_word)
+  is_index = word.to_int() is not none or declared.find_index(word) is not none
+  is_index and tokens.peek_byte(ahead) is some(',' | ')')
 }
 
 fn wrong_count(input: Scanner, entry: DeclaredSymbol) -> scan.ParseError {
