@@ -196,6 +196,18 @@ test "a term that can't be chosen exits with 2" with scenarios {
   })
 }
 
+test "a choice that's too large to work out exits with 2" with scenarios {
+  with_tool(() => {
+    huge = "9".repeat(20)
+    expect run_command("--history {huge}", input: "expand 1")
+      == refused(2, "--history: the result has no term {huge}")
+    expect run_command("square --history (m^72057594037927936)^128")
+      == refused(2, "--history: an exponent doesn't fit in 64 bits")
+    expect run_command("square --history {"(".repeat(1001)}")
+      == refused(2, "--history: an expression is nested too deeply")
+  })
+}
+
 const gamma: [u8] = embed "../examples/gamma.ops"
 const fierz: [u8] = embed "../examples/fierz.ops"
 const determinant: [u8] = embed "../examples/determinant.ops"
