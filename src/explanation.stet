@@ -15,7 +15,7 @@ pub type Choice = numbered(Int) | written(Monomial)
 
 pub data BadChoice { message: Text }
 
-pub fn parse_choice(text: Str, given: Program) -> Choice {
+pub fn parse_choice(text: Str, given: Program) -> Choice fails BadChoice {
   if text.to_int() is some(number) { return :numbered(number) }
 
   var input = tokens.scanner(text)

@@ -17,6 +17,16 @@ fn histories(source: Text) -> List<List<Text>> {
   })
 }
 
+test "a whole number of any length is never taken for a term that's written out" {
+  text = "{each("", "+", "-")}{"7".repeat(each(1..=40))}"
+  choice = parse_choice(text, program.parse("expand 1")) catch BadChoice(e) {
+    expect text.size > 18 and e.message == "the result has no term {text}"
+    return
+  }
+
+  expect choice is :numbered(number) and "{number}" == text.trim_prefix("+")
+}
+
 test "the swaps that gather a match are noted" {
   expect histories("commuting m anticommuting a, b rule r: b a -> m expand a b stage s: r") == [
     [
