@@ -16,20 +16,32 @@ pub type Choice = numbered(Int) | written(Monomial)
 pub data BadChoice { message: Text }
 
 pub fn parse_choice(text: Str, given: Program) -> Choice fails BadChoice {
-  if text.to_int() is some(number) { return :numbered(number) }
-
-  var input = tokens.scanner(text)
-  written = {
-    found = expression.read(edit input, given.declared)
-    input.expect_end()
-    found
-  } catch scan.ParseError(e) {
-    fail BadChoice { message: e.message }
+  if is_whole_number(text) {
+    return :numbered(text.to_int() else fail BadChoice { message: "the result has no term {text}" })
   }
 
-  terms = written.expanded().terms()
+  var input = tokens.scanner(text)
+  terms = {
+    written = expression.read(edit input, given.declared)
+    input.expect_end()
+    written.expanded().terms()
+  } catch failure {
+    message: Text = match failure {
+      scan.ParseError(e) => e.message
+      TooDeep(_) => "an expression is nested too deeply"
+      normal.ExponentTooLarge(_) => "an exponent doesn't fit in 64 bits"
+    }
+
+    fail BadChoice { message }
+  }
+
   [term] = terms else fail BadChoice { message: "{text} comes to {terms.size} terms, and not one" }
   :written(term.monomial)
+}
+
+fn is_whole_number(text: Str) -> Bool {
+  digits = text.strip_prefix("+") else text.trim_prefix("-")
+  not digits.is_empty() and digits.bytes.all(byte => byte.is_digit())
 }
 
 // A calculation that has finished. `terms` is its result, as it was numbered.
