@@ -65,3 +65,28 @@ trace() {
 } | timeout 60 "$PROGRAM" > out
 expect_lines 1 '^input: 1 term$'
 expect_lines 1 '] + 2 sum'
+
+# Prints the format once for each number from 1 to the count.
+for_each_number() { for number in $(seq "$1"); do printf "$2" "$number"; done; }
+
+# A quark has twelve components, so thirteen on one site vanish. Seeing that twelve don't mustn't
+# take a try for each of their orders.
+timeout 20 "$PROGRAM" > out <<END
+indices x, y in 1..4096  indices a in 1..12
+anticommuting psi(x, a)
+rule pauli: $(for_each_number 13 'psi(x, a%d) ') -> 0
+expand $(for_each_number 12 'psi(x, a%d) ') (psi(x, a) + psi(y, a))
+stage exclude: pauli
+END
+expect_lines 1 '^stage exclude: 1 term$'
+expect_lines 1 'psi(x, a12) psi(y, a)$'
+
+# Nor must seeing that two epsilons have no index in common.
+timeout 20 "$PROGRAM" > out <<END
+indices a, b in 1..8
+commuting eps($(for_each_number 7 'a%d, ') a) antisymmetric
+rule shared: eps($(for_each_number 7 'a%d, ') a) eps($(for_each_number 7 'b%d, ') a) -> 0
+expand eps($(for_each_number 7 'a%d, ') a) eps($(for_each_number 7 'b%d, ') b)
+stage contract: shared
+END
+expect_lines 1 '^stage contract: 1 term$'
