@@ -1,4 +1,5 @@
 import random
+import ./factor { IndexName }
 import ./model
 import ./normal
 import ./ordering { Signed }
@@ -54,4 +55,96 @@ test "a pattern is found wherever it's been multiplied in" (seed: u32) {
     term = normal.of(once(planted))?.term.monomial else continue
     expect Pattern(pattern, []).cut_from(term) is not none
   }
+}
+
+// Puts each number from 1 to `count` in place of the #.
+fn series(template: Text, count: Int, separator: Text = " ") -> Text {
+  List.filled_by(count, at => template.replace("#", "{at + 1}")).join(separator)
+}
+
+// Trying 13! orders would pass the time limit.
+test "lookalike factors and indices aren't tried in every order" {
+  (alike, odd_one) = each(
+    ("M(i, j#)", "M(k, l)"),
+    ("F(j#, i)", "F(k, l)"),
+    ("eta(a, b#)", "eta(b, c)"),
+    ("psi(j#)", "B psi(k)"),
+  )
+  expect marked(series(alike, 14), "{series(alike, 13)} {odd_one}") == "no match"
+  expect marked(series(alike, 14), "{series(alike, 14)} {odd_one}") != "no match"
+}
+
+test "a chain of conditions isn't tried in every order" {
+  lookalikes = product(series(each("v(j#)", "psi(j#)"), 14))
+  var indices = lookalikes.factors.map(factor => factor.indices[0])
+  if each(false, true) { indices.reverse() }
+
+  chain = List.filled_by(13, at => Condition { lesser: indices[at], greater: indices[at + 1] })
+  expect Pattern(lookalikes, chain).cut_from(lookalikes) is not none
+}
+
+test "a pattern is found if, and only if, some choice of its indices fits" (seed: u32) {
+  var rng = random.new(seed)
+  for names in ["S", "F v", "eps psi", "M", "psi chi", "eta"] {
+    term = normal.of(once(model.random_product(edit rng, names, 5)))?.term.monomial else continue
+    var wanted = model.random_pattern(edit rng, names)
+    if rng.chance(0.6) { wanted = with_random_names(edit rng, wanted) }
+
+    var conditions = List<Condition>()
+    variables = wanted.free_names().map(name => Index.free(name))
+    if (rng.choice(variables), rng.choice(variables)) is (some(lesser), some(greater)) {
+      if rng.chance(0.5) { conditions.push(Condition { lesser, greater }) }
+    }
+
+    pattern = Pattern(wanted, conditions)
+    expect (pattern.cut_from(term) is not none) == fits_somehow(pattern, term, Map())
+  }
+}
+
+// Replaces every index with a free one, of which many are only used once.
+fn with_random_names(edit rng: random.Rng, pattern: Monomial) -> Monomial {
+  var factors = pattern.factors
+  for edit factor in factors {
+    factor.indices = samples.declared.symbols[factor.symbol.id].slots.map(range => {
+      Index.free(IndexName { id: range.id, suffix: rng.below(7) })
+    })
+  }
+
+  Monomial { factors }
+}
+
+fn indices_of(factors: [Factor]) -> Set<Index> {
+  Set.of(factors.flat_map(factor => factor.indices))
+}
+
+// A slow model of the search, for terms with no ordered factor. It gives each of the pattern's
+// indices each of the term's in turn, and then crosses off the factors.
+fn fits_somehow(pattern: Pattern, term: Monomial, chosen: Map<Index, Index>) -> Bool {
+  var left_over = term.factors
+  for factor in pattern.product.factors {
+    if factor.indices.first_where(index => index is not :number(_) and not chosen.has(index))
+        is some(variable) {
+      return indices_of(term.factors).any(index => {
+        var more = copy chosen
+        more[variable] = index
+        fits_somehow(pattern, term, more)
+      })
+    }
+
+    key = ordering.factor_key(factor.renamed(index => chosen.get(index) else index))
+    at = left_over.find_where(other => ordering.factor_key(other) == key) else return false
+    _ = left_over.remove(at)
+  }
+
+  are_sums_whole = chosen.all((variable, index) => {
+    variable is not :summed(_)
+      or (index is :summed(_)
+        and not indices_of(left_over).has(index)
+        and chosen.count((_, other) => other == index) == 1)
+  })
+
+  are_sums_whole
+    and pattern.conditions.all(
+      condition => chosen[condition.lesser].key() < chosen[condition.greater].key()
+    )
 }
