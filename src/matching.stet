@@ -10,14 +10,43 @@ import ./swaps { Ranked }
 pub data Condition { lesser: Index, greater: Index }
 
 // Each free index of a pattern is a variable. Each summed one only matches an index that the term
-// sums over, and uses nowhere else.
-pub type Pattern { pub readonly product: Monomial, pub readonly conditions: List<Condition> }
+// sums over, and uses nowhere else. `wildcards` are the variables that nothing restricts: they're
+// used once, and in no condition.
+pub type Pattern {
+  pub readonly product: Monomial,
+  pub readonly conditions: List<Condition>,
+  wildcards: List<Index>,
+}
 
 // `product` has at most one power of each scalar. Its commuting factors are matched last, since the
 // others have fewer places to be.
 pub fn Pattern.new(product: Monomial, take conditions: List<Condition>) -> Pattern {
+  require conditions.all(condition => {
+    product.uses_of(condition.lesser) > 0 and product.uses_of(condition.greater) > 0
+  })
+
+  wildcards = product.free_names().map(name => Index.free(name)).filter(index => {
+    product.uses_of(index) == 1
+      and conditions.all(condition => index != condition.lesser and index != condition.greater)
+  })
+
   factors = product.factors.sorted_by(factor => factor.commutes())
-  Pattern { product: Monomial { ..product, factors }, conditions }
+  Pattern { product: Monomial { ..product, factors }, conditions, wildcards }
+}
+
+// Two indices or factors are alike if they differ only in their wildcards. They could trade what
+// they match, so the search only tries them from left to right, and not in every order.
+fn Pattern.are_indices_alike(self, one: Index, other: Index) -> Bool {
+  one == other or (@wildcards.has(one) and @wildcards.has(other))
+}
+
+fn Pattern.are_factors_alike(self, one: Factor, other: Factor) -> Bool {
+  if one.symbol != other.symbol { return false }
+  for slot, index in one.indices {
+    if not @are_indices_alike(index, other.indices[slot]) { return false }
+  }
+
+  true
 }
 
 // A term with a match cut out. The term equals `sign` times `rest` with the pattern put in at `at`.
@@ -98,8 +127,9 @@ fn Search.match_factors(edit self) -> Sign? {
     @positions == old @positions and @bound == old @bound
   }
 
+  if @breaks_a_condition() { return none }
   if @positions.size == @pattern.product.factors.size {
-    return if @meets_conditions() and not @is_interrupted() { :plus } else { none }
+    return if @is_interrupted() { none } else { :plus }
   }
 
   for at in 0..@term.factors.size {
@@ -117,8 +147,11 @@ fn Search.match_factors(edit self) -> Sign? {
 fn Search.can_be_next(self, at: Size) -> Bool {
   next = @positions.size
   candidate = @term.factors[at]
-  if candidate.symbol != @pattern.product.factors[next].symbol or @positions.has(at) {
-    return false
+  wanted = @pattern.product.factors
+  if candidate.symbol != wanted[next].symbol or @positions.has(at) { return false }
+
+  for earlier, position in @positions {
+    if position > at and @pattern.are_factors_alike(wanted[earlier], wanted[next]) { return false }
   }
 
   // Of several equal factors, it's enough to try the first that's unused.
@@ -150,6 +183,7 @@ fn Search.match_indices(edit self, used: [Size]) -> Sign? {
   bound_before = @bound.size
   for slot in 0..wanted.indices.size {
     if used.has(slot) or (symmetry is :unsymmetric and slot != used.size) { continue }
+    if @pattern.is_left_of_alike_index(wanted, used, slot) { continue }
 
     index = @term.factors[@positions[latest]].indices[slot]
     if @bind(wanted.indices[used.size], index)
@@ -166,6 +200,17 @@ fn Search.match_indices(edit self, used: [Size]) -> Sign? {
   }
 
   none
+}
+
+// Whether matching the next index of `wanted` at `slot` would put it before one that's like it.
+fn Pattern.is_left_of_alike_index(self, wanted: Factor, used: [Size], slot: Size) -> Bool {
+  for earlier, taken in used {
+    if taken > slot and @are_indices_alike(wanted.indices[earlier], wanted.indices[used.size]) {
+      return true
+    }
+  }
+
+  false
 }
 
 fn Search.value_of(self, variable: Index) -> Index? {
@@ -190,16 +235,12 @@ fn Search.bind(edit self, variable: Index, index: Index) -> Bool {
   true
 }
 
-fn Search.meets_conditions(self) -> Bool {
-  @pattern.conditions.all(condition => {
-    (some(lesser), some(greater)) = (
-      @value_of(condition.lesser),
-      @value_of(condition.greater),
-    ) else {
-      panic("a condition names an index that isn't in the pattern")
-    }
-
-    lesser.key() < greater.key()
+// A condition is tested as soon as both of its indices are matched.
+fn Search.breaks_a_condition(self) -> Bool {
+  @pattern.conditions.any(condition => {
+    @value_of(condition.lesser) is some(lesser)
+      and @value_of(condition.greater) is some(greater)
+      and lesser.key() >= greater.key()
   })
 }
 
