@@ -76,7 +76,9 @@ pub fn Fraction.is_zero(self) -> Bool {
 }
 
 pub fn Fraction.sign(self) -> Sign {
-  if @numerator.negative { :minus } else { :plus }
+  claim (result is :minus) == (@top() < 0)
+
+  if @numerator.sign() < 0 { :minus } else { :plus }
 }
 
 pub fn Fraction.plus(self, other: Fraction) -> Fraction {

@@ -148,6 +148,16 @@ pub fn Monomial.without_sums(self, dropped: [Size]) -> Monomial {
 
 // Marks or unmarks every factor and power.
 pub fn Monomial.with_pending(self, is_pending: Bool) -> Monomial {
+  // Every term goes through here in every stage, and nothing but the marks may change.
+  claim result.sums == @sums
+  claim result.powers == @powers.map(power => {
+    Power { ..power, symbol: Symbol { ..power.symbol, is_pending } }
+  })
+
+  claim result.factors == @factors.map(factor => {
+    Factor { ..factor, symbol: Symbol { ..factor.symbol, is_pending } }
+  })
+
   var powers = @powers, factors = @factors
   for edit power in powers { power.symbol.is_pending = is_pending }
   for edit factor in factors { factor.symbol.is_pending = is_pending }

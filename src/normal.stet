@@ -163,12 +163,26 @@ pub fn merged(powers: [Power]) -> List<Power> {
     every symbol: Symbol { exponent_of(symbol, result) == exponent_of(symbol, powers) }
   }
 
+  claim if succeeds {
+    every power in result { power.exponent != 0 }
+  }
+
+  claim if succeeds and keys_tell_apart(powers) { is_strictly_sorted(result) }
+
   var totals = List<Power>()
   by_symbol = powers.sorted_by(power => power.symbol.key())
   for at, power in by_symbol {
     invariant every symbol: Symbol {
       exponent_of(symbol, totals) == exponent_of(symbol, by_symbol[..at])
     }
+
+    invariant if at == 0 {
+      totals.is_empty()
+    } else {
+      totals.last()?.symbol == by_symbol[at - 1].symbol
+    }
+
+    invariant if keys_tell_apart(powers) { is_strictly_sorted(totals) }
 
     if edit totals.last() is some(total) and total.symbol == power.symbol {
       total.exponent = total.exponent.checked_add(power.exponent) else fail ExponentTooLarge {}
@@ -179,6 +193,21 @@ pub fn merged(powers: [Power]) -> List<Power> {
 
   totals.retain(total => total.exponent != 0)
   totals
+}
+
+// This holds of declared symbols, since each has an id of its own.
+spec fn keys_tell_apart(powers: [Power]) -> Bool {
+  every one in powers {
+    every other in powers {
+      if one.symbol.key() == other.symbol.key() { one.symbol == other.symbol }
+    }
+  }
+}
+
+spec fn is_strictly_sorted(powers: [Power]) -> Bool {
+  every i in 0..powers.size {
+    every j in 0..i { powers[j].symbol.key() < powers[i].symbol.key() }
+  }
 }
 
 spec fn symbols_of(factors: [Factor]) -> [Symbol] { factors.map(factor => factor.symbol) }
