@@ -80,6 +80,12 @@ pub fn Pattern.cut_from(self, term: Monomial) -> Gap? {
     }
   }
 
+  // The term has each of the pattern's scalars, and loses just those.
+  claim if result is some(gap) {
+    has_powers(term.powers, @product.powers)
+      and is_quotient(gap.rest.powers, term.powers, @product.powers)
+  }
+
   if not has_enough_of_each_symbol(term, @product) { return none }
 
   var search = Search {
@@ -121,6 +127,7 @@ type Search {
 fn Search.match_factors(edit self) -> Sign? {
   proved require @is_consistent()
   claim @is_consistent() and @continues(old self)
+  claim if result is not none { @meets_conditions() }
   claim if result is some(sign) {
     @positions.size == @pattern.product.factors.size and @matches_from((old @positions).size, sign)
   } else {
@@ -168,6 +175,7 @@ fn Search.can_be_next(self, at: Size) -> Bool {
 fn Search.match_indices(edit self, used: [Size]) -> Sign? {
   proved require @is_consistent(), @positions.size > 0, used.all_distinct(slot => slot)
   claim @is_consistent() and @continues(old self)
+  claim if result is not none { @meets_conditions() }
   claim if result is some(sign) {
     @positions.size == @pattern.product.factors.size
       and any slots: List<Size> { @matches_by((old @positions).size - 1, used, slots, sign) }
@@ -237,6 +245,9 @@ fn Search.bind(edit self, variable: Index, index: Index) -> Bool {
 
 // A condition is tested as soon as both of its indices are matched.
 fn Search.breaks_a_condition(self) -> Bool {
+  proved require @is_consistent()
+  claim result or @meets_conditions()
+
   @pattern.conditions.any(condition => {
     @value_of(condition.lesser) is some(lesser)
       and @value_of(condition.greater) is some(greater)
@@ -267,6 +278,7 @@ fn Search.anchor(self) -> Size {
 fn Search.gap(self, index_sign: Sign) -> Gap {
   proved require @is_consistent()
   claim @leaves(result, index_sign)
+  claim is_quotient(result.rest.powers, @term.powers, @pattern.product.powers)
 
   anchor = @anchor()
   var row = List<Ranked>()
@@ -315,6 +327,8 @@ fn Search.gap(self, index_sign: Sign) -> Gap {
 }
 
 fn Search.powers_left(self) -> List<Power> {
+  claim is_quotient(result, @term.powers, @pattern.product.powers)
+
   @term.powers.map(had => {
     matched =
       @pattern.product.powers.first_where(power => power.symbol == had.symbol) else return had
@@ -322,10 +336,52 @@ fn Search.powers_left(self) -> List<Power> {
   })
 }
 
+// Says that each wanted scalar is there, with an exponent of the same sign that's at least as
+// large.
+spec fn has_powers(powers: [Power], wanted: [Power]) -> Bool {
+  every part in wanted {
+    any whole in powers {
+      whole.symbol == part.symbol
+        and if part.exponent > 0 {
+          whole.exponent >= part.exponent
+        } else {
+          whole.exponent <= part.exponent
+        }
+    }
+  }
+}
+
+// Says that `left` is `whole` over `divisor`, which has at most one power of each scalar.
+spec fn is_quotient(left: [Power], whole: [Power], divisor: [Power]) -> Bool {
+  left.size == whole.size and every i, had in whole {
+    left[i].symbol == had.symbol
+      and if divisor.any(part => part.symbol == had.symbol) {
+        any part in divisor {
+          part.symbol == had.symbol and left[i].exponent + part.exponent == had.exponent
+        }
+      } else {
+        left[i].exponent == had.exponent
+      }
+  }
+}
+
 spec fn Search.is_whole_match(self, index_sign: Sign) -> Bool {
   @is_consistent()
     and @positions.size == @pattern.product.factors.size
     and @matches_from(0, index_sign)
+    and @meets_conditions()
+}
+
+spec fn Search.meets_conditions(self) -> Bool {
+  every condition in @pattern.conditions {
+    every left in @bound {
+      every right in @bound {
+        if left.0 == condition.lesser and right.0 == condition.greater {
+          left.1.key() < right.1.key()
+        }
+      }
+    }
+  }
 }
 
 // Says that allowed swaps gather the matched factors at the gap, in the pattern's order, and leave
@@ -358,7 +414,8 @@ spec fn are_bindings_of(bound: [(Index, Index)], bindings: Bindings, sums: [Size
     }
 }
 
-// No factor of the term is matched twice, and no index of the pattern stands for two.
+// No factor of the term is matched twice, and no index of the pattern stands for two. One that the
+// pattern sums over stands for a summed one, which the term uses no more often than the pattern.
 spec fn Search.is_consistent(self) -> Bool {
   @positions.size <= @pattern.product.factors.size
     and @positions.all_distinct(at => at)
@@ -366,6 +423,12 @@ spec fn Search.is_consistent(self) -> Bool {
       at < @term.factors.size and @term.factors[at].symbol == @pattern.product.factors[k].symbol
     })
     and @bound.all_distinct(pair => pair.0)
+    and every pair in @bound {
+      pair.0 is not :number(_)
+        and if pair.0 is :summed(_) {
+          pair.1 is :summed(_) and @term.use_count(pair.1) == @pattern.product.use_count(pair.0)
+        }
+    }
 }
 
 spec fn Search.continues(self, earlier: Search) -> Bool {

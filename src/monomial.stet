@@ -166,6 +166,7 @@ pub fn Monomial.with_pending(self, is_pending: Bool) -> Monomial {
 
 // The number of times that an index appears.
 pub fn Monomial.uses_of(self, index: Index) -> Int {
+  claim result == @use_count(index)
   claim result >= 0 and (result > 0) == any factor in @factors { factor.indices.has(index) }
 
   @factors.sum(factor => factor.indices.count(other => other == index))
@@ -175,6 +176,10 @@ pub fn Monomial.free_names(self) -> List<IndexName> {
   @factors.flat_map(factor => {
     factor.indices.filter_map(index => if index is :free(name) { some(name) } else { none })
   })
+}
+
+pub spec fn Monomial.use_count(self, index: Index) -> Int {
+  @factors.flat_map(factor => factor.indices).count(other => other == index)
 }
 
 // Says that the factors are the same, in the same order, except that each index of `before` has
