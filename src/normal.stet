@@ -1,7 +1,7 @@
 // The normal form of a term, which is the same for all the terms that should be collected with it.
 import ./factor { Factor, Index, Symbol }
 import ./fraction { Fraction, Sign }
-import ./monomial { Monomial, Power, Term, is_renumbered, sums_left }
+import ./monomial { Monomial, Power, Term, is_renamed, is_renumbered, sums_left }
 import ./renaming
 
 // `swap_sign` is what reordering cost. It's already part of the term's coefficient.
@@ -78,30 +78,49 @@ pub fn with_deltas_applied(take monomial: Monomial) -> Monomial? {
       monomial == given
     }
 
-    delta = monomial.factors[at]
-    (lesser, greater) = in_order(delta.indices[0], delta.indices[1])
-    if lesser != greater and greater is :number(_) { return none }
-
-    others = monomial.factors[..at] + monomial.factors[at + 1..]
-    var factors = others.map(factor => factor.with_replaced(greater, lesser))
-    if lesser != greater and greater is :free(_) { factors.push(delta) }
-    prove symbols_of(others)
-      == symbols_of(monomial.factors)[..at] + symbols_of(monomial.factors)[at + 1..]
-    prove symbols_of(monomial.factors)
-      == symbols_of(monomial.factors)[..at]
-        + [delta.symbol]
-        + symbols_of(monomial.factors)[at + 1..]
-    prove other_symbols(others) == other_symbols(monomial.factors)
-    prove symbols_of(factors) == symbols_of(others)
-      or symbols_of(factors) == symbols_of(others) + [delta.symbol]
-    monomial = Monomial { ..monomial, factors }
-
-    spec symbols = symbols_of(monomial.factors)
-    if lesser != greater and greater is :summed(id) { monomial = monomial.without_sums([id]) }
-    prove symbols_of(monomial.factors) == symbols
+    monomial = try with_delta_applied(monomial, at)
   }
 
   monomial
+}
+
+fn with_delta_applied(take monomial: Monomial, at: Size) -> Monomial? {
+  proved require monomial.factors.get(at) is some(factor) and factor.symbol.symmetry is :kronecker
+
+  // A term is only lost to a delta between two different numbers.
+  claim monomial.factors[at].indices is [left, right, ..]
+    and if result is some(after) {
+      is_contraction(monomial, at, left, right, after)
+        or is_contraction(monomial, at, right, left, after)
+    } else {
+      left is :number(_) and right is :number(_) and left != right
+    }
+
+  claim if result is some(after) {
+    after.powers == monomial.powers
+      and other_symbols(after.factors) == other_symbols(monomial.factors)
+  }
+
+  delta = monomial.factors[at]
+  (lesser, greater) = in_order(delta.indices[0], delta.indices[1])
+  if lesser != greater and greater is :number(_) { return none }
+
+  others = monomial.factors[..at] + monomial.factors[at + 1..]
+  var factors = others.map(factor => factor.with_replaced(greater, lesser))
+  if lesser != greater and greater is :free(_) { factors.push(delta) }
+  prove symbols_of(others)
+    == symbols_of(monomial.factors)[..at] + symbols_of(monomial.factors)[at + 1..]
+  prove symbols_of(monomial.factors)
+    == symbols_of(monomial.factors)[..at] + [delta.symbol] + symbols_of(monomial.factors)[at + 1..]
+  prove other_symbols(others) == other_symbols(monomial.factors)
+  prove symbols_of(factors) == symbols_of(others)
+    or symbols_of(factors) == symbols_of(others) + [delta.symbol]
+
+  var contracted = Monomial { ..monomial, factors }
+  spec symbols = symbols_of(contracted.factors)
+  if lesser != greater and greater is :summed(id) { contracted = contracted.without_sums([id]) }
+  prove symbols_of(contracted.factors) == symbols
+  contracted
 }
 
 fn find_active_delta(monomial: Monomial) -> Size? {
@@ -208,6 +227,35 @@ spec fn is_strictly_sorted(powers: [Power]) -> Bool {
   every i in 0..powers.size {
     every j in 0..i { powers[j].symbol.key() < powers[i].symbol.key() }
   }
+}
+
+// Says that the factors around the delta at `at` have `kept` in place of `gone`. The delta goes if
+// those are the same, or together with the sum over `gone`, and otherwise it stays.
+spec fn is_contraction(
+  before: Monomial,
+  at: Size,
+  kept: Index,
+  gone: Index,
+  after: Monomial,
+) -> Bool {
+  delta = before.factors.get(at) else return false
+  others = before.factors[..at] + before.factors[at + 1..]
+  if kept != gone and gone is :summed(id) {
+    return any substituted: Monomial {
+      substituted.sums == before.sums
+        and is_substituted(others, kept, gone, substituted.factors)
+        and is_renumbered(substituted, sums_left(before.sums.size, [id]), after)
+    }
+  }
+
+  after.sums == before.sums
+    and after.factors.size == others.size + Int(kept != gone)
+    and is_substituted(others, kept, gone, after.factors[..others.size])
+    and (kept == gone or after.factors[others.size] == delta)
+}
+
+spec fn is_substituted(before: [Factor], kept: Index, gone: Index, after: [Factor]) -> Bool {
+  is_renamed(before, after, (index, placed) => placed == if index == gone { kept } else { index })
 }
 
 spec fn symbols_of(factors: [Factor]) -> [Symbol] { factors.map(factor => factor.symbol) }
