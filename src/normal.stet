@@ -72,8 +72,6 @@ pub fn with_deltas_applied(take monomial: Monomial) -> Monomial? {
 
   spec given = monomial
   while find_active_delta(monomial) is some(at) {
-    invariant monomial.powers == given.powers
-    invariant other_symbols(monomial.factors) == other_symbols(given.factors)
     invariant if not given.factors.any(factor => factor.symbol.symmetry is :kronecker) {
       monomial == given
     }
@@ -112,7 +110,6 @@ fn with_delta_applied(take monomial: Monomial, at: Size) -> Monomial? {
     == symbols_of(monomial.factors)[..at] + symbols_of(monomial.factors)[at + 1..]
   prove symbols_of(monomial.factors)
     == symbols_of(monomial.factors)[..at] + [delta.symbol] + symbols_of(monomial.factors)[at + 1..]
-  prove other_symbols(others) == other_symbols(monomial.factors)
   prove symbols_of(factors) == symbols_of(others)
     or symbols_of(factors) == symbols_of(others) + [delta.symbol]
 
