@@ -5,7 +5,18 @@
   not, unless a rule moves it: the ordered factor may itself be fermionic, and a guess could lose a
   sign. A commuting factor passes everything.
 - **Is a repeated index summed?** Here only `sum(...)` sums, since a lattice site often stands on
-  one factor, or on three or more.
+  one factor, or on three or more. So `delta(i, i)` is 1, and not the size of the range.
+- **Should a rule that makes ordered factors out of unordered ones be refused?** Here it's allowed,
+  though the order in which the input was written is gone by then. With commuting m and n, the rules
+  `m -> A` and `n -> B` turn `m n` into `B A`. With anticommuting w, x, y and z, `x y -> A` turns
+  `x y w z` into `w A z`, where a rule for `w z` no longer matches.
+- **Should a history show the swaps inside one product of the input?** Here it only shows each
+  summand's net share, so `x y` has no history in `(x + y)^2`, where it cancels. Showing them would
+  mean recording every partial product.
+- **Should `N -> 3` also change the range `1..N`?** Here it doesn't. A sum that falls away in that
+  stage, unless it repeats, or in a later one, brings N back, and the index 5 is still in the range.
+- **Should `N -> 0` be an error in a term that's divided by N?** Here `N^-1` stays, so with `m -> 0`
+  as well, `m/N` silently becomes 0.
 
 ## Rules that must always hold
 1. My coefficients are exact fractions, however large they grow.
@@ -38,5 +49,6 @@
 - `1/2N`, `0.5` and `1 000` are refused, and so is nesting more than 1,000 deep. Exponents and index
   values are written up to 2^56, and a computed exponent has to fit in 64 bits.
 - `B(2)` and `B(i)` are refused if B takes no indices. `B (2)` and `B(1 + m)` are products.
+- `--max-rounds` doesn't count a last round in which every term that's replaced comes to zero.
 - A history starts from the expanded summands of the input. Partway through a stage that doesn't
   repeat, it shows new factors apart from those still to be replaced, as in `m m` for `m^2`.

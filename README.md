@@ -49,13 +49,17 @@ With no file, it reads standard input, so shared identities can be put in front 
 
 - `--history TERM` takes a term's number in the result, or the term itself, as in
   `--history 'sum(nu) p(nu) gamma(nu)'`. Writing it out also finds a term that was replaced or
-  canceled on the way. The constant term is `'(1)'`. The option can be repeated.
+  canceled on the way, unless it canceled inside one product of the input. The constant term is
+  `'(1)'`. The option can be repeated.
 - `--max-rounds N` gives up on a stage that needs more than N rounds.
 
-It exits with 1 for a mistake in the file or a stage that can't finish, and with 2 for a wrong
-command line or an unreadable file. All terms are held in memory, and with `--history` so are all
-the intermediate ones. The 40,320 Wick contractions of eight fermion pairs take about 10 seconds and
-300 MB, or 2 GB with a history.
+It exits with 1 for a mistake in the file or a stage that can't finish, with 2 for a wrong command
+line or an unreadable file, with 101 if its output can't be written and with 102 if memory runs out.
+
+All terms are held in memory, and with `--history` so are all the intermediate ones. The 40,320 Wick
+contractions of eight fermion pairs take about 10 seconds and 300 MB, or 2 GB with a history. A
+pattern that ties ten or more indices of one symmetric or antisymmetric factor to other factors can
+take seconds or far longer on each term that nearly matches.
 
 ## The language
 Names are declared before they're used, and may be Greek. `#` starts a comment, and a statement may
@@ -101,20 +105,25 @@ run until you stop them, or until `--max-rounds`.
 Each proof is about one step, and no proof joins the steps into a whole run.
 
 Proved:
-- **Fractions.** Adding, multiplying, negating and inverting them is exact.
+- **Fractions.** Adding, multiplying, negating and inverting them is exact, and so is their sign.
 - **Signs.** When a term is put in its standard form, its factors only move by allowed swaps of
   neighbors. Its coefficient changes sign once for each swap of two anticommuting factors, and once
   for each swap of an antisymmetric factor's indices. Ordered factors keep their order, and no
   anticommuting factor passes one.
 - **Standard form.** Besides that sorting, and its Kronecker deltas, a term only has its summed
   indices renamed and its unused sums removed. Each of those multiplies it by the size of its range,
-  and each scalar otherwise keeps its total power. It's only dropped if it has a zero coefficient, a
-  repeated antisymmetric index or an anticommuting square, or equals its own negative. Deltas move
-  no other factor, but what they do to indices, and when they give zero, is only tested.
+  and each scalar otherwise keeps its total power. Deltas aside, it's only dropped if it has a zero
+  coefficient, a repeated antisymmetric index or an anticommuting square, or equals its own negative.
+- **Deltas.** Applying one puts one of its indices in place of the other in the remaining factors,
+  and moves none of them. The delta only goes if its indices are the same, or together with the sum
+  over the replaced one. It only gives zero between two different numbers. That every delta gets
+  applied is only tested.
 - **Matches.** The factors that a rule replaces are its pattern's, with one index of the term for
   each of the pattern's. They're gathered by allowed swaps. The sign of those swaps, and that of
-  reordering antisymmetric indices to fit, each multiply the new coefficient once. Finding a match,
-  conditions, matching a pattern's sums and taking out its scalars are only tested.
+  reordering antisymmetric indices to fit, each multiply the new coefficient once. The matched
+  indices meet the rule's conditions. An index that the pattern sums over matches a summed one that
+  the term uses just as often, and the term loses just the pattern's scalars. That a match is found
+  whenever there is one is only tested, and so is contracting a pattern's deltas.
 - **Indices.** When a replacement or a second product is put into a term, its summed indices are new
   to the term, and its sums catch no other index. A rule's free indices become the ones that they
   matched, and both sides' scalars are kept. A `sum` catches every free use of its name and nothing
@@ -131,7 +140,9 @@ Only tested:
 - A whole run keeps an expression's value. A separate model writes out every sum in numbers, over
   ranges that start at 0, 1 or 2. It's compared with the program on random terms, on random written
   expressions with brackets, powers, division and nested sums, and on random replacement rules.
-- Terms that differ only by allowed swaps and renaming come out identical, and patterns are found.
+- Terms that differ only by allowed swaps and renaming come out identical.
+- Patterns are found just where a slow search finds them, and a rule replaces its own left side.
+- An exponent is only called too large if it doesn't fit.
 - Stages apply their rules as described above, and circles are reported.
 - Histories add up to the result, and their multipliers and notes about signs account for each step.
 - Fractions are in lowest terms, and what's printed reads back.
