@@ -141,7 +141,8 @@ Only tested:
   ranges that start at 0, 1 or 2. It's compared with the program on random terms, on random written
   expressions with brackets, powers, division and nested sums, and on random replacement rules.
 - Terms that differ only by allowed swaps and renaming come out identical.
-- Patterns are found just where a slow search finds them, and a rule replaces its own left side.
+- A rule replaces its own left side, and a pattern is found wherever it has been multiplied in. With
+  no ordered factors, it is found just where a slow search finds it.
 - An exponent is only called too large if it doesn't fit.
 - Stages apply their rules as described above, and circles are reported.
 - Histories add up to the result, and their multipliers and notes about signs account for each step.
