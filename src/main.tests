@@ -59,6 +59,45 @@ test "a mistake in the input exits with 1, and says where it is" with scenarios 
   })
 }
 
+test "a rule that would give an ordered factor no place is refused, used or not" with scenarios {
+  problem = "the pattern has no ordered factor, so the replacement's could go anywhere: "
+    + "declaring the replaced symbol `ordered` gives the replacement a place"
+  with_tool(() => {
+    expect run_command("", input: """
+      commuting X, Y
+      ordered A, B
+      rule a: X -> A
+      rule b: Y -> B
+      expand X Y
+      stage s: a, b
+      """)
+      == refused(1, "<stdin>:3:14: {problem}")
+    expect run_command("", input: """
+      anticommuting w, x, y, z
+      ordered A
+      rule unused: x y -> 1 + A
+      expand x y w z
+      """)
+      == refused(1, "<stdin>:3:21: {problem}")
+  })
+}
+
+test "a rule may have ordered factors in its pattern, or none once it's expanded" with scenarios {
+  with_tool(() => {
+    expect run_command("", input: """
+      commuting g, S
+      anticommuting p, q
+      ordered X, Y, A, B
+      rule x: g X -> A
+      rule y: Y -> B
+      rule s: S -> q p + A - A
+      expand X Y g + 2 S
+      stage all: x, y, s
+      """)
+      == printed("input: 2 terms\nstage all: 2 terms\n\nresult:\n  [1] - 2 p q\n  [2] + A B")
+  })
+}
+
 test "a stage that doesn't finish is reported after the counts so far" with scenarios {
   with_tool(() => {
     counts = "input: 4 terms\n"
