@@ -10,7 +10,19 @@ import ./normal
 import ./notation
 import ./tokens
 
-pub data Rule { name: Text, pattern: Pattern, replacement: List<Term> }
+pub type Rule {
+  pub readonly name: Text,
+  pub readonly pattern: Pattern,
+  pub readonly replacement: List<Term>,
+}
+  // An ordered factor only goes into a term in place of a match that had one.
+  claim every term in @replacement {
+    every added in term.monomial.factors {
+      if added.symbol.exchange is :ordered {
+        any matched in @pattern.product.factors { matched.symbol.exchange is :ordered }
+      }
+    }
+  }
 
 // Reads what follows `rule NAME:`.
 pub fn read(edit input: Scanner, name: Str, declared: Declarations) -> Rule {
@@ -83,6 +95,11 @@ pub fn Rule.reciprocal(self) -> Rule? {
     pattern: Pattern(pattern.monomial, @pattern.conditions),
     replacement: [replacement],
   }
+}
+
+// Marks or unmarks the pattern's factors and powers.
+pub fn Rule.with_pending(self, is_pending: Bool) -> Rule {
+  Rule { ..self, pattern: Pattern(@pattern.product.with_pending(is_pending), @pattern.conditions) }
 }
 
 fn read_pattern(edit input: Scanner, declared: Declarations) -> Monomial {

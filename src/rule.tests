@@ -1,3 +1,4 @@
+import random
 import ./samples { expansion, product }
 
 fn parsed(text: Str) -> Rule {
@@ -26,6 +27,35 @@ test refusal {
 }
 
 expect refusal("theta -> 1 + psi(1)").ends_with("the sign would be arbitrary")
+
+// No index is free, and every term without an ordered factor is even, so there's no other mistake.
+test "a rule is refused just if it makes ordered factors out of unordered ones" (seed: u32) {
+  var rng = random.new(seed)
+  unordered = ["m", "N^-1", "v(1)", "psi(1) chi(1)", "theta psi(2)", "B^0 m"]
+  ordered = ["B", "A(1)^2", "m B theta", "sum(k) A(k) v(k)", "delta(1, 1) B"]
+  vanishing = ["(B - B)", "0 B", "theta theta B", "G(1, 1)", "delta(1, 2) B"]
+
+  for _ in 0..10 {
+    var left = pick(edit rng, unordered), right = pick(edit rng, unordered)
+    has_place = rng.chance(0.5)
+    if has_place {
+      left = "{pick(edit rng, ordered)} v(2) {pick(edit rng, unordered)}"
+    }
+
+    needs_place = rng.chance(0.5)
+    if needs_place { right += " + {pick(edit rng, ordered)}" }
+    if rng.chance(0.5) { right = "{pick(edit rng, vanishing)} + {right}" }
+
+    outcome = refusal("{left} -> {right}")
+    if needs_place and not has_place {
+      expect outcome.starts_with("{left.size + 5}: the pattern has no ordered factor")
+    } else {
+      expect outcome == "accepted"
+    }
+  }
+}
+
+fn pick(edit rng: random.Rng, choices: [Str]) -> Text { choices[rng.below(choices.size)] }
 
 test "a pattern whose deltas come to a number is refused" {
   rule_text = each(

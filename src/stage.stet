@@ -4,7 +4,7 @@
 // one, and the new terms are collected before the next. A term that no rule matches is finished.
 import ./fraction { Fraction }
 import ./history { History, Pool }
-import ./matching { Gap, Pattern }
+import ./matching { Gap }
 import ./monomial { Monomial, Term }
 import ./normal
 import ./polynomial { Polynomial }
@@ -17,13 +17,8 @@ pub type Stage { pub readonly name: Text, number: Size, repeats: Bool, rules: Li
 pub type StageError = loops(stage: Text) | too_many_rounds(stage: Text)
 
 // Stages are numbered from 1.
-pub fn Stage.new(name: Str, number: Size, repeats: Bool, take rules: List<Rule>) -> Stage {
-  for edit each_rule in rules {
-    product = each_rule.pattern.product.with_pending(not repeats)
-    each_rule.pattern = Pattern(product, each_rule.pattern.conditions)
-  }
-
-  Stage { name, number, repeats, rules }
+pub fn Stage.new(name: Str, number: Size, repeats: Bool, rules: [Rule]) -> Stage {
+  Stage { name, number, repeats, rules: rules.map(listed => listed.with_pending(not repeats)) }
 }
 
 pub fn Stage.apply(
