@@ -6,10 +6,6 @@
   sign. A commuting factor passes everything.
 - **Is a repeated index summed?** Here only `sum(...)` sums, since a lattice site often stands on
   one factor, or on three or more. So `delta(i, i)` is 1, and not the size of the range.
-- **Should a rule that makes ordered factors out of unordered ones be refused?** Here it's allowed,
-  though the order in which the input was written is gone by then. With commuting m and n, the rules
-  `m -> A` and `n -> B` turn `m n` into `B A`. With anticommuting w, x, y and z, `x y -> A` turns
-  `x y w z` into `w A z`, where a rule for `w z` no longer matches.
 - **Should a history show the swaps inside one product of the input?** Here it only shows each
   summand's net share, so `x y` has no history in `(x + y)^2`, where it cancels. Showing them would
   mean recording every partial product.
@@ -27,6 +23,7 @@
    and collecting never changes the value of my expression.
 6. If my identities are true, the result equals the expression that I wrote.
 7. A term's history accounts for the whole of its coefficient.
+8. No rule puts an ordered factor into a term except in place of a match that had one.
 
 ## Other rules
 - A term that equals its own negative after renaming is dropped, such as `sum(i, j) psi(i) psi(j)`.

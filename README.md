@@ -94,6 +94,10 @@ declarations allow, with the sign that it costs.
 - `if mu < nu, nu < rho` restricts a rule by how the matched indices *sort*, not by their values:
   numbers, then free indices as declared, then summed ones as they first appear in the term. Use it
   to aim an identity that holds for all values.
+- If the expanded replacement has an ordered factor, the pattern needs one too, to give it a place.
+  Otherwise the rule is refused, even if no stage uses it. Declare the replaced symbol `ordered`.
+- Anticommuting factors that replace a commuting one go to the front of the term, and don't pass an
+  ordered factor from there. So with A ordered, `S -> p q` leaves `A S - A p q` as two terms.
 
 **Stages** run from top to bottom. `stage NAME: RULE, RULE` replaces every match, but leaves alone
 the factors that it brings in, so `U -> 1 + a U` is safe. `stage NAME: repeat RULE, RULE` goes on
@@ -124,6 +128,8 @@ Proved:
   indices meet the rule's conditions. An index that the pattern sums over matches a summed one that
   the term uses just as often, and the term loses just the pattern's scalars. That a match is found
   whenever there is one is only tested, and so is contracting a pattern's deltas.
+- **Ordered factors.** No rule is accepted whose replacement has one unless its pattern does too.
+  That no other rule is refused for this reason is only tested.
 - **Indices.** When a replacement or a second product is put into a term, its summed indices are new
   to the term, and its sums catch no other index. A rule's free indices become the ones that they
   matched, and both sides' scalars are kept. A `sum` catches every free use of its name and nothing

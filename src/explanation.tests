@@ -68,7 +68,7 @@ fn step_by(rule_text: Text, input: Text) -> Text {
 test step_by {
   "theta -> -psi(1)", "theta"                            => "-1 from (1) by rule r, times -1"
   "theta -> -psi(1)", "chi(1) theta"                     => "+1 from (1) by rule r, times -1, sign flipped by swaps"
-  "F(j, i) v(j) -> A(i)", "F(1, 2) v(2)"                 => "-1 from (1) by rule r, sign flipped by swaps"
+  "F(j, i) v(j) -> v(i)", "F(1, 2) v(2)"                 => "-1 from (1) by rule r, sign flipped by swaps"
   "M(i, j) -> F(i, j)", "M(2, 1)"                        => "-1 from (1) by rule r, sign flipped by swaps"
   "H(x, x) -> 2", "sum(x) H(x, x)"                       => "+6 from (1) by rule r, times 6"
 
@@ -81,7 +81,7 @@ const rules = """
   rule pair: chi(i) psi(j) -> 2 F(i, j)
   rule move: chi(i) -> -3 psi(i)
   rule rename: theta -> psi(2)
-  rule turn: F(i, j) v(j) -> 5 G(i, j)
+  rule turn: F(i, j) A(j) -> 5 G(i, j)
   """
 
 fn coefficient_of(rule_name: Str) -> Int {
@@ -117,7 +117,7 @@ fn expect_step_adds_up(line: Str, coefficients: Map<Int, Int>) {
 test "a reader can work out each coefficient from the printed history" (seed: u32) {
   var rng = random.new(seed), given = List<Term>()
   for _ in 0..4 {
-    given.push(once(model.random_product(edit rng, "psi chi theta F v", 5)))
+    given.push(once(model.random_product(edit rng, "psi chi theta F A", 5)))
   }
 
   stages = "stage s: {each("", "repeat")} pair, rename, turn  stage t: move"

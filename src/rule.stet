@@ -49,7 +49,21 @@ pub fn read(edit input: Scanner, name: Str, declared: Declarations) -> Rule {
     pattern_at,
     "deltas are contracted before any rule is tried, and this pattern's come to a number",
   )
+
+  // By the time that a rule is tried, the order in which unordered factors were written is gone.
+  if not has_ordered_factor(sought) and replacement.any(term => has_ordered_factor(term.monomial)) {
+    fail input.error_at(
+      at,
+      "the pattern has no ordered factor, so the replacement's could go anywhere: "
+        + "declaring the replaced symbol `ordered` gives the replacement a place",
+    )
+  }
+
   Rule { name, pattern: Pattern(sought, conditions), replacement }
+}
+
+fn has_ordered_factor(product: Monomial) -> Bool {
+  product.factors.any(factor => factor.is_ordered())
 }
 
 // A term's deltas are contracted, so `sum(i, j) delta(i, j) M(i, j)` has to be looked for as
@@ -135,7 +149,7 @@ fn mismatch(pattern: Monomial, replacement: Monomial, declared: Declarations) ->
 
 // Returns none if there's an ordered factor, which could be either.
 fn is_odd(product: Monomial) -> Bool? {
-  if product.factors.any(factor => factor.is_ordered()) { return none }
+  if has_ordered_factor(product) { return none }
   product.factors.count(factor => factor.anticommutes()) % 2 == 1
 }
 

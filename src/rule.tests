@@ -14,19 +14,21 @@ fn refusal(text: Str) -> Text {
 }
 
 test refusal {
-  "psi(i) -> sum(j) M(i, j) chi(j) + B" => "accepted"
-  "psi(i) chi(j) -> M(i, j)"            => "accepted"
-  "theta -> 0"                          => "accepted"
-  "v(i) -> M(i, j)"                     => "9: the index j has to be summed here, or be free in the pattern"
-  "sum(i) v(i) -> A(i)"                 => "16: the index i has to be summed here, or be free in the pattern"
-  "sum(j) v(i) -> 1"                    => "1: this pattern sums over an index that it doesn't use"
-  "m m^-1 -> 1"                         => "1: this pattern is 1, and would match every term"
-  "2 m -> 1"                            => "1: expected a symbol"
-  "v(i) -> 1 if i = i"                  => "16: expected `<` or `>`"
-  "v(i) -> 1 if i < j"                  => "18: a condition can only compare indices that are free in the pattern"
+  "psi(i) -> sum(j) M(i, j) chi(j)" => "accepted"
+  "A(i) -> psi(i) + v(i) + B"       => "accepted"
+  "psi(i) chi(j) -> M(i, j)"        => "accepted"
+  "theta -> 0"                      => "accepted"
+  "v(i) -> M(i, j)"                 => "9: the index j has to be summed here, or be free in the pattern"
+  "sum(i) v(i) -> A(i)"             => "16: the index i has to be summed here, or be free in the pattern"
+  "sum(j) v(i) -> 1"                => "1: this pattern sums over an index that it doesn't use"
+  "m m^-1 -> 1"                     => "1: this pattern is 1, and would match every term"
+  "2 m -> 1"                        => "1: expected a symbol"
+  "v(i) -> 1 if i = i"              => "16: expected `<` or `>`"
+  "v(i) -> 1 if i < j"              => "18: a condition can only compare indices that are free in the pattern"
 }
 
 expect refusal("theta -> 1 + psi(1)").ends_with("the sign would be arbitrary")
+expect refusal("psi(i) -> sum(j) M(i, j) chi(j) + B").ends_with("gives the replacement a place")
 
 // No index is free, and every term without an ordered factor is even, so there's no other mistake.
 test "a rule is refused just if it makes ordered factors out of unordered ones" (seed: u32) {

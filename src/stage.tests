@@ -26,6 +26,7 @@ test applied {
   "N -> 3", "(N^2 - 1) / (2 N)"                       => "+ 4/3"
   "B -> 1 + m B", "B A(1) B"                          => "+ A(1) + m A(1) B + m B A(1) + m^2 B A(1) B"
   "psi(i) chi(j) -> M(i, j)", "psi(1) psi(2) chi(3)"  => "- M(1, 3) psi(2)"
+  "m -> psi(1) chi(1)", "B m - B psi(1) chi(1)"       => "+ psi(1) chi(1) B - B psi(1) chi(1)"
   "psi(i) -> chi(i)", "psi(2) chi(1)"                 => "- chi(1) chi(2)"
   "A(i) A(i) -> 1", "sum(i) A(i) A(i)"                => "+ 3"
   "H(x, x) -> 1", "sum(x, y) H(x, x) H(y, y)"         => "+ 9"
@@ -42,8 +43,8 @@ test "a pattern with a delta finds the term in which that delta has been contrac
 
 test "a rule that only restates a delta's contraction changes nothing" {
   restated = each("sum(j) delta(i, j) v(j) -> v(i)", "sum(i) delta(i, i) -> 3", "delta(1, 2) -> 0")
-  rules = "rule r: {restated}  rule s: v(i) -> A(i)"
-  expect result_of("{rules} expand v(1) stage s: {each("", "repeat")} r, s") == expansion("A(1)")
+  rules = "rule r: {restated}  rule s: v(i) -> M(i, i)"
+  expect result_of("{rules} expand v(1) stage s: {each("", "repeat")} r, s") == expansion("M(1, 1)")
 }
 
 test "a stage that doesn't repeat makes its replacements at the same time" {
