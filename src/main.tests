@@ -117,6 +117,62 @@ test "a stage that doesn't finish is reported after the counts so far" with scen
   })
 }
 
+test "a stage that divides by zero is reported after the counts so far" with scenarios {
+  with_tool(() => {
+    expect run_command("--history 1", input: """
+      commuting m, N, g
+      rule weak: g -> 2
+      rule massless: m -> 0
+      rule empty: N -> 0
+      expand g m/N + 1
+      stage first: weak
+      stage limit: massless, empty
+      """)
+      == CommandResult {
+        ..refused(1, "stage limit divides by zero: rule empty sets N to 0 in the term + 2 m N^-1"),
+        stdout: "input: 2 terms\nstage first: 2 terms\n",
+      }
+
+    expect run_command("", input: """
+      commuting g, m
+      rule pole: g -> 1/m
+      rule massless: m -> 0
+      expand g + m
+      stage limit: repeat pole, massless
+      """)
+      == CommandResult {
+        ..refused(1, "stage limit divides by zero: rule massless sets m to 0 in the term + m^-1"),
+        stdout: "input: 2 terms\n",
+      }
+  })
+}
+
+test "a stage that doesn't repeat leaves alone a divisor that it brings in" with scenarios {
+  with_tool(() => {
+    expect run_command("", input: """
+      commuting g, m
+      rule pole: g -> 1/m
+      rule massless: m -> 0
+      expand g + m + 3 m/m + 1/m - 1/m
+      stage limit: pole, massless
+      """)
+      == printed("input: 3 terms\nstage limit: 2 terms\n\nresult:\n  [1] + 3\n  [2] + m^-1")
+  })
+}
+
+test "cutting a series doesn't divide by zero" with scenarios {
+  with_tool(() => {
+    expect run_command("", input: """
+      commuting a, N
+      rule cut: a^2 -> 0
+      rule planar: N^-1 -> 0
+      expand 1/a^2 N + a^3*N + 1/(a^2 N) + 1/N^2
+      stage limit: cut, planar
+      """)
+      == printed("input: 4 terms\nstage limit: 1 term\n\nresult:\n  [1] + a^-2 N")
+  })
+}
+
 test "a file that can't be read exits with 2" with scenarios {
   with_tool(() => {
     expect run_command("x") == refused(2, "\"x\": no such file or folder")
