@@ -43,6 +43,8 @@ pub fn Polynomial.add(edit self, take term: Term) {
 
 pub fn Polynomial.term_count(self) -> Size { @coefficients.size }
 
+pub spec fn Polynomial.monomials(self) -> [Monomial] { @coefficients.keys() }
+
 pub fn Polynomial.free_names(self) -> Set<IndexName> {
   var names = Set<IndexName>()
   for monomial, _ in @coefficients { names.extend(monomial.free_names()) }

@@ -2,6 +2,7 @@
 //
 // A stage works in rounds. In each, every term has one match replaced, by the first rule that has
 // one, and the new terms are collected before the next. A term that no rule matches is finished.
+import ./factor { Symbol }
 import ./fraction { Fraction }
 import ./history { History, Pool }
 import ./matching { Gap }
@@ -27,6 +28,9 @@ pub fn Stage.apply(
   max_rounds: Size?,
   edit history: History,
 ) -> Polynomial {
+  // A stage never finishes if it was given a term that's divided by a scalar that it zeroes.
+  claim if succeeds { not @divides_by_zero(old terms) }
+
   var finished = Polynomial(), round = 0, checkpoint = Polynomial()
   while terms.term_count() > 0 {
     if max_rounds is some(limit) and round > limit { fail StageError.too_many_rounds(@name) }
@@ -51,6 +55,10 @@ fn Stage.run_round(
   edit finished: Polynomial,
   edit history: History,
 ) -> Polynomial {
+  // No term is kept or dropped while it's divided by zero, unless this stage brought the divisor in
+  // and won't replace it.
+  proved require if round == 0 or @repeats { not @divides_by_zero(terms) }
+
   source_pool = if round == 0 {
     Pool { stage: @number - 1 }
   } else {
@@ -104,4 +112,21 @@ fn replaced(coefficient: Fraction, gap: Gap, part: Term) -> Term {
     coefficient: coefficient.times(part.coefficient).times_sign(gap.sign),
     monomial: gap.filled_with(part.monomial),
   }
+}
+
+// Says that some term has a negative power of a scalar that one of the rules sets to 0.
+spec fn Stage.divides_by_zero(self, terms: Polynomial) -> Bool {
+  any monomial in terms.monomials() {
+    any power in monomial.powers {
+      power.exponent < 0 and any listed in @rules { is_zeroed_by(power.symbol, listed) }
+    }
+  }
+}
+
+spec fn is_zeroed_by(scalar: Symbol, listed: Rule) -> Bool {
+  product = listed.pattern.product
+  listed.replacement.size == 0
+    and product.factors.size == 0
+    and product.powers.size == 1
+    and every power in product.powers { power.symbol.id == scalar.id and power.exponent == 1 }
 }

@@ -73,6 +73,71 @@ test "rules that never finish are stopped" {
   ) fails StageError.too_many_rounds("s")
 }
 
+// Each rule, with the scalar that it zeroes. None brings in a negative power.
+const limits: List<(Text, Text)> = [
+  ("m -> 0", "m"),
+  ("N -> 0", "N"),
+  ("m -> N - N", "m"),
+  ("N^2 N^-1 -> theta theta", "N"),
+  ("delta(1, 1) m -> 0", "m"),
+  ("m^2 -> 0", ""),
+  ("N^-1 -> 0", ""),
+  ("m^-1 -> 0", ""),
+  ("m N -> 0", ""),
+  ("m B -> 0", ""),
+  ("B -> 0", ""),
+  ("N -> 1 + m", ""),
+  ("m -> 2", ""),
+]
+
+test "a stage fails just if it zeroes a scalar that a term is divided by" (seed: u32) {
+  var rng = random.new(seed), rules = "", names = List<Text>(), zeroed = List<Text>()
+  for at in 0..=rng.below(4) {
+    (rule_text, scalar) = limits[rng.below(limits.size)]
+    rules += " rule r{at}: {rule_text}"
+    names.push("r{at}")
+    zeroed.push(scalar)
+  }
+
+  var input = "0", has_pole = false
+  for count in 0..=rng.below(3) {
+    (of_m, of_n) = (rng.between(-2, 3), rng.between(-2, 3))
+    term = "m^{of_m} N^{of_n} B^{count}"
+    input += " + {term}"
+    if rng.chance(0.2) {
+      input += " - {term}"
+    } else if (of_m < 0 and zeroed.has("m")) or (of_n < 0 and zeroed.has("N")) {
+      has_pole = true
+    }
+  }
+
+  for repeat in ["", "repeat"] {
+    expect is_stopped("{rules} expand {input} stage s: {repeat} {names.join(", ")}") == has_pole
+  }
+}
+
+test "a stage that repeats checks the collected terms after every round" {
+  rules = "rule p: A(1) -> A(2)  rule q: A(2) -> A(3)  rule pole: A(3) -> B/m  rule zero: m -> 0"
+  order = each("p, q, pole, drop, zero", "zero, drop, pole, q, p")
+  start = "A({each(1..=3)})"
+  stage = "stage s: repeat {order}"
+  expect is_stopped("{rules} rule drop: v(1) -> 0 expand {start} {stage}")
+  expect is_stopped("{rules} rule drop: B -> 0 expand {start} {stage}")
+  expect not is_stopped("{rules} rule drop: B -> 0 expand {start} stage s: {order}")
+
+  // These two divisions cancel as the round's terms are collected.
+  expect not is_stopped("{rules} rule drop: gamma(1) -> B/m expand A(3) - gamma(1) {stage}")
+}
+
+fn is_stopped(statements: Text) -> Bool {
+  _ = result_of(statements) catch StageError(e) {
+    expect e is not :loops(_) | :too_many_rounds(_)
+    return true
+  }
+
+  false
+}
+
 // These hold in the model.
 const identities = """
   rule square: gamma(i) gamma(i) -> 1
