@@ -11,8 +11,6 @@
   mean recording every partial product.
 - **Should `N -> 3` also change the range `1..N`?** Here it doesn't. A sum that falls away in that
   stage, unless it repeats, or in a later one, brings N back, and the index 5 is still in the range.
-- **Should `N -> 0` be an error in a term that's divided by N?** Here `N^-1` stays, so with `m -> 0`
-  as well, `m/N` silently becomes 0.
 
 ## Rules that must always hold
 1. My coefficients are exact fractions, however large they grow.
@@ -24,6 +22,8 @@
 6. If my identities are true, the result equals the expression that I wrote.
 7. A term's history accounts for the whole of its coefficient.
 8. No rule puts an ordered factor into a term except in place of a match that had one.
+9. A stage that zeroes a scalar never silently keeps or drops a term that it was given divided by
+   that scalar.
 
 ## Other rules
 - A term that equals its own negative after renaming is dropped, such as `sum(i, j) psi(i) psi(j)`.
@@ -41,8 +41,11 @@
   one, or else at the front of the term.
 - A rule is refused if it turns an odd number of anticommuting factors into an even one, or back,
   with no ordered factor on either side.
-- `N -> 3` also replaces `N^-1`. If the replacement has no inverse, as with `N -> 0` or `N -> 1 + m`,
-  negative powers stay.
+- `N -> 3` also replaces `N^-1`. If the replacement has no inverse, as with `N -> 1 + m`, negative
+  powers stay, unless the stage zeroes N.
+- A pattern is simplified before it's judged to zero a scalar, so `m^2 m^-1 -> 0` and
+  `delta(1, 1) m -> 0` both zero m. If several rules zero it, the error names the first one listed.
+- A division by zero that's made in a round beyond `--max-rounds` is reported as too many rounds.
 - `1/2N`, `0.5` and `1 000` are refused, and so is nesting more than 1,000 deep. Exponents and index
   values are written up to 2^56, and a computed exponent has to fit in 64 bits.
 - `B(2)` and `B(i)` are refused if B takes no indices. `B (2)` and `B(1 + m)` are products.

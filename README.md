@@ -105,6 +105,12 @@ until nothing matches. Both work in *rounds*, which replace one match in each te
 listed rule that has one. Rules that go in circles are reported. Rules that make terms grow forever
 run until you stop them, or until `--max-rounds`.
 
+A stage *zeroes* the scalar m if it has the rule `m -> 0`, or one for m that expands to that. It
+then stops with an error if a term that it starts with has a negative power of m, whatever the order
+of its rules. One that repeats also checks the collected terms after each round, and one that doesn't
+leaves alone a `1/m` that it brings in itself. `m/m` and `1/m - 1/m` are worked out before any stage.
+`a^2 -> 0` only cuts a series, and leaves `1/a^2` alone, as `N^-1 -> 0` does N.
+
 ## What's proved, and what's tested
 Each proof is about one step, and no proof joins the steps into a whole run.
 
@@ -134,6 +140,9 @@ Proved:
   to the term, and its sums catch no other index. A rule's free indices become the ones that they
   matched, and both sides' scalars are kept. A `sum` catches every free use of its name and nothing
   else. Renumbering sums keeps different indices apart, and so do the names chosen to print them.
+- **Division by zero.** A stage never finishes if it's given a term that's divided by a scalar that
+  it zeroes, and one that repeats starts no round with such a term. The check stops no other terms.
+  Building the stage from your rules, and what the message names, are only tested.
 - **Collecting** a term adds exactly its coefficient to the identical term, changes no other, and
   keeps no zero.
 

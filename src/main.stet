@@ -19,6 +19,8 @@ data Options {
 
 Options is cli.Cli { file as "FILE", history as "--history TERM" }
 
+data UnfinishedStage { message: Text }
+
 fn run(options: Options, source: Str) {
   given = program.parse(source)
   choices = options.history.map(text => explanation.parse_choice(text, given))
@@ -29,7 +31,10 @@ fn run(options: Options, source: Str) {
 
   printer = Printer { declared: given.declared, free_names: current.free_names() }
   for next in given.stages {
-    current = next.apply(current, options.max_rounds, edit history)
+    current = next.apply(current, options.max_rounds, edit history) catch StageError(e) {
+      fail UnfinishedStage { message: report.stage_problem(e, printer) }
+    }
+
     print_now(report.count_line("stage {next.name}", current.term_count()))
   }
 
@@ -65,10 +70,7 @@ fn main() -> u8 {
       explanation.BadChoice(e) => complain(2, "--history: {e.message}")
       TooDeep(_) => complain(1, "an expression is nested too deeply")
       normal.ExponentTooLarge(_) => complain(1, "an exponent doesn't fit in 64 bits")
-      StageError(:loops(name)) =>
-        complain(1, "stage {name} goes in circles: its rules turn a term back into itself")
-      StageError(:too_many_rounds(name)) =>
-        complain(1, "stage {name} needs more rounds than --max-rounds allows")
+      UnfinishedStage(e) => complain(1, e.message)
     }
   }
 

@@ -1,9 +1,22 @@
 // The text of what the command prints.
 import ./monomial { Term }
 import ./notation { Printer }
+import ./stage { StageError }
 
 pub fn count_line(title: Str, term_count: Int) -> Text {
   "{title}: {term_count} {if term_count == 1 { "term" } else { "terms" }}"
+}
+
+pub fn stage_problem(error: StageError, printer: Printer) -> Text {
+  match error {
+    :loops(name) => "stage {name} goes in circles: its rules turn a term back into itself"
+    :too_many_rounds(name) => "stage {name} needs more rounds than --max-rounds allows"
+    :divides_by_zero(name, rule, scalar, term) => {
+      zeroed = printer.declared.symbols[scalar.id].name
+      "stage {name} divides by zero: rule {rule} sets {zeroed} to 0 in the term "
+        + printer.term_text(term)
+    }
+  }
 }
 
 // One line for each term, numbered from 1.

@@ -2,7 +2,7 @@
 import scan { Scanner }
 import ./declarations { Declarations }
 import ./expression { Expression }
-import ./factor { Factor, Index }
+import ./factor { Factor, Index, Symbol }
 import ./fraction { Fraction }
 import ./matching { Condition, Pattern }
 import ./monomial { Monomial, Term }
@@ -109,6 +109,15 @@ pub fn Rule.reciprocal(self) -> Rule? {
     pattern: Pattern(pattern.monomial, @pattern.conditions),
     replacement: [replacement],
   }
+}
+
+// Whether this is `m -> 0`, as opposed to `m^2 -> 0`, which only cuts a series.
+pub fn Rule.zeroes(self, scalar: Symbol) -> Bool {
+  @replacement.is_empty()
+    and @pattern.product.factors.is_empty()
+    and @pattern.product.powers is [power]
+    and power.symbol.id == scalar.id
+    and power.exponent == 1
 }
 
 // Marks or unmarks the pattern's factors and powers.

@@ -15,7 +15,10 @@ import ./rule { Rule }
 // its patterns'. A replacement's factors aren't, so they're never matched.
 pub type Stage { pub readonly name: Text, number: Size, repeats: Bool, rules: List<Rule> }
 
-pub type StageError = loops(stage: Text) | too_many_rounds(stage: Text)
+pub type StageError =
+  | loops(stage: Text)
+  | too_many_rounds(stage: Text)
+  | divides_by_zero(stage: Text, rule: Text, scalar: Symbol, term: Term)
 
 // Stages are numbered from 1.
 pub fn Stage.new(name: Str, number: Size, repeats: Bool, rules: [Rule]) -> Stage {
@@ -40,11 +43,26 @@ pub fn Stage.apply(
     if terms.has_same_monomials(checkpoint) { fail StageError.loops(@name) }
     if round.count_ones() == 1 { checkpoint = copy terms }
 
+    if round == 0 or @repeats { @check_divisors(terms) }
     terms = @run_round(round, terms, edit finished, edit history)
     round += 1
   }
 
   finished
+}
+
+// This comes before any rule is tried, since one of them could drop the term or keep its divisor.
+fn Stage.check_divisors(self, terms: Polynomial) {
+  claim fails == @divides_by_zero(terms)
+
+  terms.each_term((monomial, coefficient) => {
+    for power in monomial.powers {
+      if power.exponent >= 0 { continue }
+      zeroing = @rules.first_where(listed => listed.zeroes(power.symbol)) else continue
+      term = Term { coefficient, monomial }
+      fail StageError.divides_by_zero(@name, zeroing.name, power.symbol, term)
+    }
+  })
 }
 
 // Returns the replacements of the terms that match a rule, and adds the others to `finished`.

@@ -130,11 +130,7 @@ test "a stage that repeats checks the collected terms after every round" {
 }
 
 fn is_stopped(statements: Text) -> Bool {
-  _ = result_of(statements) catch StageError(e) {
-    expect e is not :loops(_) | :too_many_rounds(_)
-    return true
-  }
-
+  _ = result_of(statements) catch :divides_by_zero(_, _, _, _) { return true }
   false
 }
 
