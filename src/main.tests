@@ -59,6 +59,15 @@ test "a mistake in the input exits with 1, and says where it is" with scenarios 
   })
 }
 
+test "a name that touches an exponent is refused" with scenarios {
+  problem = "expected a space or `*` after the number"
+  with_tool(() => {
+    expect run_command("", input: "commuting g, N\nexpand 1/g^2N\n")
+      == refused(1, "<stdin>:2:13: {problem}")
+    expect run_command("square --history m^2B*B") == refused(2, "--history: {problem}")
+  })
+}
+
 test "a rule that would give an ordered factor no place is refused, used or not" with scenarios {
   problem = "the pattern has no ordered factor, so the replacement's could go anywhere: "
     + "declaring the replaced symbol `ordered` gives the replacement a place"
