@@ -24,6 +24,8 @@ test expanded_text {
   "B^-1"                                  => "1: only a product of numbers and scalars can be divided by"
   "0.5"                                   => "2: write a fraction, such as 3/2, and not a decimal"
   "1/2N"                                  => "4: expected a space or `*` after the number"
+  "1/m^2 N + 1/m^2*N"                     => "+ 2 N m^-2"
+  "m^2sum(i) v(i)"                        => "+ m^2 sum(i) v(i)"
   "m +"                                   => "4: expected a number, a symbol, `sum` or `(`"
 }
 
@@ -46,6 +48,18 @@ test "every symbol is refused with any number of indices but its own" {
 
   outcome = expanded_text("{entry.name}({indices.join(", ")})")
   expect outcome.contains("{entry.name} takes ") == (count != entry.slots.size)
+}
+
+test "no number in an expression may touch the name after it" (seed: u32) {
+  var rng = random.new(seed)
+  text = written.random_expression(edit rng, "m N v A B psi", 6).text()
+  for at in 1..text.size - 1 {
+    (before, after) = (text[..at], text[at + 1..])
+    is_name_next = after[0].is_letter() and not after.starts_with("sum")
+    if text[at - 1].is_digit() and text[at] == ' ' and is_name_next {
+      expect expanded_text(before + after) == "{at + 1}: expected a space or `*` after the number"
+    }
+  }
 }
 
 expect expanded_text("(-m)^1000000000001 + (theta + psi(1))^1000000000000") == "- m^1000000000001"

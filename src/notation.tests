@@ -21,6 +21,12 @@ test reprinted {
   "B^-1"                        => "1: only a scalar can have a negative exponent"
 }
 
+test "no exponent in a pattern may touch the name after it" {
+  power = each("m^2", "m^-2", "N ^ - 10", "B^0", "sum(i) A(i)^2")
+  name = each("N", "B", "v(1)", "summand", "λ")
+  expect reprinted("{power}{name}") == "{power.size + 1}: expected a space or `*` after the number"
+}
+
 test "a coefficient follows the sign, and 1 is only printed when it's alone" {
   expect text_of([Term { coefficient: Fraction(-3), monomial: product("m") }]) == "- 3 m"
   expect text_of([Term { coefficient: Fraction(-1), monomial: Monomial {} }]) == "- 1"
