@@ -1,16 +1,7 @@
 # Notes
 
 ## Open questions about the spec
-- **May a sign-changing factor pass one that keeps its order?** The spec doesn't say. Here it may
-  not, unless a rule moves it: the ordered factor may itself be fermionic, and a guess could lose a
-  sign. A commuting factor passes everything.
-- **Is a repeated index summed?** Here only `sum(...)` sums, since a lattice site often stands on
-  one factor, or on three or more. So `delta(i, i)` is 1, and not the size of the range.
-- **Should a history show the swaps inside one product of the input?** Here it only shows each
-  summand's net share, so `x y` has no history in `(x + y)^2`, where it cancels. Showing them would
-  mean recording every partial product.
-- **Should `N -> 3` also change the range `1..N`?** Here it doesn't. A sum that falls away in that
-  stage, unless it repeats, or in a later one, brings N back, and the index 5 is still in the range.
+None.
 
 ## Rules that must always hold
 1. My coefficients are exact fractions, however large they grow.
@@ -26,6 +17,10 @@
    that scalar.
 
 ## Other rules
+- An anticommuting factor passes an ordered one only by a rule, since the ordered one may itself be
+  fermionic.
+- Only `sum(...)` sums, so `delta(i, i)` is 1, and not the size of the range.
+- `N -> 3` doesn't change the range `1..N`, so the index 5 is still in it.
 - A term that equals its own negative after renaming is dropped, such as `sum(i, j) psi(i) psi(j)`.
   Identities that depend on a range's size, such as Schouten's, take a rule.
 - Terms are printed with the fewest factors first, not counting scalars. Ties, and the factors that
@@ -48,7 +43,9 @@
 - A division by zero that's made in a round beyond `--max-rounds` is reported as too many rounds.
 - `1/2N`, `0.5` and `1 000` are refused, and so is nesting more than 1,000 deep. Exponents and index
   values are written up to 2^56, and a computed exponent has to fit in 64 bits.
+- A keyword isn't a name, so it may touch an exponent, as in `g^2sum(i) v(i)`.
 - `B(2)` and `B(i)` are refused if B takes no indices. `B (2)` and `B(1 + m)` are products.
 - `--max-rounds` doesn't count a last round in which every term that's replaced comes to zero.
-- A history starts from the expanded summands of the input. Partway through a stage that doesn't
-  repeat, it shows new factors apart from those still to be replaced, as in `m m` for `m^2`.
+- A history starts from each summand's net share, so `x y` has none in `(x + y)^2` if it cancels
+  there. Partway through a stage that doesn't repeat, it shows new factors apart from those still to
+  be replaced, as in `m m` for `m^2`.

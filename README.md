@@ -81,6 +81,7 @@ After a symbol's indices you can write `symmetric`, `antisymmetric` or `kronecke
 is contracted automatically.
 
 **Expressions** have `+`, `-`, `*` (or a space), `/`, `^` and parentheses. A file has one `expand`.
+A name can't touch the digits before it, so `1/2N` and `1/g^2N` are refused: write `1/(g^2 N)`.
 `sum(mu, nu)` covers the rest of its product. **A repeated index isn't summed unless you write `sum`.**
 A sum whose index no longer appears becomes the size of its range. Sums are never written out.
 
@@ -104,6 +105,9 @@ the factors that it brings in, so `U -> 1 + a U` is safe. `stage NAME: repeat RU
 until nothing matches. Both work in *rounds*, which replace one match in each term, by the first
 listed rule that has one. Rules that go in circles are reported. Rules that make terms grow forever
 run until you stop them, or until `--max-rounds`.
+
+`N -> 3` doesn't change the range `1..N`, so a sum that falls away afterward brings N back. Put such
+a rule in a last stage of its own.
 
 A stage *zeroes* the scalar m if it has the rule `m -> 0`, or one for m that expands to that. It
 then stops with an error if a term that it starts with has a negative power of m, whatever the order

@@ -155,9 +155,6 @@ fn read_atom(edit input: Scanner, declared: Declarations) -> Expression {
   }
 
   // On paper 1/2N means 1/(2 N), and here it would mean N/2.
-  if input.peek() is some(c) and tokens.continues_word(c) {
-    fail input.error("expected a space or `*` after the number")
-  }
-
+  if tokens.touches_word(input) { fail tokens.missing_space(input) }
   number(value)
 }

@@ -24,7 +24,12 @@ pub fn read_summed_names(edit input: Scanner, declared: Declarations) -> List<In
 // Reads the `^2` or `^-1` that may come next.
 pub fn read_exponent(edit input: Scanner) -> Int? {
   if not input.eat_token("^") { return none }
-  if input.eat_token("-") { -tokens.read_count(edit input) } else { tokens.read_count(edit input) }
+  is_negative = input.eat_token("-")
+  magnitude = tokens.read_count(edit input)
+
+  // On paper 1/g^2N means 1/(g^2 N), and here it would mean N/g^2.
+  if tokens.touches_word(input) and tokens.is_at_name(input) { fail tokens.missing_space(input) }
+  if is_negative { -magnitude } else { magnitude }
 }
 
 // Reads one symbol with its indices.

@@ -53,6 +53,13 @@ test "a stage that doesn't repeat makes its replacements at the same time" {
   expect result_of("{exchange} stage first: p  stage second: c") == []
 }
 
+test "a rule for N leaves the range 1..N alone, so it belongs in a last stage" {
+  rules = "rule size: N -> 3  rule trace: U(1, a) -> 1  expand sum(a) U(1, a)"
+  expect result_of("{rules} stage both: size, trace") == expansion("N")
+  expect result_of("{rules} stage first: size  stage last: trace") == expansion("N")
+  expect result_of("{rules} stage first: trace  stage last: size") == expansion("3")
+}
+
 test "the rule that a stage lists first wins" {
   rules = "rule pair: B B -> m  rule single: B -> N  expand B^3"
   expect result_of("{rules} stage s: pair, single") == expansion("m N")

@@ -64,6 +64,13 @@ pub fn read_count(edit input: Scanner) -> Size {
   fail input.error_at(at, "this number is too large")
 }
 
+// Whether a word goes on from here, with no space before it.
+pub fn touches_word(input: Scanner) -> Bool { input.peek() is some(c) and continues_word(c) }
+
+pub fn missing_space(input: Scanner) -> scan.ParseError {
+  input.error("expected a space or `*` after the number")
+}
+
 // Calls `read_item` for each item of a list that's separated by commas.
 pub fn each_in_list<E>(edit input: Scanner, read_item: fn(edit Scanner) fails E) {
   read_item(edit input)
