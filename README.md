@@ -145,8 +145,8 @@ Proved:
   matched, and both sides' scalars are kept. A `sum` catches every free use of its name and nothing
   else. Renumbering sums keeps different indices apart, and so do the names chosen to print them.
 - **Division by zero.** A stage never finishes if it's given a term that's divided by a scalar that
-  it zeroes, and one that repeats starts no round with such a term. The check stops no other terms.
-  Building the stage from your rules, and what the message names, are only tested.
+  it zeroes, and one that repeats starts no round with such a term. That no other stage is stopped
+  is only tested, and so are building a stage from your rules and what the message names.
 - **Collecting** a term adds exactly its coefficient to the identical term, changes no other, and
   keeps no zero.
 
