@@ -1,20 +1,28 @@
 # Notes
 
 ## Open questions about the spec
-None.
+- Two deltas that join the same sites leave a delta with one site on both sides, and the other
+  factors get the steps of whichever was applied first. So `sum(y) delta(x+mu, y) delta(x+nu, y)
+  phi(y)` has `phi(x+mu)`, but has `phi(x+nu)` with its deltas swapped. I took these for terms that
+  are "equal only because such a delta holds", so they aren't collected until it's settled. Is that
+  the exception to rule 5 that was meant?
 
 ## Rules that must always hold
 1. My coefficients are exact fractions, however large they grow.
 2. Each swap of two sign-changing factors flips the sign once, and no other swap of factors does.
 3. Factors that I declared to keep their order move only through one of my rules.
 4. An index that a replacement brings in never collides with one that's already in the term.
-5. Terms that differ only by allowed swaps and the names of summed indices are collected into one,
-   and collecting never changes the value of my expression.
+5. Terms that differ only by shifts of summed sites, allowed swaps and the names of summed indices
+   are collected into one, with the right sign, and collecting never changes the value of my
+   expression. Terms that are equal only because a delta with one site on both sides holds needn't
+   be collected.
 6. If my identities are true, the result equals the expression that I wrote.
 7. A term's history accounts for the whole of its coefficient.
 8. No rule puts an ordered factor into a term except in place of a match that had one.
 9. A stage that zeroes a scalar never silently keeps or drops a term that it was given divided by
    that scalar.
+10. Shifting, contracting, matching true identities and writing out never change my expression's
+    value on a large periodic lattice.
 
 ## Other rules
 - An anticommuting factor passes an ordered one only by a rule, since the ordered one may itself be
@@ -49,3 +57,12 @@ None.
 - A history starts from each summand's net share, so `x y` has none in `(x + y)^2` if it cancels
   there. Partway through a stage that doesn't repeat, it shows new factors apart from those still to
   be replaced, as in `m m` for `m^2`.
+- Sites sort by name and then by their steps, with no steps first. A delta of sites is printed with
+  no steps on its first site, as in `delta(x, y-mu)` and `delta(x, x-mu+nu)`.
+- A match never depends on how a term's summed sites or deltas happen to be shifted. So
+  `sum(mu) U(x+mu, mu)` finds `sum(y, mu) U(y, mu)`, which is `sum(y, mu) U(y+mu, mu)`.
+- A pattern is refused for a direction that's only in steps even if they cancel, as in
+  `phi(x+mu-mu)`, or if it's only left so by contracting the pattern's deltas. A numbered step needs
+  no other use. A condition is refused if either side is a site.
+- A stage that writes out names one index, and `--max-rounds` doesn't limit it. A history shows it
+  writing out one sum at a time.
