@@ -144,9 +144,13 @@ fn Run.origin_text(
       summand = @given.input[at]
       "line {source_lines.line_at(summand.start)}: {on_one_line(@source[summand.start..summand.end])}"
     }
-    :derived(parent, rule, swap_sign) => {
+    :derived(parent, cause, swap_sign) => {
       var text = "({label_of(parent, labels)})"
-      if rule is some(name) { text += " by rule {name}" }
+      match cause {
+        some(:rule(name)) => text += " by rule {name}"
+        some(:writing_out) => text += " by writing out a sum"
+        none => {}
+      }
 
       // This is the rule's coefficient, times the size of any sum that fell away.
       share =
@@ -167,9 +171,12 @@ fn on_one_line(source: Str) -> Text {
 fn Run.fate(self, entry: Entry) -> Text? {
   term = entry.term()
   if term.coefficient.is_zero() { return "cancels" }
-  if entry.replaced_by is some(rule) {
+  if entry.replaced_by is some(cause) {
     stage = if entry.pool.round is none { entry.pool.stage + 1 } else { entry.pool.stage }
-    return "is replaced by rule {rule} in {@stage_title(stage)}"
+    return match cause {
+      :rule(name) => "is replaced by rule {name} in {@stage_title(stage)}"
+      :writing_out => "is written out in {@stage_title(stage)}"
+    }
   }
 
   if entry.pool != @result_pool() { return none }

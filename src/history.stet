@@ -8,8 +8,11 @@ import ./normal { Normal }
 // the stage has finished.
 pub data Pool { stage: Size, round: Size? = none }
 
-// A parent is the id of another entry. A term that no rule matched has a parent but no rule.
-pub type Origin = written(summand: Size) | derived(parent: Size, rule: Text?, swap_sign: Sign)
+// What turned a term into others.
+pub type Cause = rule(name: Text) | writing_out
+
+// A parent is the id of another entry. A term that a stage left alone has a parent but no cause.
+pub type Origin = written(summand: Size) | derived(parent: Size, cause: Cause?, swap_sign: Sign)
 
 pub data Contribution { amount: Fraction, origin: Origin }
 
@@ -18,7 +21,7 @@ pub data Entry {
   pool: Pool,
   monomial: Frozen<Monomial>,
   contributions: List<Contribution> = [],
-  replaced_by: Text? = none,
+  replaced_by: Cause? = none,
 }
 
 pub fn Entry.term(self) -> Term {
@@ -53,7 +56,9 @@ pub fn History.record(edit self, pool: Pool, added: Normal, take origin: Origin)
   @entries[id].contributions.push(Contribution { amount: added.term.coefficient, origin })
 }
 
-pub fn History.record_replaced(edit self, id: Size, rule: Str) { @entries[id].replaced_by = rule }
+pub fn History.record_replaced(edit self, id: Size, cause: Cause) {
+  @entries[id].replaced_by = cause
+}
 
 // These entries and all that they came from, with parents before their children.
 pub fn History.ancestry(self, ids: [Size]) -> List<Size> {

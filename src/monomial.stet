@@ -146,6 +146,18 @@ pub fn Monomial.without_sums(self, dropped: [Size]) -> Monomial {
   @with_sums(kept)
 }
 
+// The terms of one sum, whose range ends at a number.
+pub fn Monomial.written_out(self, id: Size) -> List<Monomial> {
+  range = @sums[id]
+  :number(last) = range.last else panic("a range that ends at a scalar can't be written out")
+  List.filled_by(last - range.first + 1, at => @with_value(id, range.first + at))
+}
+
+fn Monomial.with_value(self, id: Size, value: Size) -> Monomial {
+  factors = @factors.map(factor => factor.with_replaced(:summed(id), :number(value)))
+  Monomial { ..self, factors }.without_sums([id])
+}
+
 // Marks or unmarks every factor and power.
 pub fn Monomial.with_pending(self, is_pending: Bool) -> Monomial {
   // Every term goes through here in every stage, and nothing but the marks may change.

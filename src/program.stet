@@ -3,7 +3,7 @@ import scan { Scanner }
 import ./declarations { Declarations }
 import ./expression { Summand }
 import ./history { History, Pool }
-import ./monomial { Term }
+import ./monomial { Range, Term }
 import ./normal
 import ./polynomial { Polynomial }
 import ./rule { Rule }
@@ -62,13 +62,20 @@ fn Draft.read_rule(edit self, edit input: Scanner) {
   if written.reciprocal() is some(implied) { @rules.push(implied) }
 }
 
-// Reads `NAME: [repeat] RULE, RULE, …`.
+// Reads `NAME: [repeat] RULE, RULE, …` or `NAME: sum(mu)`.
 fn Draft.read_stage(edit self, edit input: Scanner) {
   name = read_label(edit input, "stage", @stages.map(known => known.name))
+  if tokens.eat_word(edit input, "sum") {
+    range = read_range_to_write_out(edit input, @declared)
+    @stages.push(Stage.writing_out(name, @stages.size + 1, range))
+    return
+  }
+
   repeats = tokens.eat_word(edit input, "repeat")
 
   var chosen = List<Rule>()
   tokens.each_in_list(edit input, (edit item) => {
+    if tokens.peek_word(item) == "sum" { fail mixed_stage(edit item) }
     wanted = tokens.read_name(edit item, "a rule's name")
     found = @rules.filter(known => known.name == wanted.text)
     if found.is_empty() {
@@ -79,6 +86,25 @@ fn Draft.read_stage(edit self, edit input: Scanner) {
   })
 
   @stages.push(Stage(name, @stages.size + 1, repeats, chosen))
+}
+
+// Reads the `(mu)` after a stage's `sum`.
+fn read_range_to_write_out(edit input: Scanner, declared: Declarations) -> Range {
+  input.expect_token("(")
+  at = tokens.next_offset(edit input)
+  range = declared.range_of(declared.read_index_name(edit input))
+  if range.last is :scalar(_) {
+    fail input.error_at(at, "a range that ends at a scalar can't be written out")
+  }
+
+  input.expect_token(")")
+  if tokens.peek_byte(input) == ',' { fail mixed_stage(edit input) }
+  range
+}
+
+fn mixed_stage(edit input: Scanner) -> scan.ParseError {
+  at = tokens.next_offset(edit input)
+  input.error_at(at, "a stage that writes out has one `sum`, and no rules or `repeat`")
 }
 
 fn read_label(edit input: Scanner, kind: Str, taken: [Text]) -> Text {

@@ -1,19 +1,26 @@
-// Applies a list of rules to every term.
+// Applies a list of rules to every term, or writes out its sums over one range.
 //
 // A stage works in rounds. In each, every term has one match replaced, by the first rule that has
 // one, and the new terms are collected before the next. A term that no rule matches is finished.
+// Sums are written out in rounds too, one at a time, so that equal terms are collected early.
 import ./factor { Symbol }
-import ./fraction { Fraction }
-import ./history { History, Pool }
+import ./fraction { Fraction, Sign }
+import ./history { Cause, History, Pool }
 import ./matching { Gap }
-import ./monomial { Monomial, Term }
+import ./monomial { Monomial, Range, Term }
 import ./normal
 import ./polynomial { Polynomial }
 import ./rule { Rule }
 
 // In a stage that doesn't repeat, the factors that it starts with are marked as pending, and so are
 // its patterns'. A replacement's factors aren't, so they're never matched.
-pub type Stage { pub readonly name: Text, number: Size, repeats: Bool, rules: List<Rule> }
+pub type Stage {
+  pub readonly name: Text,
+  number: Size,
+  repeats: Bool,
+  rules: List<Rule>,
+  to_write_out: Range? = none,
+}
 
 pub type StageError =
   | loops(stage: Text)
@@ -23,6 +30,12 @@ pub type StageError =
 // Stages are numbered from 1.
 pub fn Stage.new(name: Str, number: Size, repeats: Bool, rules: [Rule]) -> Stage {
   Stage { name, number, repeats, rules: rules.map(listed => listed.with_pending(not repeats)) }
+}
+
+pub fn Stage.writing_out(name: Str, number: Size, range: Range) -> Stage {
+  require range.last is :number(_)
+
+  Stage { name, number, repeats: true, rules: [], to_write_out: range }
 }
 
 pub fn Stage.apply(
@@ -36,7 +49,9 @@ pub fn Stage.apply(
 
   var finished = Polynomial(), round = 0, checkpoint = Polynomial()
   while terms.term_count() > 0 {
-    if max_rounds is some(limit) and round > limit { fail StageError.too_many_rounds(@name) }
+    if @to_write_out is none and max_rounds is some(limit) and round > limit {
+      fail StageError.too_many_rounds(@name)
+    }
 
     // The same terms can only come back if one of them is rewritten into itself. Checkpoints at
     // powers of two catch a cycle of any length (Brent's method).
@@ -65,7 +80,7 @@ fn Stage.check_divisors(self, terms: Polynomial) {
   })
 }
 
-// Returns the replacements of the terms that match a rule, and adds the others to `finished`.
+// Returns the replacements of the terms that are rewritten, and adds the others to `finished`.
 fn Stage.run_round(
   self,
   round: Size,
@@ -89,15 +104,13 @@ fn Stage.run_round(
   terms.each_term((monomial, coefficient) => {
     recorded_as = history.find(source_pool, monomial)
     subject = if round == 0 { monomial.with_pending(not @repeats) } else { monomial }
-    if @first_match(subject) is some((at, gap)) {
-      matched = @rules[at]
-      if recorded_as is some(parent) { history.record_replaced(parent, matched.name) }
-      for part in matched.replacement {
-        added = normal.of(replaced(coefficient, gap, part)) else continue
+    if @rewrite(coefficient, subject) is some(Rewrite { cause, sign, parts }) {
+      if recorded_as is some(parent) { history.record_replaced(parent, cause) }
+      for part in take parts {
+        added = normal.of(part) else continue
         rewritten.collect(added)
         if recorded_as is some(parent) {
-          swap_sign = gap.sign.times(added.swap_sign)
-          history.record(next_pool, added, :derived(parent, matched.name, swap_sign))
+          history.record(next_pool, added, :derived(parent, cause, sign.times(added.swap_sign)))
         }
       }
     } else if normal.of(Term { coefficient, monomial: subject.with_pending(false) }) is some(kept) {
@@ -109,6 +122,23 @@ fn Stage.run_round(
   })
 
   rewritten
+}
+
+// The terms that one term turns into. `sign` is what gathering a match cost, and is already in
+// them.
+data Rewrite { cause: Cause, sign: Sign, parts: List<Term> }
+
+// Returns none if the stage has nothing left to do to this term.
+fn Stage.rewrite(self, coefficient: Fraction, monomial: Monomial) -> Rewrite? {
+  if @to_write_out is some(range) {
+    values = monomial.written_out(try monomial.sums.find(range))
+    parts = values.map(value => Term { coefficient, monomial: value })
+    return Rewrite { cause: :writing_out, sign: :plus, parts }
+  }
+
+  (at, gap) = try @first_match(monomial)
+  parts = @rules[at].replacement.map(part => replaced(coefficient, gap, part))
+  Rewrite { cause: :rule(@rules[at].name), sign: gap.sign, parts }
 }
 
 // Returns the position of the first rule that matches, and the gap that it leaves.

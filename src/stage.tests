@@ -229,7 +229,7 @@ test "the history accounts for every coefficient" (seed: u32) {
     given.push(once(model.random_product(edit rng, "psi chi gamma", 5)))
   }
 
-  stages = "stage s: flip  stage t: repeat square, clifford"
+  stages = "stage s: {each("flip", "sum(i)")}  stage t: repeat square, clifford"
   statements = "{identities} expand {text_of(given)} {stages}"
   found = recorded_result(statements, edit history)
   expect found == result_of(statements)
@@ -250,4 +250,33 @@ test "the history accounts for every coefficient" (seed: u32) {
   for id, entry in history.entries {
     if entry.pool != Pool { stage: 2 } { expect model.are_equal([entry.term()], passed_on[id]) }
   }
+}
+
+fn written_out(index: Text, input: Text) -> Text {
+  text_of(result_of("expand {input}  stage s: sum({index})"))
+}
+
+test written_out {
+  "i", "sum(j) v(j) A(i)"                 => "+ v(1) A(i) + v(2) A(i) + v(3) A(i)"
+  "k2", "sum(i, a) U(i, a) + m"           => "+ m + sum(a) U(1, a) + sum(a) U(2, a) + sum(a) U(3, a)"
+  "i", "sum(i) F(2, i)"                   => "- F(1, 2) + F(2, 3)"
+  "s", "sum(x, s, t) phi(x, s) phi(0, t)" => "- sum(x) phi(0, 2) phi(x, 2) - sum(x) phi(0, 2) phi(x, 3) - sum(x) phi(0, 3) phi(x, 2) - sum(x) phi(0, 3) phi(x, 3)"
+  "x", "sum(x) H(x, x)"                   => "+ H(0, 0) + H(1, 1) + H(2, 2)"
+}
+
+test "writing out keeps an expression's value, and leaves no sum of that kind" (seed: u32) {
+  var rng = random.new(seed)
+  for (index, names) in [("i", samples.all_names), ("x", samples.lattice_names)] {
+    given = [once(model.random_product(edit rng, names, 5))]
+    found = result_of("expand {text_of(given)} stage s: sum({index})")
+    expect model.are_equal(given, found)
+
+    range = samples.declared.range_of(samples.declared.find_index(index) else panic("no index"))
+    expect found.all(term => not term.monomial.sums.has(range))
+  }
+}
+
+test "sixteen equal sums aren't written out in 3^16 ways" {
+  expect result_of("expand (sum(i) v(i))^16 stage s: sum(i)")
+    == expansion("(v(1) + v(2) + v(3))^16")
 }
