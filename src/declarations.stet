@@ -5,7 +5,8 @@ import ./factor { Exchange, IndexName, Symbol, Symmetry }
 import ./monomial { Range, UpperBound }
 import ./tokens
 
-pub data DeclaredIndex { name: Text, range: Range }
+// A site has `directions`, the range of the indices that it can step along.
+pub data DeclaredIndex { name: Text, range: Range, directions: Range? = none }
 
 // `slots` has the range of each of the symbol's indices.
 pub data DeclaredSymbol { name: Text, symbol: Symbol, slots: List<Range> }
@@ -23,6 +24,13 @@ pub type Declarations {
 pub fn Declarations.new() -> Declarations { Declarations { indices: [], symbols: [] } }
 
 pub fn Declarations.range_of(self, name: IndexName) -> Range { @indices[name.id].range }
+
+// Returns none unless `range` is that of sites.
+pub fn Declarations.directions_of(self, range: Range) -> Range? { @indices[range.id].directions }
+
+pub fn Declarations.is_site(self, name: IndexName) -> Bool {
+  @indices[name.id].directions is not none
+}
 
 pub fn Declarations.index_text(self, name: IndexName) -> Text {
   stem = @indices[name.id].name
@@ -67,7 +75,7 @@ pub fn Declarations.read_declaration(edit self, edit input: Scanner) -> Bool {
   false
 }
 
-// Reads `mu, nu in 1..4`.
+// Reads `mu, nu in 1..4` or `x, y in 1..V along mu`.
 fn Declarations.declare_indices(edit self, edit input: Scanner) {
   var names = List<tokens.Name>()
   tokens.each_in_list(edit input, (edit item) => names.push(tokens.read_name(edit item, "a name")))
@@ -76,6 +84,7 @@ fn Declarations.declare_indices(edit self, edit input: Scanner) {
   }
 
   range = @read_range(edit input)
+  directions = @read_directions(edit input, range)
   for name in names {
     if name.text.find_in(tokens.digits) is not none {
       fail input.error_at(name.at, "declare an index without digits: x also declares x1, x2, ...")
@@ -85,7 +94,7 @@ fn Declarations.declare_indices(edit self, edit input: Scanner) {
       fail input.error_at(name.at, "the index {name.text} is already declared")
     }
 
-    @indices.push(DeclaredIndex { name: name.text, range })
+    @indices.push(DeclaredIndex { name: name.text, range, directions })
   }
 }
 
@@ -112,6 +121,21 @@ fn Declarations.read_range(self, edit input: Scanner) -> Range {
   }
 
   Range { id: @indices.size, first, last }
+}
+
+// Reads the `along mu` that may follow a range. It needn't be a keyword, since no statement starts
+// with a name.
+fn Declarations.read_directions(self, edit input: Scanner, sites: Range) -> Range? {
+  along_at = tokens.next_offset(edit input)
+  if not tokens.eat_word(edit input, "along") { return none }
+  if sites.last is not :scalar(_) {
+    fail input.error_at(along_at, "a range of sites has to end at a scalar, as in `1..V`")
+  }
+
+  at = tokens.next_offset(edit input)
+  name = @read_index_name(edit input)
+  if @is_site(name) { fail input.error_at(at, "directions can't be sites") }
+  @range_of(name)
 }
 
 // Reads `m`, `psi(x)` or `F(mu, nu) antisymmetric`.

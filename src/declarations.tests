@@ -41,3 +41,18 @@ test refusal {
   "ordered d(i, j) kronecker"                      => "9: a Kronecker delta commutes, and has two indices"
   "commuting d(i, j) kronecker, e(i, j) kronecker" => "30: these indices already have the Kronecker delta d"
 }
+
+test "sites end at a scalar, and their directions aren't sites" {
+  expect refusal("commuting V indices y in 1..V along j2") == "accepted"
+  expect refusal("indices y in 1..8 along i")
+    == "19: a range of sites has to end at a scalar, as in `1..V`"
+  expect refusal("commuting V indices y in 1..V along y") == "37: the index y isn't declared"
+  expect refusal("commuting V indices y in 1..V along 4") == "37: expected an index"
+  expect refusal("commuting V indices y in 1..V along i indices z in 1..V along y")
+    == "63: directions can't be sites"
+}
+
+test "`along` is still a name" {
+  declared = declare("commuting along  indices along in 1..2  indices x in 1..along along along")
+  expect declared.indices.map(index => index.directions) == [none, some(declared.indices[0].range)]
+}

@@ -39,11 +39,8 @@ test "every symbol is refused with any number of indices but its own" {
   count = each(1..=4)
   are_named = each(false, true)
   indices = List.filled_by(count, slot => {
-    if are_named {
-      samples.declared.indices[entry.slots.get(slot)?.id else 0].name
-    } else {
-      "2"
-    }
+    index = samples.declared.indices[entry.slots.get(slot)?.id else 0]
+    if are_named or index.directions is not none { index.name } else { "2" }
   })
 
   outcome = expanded_text("{entry.name}({indices.join(", ")})")

@@ -11,6 +11,7 @@ import ./samples
 const prime = 1_000_000_007
 const value_of_n = 2
 const value_of_m = 12_345
+const value_of_v = 25
 
 pub data Letter { name: Text, values: List<Int>, exchange: Exchange }
 pub type Value = Map<List<Letter>, Int>
@@ -81,7 +82,11 @@ pub fn reciprocal(number: Value) -> Value {
 
 // The values are listed, so that the model has no formula for their number.
 pub fn values_in(range: Range) -> List<Int> {
-  last = if range.last is :number(number) { number } else { value_of_n }
+  last = match range.last {
+    :number(number) => number
+    :scalar(symbol) => scalar_value(symbol)
+  }
+
   var values = List<Int>()
   for number in range.first..=last { values.push(number) }
   values
@@ -134,7 +139,11 @@ fn scalar_part(term: Term) -> Int {
 }
 
 fn scalar_value(symbol: Symbol) -> Int {
-  if symbol.id == 0 { value_of_n } else { value_of_m }
+  match samples.declared.symbols[symbol.id].name {
+    "N" => value_of_n
+    "V" => value_of_v
+    else => value_of_m
+  }
 }
 
 // Adds the factor to the word unless it commutes, and returns the number that it contributes.

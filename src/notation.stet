@@ -73,6 +73,10 @@ fn read_index(edit input: Scanner, declared: Declarations, range: Range) -> Inde
   at = tokens.next_offset(edit input)
   example = declared.index_text(IndexName { id: range.id })
   if input.peek() is some(c) and c.is_digit() {
+    if declared.directions_of(range) is not none {
+      fail input.error_at(at, "a number can't stand as a site")
+    }
+
     number = tokens.read_count(edit input)
     if number < range.first or (range.last is :number(last) and number > last) {
       fail input.error_at(at, "{number} is outside the range of {example}")

@@ -16,6 +16,8 @@ test reprinted {
   "v(4)"                        => "3: 4 is outside the range of i"
   "H(0, 2) phi(0, 2)"           => "+ H(0, 2) phi(0, 2)"
   "phi(0, 1)"                   => "8: 1 is outside the range of s"
+  "sum(u) L(u, 2) f(w)"         => "+ sum(z) L(z, 2) f(w)"
+  "f(1)"                        => "3: a number can't stand as a site"
   "m B^0"                       => "+ m"
   "B^"                          => "3: expected a whole number"
   "B^-1"                        => "1: only a scalar can have a negative exponent"

@@ -177,6 +177,7 @@ fn read_condition(edit input: Scanner, pattern: Monomial, declared: Declarations
 fn read_operand(edit input: Scanner, pattern: Monomial, declared: Declarations) -> Index {
   at = tokens.next_offset(edit input)
   name = declared.read_index_name(edit input)
+  if declared.is_site(name) { fail input.error_at(at, "a condition can't compare sites") }
   if not pattern.free_names().has(name) {
     fail input.error_at(at, "a condition can only compare indices that are free in the pattern")
   }

@@ -25,6 +25,8 @@ test refusal {
   "2 m -> 1"                        => "1: expected a symbol"
   "v(i) -> 1 if i = i"              => "16: expected `<` or `>`"
   "v(i) -> 1 if i < j"              => "18: a condition can only compare indices that are free in the pattern"
+  "f(w) f(z) -> 1 if w < z"         => "19: a condition can't compare sites"
+  "L(w, mu) -> 1 if mu < w"         => "23: a condition can't compare sites"
 }
 
 expect refusal("theta -> 1 + psi(1)").ends_with("the sign would be arbitrary")

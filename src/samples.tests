@@ -19,6 +19,13 @@ pub const prelude = """
   indices s, t in 2..3
   commuting same(x, y) kronecker, H(x, y)
   anticommuting phi(x, s)
+  commuting V
+  indices mu, nu, rho in 1..2
+  indices w, z, u in 1..V along mu
+  commuting d(mu, nu) kronecker, at(w, z) kronecker, f(w), h(w), L(w, mu), n(mu)
+  commuting P(w, z) symmetric, Q(w, z) antisymmetric, R(mu, nu)
+  anticommuting q(w), qbar(w)
+  ordered W(w, mu)
   """
 
 pub const all_names = "delta unit eps S F M v U psi chi theta eta A B G"
