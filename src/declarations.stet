@@ -28,6 +28,8 @@ pub fn Declarations.range_of(self, name: IndexName) -> Range { @indices[name.id]
 // Returns none unless `range` is that of sites.
 pub fn Declarations.directions_of(self, range: Range) -> Range? { @indices[range.id].directions }
 
+pub fn Declarations.has_sites(self) -> Bool { @indices.any(index => index.directions is not none) }
+
 pub fn Declarations.is_site(self, name: IndexName) -> Bool {
   @indices[name.id].directions is not none
 }

@@ -75,6 +75,15 @@ test "what's printed reads back as the same terms" (seed: u32) {
   expect expansion(text_of(total.terms())) == total.terms()
 }
 
+test "printed steps read back as the same terms" (seed: u32) {
+  var rng = random.new(seed), total = Polynomial()
+  for _ in 0..4 {
+    total.add(samples.once(model.random_product(edit rng, samples.site_names, 6)))
+  }
+
+  expect expansion(text_of(total.terms())) == total.terms()
+}
+
 test "how a product is bracketed makes no difference" (seed: u32) {
   var rng = random.new(seed), parts = List<Text>()
   for _ in 0..3 {

@@ -1,5 +1,6 @@
 // The factors that terms are made of. Each carries what the algebra needs to know about it, so
 // only parsing and printing look names up.
+import ./site { Site, Step, Steps }
 
 // What happens when a factor is swapped with its neighbor.
 pub type Exchange = commuting | anticommuting | ordered
@@ -41,14 +42,37 @@ pub fn Index.key(self) -> IndexKey {
 // Different indices never tie, so a list of them has only one sorted order.
 pub proof fn keys_differ(a: Index, b: Index) { claim (a.key() == b.key()) == (a == b) }
 
-pub data Factor { symbol: Symbol, indices: List<Index> = [] }
+// `steps` has those that follow each index. It's empty if there are none at all.
+pub data Factor { symbol: Symbol, indices: List<Index> = [], steps: List<Steps> = [] }
+  where steps.is_empty() or steps.size == indices.size
+
+pub fn Factor.of_sites(symbol: Symbol, sites: [Site]) -> Factor {
+  indices = sites.map(each => each.index)
+  if sites.all(each => each.steps.is_empty()) { return Factor { symbol, indices } }
+  Factor { symbol, indices, steps: sites.map(each => each.steps) }
+}
+
+pub fn Factor.has_steps(self) -> Bool { not @steps.is_empty() }
+
+pub fn Factor.site(self, slot: Size) -> Site {
+  Site { index: @indices[slot], steps: if @has_steps() { @steps[slot] } else { [] } }
+}
+
+pub fn Factor.sites(self) -> List<Site> { List.filled_by(@indices.size, slot => @site(slot)) }
+
+// Every use of an index, in the order that they're written, including the directions of steps.
+pub fn Factor.uses(self) -> List<Index> {
+  if not @has_steps() { return @indices }
+  @sites().flat_map(each => [each.index] + each.steps.map(step => step.direction))
+}
 
 pub fn Factor.commutes(self) -> Bool { @symbol.exchange is :commuting }
 pub fn Factor.anticommutes(self) -> Bool { @symbol.exchange is :anticommuting }
 pub fn Factor.is_ordered(self) -> Bool { @symbol.exchange is :ordered }
 
 pub fn Factor.renamed(self, rename: fn(Index) -> Index) -> Factor {
-  Factor { symbol: @symbol, indices: @indices.map(rename) }
+  steps = @steps.map(following => site.renamed(following, rename))
+  Factor { symbol: @symbol, indices: @indices.map(rename), steps }
 }
 
 pub fn Factor.with_replaced(self, from: Index, to: Index) -> Factor {

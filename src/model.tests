@@ -7,11 +7,16 @@ import ./declarations { DeclaredSymbol }
 import ./factor { Exchange, Factor, Index, IndexName, Symbol }
 import ./monomial { Monomial, Range, Term }
 import ./samples
+import ./site { Site, Step, Steps }
 
 const prime = 1_000_000_007
 const value_of_n = 2
 const value_of_m = 12_345
+
+// The sites lie on a ring, on which a step in direction 1 goes one place and a step in direction 2
+// goes seven. That's a periodic lattice, and it takes seven steps to wrap around it.
 const value_of_v = 25
+const strides = [1, 7]
 
 pub data Letter { name: Text, values: List<Int>, exchange: Exchange }
 pub type Value = Map<List<Letter>, Int>
@@ -30,7 +35,8 @@ pub fn value(terms: [Term], choice: Int) -> Value {
     for summed in assignments(term.monomial.sums) {
       var amount = weight, word = List<Letter>()
       for factor in term.monomial.factors {
-        values = factor.indices.map(index => index_value(index, choice, summed))
+        values =
+          List.filled_by(factor.indices.size, slot => slot_value(factor, slot, choice, summed))
         amount = (amount * append(edit word, factor.symbol, values)).floor_mod(prime)
       }
 
@@ -101,6 +107,20 @@ fn assignments(sums: [Range]) -> List<List<Int>> {
   all
 }
 
+fn slot_value(factor: Factor, slot: Size, choice: Int, summed: [Int]) -> Int {
+  var place = index_value(factor.indices[slot], choice, summed)
+  steps = factor.steps.get(slot) else return place
+  for step in steps {
+    place = neighbor(place, index_value(step.direction, choice, summed), step.count)
+  }
+
+  place
+}
+
+pub fn neighbor(place: Int, direction: Int, count: Int) -> Int {
+  1 + (place - 1 + count * strides[direction - 1]).floor_mod(value_of_v)
+}
+
 fn index_value(index: Index, choice: Int, summed: [Int]) -> Int {
   match index {
     :number(number) => number
@@ -110,6 +130,12 @@ fn index_value(index: Index, choice: Int, summed: [Int]) -> Int {
 }
 
 pub fn free_value(name: IndexName, choice: Int) -> Int {
+  // Free sites are kept close together, so that a few steps often lead from one to another.
+  if samples.declared.is_site(name) {
+    corner = Int(splitmix.mix(u64(name.id * 10 + choice)) % 4)
+    return neighbor(neighbor(1, 1, corner % 2), 2, corner / 2)
+  }
+
   values = values_in(samples.declared.range_of(name))
   shift = name.id / 2 + (name.suffix else 0) * choice
   values[(choice / 3.pow(name.id % 2) + shift) % values.size]
@@ -193,15 +219,29 @@ fn simplify(edit word: List<Letter>) -> Int {
   1
 }
 
-// A product of the named symbols, under at most four sums.
+// A product of the named symbols, under at most four sums, of which at most two are over sites. It
+// has at most six steps, so no path in it wraps around the lattice.
 pub fn random_product(edit rng: random.Rng, names: Text, max_factors: Int) -> Monomial {
   entries = samples.symbols_named(names)
-  var sums = List<Range>(), factors = List<Factor>()
+  var sums = List<Range>(), factors = List<Factor>(), step_count = 0
   for _ in 0..=rng.below(max_factors) {
     entry = rng.choice(entries) else panic("no such symbols")
-    var indices = List<Index>()
-    for range in entry.slots { indices.push(random_index(edit rng, range, edit sums)) }
-    factors.push(Factor { symbol: entry.symbol, indices })
+    var sites = List<Site>()
+    for range in entry.slots {
+      index = random_index(edit rng, range, edit sums)
+      var steps = Steps()
+      while samples.declared.directions_of(range) is some(directions)
+          and step_count < 6
+          and rng.chance(0.45) {
+        direction = random_index(edit rng, directions, edit sums)
+        steps.push(Step { direction, count: if rng.chance(0.5) { 1 } else { -1 } })
+        step_count += 1
+      }
+
+      sites.push(Site { index, steps })
+    }
+
+    factors.push(Factor.of_sites(entry.symbol, sites))
   }
 
   Monomial { sums, factors }
@@ -215,9 +255,11 @@ pub fn random_pattern(edit rng: random.Rng, names: Text) -> Monomial {
 }
 
 fn random_index(edit rng: random.Rng, range: Range, edit sums: List<Range>) -> Index {
-  id = rng.below(min(sums.size + 1, 4))
+  is_site = samples.declared.directions_of(range) is not none
+  has_room = not is_site or sums.count(other => other == range) < 2
+  id = rng.below(min(sums.size + Int(has_room), 4))
   if id == sums.size { sums.push(range) }
   if sums[id] == range and rng.chance(0.7) { return :summed(id) }
-  if rng.chance(0.3) { return :number(range.first + rng.below(2)) }
+  if not is_site and rng.chance(0.3) { return :number(range.first + rng.below(2)) }
   :free(IndexName { id: range.id + rng.below(2) })
 }

@@ -13,7 +13,10 @@ pub data Power { symbol: Symbol, exponent: Int }
 
 // A term without its coefficient. The index `:summed(k)` runs over `sums[k]`.
 pub data Monomial { powers: List<Power> = [], sums: List<Range> = [], factors: List<Factor> = [] }
-  where factors.all(factor => factor.indices.all(index => is_in_scope(index, sums.size)))
+  where factors.all(factor => {
+    factor.indices.all(index => is_in_scope(index, sums.size))
+      and factor.steps.all(steps => steps.all(step => is_in_scope(step.direction, sums.size)))
+  })
 
 fn is_in_scope(index: Index, sum_count: Int) -> Bool {
   if index is :summed(id) { id < sum_count } else { true }
@@ -176,8 +179,28 @@ pub fn Monomial.with_pending(self, is_pending: Bool) -> Monomial {
   Monomial { powers, sums: @sums, factors }
 }
 
-// The number of times that an index appears.
+pub fn Monomial.has_steps(self) -> Bool { @factors.any(factor => factor.has_steps()) }
+
+// Sorts each site's steps, and cancels opposite ones.
+pub fn Monomial.with_tidy_steps(take self) -> Monomial {
+  if not @has_steps() { return self }
+
+  factors = @factors.map(factor => {
+    Factor.of_sites(factor.symbol, factor.sites().map(site => site.tidied()))
+  })
+
+  Monomial { ..self, factors }
+}
+
+// The number of times that an index appears, as a direction in a step or otherwise.
 pub fn Monomial.uses_of(self, index: Index) -> Int {
+  @slots_with(index) + @factors.sum(factor => {
+    factor.steps.sum(steps => steps.count(step => step.direction == index))
+  })
+}
+
+// The number of times that an index appears outside steps.
+pub fn Monomial.slots_with(self, index: Index) -> Int {
   claim result == @use_count(index)
   claim result >= 0 and (result > 0) == any factor in @factors { factor.indices.has(index) }
 
@@ -186,7 +209,7 @@ pub fn Monomial.uses_of(self, index: Index) -> Int {
 
 pub fn Monomial.free_names(self) -> List<IndexName> {
   @factors.flat_map(factor => {
-    factor.indices.filter_map(index => if index is :free(name) { some(name) } else { none })
+    factor.uses().filter_map(index => if index is :free(name) { some(name) } else { none })
   })
 }
 

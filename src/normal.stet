@@ -39,6 +39,7 @@ pub fn of(take term: Term) -> Normal? {
 
   spec given = term.coefficient
   var monomial = try with_deltas_applied(take term.monomial)
+  monomial = monomial.with_tidy_steps()
   spec contracted = monomial
   multiplier = take_idle_sums(edit monomial)
   coefficient = term.coefficient.times(multiplier)

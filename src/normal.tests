@@ -25,6 +25,16 @@ test normal_text {
   "delta(j, i) delta(i, j) v(j)"      => "+ delta(i, j) v(i)"
   "delta(k, j) delta(k, i)"           => "+ delta(i, j) delta(i, k)"
   "delta(i, j) psi(i) psi(j)"         => "0"
+  "f(w+nu-mu+2-nu+2)"                 => "+ f(w+2+2-mu)"
+  "sum(nu) f(w+nu-nu)"                => "+ 2 f(w)"
+  "sum(mu) f(w+mu-nu)"                => "+ sum(mu) f(w-nu+mu)"
+  "sum(nu) d(nu, 2) f(w-2+nu)"        => "+ f(w)"
+  "d(mu, nu) f(w+nu)"                 => "+ d(mu, nu) f(w+mu)"
+  "q(w+mu-mu) q(w)"                   => "0"
+  "q(w-1) q(w+1) q(w)"                => "- q(w) q(w+1) q(w-1)"
+  "Q(w+1, w) P(z, w+2)"               => "- P(w+2, z) Q(w, w+1)"
+  "Q(w+1+mu, w+mu+1)"                 => "0"
+  "sum(mu, nu) q(w+mu) q(w+nu)"       => "0"
 }
 
 test "an exponent doesn't wrap around" {
@@ -34,7 +44,13 @@ test "an exponent doesn't wrap around" {
 
 test "the normal form has the term's value, and is its own normal form" (seed: u32) {
   var rng = random.new(seed)
-  for names in [samples.all_names, "delta unit U psi A", "delta eps", samples.lattice_names] {
+  for names in [
+    samples.all_names,
+    "delta unit U psi A",
+    "delta eps",
+    samples.lattice_names,
+    samples.site_names,
+  ] {
     given = model.random_product(edit rng, names, 6)
     found = normal_terms(given)
     expect model.are_equal([once(given)], found)

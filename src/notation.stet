@@ -4,6 +4,7 @@ import ./declarations { DeclaredSymbol, Declarations }
 import ./factor { Factor, Index, IndexName }
 import ./fraction { Fraction }
 import ./monomial { Monomial, Power, Range, Term }
+import ./site { Site, Step, Steps }
 import ./tokens
 
 // Reads the `(i, j)` after `sum`.
@@ -43,15 +44,16 @@ pub fn read_factor(edit input: Scanner, declared: Declarations) -> Monomial {
     return Monomial { powers: [Power { symbol: entry.symbol, exponent: 1 }] }
   }
 
-  var indices = List<Index>()
+  var sites = List<Site>()
   for slot, range in entry.slots {
     if not input.eat_token(if slot == 0 { "(" } else { "," }) { fail wrong_count(input, entry) }
-    indices.push(read_index(edit input, declared, range))
+    index = read_index(edit input, declared, range)
+    sites.push(Site { index, steps: read_steps(edit input, declared, range) })
   }
 
-  if not indices.is_empty() and not input.eat_token(")") { fail wrong_count(input, entry) }
+  if not sites.is_empty() and not input.eat_token(")") { fail wrong_count(input, entry) }
 
-  Monomial { factors: [Factor { symbol: entry.symbol, indices }] }
+  Monomial { factors: [Factor.of_sites(entry.symbol, sites)] }
 }
 
 // Whether `(2)` or `(i, j)` follows with no space, as opposed to a factor such as `(1 + m)`.
@@ -91,6 +93,27 @@ fn read_index(edit input: Scanner, declared: Declarations, range: Range) -> Inde
   }
 
   :free(name)
+}
+
+// Reads the `+mu-nu` that may follow an index of this range, and keeps the steps as they're
+// written.
+fn read_steps(edit input: Scanner, declared: Declarations, range: Range) -> Steps {
+  var steps = Steps()
+  while declared.has_sites() and tokens.peek_byte(input) is some('+' | '-') {
+    at = tokens.next_offset(edit input)
+    directions =
+      declared.directions_of(range) else fail input.error_at(at, "only a site can take a step")
+    count = if input.eat_token("+") {
+      1
+    } else {
+      input.expect_token("-")
+      -1
+    }
+
+    steps.push(Step { direction: read_index(edit input, declared, directions), count })
+  }
+
+  steps
 }
 
 // Reads an optional `sum(…)` and then one or more factors, and keeps them in the order written.
@@ -142,16 +165,29 @@ fn Printer.words_of(self, monomial: Monomial) -> List<Text> {
 
   for factor in monomial.factors {
     name = @declared.symbols[factor.symbol.id].name
-    indices = factor.indices.map(index => match index {
-      :number(number) => "{number}"
-      :free(free) => @declared.index_text(free)
-      :summed(id) => summed_names[id]
-    })
-
+    indices = factor.sites().map(each => @site_text(each, summed_names))
     words.push(if indices.is_empty() { name } else { "{name}({indices.join(", ")})" })
   }
 
   words
+}
+
+fn Printer.site_text(self, shown: Site, summed_names: [Text]) -> Text {
+  var text = @index_text(shown.index, summed_names)
+  for step in shown.steps {
+    sign = if step.count < 0 { "-" } else { "+" }
+    text += "{sign}{@index_text(step.direction, summed_names)}".repeat(step.count.abs())
+  }
+
+  text
+}
+
+fn Printer.index_text(self, index: Index, summed_names: [Text]) -> Text {
+  match index {
+    :number(number) => "{number}"
+    :free(name) => @declared.index_text(name)
+    :summed(id) => summed_names[id]
+  }
 }
 
 // Each sum gets the first unused name of its kind. After those come x1, x2 and so on.

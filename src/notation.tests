@@ -18,6 +18,13 @@ test reprinted {
   "phi(0, 1)"                   => "8: 1 is outside the range of s"
   "sum(u) L(u, 2) f(w)"         => "+ sum(z) L(z, 2) f(w)"
   "f(1)"                        => "3: a number can't stand as a site"
+  "L(w + mu - 2 - mu, 1)"       => "+ L(w+mu-2-mu, 1)"
+  "sum(rho) f(w+mu+rho)"        => "+ sum(nu) f(w+mu+nu)"
+  "f(w+3)"                      => "5: 3 is outside the range of mu"
+  "f(w-i)"                      => "5: expected an index of the same kind as mu"
+  "f(w+z)"                      => "5: expected an index of the same kind as mu"
+  "f(w+)"                       => "5: expected an index"
+  "L(w, mu -1)"                 => "9: only a site can take a step"
   "m B^0"                       => "+ m"
   "B^"                          => "3: expected a whole number"
   "B^-1"                        => "1: only a scalar can have a negative exponent"

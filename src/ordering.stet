@@ -1,7 +1,8 @@
 // Puts a product's factors, and the indices of its symmetric ones, into their standard order.
-import ./factor { Factor, Index, IndexKey, SymbolKey, zones }
+import ./factor { Factor, SymbolKey, zones }
 import ./fraction { Sign }
 import ./monomial { Monomial }
+import ./site { Site, SiteKey }
 import ./swaps { Ranked }
 
 pub data Signed { sign: Sign, monomial: Monomial }
@@ -53,17 +54,15 @@ fn sort_indices(edit factor: Factor) -> Sign? {
 
   if factor.symbol.symmetry is :unsymmetric { return :plus }
 
-  var sign = Sign.plus
+  var sign = Sign.plus, sites = factor.sites()
   if factor.symbol.symmetry is :antisymmetric {
-    for slot, later in factor.indices {
-      invariant (sign is :plus) == (index_inversions(factor.indices[..slot]) % 2 == 0)
+    for slot, later in sites {
+      invariant (sign is :plus) == (index_inversions(sites[..slot]) % 2 == 0)
 
-      for at, earlier in factor.indices[..slot] {
+      for at, earlier in sites[..slot] {
         invariant (sign is :plus)
-          == ((
-            index_inversions(factor.indices[..slot]) + count_greater(factor.indices[..at], later)
-          ) % 2 == 0)
-        invariant every i in 0..at { factor.indices[i] != later }
+          == ((index_inversions(sites[..slot]) + count_greater(sites[..at], later)) % 2 == 0)
+        invariant every i in 0..at { sites[i] != later }
 
         if earlier == later { return none }
         if earlier.key() > later.key() { sign = sign.times(:minus) }
@@ -71,7 +70,8 @@ fn sort_indices(edit factor: Factor) -> Sign? {
     }
   }
 
-  factor.indices.sort_by(index => index.key())
+  sites.sort_by(each => each.key())
+  factor = Factor.of_sites(factor.symbol, sites)
   sign
 }
 
@@ -82,8 +82,8 @@ pub fn rank_factors(factors: [Factor]) -> List<Size> {
   ranks(List.filled_by(factors.size, at => (factor_zones[at], factor_key(factors[at]))))
 }
 
-pub fn factor_key(factor: Factor) -> (SymbolKey, List<IndexKey>) {
-  var keys = factor.indices.map(index => index.key())
+pub fn factor_key(factor: Factor) -> (SymbolKey, List<SiteKey>) {
+  var keys = List.filled_by(factor.indices.size, slot => factor.site(slot).key())
   if factor.symbol.symmetry is not :unsymmetric { keys.sort() }
   (factor.symbol.key(), keys)
 }
@@ -136,7 +136,7 @@ spec fn has_square(factors: [Factor]) -> Bool {
 }
 
 spec fn has_repeated_index(factor: Factor) -> Bool {
-  factor.symbol.symmetry is :antisymmetric and not factor.indices.all_distinct(index => index)
+  factor.symbol.symmetry is :antisymmetric and not factor.sites().all_distinct(each => each)
 }
 
 spec fn have_indices_sorted(before: [Factor], after: [Factor]) -> Bool {
@@ -147,8 +147,8 @@ spec fn have_indices_sorted(before: [Factor], after: [Factor]) -> Bool {
 spec fn has_indices_sorted(before: Factor, after: Factor) -> Bool {
   if before.symbol.symmetry is :unsymmetric { return after == before }
   after.symbol == before.symbol
-    and is_permutation(after.indices, before.indices)
-    and every i in 1..after.indices.size { after.indices[i - 1].key() <= after.indices[i].key() }
+    and is_permutation(after.sites(), before.sites())
+    and every i in 1..after.indices.size { after.site(i - 1).key() <= after.site(i).key() }
 }
 
 // The product of the signs of the permutations that sort the antisymmetric factors' indices.
@@ -157,11 +157,11 @@ spec fn index_sign(factors: [Factor]) -> Sign {
 }
 
 spec fn index_flips(factor: Factor) -> Int {
-  if factor.symbol.symmetry is :antisymmetric { index_inversions(factor.indices) } else { 0 }
+  if factor.symbol.symmetry is :antisymmetric { index_inversions(factor.sites()) } else { 0 }
 }
 
 // The number of pairs of indices that are out of order, neighbors or not.
-spec fn index_inversions(indices: [Index]) -> Int {
+spec fn index_inversions(indices: [Site]) -> Int {
   claim result >= 0
 
   last = indices.last() else return 0
@@ -169,6 +169,6 @@ spec fn index_inversions(indices: [Index]) -> Int {
   index_inversions(before) + count_greater(before, last)
 }
 
-spec fn count_greater(indices: [Index], than: Index) -> Int {
+spec fn count_greater(indices: [Site], than: Site) -> Int {
   indices.count(index => index.key() > than.key())
 }

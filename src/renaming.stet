@@ -51,7 +51,7 @@ fn numbered_as_read(monomial: Monomial) -> Monomial {
   for id in 0..monomial.sums.size { order.add(id) }
 
   kept = order.keys()
-  renamed = monomial.with_sums(kept)
+  renamed = monomial.with_sums(kept).with_tidy_steps()
 
   // Every id is there, none twice and none out of range, so that's all that there is.
   proof pigeonhole_in_range(kept, id => id, 0, monomial.sums.size)
@@ -60,7 +60,7 @@ fn numbered_as_read(monomial: Monomial) -> Monomial {
 }
 
 fn summed_ids(factor: Factor) -> List<Size> {
-  factor.indices.filter_map(index => if index is :summed(id) { some(id) } else { none })
+  factor.uses().filter_map(index => if index is :summed(id) { some(id) } else { none })
 }
 
 fn first_colors(monomial: Monomial) -> Colors {
@@ -94,7 +94,8 @@ fn recolored(factors: [Factor], colors: [Size]) -> List<Factor> {
   })
 }
 
-// Splits each color by the factors and slots in which its indices appear, until none splits.
+// Splits each color by the factors and slots in which its indices appear, until none splits. A
+// forward step and a backward one each count as a slot.
 fn refined(monomial: Monomial, take colors: Colors) -> Colors {
   claim result.size == colors.size
 
@@ -106,6 +107,13 @@ fn refined(monomial: Monomial, take colors: Colors) -> Colors {
         :summed(id) = index else continue
         role = if factor.symbol.symmetry is :unsymmetric { slot } else { 0 }
         signatures[id].1.push((factor_ranks[at], role))
+      }
+
+      for steps in factor.steps {
+        for step in steps {
+          :summed(id) = step.direction else continue
+          signatures[id].1.push((factor_ranks[at], if step.count > 0 { -1 } else { -2 }))
+        }
       }
     }
 
@@ -171,7 +179,7 @@ fn Search.add_leaf(edit self, monomial: Monomial, numbering: Colors, path: List<
   for id, number in numbering { by_number[number] = id }
 
   prove lists_each_once(by_number, monomial.sums.size)
-  found = ordering.sorted(monomial.with_sums(by_number)) else fail Vanishes {}
+  found = ordering.sorted(monomial.with_sums(by_number).with_tidy_steps()) else fail Vanishes {}
   twin = @leaves.get(found.monomial) else {
     @leaves[found.monomial] = Leaf { path, numbering, sign: found.sign }
     return path.size

@@ -35,7 +35,9 @@ fn disguised(edit rng: random.Rng, monomial: Monomial) -> Signed {
     at = rng.below(factors.size)
     symmetry = factors[at].symbol.symmetry
     if symmetry is not :unsymmetric {
-      factors[at].indices.swap(0, 1 + rng.below(factors[at].indices.size - 1))
+      other = 1 + rng.below(factors[at].indices.size - 1)
+      factors[at].indices.swap(0, other)
+      if factors[at].has_steps() { factors[at].steps.swap(0, other) }
       if symmetry is :antisymmetric { flips += 1 }
     }
 
@@ -55,7 +57,7 @@ fn disguised(edit rng: random.Rng, monomial: Monomial) -> Signed {
 
 fn expect_recognized(edit rng: random.Rng, given: Monomial) {
   disguise = disguised(edit rng, given)
-  found = canonical(disguise.monomial)
+  found = canonical(disguise.monomial.with_tidy_steps())
   expect found.map(signed => Signed { ..signed, sign: signed.sign.times(disguise.sign) })
     == canonical(given)
 }
@@ -64,6 +66,14 @@ test "a product is recognized however it's written" (seed: u32) {
   var rng = random.new(seed)
   for _ in 0..10 {
     expect_recognized(edit rng, model.random_product(edit rng, samples.all_names, 8))
+  }
+}
+
+test "a product with steps is recognized however it's written" (seed: u32) {
+  var rng = random.new(seed)
+  for names in [samples.site_names, "f", "q", "P Q", "L R"] {
+    given = model.random_product(edit rng, names, 6).with_tidy_steps()
+    expect_recognized(edit rng, given)
   }
 }
 

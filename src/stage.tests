@@ -266,7 +266,11 @@ test written_out {
 
 test "writing out keeps an expression's value, and leaves no sum of that kind" (seed: u32) {
   var rng = random.new(seed)
-  for (index, names) in [("i", samples.all_names), ("x", samples.lattice_names)] {
+  for (index, names) in [
+    ("i", samples.all_names),
+    ("x", samples.lattice_names),
+    ("mu", samples.site_names),
+  ] {
     given = [once(model.random_product(edit rng, names, 5))]
     found = result_of("expand {text_of(given)} stage s: sum({index})")
     expect model.are_equal(given, found)

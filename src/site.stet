@@ -1,0 +1,40 @@
+// Sites of a lattice, such as x+mu-nu, and the arithmetic of their steps.
+import ./factor { Index, IndexKey }
+
+// `count` steps in one direction, which go backward if it's negative.
+pub data Step { direction: Index, count: Int }
+
+pub type Steps = List<Step>
+
+// An index with the steps that follow it. One that isn't a site just never has any.
+pub data Site { index: Index, steps: Steps = [] }
+
+pub type SiteKey = (IndexKey, List<(IndexKey, Bool, Int)>)
+
+// Sites sort by their index, and then by their steps, in whatever order those are listed.
+pub fn Site.key(self) -> SiteKey {
+  var steps = @steps.map(step => (step.direction.key(), step.count < 0, step.count.abs()))
+  steps.sort()
+  (@index.key(), steps)
+}
+
+pub fn Site.tidied(self) -> Site { Site { index: @index, steps: tidied(@steps) } }
+
+// Returns one step for each direction, in order, and none for those that cancel.
+pub fn tidied(steps: [Step]) -> Steps {
+  var totals = Steps()
+  for step in steps.sorted_by(step => step.direction.key()) {
+    if edit totals.last() is some(total) and total.direction == step.direction {
+      total.count += step.count
+    } else {
+      totals.push(step)
+    }
+  }
+
+  totals.retain(total => total.count != 0)
+  totals
+}
+
+pub fn renamed(steps: [Step], rename: fn(Index) -> Index) -> Steps {
+  steps.map(step => Step { direction: rename(step.direction), count: step.count })
+}
