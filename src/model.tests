@@ -6,6 +6,7 @@ import splitmix
 import ./declarations { DeclaredSymbol }
 import ./factor { Exchange, Factor, Index, IndexName, Symbol }
 import ./monomial { Monomial, Range, Term }
+import ./ordering { Signed }
 import ./samples
 import ./site { Site, Step, Steps }
 
@@ -262,4 +263,35 @@ fn random_index(edit rng: random.Rng, range: Range, edit sums: List<Range>) -> I
   if sums[id] == range and rng.chance(0.7) { return :summed(id) }
   if not is_site and rng.chance(0.3) { return :number(range.first + rng.below(2)) }
   :free(IndexName { id: range.id + rng.below(2) })
+}
+
+// Writes the same product another way, with new names and random swaps of factors and indices.
+pub fn disguised(edit rng: random.Rng, monomial: Monomial) -> Signed {
+  var order = List<Size>.filled_by(monomial.sums.size, id => id)
+  rng.shuffle(edit order)
+  renamed = monomial.with_sums(order)
+
+  var factors = renamed.factors, flips = 0
+  for _ in 0..factors.size * factors.size * 2 {
+    at = rng.below(factors.size)
+    symmetry = factors[at].symbol.symmetry
+    if symmetry is not :unsymmetric {
+      other = 1 + rng.below(factors[at].indices.size - 1)
+      factors[at].indices.swap(0, other)
+      if factors[at].has_steps() { factors[at].steps.swap(0, other) }
+      if symmetry is :antisymmetric { flips += 1 }
+    }
+
+    if at == 0 { continue }
+    are_both_odd = factors[at - 1].anticommutes() and factors[at].anticommutes()
+    if are_both_odd or factors[at - 1].commutes() or factors[at].commutes() {
+      factors.swap(at - 1, at)
+      if are_both_odd { flips += 1 }
+    }
+  }
+
+  Signed {
+    sign: if flips % 2 == 0 { :plus } else { :minus },
+    monomial: Monomial { ..renamed, factors },
+  }
 }

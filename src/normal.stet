@@ -3,6 +3,7 @@ import ./factor { Factor, Index, Symbol }
 import ./fraction { Fraction, Sign }
 import ./monomial { Monomial, Power, Term, is_renamed, is_renumbered, sums_left }
 import ./renaming
+import ./shifting
 
 // `swap_sign` is what reordering cost. It's already part of the term's coefficient.
 pub type Normal { pub readonly term: Term, pub readonly swap_sign: Sign }
@@ -39,7 +40,7 @@ pub fn of(take term: Term) -> Normal? {
 
   spec given = term.coefficient
   var monomial = try with_deltas_applied(take term.monomial)
-  monomial = monomial.with_tidy_steps()
+  monomial = shifting.to_corner(monomial)
   spec contracted = monomial
   multiplier = take_idle_sums(edit monomial)
   coefficient = term.coefficient.times(multiplier)
@@ -53,9 +54,18 @@ pub fn of(take term: Term) -> Normal? {
 
   found = try renaming.canonical(monomial)
   Normal {
-    term: Term { coefficient: coefficient.times_sign(found.sign), monomial: found.monomial },
+    term: Term {
+      coefficient: coefficient.times_sign(found.sign),
+      monomial: as_printed(found.monomial),
+    },
     swap_sign: found.sign,
   }
+}
+
+// Shifting a site to its first use can change the order in which directions first appear.
+fn as_printed(take monomial: Monomial) -> Monomial {
+  if not monomial.has_steps() { return monomial }
+  renaming.numbered_as_read(shifting.to_first_use(monomial))
 }
 
 // A Kronecker delta makes its two indices equal, so the other factors get the lesser of them. The

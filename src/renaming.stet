@@ -44,7 +44,7 @@ pub fn canonical(take monomial: Monomial) -> Signed? {
 }
 
 // This only makes the product easier to read, since it's canonical already.
-fn numbered_as_read(monomial: Monomial) -> Monomial {
+pub fn numbered_as_read(monomial: Monomial) -> Monomial {
   claim is_renaming(monomial, result)
 
   var order = Set.of(monomial.factors.flat_map(summed_ids))

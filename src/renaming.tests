@@ -24,39 +24,8 @@ test "renaming doesn't change a product's value" (seed: u32) {
   }
 }
 
-// Writes the same product another way, with new names and random swaps of factors and indices.
-fn disguised(edit rng: random.Rng, monomial: Monomial) -> Signed {
-  var order = List<Size>.filled_by(monomial.sums.size, id => id)
-  rng.shuffle(edit order)
-  renamed = monomial.with_sums(order)
-
-  var factors = renamed.factors, flips = 0
-  for _ in 0..factors.size * factors.size * 2 {
-    at = rng.below(factors.size)
-    symmetry = factors[at].symbol.symmetry
-    if symmetry is not :unsymmetric {
-      other = 1 + rng.below(factors[at].indices.size - 1)
-      factors[at].indices.swap(0, other)
-      if factors[at].has_steps() { factors[at].steps.swap(0, other) }
-      if symmetry is :antisymmetric { flips += 1 }
-    }
-
-    if at == 0 { continue }
-    are_both_odd = factors[at - 1].anticommutes() and factors[at].anticommutes()
-    if are_both_odd or factors[at - 1].commutes() or factors[at].commutes() {
-      factors.swap(at - 1, at)
-      if are_both_odd { flips += 1 }
-    }
-  }
-
-  Signed {
-    sign: if flips % 2 == 0 { :plus } else { :minus },
-    monomial: Monomial { ..renamed, factors },
-  }
-}
-
 fn expect_recognized(edit rng: random.Rng, given: Monomial) {
-  disguise = disguised(edit rng, given)
+  disguise = model.disguised(edit rng, given)
   found = canonical(disguise.monomial.with_tidy_steps())
   expect found.map(signed => Signed { ..signed, sign: signed.sign.times(disguise.sign) })
     == canonical(given)

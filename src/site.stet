@@ -20,6 +20,20 @@ pub fn Site.key(self) -> SiteKey {
 
 pub fn Site.tidied(self) -> Site { Site { index: @index, steps: tidied(@steps) } }
 
+// The site that `steps` lead from, to this one.
+pub fn Site.minus(self, steps: [Step]) -> Site {
+  Site { index: @index, steps: difference(@steps, steps) }
+}
+
+pub fn difference(left: [Step], right: [Step]) -> Steps {
+  tidied(left + right.map(step => Step { ..step, count: -step.count }))
+}
+
+// How far the steps go in one direction.
+pub fn count_along(steps: [Step], direction: Index) -> Int {
+  steps.sum(step => if step.direction == direction { step.count } else { 0 })
+}
+
 // Returns one step for each direction, in order, and none for those that cancel.
 pub fn tidied(steps: [Step]) -> Steps {
   var totals = Steps()
