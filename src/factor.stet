@@ -79,6 +79,12 @@ pub fn Factor.with_replaced(self, from: Index, to: Index) -> Factor {
   @renamed(index => if index == from { to } else { index })
 }
 
+// Adds the steps to each use of one site.
+pub fn Factor.with_moved(self, moved: Index, steps: [Step]) -> Factor {
+  Factor.of_sites(@symbol, @sites()
+    .map(each => if each.index == moved { each.plus(steps) } else { each }))
+}
+
 // Returns each factor's zone, which no allowed swap can change. Commuting factors are in zone 0.
 // After that, each ordered factor is a zone, and so is each run of anticommuting factors before,
 // between or after them, even an empty one.

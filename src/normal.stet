@@ -4,6 +4,7 @@ import ./fraction { Fraction, Sign }
 import ./monomial { Monomial, Power, Term, is_renamed, is_renumbered, sums_left }
 import ./renaming
 import ./shifting
+import ./site { Site, Step, Steps }
 
 // `swap_sign` is what reordering cost. It's already part of the term's coefficient.
 pub type Normal { pub readonly term: Term, pub readonly swap_sign: Sign }
@@ -68,8 +69,9 @@ fn as_printed(take monomial: Monomial) -> Monomial {
   renaming.numbered_as_read(shifting.to_first_use(monomial))
 }
 
-// A Kronecker delta makes its two indices equal, so the other factors get the lesser of them. The
-// delta itself only stays if the greater is free. Returns none if a delta is zero.
+// A Kronecker delta makes its two indices equal, so the other factors get the lesser of them, with
+// the steps that lead from it to the greater. The delta itself only stays if the greater is free,
+// or if it joins a site to itself by steps that may cancel. Returns none if a delta is zero.
 pub fn with_deltas_applied(take monomial: Monomial) -> Monomial? {
   // The other factors keep their order, so there's no sign, and a term without deltas is unchanged.
   claim if result is some(after) {
@@ -114,7 +116,14 @@ fn with_delta_applied(take monomial: Monomial, at: Size) -> Monomial? {
   (lesser, greater) = in_order(delta.indices[0], delta.indices[1])
   if lesser != greater and greater is :number(_) { return none }
 
-  others = monomial.factors[..at] + monomial.factors[at + 1..]
+  path = path_to(greater, delta)
+  if lesser == greater and not path.is_empty() { return none }
+
+  var others = monomial.factors[..at] + monomial.factors[at + 1..]
+  if not path.is_empty() {
+    others = others.map(factor => factor.with_moved(greater, path))
+  }
+
   var factors = others.map(factor => factor.with_replaced(greater, lesser))
   if lesser != greater and greater is :free(_) { factors.push(delta) }
   prove symbols_of(others)
@@ -134,9 +143,21 @@ fn with_delta_applied(take monomial: Monomial, at: Size) -> Monomial? {
 fn find_active_delta(monomial: Monomial) -> Size? {
   monomial.factors.find_where(factor => {
     if factor.symbol.symmetry is not :kronecker { return false }
-    (_, greater) = in_order(factor.indices[0], factor.indices[1])
+    (lesser, greater) = in_order(factor.indices[0], factor.indices[1])
+    if lesser == greater { return not is_undecided(path_to(greater, factor)) }
     greater is not :free(_) or monomial.uses_of(greater) > 1
   })
+}
+
+// Where the delta holds, these steps lead to `end`, which is one of its indices, from the other.
+fn path_to(end: Index, delta: Factor) -> Steps {
+  [left, right] = delta.steps else return []
+  if end == delta.indices[1] { site.difference(left, right) } else { site.difference(right, left) }
+}
+
+// Whether it takes the values of its directions to tell if a path ends where it began.
+fn is_undecided(path: [Step]) -> Bool {
+  path.sum(step => step.count) == 0 and path.any(step => step.direction is not :number(_))
 }
 
 fn in_order(a: Index, b: Index) -> (Index, Index) {

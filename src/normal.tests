@@ -37,6 +37,36 @@ test normal_text {
   "sum(mu, nu) q(w+mu) q(w+nu)"       => "0"
 }
 
+test "a delta between different sites carries its steps along" {
+  expect normal_text("sum(z) at(w+mu, z-1) f(z)") == "+ f(w+1+mu)"
+  expect normal_text("sum(w) at(w+mu, z-1) f(w+1)") == "+ f(z-mu)"
+  expect normal_text("sum(w, z) at(w+mu, z) f(w) h(z)") == "+ sum(w) f(w) h(w+mu)"
+  expect normal_text("sum(z, mu) at(w+mu, z)") == "+ 2"
+  expect normal_text("at(z, w+mu) f(z)") == "+ at(w, z-mu) f(w+mu)"
+  expect normal_text("at(w+mu, z) at(w+1, z+1-mu)") == "+ at(w, z-mu)"
+  expect normal_text("at(w+1, z) at(w+2, z)") == "0"
+}
+
+test "a delta with one site on both sides goes by the steps that are left" {
+  expect normal_text("sum(w) at(w+mu+1, w+1+mu)") == "+ V"
+  expect normal_text(each("at(w+mu+nu, w+1)", "at(w+mu, w-nu)", "at(w+1+mu, w+2+mu)")) == "0"
+  expect normal_text(each("at(w+mu, w+nu)", "at(w+1, w+nu+1-mu)")) == "+ at(w, w-mu+nu)"
+  expect normal_text("at(w+mu+mu, w+1+2)") == "+ at(w, w-1-2+mu+mu)"
+  expect normal_text("at(w+mu, w+nu) d(mu, nu)") == "+ d(mu, nu)"
+  expect normal_text("sum(mu) at(w+mu, w+1) d(mu, 2)") == "0"
+  expect normal_text("sum(w) at(w+mu+2, w+nu+2) f(w-1)") == "+ sum(w) at(w, w-mu+nu) f(w)"
+}
+
+test "deltas of sites keep a term's value" (seed: u32) {
+  var rng = random.new(seed)
+  for names in ["at", "at f", "at d q", "at L Q"] {
+    given = model.random_product(edit rng, names, 4)
+    found = normal_terms(given)
+    expect model.are_equal([once(given)], found)
+    for term in found { expect normal_terms(term.monomial) == [once(term.monomial)] }
+  }
+}
+
 test "an exponent doesn't wrap around" {
   huge = Power { ..product("m").powers[0], exponent: Int.max_value() }
   expect merged([huge, huge]) fails ExponentTooLarge {}

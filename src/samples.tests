@@ -33,7 +33,7 @@ pub const all_names = "delta unit eps S F M v U psi chi theta eta A B G"
 // These symbols' indices have ranges that don't start at 1.
 pub const lattice_names = "same H phi"
 
-pub const site_names = "d f h L n P Q R q qbar W"
+pub const site_names = "d at f h L n P Q R q qbar W"
 
 pub const declared = read_prelude()
 

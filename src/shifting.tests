@@ -44,13 +44,39 @@ fn shifted_at_random(edit rng: random.Rng, monomial: Monomial) -> Monomial {
   Monomial { ..monomial, factors }
 }
 
+fn expect_recognized(edit rng: random.Rng, given: Monomial) {
+  disguise = model.disguised(edit rng, shifted_at_random(edit rng, given))
+  expect normal.of(samples.terms_of(disguise)[0])?.term == normal.of(once(given))?.term
+}
+
 test "a term is recognized however it's shifted, swapped and named" (seed: u32) {
   var rng = random.new(seed)
-  for names in [samples.site_names, "f", "q", "q qbar n", "P Q", "L R", "W f"] {
-    given = model.random_product(edit rng, names, 6)
-    disguise = model.disguised(edit rng, shifted_at_random(edit rng, given))
-    expect normal.of(samples.terms_of(disguise)[0])?.term == normal.of(once(given))?.term
+  for names in ["d f h L n P Q R q qbar W", "f", "q", "q qbar n", "P Q", "L R", "W f"] {
+    expect_recognized(edit rng, model.random_product(edit rng, names, 6))
   }
+}
+
+// If several deltas close a loop, the steps that other factors get depend on which is applied
+// first.
+test "so is one with deltas of sites, unless they close a loop together" (seed: u32) {
+  var rng = random.new(seed)
+  for names in ["at", "at f", "at d q", "at L Q"] {
+    given = model.random_product(edit rng, names, 5)
+    if not has_loop_of_deltas(given) { expect_recognized(edit rng, given) }
+  }
+}
+
+fn has_loop_of_deltas(monomial: Monomial) -> Bool {
+  delta = product("at(w, z)").factors[0].symbol
+  var links = monomial.factors.filter(
+    factor => factor.symbol == delta and factor.indices[0] != factor.indices[1]
+  )
+  while links.pop() is some(link) {
+    if link.indices[0] == link.indices[1] { return true }
+    links = links.map(other => other.with_replaced(link.indices[0], link.indices[1]))
+  }
+
+  false
 }
 
 test "a summed site is printed without steps where it first appears" (seed: u32) {

@@ -20,6 +20,10 @@ pub fn Site.key(self) -> SiteKey {
 
 pub fn Site.tidied(self) -> Site { Site { index: @index, steps: tidied(@steps) } }
 
+pub fn Site.plus(self, steps: [Step]) -> Site {
+  Site { index: @index, steps: tidied(@steps + steps) }
+}
+
 // The site that `steps` lead from, to this one.
 pub fn Site.minus(self, steps: [Step]) -> Site {
   Site { index: @index, steps: difference(@steps, steps) }
