@@ -54,8 +54,12 @@ pub fn Factor.of_sites(symbol: Symbol, sites: [Site]) -> Factor {
 
 pub fn Factor.has_steps(self) -> Bool { not @steps.is_empty() }
 
+pub fn Factor.steps_at(self, slot: Size) -> [Step] {
+  if @has_steps() { @steps[slot] } else { [] }
+}
+
 pub fn Factor.site(self, slot: Size) -> Site {
-  Site { index: @indices[slot], steps: if @has_steps() { @steps[slot] } else { [] } }
+  Site { index: @indices[slot], steps: @steps_at(slot) }
 }
 
 pub fn Factor.sites(self) -> List<Site> { List.filled_by(@indices.size, slot => @site(slot)) }

@@ -4,6 +4,8 @@ part proofs/gathering
 import ./factor { Factor, Index, zones }
 import ./fraction { Sign }
 import ./monomial { Bindings, Monomial, Power, is_renumbered, sums_left }
+import ./placement { Fit, Placement, Use }
+import ./site { Site }
 import ./swaps { Ranked }
 
 // Requires what one of the pattern's indices has matched to sort before what another has.
@@ -25,6 +27,8 @@ pub fn Pattern.new(product: Monomial, take conditions: List<Condition>) -> Patte
     product.uses_of(condition.lesser) > 0 and product.uses_of(condition.greater) > 0
   })
 
+  require not product.has_direction_only_in_steps()
+
   wildcards = product.free_names().map(name => Index.free(name)).filter(index => {
     product.uses_of(index) == 1
       and conditions.all(condition => index != condition.lesser and index != condition.greater)
@@ -36,21 +40,30 @@ pub fn Pattern.new(product: Monomial, take conditions: List<Condition>) -> Patte
 
 // Two indices or factors are alike if they differ only in their wildcards. They could trade what
 // they match, so the search only tries them from left to right, and not in every order.
-fn Pattern.are_indices_alike(self, one: Index, other: Index) -> Bool {
-  one == other or (@wildcards.has(one) and @wildcards.has(other))
+fn Pattern.are_indices_alike(
+  self,
+  one: Factor,
+  slot: Size,
+  other: Factor,
+  other_slot: Size,
+) -> Bool {
+  (left, right) = (one.indices[slot], other.indices[other_slot])
+  (left == right or (@wildcards.has(left) and @wildcards.has(right)))
+    and one.steps_at(slot) == other.steps_at(other_slot)
 }
 
 fn Pattern.are_factors_alike(self, one: Factor, other: Factor) -> Bool {
   if one.symbol != other.symbol { return false }
-  for slot, index in one.indices {
-    if not @are_indices_alike(index, other.indices[slot]) { return false }
+  for slot in 0..one.indices.size {
+    if not @are_indices_alike(one, slot, other, slot) { return false }
   }
 
   true
 }
 
 // A term with a match cut out. The term equals `sign` times `rest` with the pattern put in at `at`.
-// `matched_sums` are the sums of `rest` that belonged to the match.
+// `matched_sums` are the sums of `rest` that belonged to the match. A shift takes any steps along
+// those out of `rest` and `bindings`.
 pub type Gap {
   pub readonly sign: Sign,
   rest: Monomial,
@@ -65,7 +78,8 @@ pub fn Gap.filled_with(self, replacement: Monomial) -> Monomial {
     is_renumbered(inserted, sums_left(inserted.sums.size, @matched_sums), result)
   }
 
-  @rest.with_inserted(@at, replacement, @bindings).without_sums(@matched_sums)
+  filled = @rest.with_inserted(@at, replacement, @bindings)
+  filled.without_steps_along(@matched_sums).without_sums(@matched_sums)
 }
 
 // Cuts the leftmost match out of a term in normal form.
@@ -93,6 +107,7 @@ pub fn Pattern.cut_from(self, term: Monomial) -> Gap? {
     term,
     pattern_zones: zones(@product.factors),
     term_zones: zones(term.factors),
+    has_steps: term.has_steps() or @product.has_steps(),
   }
 
   search.gap(try search.match_factors())
@@ -113,14 +128,17 @@ fn divides(part: Power, whole: Power) -> Bool {
 }
 
 // A search with backtracking. `positions` says where in the term each of the pattern's first few
-// factors is, and `bound` pairs their indices with the term's.
+// factors is, and `bound` pairs their indices with the term's. If either has steps, `sites` has
+// those of each matched factor, in the pattern's order.
 type Search {
   pattern: read Pattern,
   term: read Monomial,
   pattern_zones: List<Int>,
   term_zones: List<Int>,
+  has_steps: Bool,
   positions: List<Size> = [],
   bound: List<(Index, Index)> = [],
+  sites: List<List<Site>> = [],
 }
 
 // Matches the rest of the pattern, and returns the sign from reordering antisymmetric indices.
@@ -136,7 +154,7 @@ fn Search.match_factors(edit self) -> Sign? {
 
   if @breaks_a_condition() { return none }
   if @positions.size == @pattern.product.factors.size {
-    return if @is_interrupted() { none } else { :plus }
+    return if @is_interrupted() or @leaks_a_direction() { none } else { :plus }
   }
 
   for at in 0..@term.factors.size {
@@ -185,7 +203,15 @@ fn Search.match_indices(edit self, used: [Size]) -> Sign? {
 
   latest = @positions.size - 1
   wanted = @pattern.product.factors[latest]
-  if used.size == wanted.indices.size { return @match_factors() }
+  if used.size == wanted.indices.size {
+    if @has_steps {
+      @sites.truncate(latest)
+      @sites.push(used.map(slot => @term.factors[@positions[latest]].site(slot)))
+      if placement.of(@fits()) is none { return none }
+    }
+
+    return @match_factors()
+  }
 
   symmetry = wanted.symbol.symmetry
   bound_before = @bound.size
@@ -213,9 +239,7 @@ fn Search.match_indices(edit self, used: [Size]) -> Sign? {
 // Whether matching the next index of `wanted` at `slot` would put it before one that's like it.
 fn Pattern.is_left_of_alike_index(self, wanted: Factor, used: [Size], slot: Size) -> Bool {
   for earlier, taken in used {
-    if taken > slot and @are_indices_alike(wanted.indices[earlier], wanted.indices[used.size]) {
-      return true
-    }
+    if taken > slot and @are_indices_alike(wanted, earlier, wanted, used.size) { return true }
   }
 
   false
@@ -235,12 +259,47 @@ fn Search.bind(edit self, variable: Index, index: Index) -> Bool {
 
   if variable is :summed(_) {
     is_whole_sum =
-      index is :summed(_) and @term.uses_of(index) == @pattern.product.uses_of(variable)
+      index is :summed(_) and @term.slots_with(index) == @pattern.product.slots_with(variable)
     if not is_whole_sum { return false }
   }
 
   @bound.push((variable, index))
   true
+}
+
+// A factor's steps are tested as soon as all of their directions are matched.
+fn Search.fits(self) -> List<Fit> {
+  var fits = List<Fit>()
+  for k, found in @sites {
+    wanted = @pattern.product.factors[k]
+    if wanted.uses().any(index => @value_of(index) is none) { continue }
+
+    meant = wanted.renamed(index => @value_of(index) else panic("an index isn't matched"))
+    uses = List.filled_by(found.size, slot => {
+      Use { variable: wanted.indices[slot], site: found[slot].minus(meant.steps_at(slot)) }
+    })
+
+    fits.push(Fit { is_delta: wanted.symbol.symmetry is :kronecker, uses })
+  }
+
+  fits
+}
+
+fn Search.placement(self) -> Placement {
+  placement.of(@fits()) else panic("the uses of a matched site disagree")
+}
+
+// Whether a direction that the pattern sums over would be left in steps outside the match.
+fn Search.leaks_a_direction(self) -> Bool {
+  if not @has_steps { return false }
+
+  sums = @bound.filter_map(pair => if pair is (:summed(_), :summed(id)) { some(id) } else { none })
+  var unmatched = List<Factor>()
+  for at, factor in @term.factors {
+    if not @positions.has(at) { unmatched.push(factor) }
+  }
+
+  not @placement().can_drop_steps(sums, unmatched)
 }
 
 // A condition is tested as soon as both of its indices are matched.
@@ -315,11 +374,15 @@ fn Search.gap(self, index_sign: Sign) -> Gap {
     factors: row.map(item => item.factor),
   }
 
+  placed = if @has_steps { some(@placement()) } else { none }
   var bindings: Bindings = Map(), matched_sums = List<Size>()
   for done, (variable, index) in @bound {
     invariant are_bindings_of(@bound[..done], bindings, matched_sums)
 
-    if variable is :free(name) { bindings[name] = index }
+    if variable is :free(name) {
+      bindings[name] = Site { index, steps: placed.map(found => found.steps_of(variable)) else [] }
+    }
+
     if variable is :summed(_) and index is :summed(id) { matched_sums.push(id) }
   }
 
@@ -407,7 +470,7 @@ spec fn Search.matched_factors(self) -> [Factor] {
 
 spec fn are_bindings_of(bound: [(Index, Index)], bindings: Bindings, sums: [Size]) -> Bool {
   (every pair in bound {
-    if pair.0 is :free(name) { bindings.get(name) == pair.1 }
+    if pair.0 is :free(name) { bindings.get(name)?.index == pair.1 }
   })
     and every id: Size {
       sums.has(id) == any pair in bound { pair.0 is :summed(_) and pair.1 == :summed(id) }

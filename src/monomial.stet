@@ -1,6 +1,7 @@
 // Products of factors under sums, and the ways to combine them without mixing up their indices.
 import ./factor { Factor, Index, IndexName, Symbol }
 import ./fraction { Fraction }
+import ./site { Site }
 
 pub type UpperBound = number(Size) | scalar(Symbol)
 
@@ -24,14 +25,17 @@ fn is_in_scope(index: Index, sum_count: Int) -> Bool {
 
 pub data Term { coefficient: Fraction, monomial: Monomial }
 
-// The indices that stand in for a rule's free ones.
-pub type Bindings = Map<IndexName, Index>
+// The indices that stand in for a rule's free ones, with any steps.
+pub type Bindings = Map<IndexName, Site>
 
 // Returns this product with `guest` put in before the factor at `at`. Multiplication and every
 // replacement go through here, so this is what keeps their summed indices apart.
 pub fn Monomial.with_inserted(self, at: Size, guest: Monomial, bindings: Bindings) -> Monomial {
   require at <= @factors.size
-  require bindings.all((_, index) => is_in_scope(index, @sums.size))
+  require bindings.all((_, bound) => {
+    is_in_scope(bound.index, @sums.size)
+      and bound.steps.all(step => is_in_scope(step.direction, @sums.size))
+  })
 
   // The term's own factors stay as they were, around the guest's.
   claim result.factors.size == @factors.size + guest.factors.size
@@ -64,7 +68,7 @@ pub fn Monomial.with_inserted(self, at: Size, guest: Monomial, bindings: Binding
       placed = result.factors[at + i].indices[slot]
       match index {
         :number(_) => placed == index
-        :free(name) => placed == if bindings.has(name) { bindings[name] } else { index }
+        :free(name) => placed == if bindings.has(name) { bindings[name].index } else { index }
         :summed(_) => true
       }
     }
@@ -73,17 +77,36 @@ pub fn Monomial.with_inserted(self, at: Size, guest: Monomial, bindings: Binding
   // The scalars of both are kept, with their exponents.
   claim result.powers == @powers + guest.powers
 
-  inserted = guest.factors.map(factor => factor.renamed(index => match index {
-    :number(_) => index
-    :free(name) => bindings.get(name) else index
-    :summed(id) => :summed(@sums.size + id)
-  }))
+  has_steps = bindings.any((_, bound) => not bound.steps.is_empty())
+  inserted = guest.factors.map(factor => {
+    placed = factor.renamed(index => match index {
+      :number(_) => index
+      :free(name) => bindings.get(name)?.index else index
+      :summed(id) => :summed(@sums.size + id)
+    })
+
+    if has_steps { with_bound_steps(placed, factor.indices, bindings) } else { placed }
+  })
 
   Monomial {
     powers: copy @powers + guest.powers,
     sums: copy @sums + guest.sums,
     factors: @factors[..at] + inserted + @factors[at..],
   }
+}
+
+// Gives each site the steps that come with its binding. `names` are the indices before renaming.
+fn with_bound_steps(factor: Factor, names: [Index], bindings: Bindings) -> Factor {
+  sites = List.filled_by(names.size, slot => {
+    own = factor.site(slot)
+    if names[slot] is :free(name) and bindings.get(name) is some(bound) {
+      own.plus(bound.steps)
+    } else {
+      own
+    }
+  })
+
+  Factor.of_sites(factor.symbol, sites)
 }
 
 pub fn Monomial.times(self, right: Monomial) -> Monomial {
@@ -186,7 +209,20 @@ pub fn Monomial.with_tidy_steps(take self) -> Monomial {
   if not @has_steps() { return self }
 
   factors = @factors.map(factor => {
-    Factor.of_sites(factor.symbol, factor.sites().map(site => site.tidied()))
+    Factor.of_sites(factor.symbol, factor.sites().map(each => each.tidied()))
+  })
+
+  Monomial { ..self, factors }
+}
+
+// Leaves out the steps whose directions are these sums' indices.
+pub fn Monomial.without_steps_along(take self, sums: [Size]) -> Monomial {
+  if not @has_steps() { return self }
+
+  factors = @factors.map(factor => {
+    sites = factor.sites()
+      .map(each => Site { ..each, steps: each.steps.filter(step => not step.is_along(sums)) })
+    Factor.of_sites(factor.symbol, sites)
   })
 
   Monomial { ..self, factors }
@@ -205,6 +241,12 @@ pub fn Monomial.slots_with(self, index: Index) -> Int {
   claim result >= 0 and (result > 0) == any factor in @factors { factor.indices.has(index) }
 
   @factors.sum(factor => factor.indices.count(other => other == index))
+}
+
+pub fn Monomial.has_direction_only_in_steps(self) -> Bool {
+  @factors
+    .flat_map(factor => factor.uses())
+    .any(index => index is not :number(_) and @slots_with(index) == 0)
 }
 
 pub fn Monomial.free_names(self) -> List<IndexName> {

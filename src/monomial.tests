@@ -16,7 +16,7 @@ test "a product keeps the sums of its two sides apart" {
 }
 
 test "a guest's sum doesn't catch an index that the term hands it" {
-  joined = hop().with_inserted(1, hop(), Map.of_pairs([(x, Index.summed(0))]))
+  joined = hop().with_inserted(1, hop(), Map.of_pairs([(x, Site { index: :summed(0) })]))
   expect joined.factors == [link(:free(x), :summed(0)), link(:summed(0), :summed(1))]
   expect joined.uses_of(:summed(0)) == 2
   expect joined.free_names() == [x]

@@ -50,6 +50,11 @@ pub fn read(edit input: Scanner, name: Str, declared: Declarations) -> Rule {
     "deltas are contracted before any rule is tried, and this pattern's come to a number",
   )
 
+  // Steps commute and cancel, so they alone don't say which direction is meant.
+  if product.has_direction_only_in_steps() or sought.has_direction_only_in_steps() {
+    fail input.error_at(pattern_at, "this pattern names a direction only in steps")
+  }
+
   // By the time that a rule is tried, the order in which unordered factors were written is gone.
   if not has_ordered_factor(sought) and replacement.any(term => has_ordered_factor(term.monomial)) {
     fail input.error_at(

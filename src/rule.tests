@@ -25,6 +25,8 @@ test refusal {
   "2 m -> 1"                        => "1: expected a symbol"
   "v(i) -> 1 if i = i"              => "16: expected `<` or `>`"
   "v(i) -> 1 if i < j"              => "18: a condition can only compare indices that are free in the pattern"
+  "f(w+1) L(w-mu, mu) -> 1"         => "accepted"
+  "f(w) -> f(w+mu)"                 => "9: the index mu has to be summed here, or be free in the pattern"
   "f(w) f(z) -> 1 if w < z"         => "19: a condition can't compare sites"
   "L(w, mu) -> 1 if mu < w"         => "23: a condition can't compare sites"
 }
@@ -71,6 +73,18 @@ test "a pattern whose deltas come to a number is refused" {
   )
   expect refusal(rule_text)
     == "1: deltas are contracted before any rule is tried, and this pattern's come to a number"
+}
+
+test "a pattern that names a direction only in steps is refused" {
+  pattern = each(
+    "f(w+mu)",
+    "sum(mu) f(w-mu) f(w)",
+    "L(w+nu, mu)",
+    "f(w+mu-mu)",
+    "at(w+mu, z)",
+    "sum(nu) d(mu, nu) f(w+nu)",
+  )
+  expect refusal("{pattern} -> m") == "1: this pattern names a direction only in steps"
 }
 
 test "a condition compares how indices sort: numbers, then free ones, then summed ones" {

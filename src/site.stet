@@ -4,6 +4,8 @@ import ./factor { Index, IndexKey }
 // `count` steps in one direction, which go backward if it's negative.
 pub data Step { direction: Index, count: Int }
 
+pub fn Step.is_along(self, sums: [Size]) -> Bool { @direction is :summed(id) and sums.has(id) }
+
 pub type Steps = List<Step>
 
 // An index with the steps that follow it. One that isn't a site just never has any.
