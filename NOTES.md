@@ -61,6 +61,8 @@
   no steps on its first site, as in `delta(x, y-mu)` and `delta(x, x-mu+nu)`.
 - A match never depends on how a term's summed sites or deltas happen to be shifted. So
   `sum(mu) U(x+mu, mu)` finds `sum(y, mu) U(y, mu)`, which is `sum(y, mu) U(y+mu, mu)`.
+- A delta between free sites passes its steps to the other factors before patterns are matched. So
+  `sum(mu) delta(x+mu, y) U(y, mu)` isn't found beside `phi(y)`, which has become `phi(x+mu)`.
 - A pattern is refused for a direction that's only in steps even if they cancel, as in
   `phi(x+mu-mu)`, or if it's only left so by contracting the pattern's deltas. A numbered step needs
   no other use. A condition is refused if either side is a site.

@@ -1,7 +1,7 @@
 import random
 import ./model
 import ./samples { expansion, text_of }
-import ./written
+import ./written { Written }
 
 fn expanded_text(text: Text) -> Text {
   text_of(expansion(text)) catch scan.ParseError(e) { "{e.column}: {e.message}" }
@@ -101,6 +101,19 @@ test "an expansion has the value of the expression as it's written" (seed: u32) 
     "m N v A psi", "psi chi F delta", "N unit U eta B", "m same H phi", "gamma eps S G",
   ] {
     given = written.random_expression(edit rng, names, 6)
+    expect written.has_value(given, expansion(given.text()))
+  }
+}
+
+// Three factors have at most six steps, so no path wraps around the model's lattice.
+test "an expansion with sites has the value of the expression as it's written" (seed: u32) {
+  var rng = random.new(seed)
+  for names in ["at f", "at d L", "q Q W"] {
+    body = Written.times(
+      written.random_expression(edit rng, names, 2),
+      written.random_symbol(edit rng, names),
+    )
+    given = written.summed(["w", "z mu", "w mu nu"][rng.below(3)], body)
     expect written.has_value(given, expansion(given.text()))
   }
 }

@@ -57,6 +57,51 @@ test "a pattern is found wherever it's been multiplied in" (seed: u32) {
   }
 }
 
+// The host, with the pattern multiplied in for some choice of its free sites and directions.
+fn planted(edit rng: random.Rng, pattern: Monomial, host: Monomial) -> Monomial {
+  examples = product("L(w, mu) L(z, 1) L(z+nu-2, 2)").factors + host.factors
+  var bindings: Bindings = Map()
+  for name in pattern.free_names() {
+    var choices = List<Site>()
+    for factor in examples {
+      for slot, range in samples.declared.symbols[factor.symbol.id].slots {
+        if range == samples.declared.range_of(name) { choices.push(factor.site(slot)) }
+      }
+    }
+
+    bindings[name] = choices[rng.below(choices.size)]
+  }
+
+  host.with_inserted(rng.below(host.factors.size + 1), pattern, bindings)
+}
+
+test "a pattern with sites is found wherever it's been put in, and putting it back changes nothing" (
+  seed: u32,
+) {
+  var rng = random.new(seed)
+  for names in ["f L", "L", "q qbar n", "P Q R", "W f", "W q"] {
+    pattern = model.random_pattern(edit rng, names)
+    given = planted(edit rng, pattern, model.random_product(edit rng, names, 3))
+    term = normal.of(once(given))?.term.monomial else continue
+    gap = Pattern(pattern, []).cut_from(term) else panic("the pattern isn't found")
+    restored = terms_of(Signed { sign: gap.sign, monomial: gap.filled_with(pattern) })
+    expect normal.of(restored[0])?.term == once(term)
+  }
+}
+
+test "any match of a pattern with sites has the term's value" (seed: u32) {
+  var rng = random.new(seed)
+  for names in ["f", "L", "q n", "Q", "W", "at", "at L"] {
+    term = normal.of(once(model.random_product(edit rng, names, 4)))?.term.monomial else continue
+    for _ in 0..10 {
+      pattern = model.random_pattern(edit rng, names)
+      gap = Pattern(pattern, []).cut_from(term) else continue
+      restored = Signed { sign: gap.sign, monomial: gap.filled_with(pattern) }
+      expect model.are_equal([once(term)], terms_of(restored))
+    }
+  }
+}
+
 // Puts each number from 1 to `count` in place of the #.
 fn series(template: Text, count: Int, separator: Text = " ") -> Text {
   List.filled_by(count, at => template.replace("#", "{at + 1}")).join(separator)
@@ -69,6 +114,7 @@ test "lookalike factors and indices aren't tried in every order" {
     ("F(j#, i)", "F(k, l)"),
     ("eta(a, b#)", "eta(b, c)"),
     ("psi(j#)", "B psi(k)"),
+    ("L(w+1, mu#)", "L(w, mu)"),
   )
   expect marked(series(alike, 14), "{series(alike, 13)} {odd_one}") == "no match"
   expect marked(series(alike, 14), "{series(alike, 14)} {odd_one}") != "no match"

@@ -248,9 +248,16 @@ pub fn random_product(edit rng: random.Rng, names: Text, max_factors: Int) -> Mo
   Monomial { sums, factors }
 }
 
-// A rule is refused if its pattern sums over an index that it doesn't use.
+// A rule is refused if its pattern sums over an index that it doesn't use, or has a direction only
+// in steps.
 pub fn random_pattern(edit rng: random.Rng, names: Text) -> Monomial {
-  drawn = random_product(edit rng, names, 3)
+  var drawn = random_product(edit rng, names, 3)
+  for index in drawn.factors.flat_map(factor => factor.uses()) {
+    if index is :number(_) or drawn.slots_with(index) > 0 { continue }
+    named = samples.product("n(mu)").factors[0].renamed(_ => index)
+    drawn = Monomial { ..drawn, factors: copy drawn.factors + [named] }
+  }
+
   ids = List<Size>.filled_by(drawn.sums.size, id => id)
   drawn.with_sums(ids.filter(id => drawn.uses_of(:summed(id)) > 0))
 }

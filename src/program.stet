@@ -59,6 +59,7 @@ fn Draft.read_rule(edit self, edit input: Scanner) {
   name = read_label(edit input, "rule", @rules.map(known => known.name))
   written = rule.read(edit input, name, @declared)
   @rules.push(written)
+  @rules.append(written.mirrors())
   if written.reciprocal() is some(implied) { @rules.push(implied) }
 }
 

@@ -116,6 +116,38 @@ pub fn Rule.reciprocal(self) -> Rule? {
   }
 }
 
+// A term's delta gives the other factors whichever of its sites sorts first. Matching one for the
+// other would bring in the delta's steps, so if any is summed, this returns the same rule with the
+// other site. Thus `sum(mu) delta(x+mu, y) U(y, mu)` is also sought with `U(x+mu, mu)`.
+pub fn Rule.mirrors(self) -> List<Rule> {
+  product = @pattern.product
+  var found = List<Rule>()
+  for at, delta in product.factors {
+    if delta.symbol.symmetry is not :kronecker
+        or delta.indices.any(index => index is not :free(_)) {
+      continue
+    }
+
+    if not delta.uses().any(index => index is :summed(_)) { continue }
+
+    for slot, shared in delta.indices {
+      lone = delta.indices[1 - slot]
+      if product.uses_of(lone) > 1 or product.uses_of(shared) == 1 { continue }
+
+      path = normal.path_to(shared, delta)
+      var factors =
+        product.factors.map(factor => factor.with_moved(shared, path).with_replaced(shared, lone))
+      factors[at] = delta
+      found.push(Rule {
+        ..self,
+        pattern: Pattern(Monomial { ..copy product, factors }, @pattern.conditions),
+      })
+    }
+  }
+
+  found
+}
+
 // Whether this is `m -> 0`, as opposed to `m^2 -> 0`, which only cuts a series.
 pub fn Rule.zeroes(self, scalar: Symbol) -> Bool {
   @replacement.is_empty()

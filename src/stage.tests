@@ -189,6 +189,23 @@ test "a rule replaces its own left side, unless its deltas get it refused" (seed
   }
 }
 
+test "a rule with sites replaces its own left side, unless its deltas get it refused" (seed: u32) {
+  var rng = random.new(seed)
+  for names in [samples.site_names, "at f", "at L", "at d W", "Q q"] {
+    pattern = model.random_pattern(edit rng, names)
+    left = text_of([once(pattern)]).replace("+ ", "")
+    found = result_of(
+      "rule r: {left} -> m {left}  expand {left}  stage s: r"
+    ) catch scan.ParseError(e) {
+      expect e.message.ends_with("come to a number") or e.message.ends_with("only in steps")
+      expect pattern.factors.any(factor => factor.symbol.symmetry is :kronecker)
+      continue
+    }
+
+    expect found == expansion("m {left}")
+  }
+}
+
 // Whether a delta shares no named index with a factor of another kind.
 fn has_detached_delta(product: Monomial) -> Bool {
   others = product.factors.filter(factor => factor.symbol.symmetry is not :kronecker)
@@ -215,6 +232,21 @@ test "random replacements give the value of the input with their definitions put
   given = written.random_expression(edit rng, "A v psi chi", 4)
   found = result_of("{rules} expand {given.text()} stage s: A, v, psi")
   expect written.has_value(given, found, definitions)
+}
+
+test "a random replacement of a field gives the value of the input with it put in" (seed: u32) {
+  var rng = random.new(seed)
+  hop = Written.times(
+    written.random_symbol(edit rng, "L P at"),
+    written.random_symbol(edit rng, "f h"),
+  )
+  definition = written.summed("z mu nu", hop)
+  given =
+    Written.times(written.random_symbol(edit rng, "f"), written.random_symbol(edit rng, "L at q"))
+  found = result_of(
+    "rule r: f(w) -> {definition.text()} expand {given.text()} stage s: r stage t: sum(mu)"
+  )
+  expect written.has_value(given, found, Map.of_pairs([("f", definition)]))
 }
 
 test "no terms are kept for a history unless one is asked for" {
@@ -322,4 +354,11 @@ test "a pattern's delta of sites matches at any shift" {
     "at(w+mu, w+nu) R(mu, nu) -> d(mu, nu) R(mu, nu)",
     "sum(z, mu, nu) at(z+mu, z+nu) R(mu, nu) f(z+1)",
   ) == "+ sum(w, mu) f(w) R(mu, mu)"
+}
+
+test "a delta with a summed step is found whichever of its sites the other factors get" {
+  rule_text = "sum(mu) at(w+mu, z) L({each("w", "z")}, mu) -> Q(w, z)"
+  left = rule_text.cut_text(" ->").0
+  expect applied(rule_text, left) == "+ Q(w, z)"
+  expect applied(rule_text, left.replace("w", "u-1")) == "- Q(z, u-1)"
 }

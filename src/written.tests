@@ -7,7 +7,10 @@ import ./model { Value }
 import ./monomial { Range, Term }
 import ./samples
 
-pub type Slot = number(Int) | named(IndexName)
+pub type Slot =
+  | number(Int)
+  | named(IndexName)
+  | stepped(from: Slot, direction: Slot, is_forward: Bool)
 
 pub type Written =
   | number(Int)
@@ -23,11 +26,18 @@ pub type Written =
 // `bound` has the indices of the enclosing sums, and `choice` gives the others their values.
 data Scope { choice: Int, bound: Map<IndexName, Int> = Map(), definitions: Definitions = Map() }
 
-// What some symbols stand for, by name. Each takes one index, which its definition calls i.
+// What some symbols stand for, by name. Each takes one index, which its definition calls by the
+// first name of its kind.
 pub type Definitions = Map<Text, Written>
 
-pub const i = IndexName { id: 0 }
 pub const j = IndexName { id: 1 }
+
+pub fn summed(names: Text, take body: Written) -> Written {
+  :sum(
+    names.words().map(name => samples.declared.find_index(name) else panic("no such index")),
+    body,
+  )
+}
 
 pub fn has_value(given: Written, terms: [Term], definitions: Definitions = Map()) -> Bool {
   model.choices.all(
@@ -41,7 +51,8 @@ fn Written.value(self, scope: Scope) -> Value {
     :symbol(entry, slots) => {
       values = slots.map(slot => slot.value(scope))
       definition = scope.definitions.get(entry.name) else return model.symbol_value(entry, values)
-      definition.value(Scope { choice: scope.choice, bound: Map.of_pairs([(i, values[0])]) })
+      bound = Map.of_pairs([(IndexName { id: entry.slots[0].id }, values[0])])
+      definition.value(Scope { choice: scope.choice, bound })
     }
     :negated(operand) => model.times(model.constant(-1), operand.value(scope))
     :plus(left, right) => model.plus(left.value(scope), right.value(scope))
@@ -71,6 +82,8 @@ fn Slot.value(self, scope: Scope) -> Int {
   match self {
     :number(number) => number
     :named(name) => scope.bound.get(name) else model.free_value(name, scope.choice)
+    :stepped(from, direction, is_forward) =>
+      model.neighbor(from.value(scope), direction.value(scope), if is_forward { 1 } else { -1 })
   }
 }
 
@@ -115,6 +128,8 @@ fn Slot.text(self) -> Text {
   match self {
     :number(number) => "{number}"
     :named(name) => samples.declared.index_text(name)
+    :stepped(from, direction, is_forward) =>
+      "{from.text()}{if is_forward { "+" } else { "-" }}{direction.text()}"
   }
 }
 
@@ -179,6 +194,12 @@ fn random_name(edit rng: random.Rng, range: Range) -> IndexName {
 }
 
 fn random_slot(edit rng: random.Rng, range: Range) -> Slot {
+  if samples.declared.directions_of(range) is some(directions) {
+    from = Slot.named(random_name(edit rng, range))
+    if rng.chance(0.3) { return from }
+    return :stepped(from, random_slot(edit rng, directions), rng.chance(0.5))
+  }
+
   if rng.chance(0.15) {
     :number(range.first + rng.below(2))
   } else {
