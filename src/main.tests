@@ -379,3 +379,168 @@ test "the examples give the textbook results" with scenarios {
     expect result_lines(determinant) == ["+ M(1, 1) M(2, 2)", "- M(1, 2) M(2, 1)"]
   })
 }
+
+fn on_lattice(direction_count: Int, statements: Str) -> Text {
+  "commuting V\nindices mu, nu in 1..{direction_count}\nindices x, y, z, w in 1..V along mu\n{statements}"
+}
+
+test "steps commute, cancel and are contracted" with scenarios {
+  source = on_lattice(4, """
+    commuting phi(x), d(mu, nu) kronecker
+    anticommuting psi(x)
+    expand phi(x+nu-mu+2-nu+2) + sum(nu) d(nu, 2) phi(x + 2 - mu + nu) + psi(x+mu-mu) psi(x)
+    """)
+  with_tool(() => {
+    expect run_command("", input: source) == printed("""
+      input: 1 term
+
+      result:
+        [1] + 2 phi(x+2+2-mu)
+      """)
+  })
+}
+
+test "a replacement's direction doesn't collide with one in a step" with scenarios {
+  source = on_lattice(4, """
+    commuting phi(x), v(mu), S(x)
+    rule smear: S(x) -> sum(mu) v(mu) phi(x+mu)
+    expand S(y-mu)
+    stage s: smear
+    """)
+  with_tool(() => {
+    expect run_command("", input: source) == printed("""
+      input: 1 term
+      stage s: 1 term
+
+      result:
+        [1] + sum(nu) phi(y-mu+nu) v(nu)
+      """)
+  })
+}
+
+test "shifted terms are collected" with scenarios {
+  source = on_lattice(4, """
+    commuting phi(x), chi(x)
+    anticommuting psi(x)
+    expand sum(x) phi(x+mu) chi(x) + 2 sum(y) chi(y-mu+1) phi(y+1) + sum(x, nu) phi(x+nu)
+      + sum(x) psi(x) psi(x+mu) + sum(x) psi(x) psi(x-mu)
+    """)
+  with_tool(() => {
+    expect run_command("", input: source) == printed("""
+      input: 2 terms
+
+      result:
+        [1] + 4 sum(x) phi(x)
+        [2] + 3 sum(x) phi(x) chi(x-mu)
+      """)
+  })
+}
+
+test "deltas of sites are applied or settled" with scenarios {
+  source = on_lattice(4, """
+    commuting delta(x, y) kronecker, phi(x)
+    expand sum(y) delta(x+mu, y-1) phi(y) + sum(z) delta(z+mu+1, z+1+mu)
+      + delta(x+mu+nu, x+1) + delta(x+1, x+2) + delta(x+mu, y) - delta(y-mu, x)
+    """)
+  with_tool(() => {
+    expect run_command("", input: source) == printed("""
+      input: 2 terms
+
+      result:
+        [1] + V
+        [2] + phi(x+1+mu)
+      """)
+  })
+}
+
+test "writing out directions settles a delta" with scenarios {
+  source = on_lattice(2, """
+    commuting delta(x, y) kronecker, M(mu, nu), F(mu, nu) antisymmetric
+    anticommuting psi(mu)
+    expand sum(mu, nu) (delta(x+mu, x+nu) M(mu, nu) + F(mu, nu) psi(mu) psi(nu))
+    stage directions: sum(mu)
+    """)
+  with_tool(() => {
+    expect run_command("", input: source) == printed("""
+      input: 2 terms
+      stage directions: 3 terms
+
+      result:
+        [1] + M(1, 1)
+        [2] + M(2, 2)
+        [3] + 2 F(1, 2) psi(1) psi(2)
+      """)
+  })
+}
+
+test "a direction that a pattern sums over isn't left in a free site's steps" with scenarios {
+  source = on_lattice(4, """
+    commuting F(x), U(x, mu)
+    rule r: sum(mu) U(x+mu, mu) -> F(x)
+    expand sum(mu) U(y-nu+mu, mu) + 5 sum(mu) U(y, mu)
+    stage s: r
+    """)
+  with_tool(() => {
+    expect run_command("", input: source) == printed("""
+      input: 2 terms
+      stage s: 2 terms
+
+      result:
+        [1] + F(y-nu)
+        [2] + 5 sum(mu) U(y, mu)
+      """)
+  })
+}
+
+const plaquette: [u8] = embed "../examples/plaquette.ops"
+
+test "tr H^4 closes into plaquettes" with scenarios {
+  with_tool(() => {
+    write_file("example", plaquette)
+    expect run_command("example") == printed("""
+      input: 1 term
+      stage hops: 6 terms
+      stage directions: 168 terms
+      stage unitarity: 49 terms
+      stage plaquettes: 2 terms
+
+      result:
+        [1] + 120 V
+        [2] + 48 V P
+      """)
+  })
+}
+
+test "a direction that a pattern only names in steps is refused" with scenarios {
+  source =
+    on_lattice(4, "commuting phi(x)\nrule r: phi(x+mu) -> phi(x)\nexpand phi(y+1)\nstage s: r\n")
+  with_tool(() => {
+    expect run_command("", input: source)
+      == refused(1, "<stdin>:5:9: this pattern names a direction only in steps")
+  })
+}
+
+test "a history can be chosen at any shift, and a wrong step there exits with 2" with scenarios {
+  source =
+    on_lattice(4, "commuting phi(x), chi(x)  expand sum(x, mu) phi(x+mu) chi(x)  stage s: sum(mu)")
+  with_tool(() => {
+    expect history_of("sum(y)chi(y-1)phi(y+2-1)", source).lines() == [
+      "  input",
+      "    (1) + sum(x, mu) phi(x) chi(x-mu)",
+      "          +1 from line 4: sum(x, mu) phi(x+mu) chi(x)",
+      "  stage s",
+      "    (2) + sum(x) phi(x) chi(x-2)",
+      "          +1 from (1) by writing out a sum",
+      "  (2) is term 2 of the result.",
+    ]
+    expect run_command("--history phi(x+5)", input: source)
+      == refused(2, "--history: 5 is outside the range of mu")
+  })
+}
+
+test "a file with no sites doesn't read a sign after an index as a step" with scenarios {
+  with_tool(() => {
+    expect run_command("", input: "{vectors}\nexpand v(i + 1)")
+      == refused(1, "<stdin>:2:12: v takes 1 index in parentheses")
+  })
+}

@@ -90,3 +90,23 @@ expand eps($(for_each_number 7 'a%d, ') a) eps($(for_each_number 7 'b%d, ') b)
 stage contract: shared
 END
 expect_lines 1 '^stage contract: 1 term$'
+
+# tr H^6 in four directions. With every link 1, it counts the 5,120 closed walks of six steps. Of
+# those, 2,192 only retrace themselves, as on a tree with eight branches at each site.
+timeout 60 "$PROGRAM" > out <<'END'
+commuting V
+indices mu in 1..4
+indices x, y in 1..V along mu
+commuting delta(x, y) kronecker
+ordered H(x, y), U(x, mu), Ud(x, mu)
+rule hop: H(x, y) -> sum(mu) (U(x, mu) delta(x+mu, y) + Ud(x-mu, mu) delta(x-mu, y))
+rule out: U(x, mu) Ud(x, mu) -> 1
+rule back: Ud(x, mu) U(x, mu) -> 1
+expand sum(x1, x2, x3, x4, x5, x6) H(x1, x2) H(x2, x3) H(x3, x4) H(x4, x5) H(x5, x6) H(x6, x1)
+stage hops: hop
+stage directions: sum(mu)
+stage unitarity: repeat out, back
+END
+expect_lines 1 '^stage hops: 20 terms$'
+expect_lines 1 '^stage directions: 5120 terms$'
+expect_lines 1 '] + 2192 V$'
