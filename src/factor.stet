@@ -42,20 +42,25 @@ pub fn Index.key(self) -> IndexKey {
 // Different indices never tie, so a list of them has only one sorted order.
 pub proof fn keys_differ(a: Index, b: Index) { claim (a.key() == b.key()) == (a == b) }
 
-// `steps` has those that follow each index. It's empty if there are none at all.
-pub data Factor { symbol: Symbol, indices: List<Index> = [], steps: List<Steps> = [] }
-  where steps.is_empty() or steps.size == indices.size
+// `steps` has those that follow each index. Most factors have none at all, and the box keeps those
+// small, and quick to copy and hash.
+pub data Factor { symbol: Symbol, indices: List<Index> = [], steps: Box<List<Steps>>? = none }
+  where not (steps is some(lists) and lists.size != indices.size)
 
 pub fn Factor.of_sites(symbol: Symbol, sites: [Site]) -> Factor {
   indices = sites.map(each => each.index)
   if sites.all(each => each.steps.is_empty()) { return Factor { symbol, indices } }
-  Factor { symbol, indices, steps: sites.map(each => each.steps) }
+  Factor { symbol, indices, steps: Box.of(sites.map(each => each.steps)) }
 }
 
-pub fn Factor.has_steps(self) -> Bool { not @steps.is_empty() }
+pub fn Factor.has_steps(self) -> Bool { @steps is not none }
+
+pub fn Factor.step_lists(self) -> [Steps] {
+  if @steps is some(lists) { lists } else { [] }
+}
 
 pub fn Factor.steps_at(self, slot: Size) -> [Step] {
-  if @has_steps() { @steps[slot] } else { [] }
+  if @steps is some(lists) { lists[slot] } else { [] }
 }
 
 pub fn Factor.site(self, slot: Size) -> Site {
@@ -75,7 +80,7 @@ pub fn Factor.anticommutes(self) -> Bool { @symbol.exchange is :anticommuting }
 pub fn Factor.is_ordered(self) -> Bool { @symbol.exchange is :ordered }
 
 pub fn Factor.renamed(self, rename: fn(Index) -> Index) -> Factor {
-  steps = @steps.map(following => site.renamed(following, rename))
+  steps = @steps.map(lists => Box.of(lists.map(following => site.renamed(following, rename))))
   Factor { symbol: @symbol, indices: @indices.map(rename), steps }
 }
 
@@ -94,6 +99,7 @@ pub fn Factor.with_moved(self, moved: Index, steps: [Step]) -> Factor {
 // between or after them, even an empty one.
 pub fn zones(factors: [Factor]) -> List<Int> {
   var found = List<Int>(), current_run = 1
+  found.reserve(factors.size)
   for factor in factors {
     match factor.symbol.exchange {
       :commuting => found.push(0)

@@ -79,6 +79,7 @@ pub fn Gap.filled_with(self, replacement: Monomial) -> Monomial {
   }
 
   filled = @rest.with_inserted(@at, replacement, @bindings)
+  if @matched_sums.is_empty() { return filled }
   filled.without_steps_along(@matched_sums).without_sums(@matched_sums)
 }
 
@@ -341,6 +342,7 @@ fn Search.gap(self, index_sign: Sign) -> Gap {
 
   anchor = @anchor()
   var row = List<Ranked>()
+  row.reserve(@term.factors.size)
   for position, factor in @term.factors {
     invariant swaps.factors_of(row) == @term.factors[..position]
     invariant every i, item in row {
@@ -368,11 +370,7 @@ fn Search.gap(self, index_sign: Sign) -> Gap {
   prove swaps.factors_of(row)[at..] == swaps.factors_of(gathered)[at + @positions.size..]
   prove swaps.factors_of(row)[..at] + @matched_factors() + swaps.factors_of(row)[at..]
     == swaps.factors_of(gathered)
-  rest = Monomial {
-    powers: @powers_left(),
-    sums: @term.sums,
-    factors: row.map(item => item.factor),
-  }
+  rest = Monomial { powers: @powers_left(), sums: @term.sums, factors: swaps.into_factors(row) }
 
   placed = if @has_steps { some(@placement()) } else { none }
   var bindings: Bindings = Map(), matched_sums = List<Size>()

@@ -110,8 +110,7 @@ fn assignments(sums: [Range]) -> List<List<Int>> {
 
 fn slot_value(factor: Factor, slot: Size, choice: Int, summed: [Int]) -> Int {
   var place = index_value(factor.indices[slot], choice, summed)
-  steps = factor.steps.get(slot) else return place
-  for step in steps {
+  for step in factor.steps_at(slot) {
     place = neighbor(place, index_value(step.direction, choice, summed), step.count)
   }
 
@@ -284,8 +283,10 @@ pub fn disguised(edit rng: random.Rng, monomial: Monomial) -> Signed {
     symmetry = factors[at].symbol.symmetry
     if symmetry is not :unsymmetric {
       other = 1 + rng.below(factors[at].indices.size - 1)
-      factors[at].indices.swap(0, other)
-      if factors[at].has_steps() { factors[at].steps.swap(0, other) }
+      var sites = factors[at].sites()
+      sites.swap(0, other)
+      factors[at] = Factor.of_sites(factors[at].symbol, sites)
+
       if symmetry is :antisymmetric { flips += 1 }
     }
 

@@ -16,7 +16,8 @@ pub data Power { symbol: Symbol, exponent: Int }
 pub data Monomial { powers: List<Power> = [], sums: List<Range> = [], factors: List<Factor> = [] }
   where factors.all(factor => {
     factor.indices.all(index => is_in_scope(index, sums.size))
-      and factor.steps.all(steps => steps.all(step => is_in_scope(step.direction, sums.size)))
+      and factor.step_lists()
+        .all(steps => steps.all(step => is_in_scope(step.direction, sums.size)))
   })
 
 fn is_in_scope(index: Index, sum_count: Int) -> Bool {
@@ -212,6 +213,7 @@ pub fn Monomial.with_tidy_steps(take self) -> Monomial {
     Factor.of_sites(factor.symbol, factor.sites().map(each => each.tidied()))
   })
 
+  // allow(slow-guard): this costs less than building the factors did.
   Monomial { ..self, factors }
 }
 
@@ -225,14 +227,19 @@ pub fn Monomial.without_steps_along(take self, sums: [Size]) -> Monomial {
     Factor.of_sites(factor.symbol, sites)
   })
 
+  // allow(slow-guard): this costs less than building the factors did.
   Monomial { ..self, factors }
 }
 
 // The number of times that an index appears, as a direction in a step or otherwise.
 pub fn Monomial.uses_of(self, index: Index) -> Int {
-  @slots_with(index) + @factors.sum(factor => {
-    factor.steps.sum(steps => steps.count(step => step.direction == index))
-  })
+  var count = 0
+  for factor in @factors {
+    count += factor.indices.count(other => other == index)
+    for steps in factor.step_lists() { count += steps.count(step => step.direction == index) }
+  }
+
+  count
 }
 
 // The number of times that an index appears outside steps.

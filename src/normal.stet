@@ -151,7 +151,7 @@ fn find_active_delta(monomial: Monomial) -> Size? {
 
 // Where the delta holds, these steps lead to `end`, which is one of its indices, from the other.
 pub fn path_to(end: Index, delta: Factor) -> Steps {
-  [left, right] = delta.steps else return []
+  [left, right] = delta.step_lists() else return []
   if end == delta.indices[1] { site.difference(left, right) } else { site.difference(right, left) }
 }
 

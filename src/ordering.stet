@@ -1,8 +1,8 @@
 // Puts a product's factors, and the indices of its symmetric ones, into their standard order.
-import ./factor { Factor, SymbolKey, zones }
+import ./factor { Factor, Index, IndexKey, SymbolKey, zones }
 import ./fraction { Sign }
 import ./monomial { Monomial }
-import ./site { Site, SiteKey }
+import ./site { Site }
 import ./swaps { Ranked }
 
 pub data Signed { sign: Sign, monomial: Monomial }
@@ -26,23 +26,36 @@ pub fn sorted(take monomial: Monomial) -> Signed? {
   spec tidied = factors
   prove have_indices_sorted(given, tidied)
 
-  factor_ranks = rank_factors(factors)
-  var row = List<Ranked>()
-  for at, factor in take factors { row.push(Ranked { rank: factor_ranks[at], factor }) }
-  prove swaps.factors_of(row) == tidied
-  sign = sign.times(swaps.sort(edit row))
-  prove swaps.is_reordering(tidied, swaps.factors_of(row), sign.times(index_sign(given)))
+  sign = sign.times(sort_factors(edit factors))
+  prove swaps.is_reordering(tidied, factors, sign.times(index_sign(given)))
 
   // An anticommuting factor's square is zero.
-  for at in 1..row.size {
-    if row[at].factor.anticommutes() and row[at].factor == row[at - 1].factor { return none }
+  for at in 1..factors.size {
+    if factors[at].anticommutes() and factors[at] == factors[at - 1] { return none }
   }
 
-  in_order = row.map(item => item.factor)
-  Signed {
-    sign,
-    monomial: Monomial { powers: monomial.powers, sums: monomial.sums, factors: in_order },
+  Signed { sign, monomial: Monomial { powers: monomial.powers, sums: monomial.sums, factors } }
+}
+
+fn sort_factors(edit factors: List<Factor>) -> Sign {
+  claim swaps.is_reordering(old factors, factors, result)
+
+  factor_ranks = rank_factors(factors)
+  if factor_ranks.is_sorted() {
+    proof swaps.no_swaps(factors)
+    return :plus
   }
+
+  var row = List<Ranked>()
+  row.reserve(factors.size)
+  for at, factor in take replace(edit factors, []) {
+    row.push(Ranked { rank: factor_ranks[at], factor })
+  }
+
+  prove swaps.factors_of(row) == old factors
+  sign = swaps.sort(edit row)
+  factors = swaps.into_factors(row)
+  sign
 }
 
 // Returns the sign that the sorting costs, or none if the factor is zero.
@@ -53,6 +66,8 @@ fn sort_indices(edit factor: Factor) -> Sign? {
   }
 
   if factor.symbol.symmetry is :unsymmetric { return :plus }
+
+  if not factor.has_steps() and is_ascending(factor.indices) { return :plus }
 
   var sign = Sign.plus, sites = factor.sites()
   if factor.symbol.symmetry is :antisymmetric {
@@ -75,16 +90,39 @@ fn sort_indices(edit factor: Factor) -> Sign? {
   sign
 }
 
+// Most factors have been sorted before, and needn't be taken apart.
+fn is_ascending(indices: [Index]) -> Bool {
+  for slot in 1..indices.size {
+    if indices[slot - 1].key() >= indices[slot].key() { return false }
+  }
+
+  true
+}
+
 // Ranks factors by zone, then symbol, then indices. The order of a symmetric or antisymmetric
 // factor's indices makes no difference.
 pub fn rank_factors(factors: [Factor]) -> List<Size> {
   factor_zones = zones(factors)
-  ranks(List.filled_by(factors.size, at => (factor_zones[at], factor_key(factors[at]))))
+  ranks(List.filled_by(factors.size, at => {
+    // An ordered factor has a zone to itself, so building its key would be wasted.
+    factor = factors[at]
+    (
+      factor_zones[at],
+      if factor.is_ordered() { (factor.symbol.key(), []) } else { factor_key(factor) },
+    )
+  }))
 }
 
-pub fn factor_key(factor: Factor) -> (SymbolKey, List<SiteKey>) {
-  var keys = List.filled_by(factor.indices.size, slot => factor.site(slot).key())
-  if factor.symbol.symmetry is not :unsymmetric { keys.sort() }
+pub fn factor_key(factor: Factor) -> (SymbolKey, List<IndexKey>) {
+  is_symmetric = factor.symbol.symmetry is not :unsymmetric
+  if factor.has_steps() {
+    var site_keys = factor.sites().map(each => each.key())
+    if is_symmetric { site_keys.sort() }
+    return (factor.symbol.key(), site_keys.flat_map(key => key))
+  }
+
+  var keys = factor.indices.map(index => index.key())
+  if is_symmetric { keys.sort() }
   (factor.symbol.key(), keys)
 }
 

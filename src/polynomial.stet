@@ -28,13 +28,11 @@ pub fn Polynomial.collect(edit self, addend: Normal) {
   }
 
   term = addend.term
-  total =
-    @coefficients.get(term.monomial).map(had => had.plus(term.coefficient)) else term.coefficient
-  if total.is_zero() {
-    _ = @coefficients.swap_remove(term.monomial)
-  } else {
-    @coefficients[term.monomial] = total
-  }
+
+  // Hashing a term is costly, so it's only looked up again if it cancels.
+  edit total = @coefficients.get_or_insert(term.monomial, Fraction(0))
+  total = if total.is_zero() { term.coefficient } else { total.plus(term.coefficient) }
+  if total.is_zero() { _ = @coefficients.swap_remove(term.monomial) }
 }
 
 pub fn Polynomial.add(edit self, take term: Term) {

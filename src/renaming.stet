@@ -109,7 +109,7 @@ fn refined(monomial: Monomial, take colors: Colors) -> Colors {
         signatures[id].1.push((factor_ranks[at], role))
       }
 
-      for steps in factor.steps {
+      for steps in factor.step_lists() {
         for step in steps {
           :summed(id) = step.direction else continue
           signatures[id].1.push((factor_ranks[at], if step.count > 0 { -1 } else { -2 }))

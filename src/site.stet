@@ -11,13 +11,17 @@ pub type Steps = List<Step>
 // An index with the steps that follow it. One that isn't a site just never has any.
 pub data Site { index: Index, steps: Steps = [] }
 
-pub type SiteKey = (IndexKey, List<(IndexKey, Bool, Int)>)
+// Sites sort by their index, and then by their steps, in whatever order those are listed. A step's
+// key sorts after any index's, so the keys of a factor's sites can be joined.
+pub fn Site.key(self) -> List<IndexKey> {
+  var key: List<IndexKey> = [@index.key()]
+  for step in @steps.sorted_by(step => (step.direction.key(), step.count)) {
+    (kind, name, suffix) = step.direction.key()
+    key.push((3 + kind, name, suffix))
+    key.push((Int(step.count < 0), step.count.abs(), 0))
+  }
 
-// Sites sort by their index, and then by their steps, in whatever order those are listed.
-pub fn Site.key(self) -> SiteKey {
-  var steps = @steps.map(step => (step.direction.key(), step.count < 0, step.count.abs()))
-  steps.sort()
-  (@index.key(), steps)
+  key
 }
 
 pub fn Site.tidied(self) -> Site { Site { index: @index, steps: tidied(@steps) } }

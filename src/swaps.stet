@@ -60,6 +60,21 @@ pub fn sort(edit row: List<Ranked>) -> Sign {
   sign
 }
 
+// Moves the factors out, where `map` would copy them.
+pub fn into_factors(take row: List<Ranked>) -> List<Factor> {
+  claim result == factors_of(old row)
+
+  var factors = List<Factor>()
+  factors.reserve(row.size)
+  for at, item in take row {
+    invariant factors == factors_of((old row)[..at])
+
+    factors.push(item.factor)
+  }
+
+  factors
+}
+
 pub spec fn factors_of(row: [Ranked]) -> [Factor] { row.map(item => item.factor) }
 
 // Says that allowed swaps of neighbors turn `before` into `after`, and that together they cost
@@ -96,6 +111,12 @@ spec fn cost_of(left: Factor, right: Factor) -> Sign {
   } else {
     :plus
   }
+}
+
+pub proof fn no_swaps(factors: [Factor]) {
+  claim is_reordering(factors, factors, :plus)
+
+  is_witness(factors, Swaps { places: [] }, factors, :plus)
 }
 
 proof fn one_more_swap(before: [Factor], after: [Factor], sign: Sign, at: Int) {
