@@ -48,6 +48,10 @@ pub data Factor { symbol: Symbol, indices: List<Index> = [], steps: Box<List<Ste
   where not (steps is some(lists) and lists.size != indices.size)
 
 pub fn Factor.of_sites(symbol: Symbol, sites: [Site]) -> Factor {
+  claim result.symbol == symbol and result.indices == sites.map(each => each.index)
+  claim every slot, each in sites { result.steps_at(slot) == each.steps }
+  claim result.sites() == sites
+
   indices = sites.map(each => each.index)
   if sites.all(each => each.steps.is_empty()) { return Factor { symbol, indices } }
   Factor { symbol, indices, steps: Box.of(sites.map(each => each.steps)) }
@@ -67,12 +71,26 @@ pub fn Factor.site(self, slot: Size) -> Site {
   Site { index: @indices[slot], steps: @steps_at(slot) }
 }
 
-pub fn Factor.sites(self) -> List<Site> { List.filled_by(@indices.size, slot => @site(slot)) }
+pub fn Factor.sites(self) -> List<Site> {
+  claim result.size == @indices.size
+  claim every slot, each in result {
+    each.index == @indices[slot] and each.steps == @steps_at(slot)
+  }
+
+  List.filled_by(@indices.size, slot => @site(slot))
+}
 
 // Every use of an index, in the order that they're written, including the directions of steps.
 pub fn Factor.uses(self) -> List<Index> {
   if not @has_steps() { return @indices }
   @sites().flat_map(each => [each.index] + each.steps.map(step => step.direction))
+}
+
+pub fn Factor.uses_of(self, index: Index) -> Int {
+  claim result >= 0 and (result > 0) == @has_use_of(index)
+
+  @indices.count(other => other == index)
+    + @step_lists().sum(steps => steps.count(step => step.direction == index))
 }
 
 pub fn Factor.commutes(self) -> Bool { @symbol.exchange is :commuting }
@@ -90,6 +108,12 @@ pub fn Factor.with_replaced(self, from: Index, to: Index) -> Factor {
 
 // Adds the steps to each use of one site.
 pub fn Factor.with_moved(self, moved: Index, steps: [Step]) -> Factor {
+  claim is_moved(self, result, (index, direction) => if index == moved {
+    site.distance(steps, direction)
+  } else {
+    0
+  })
+
   Factor.of_sites(@symbol, @sites()
     .map(each => if each.index == moved { each.plus(steps) } else { each }))
 }
@@ -112,4 +136,23 @@ pub fn zones(factors: [Factor]) -> List<Int> {
   }
 
   found
+}
+
+// Says that only the steps differ, and that each index has gone as far in each direction as `gain`
+// says.
+pub spec fn is_moved(before: Factor, after: Factor, gain: fn(Index, Index) -> Int) -> Bool {
+  after.symbol == before.symbol
+    and after.indices == before.indices
+    and every slot, index in before.indices {
+      every direction: Index {
+        site.distance(after.steps_at(slot), direction)
+          == site.distance(before.steps_at(slot), direction) + gain(index, direction)
+      }
+    }
+}
+
+pub spec fn Factor.has_use_of(self, index: Index) -> Bool {
+  @indices.has(index) or any steps in @step_lists() {
+    any step in steps { step.direction == index }
+  }
 }

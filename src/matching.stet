@@ -73,9 +73,14 @@ pub type Gap {
 }
 
 pub fn Gap.filled_with(self, replacement: Monomial) -> Monomial {
-  // The replacement goes where the match was, with its indices, and just the match's sums go.
+  // The replacement goes where the match was, with its indices, and just the match's sums go, with
+  // any steps along them.
   claim if @rest.with_inserted(@at, replacement, @bindings) returns inserted {
-    is_renumbered(inserted, sums_left(inserted.sums.size, @matched_sums), result)
+    if @matched_sums.is_empty() {
+      result == inserted
+    } else if inserted.without_steps_along(@matched_sums) returns shifted {
+      is_renumbered(shifted, sums_left(inserted.sums.size, @matched_sums), result)
+    }
   }
 
   filled = @rest.with_inserted(@at, replacement, @bindings)

@@ -1,5 +1,5 @@
 // Products of factors under sums, and the ways to combine them without mixing up their indices.
-import ./factor { Factor, Index, IndexName, Symbol }
+import ./factor { Factor, Index, IndexName, Symbol, is_moved }
 import ./fraction { Fraction }
 import ./site { Site }
 
@@ -56,7 +56,7 @@ pub fn Monomial.with_inserted(self, at: Size, guest: Monomial, bindings: Binding
       if index is :summed(id) {
         placed is :summed(new_id)
           and new_id == @sums.size + id
-          and every own in @factors { not own.indices.has(placed) }
+          and every own in @factors { not own.has_use_of(placed) }
       } else {
         not (placed is :summed(old_id) and old_id >= @sums.size)
       }
@@ -75,19 +75,33 @@ pub fn Monomial.with_inserted(self, at: Size, guest: Monomial, bindings: Binding
     }
   }
 
+  // The directions of its steps are renamed likewise, and a site gains the steps of its binding.
+  claim any renamed: List<Factor> {
+    is_renamed(guest.factors, renamed, (index, placed) => match index {
+      :number(_) => placed == index
+      :free(name) => placed == if bindings.has(name) { bindings[name].index } else { index }
+      :summed(id) => placed is :summed(new_id) and new_id == @sums.size + id
+    })
+      and every i, factor in guest.factors {
+        has_bound_steps(renamed[i], result.factors[at + i], factor.indices, bindings)
+      }
+  }
+
   // The scalars of both are kept, with their exponents.
   claim result.powers == @powers + guest.powers
 
-  has_steps = bindings.any((_, bound) => not bound.steps.is_empty())
-  inserted = guest.factors.map(factor => {
-    placed = factor.renamed(index => match index {
-      :number(_) => index
-      :free(name) => bindings.get(name)?.index else index
-      :summed(id) => :summed(@sums.size + id)
-    })
+  var inserted = guest.factors.map(factor => factor.renamed(index => match index {
+    :number(_) => index
+    :free(name) => bindings.get(name)?.index else index
+    :summed(id) => :summed(@sums.size + id)
+  }))
 
-    if has_steps { with_bound_steps(placed, factor.indices, bindings) } else { placed }
-  })
+  if bindings.any((_, bound) => not bound.steps.is_empty()) {
+    inserted = List.filled_by(
+      inserted.size,
+      i => with_bound_steps(inserted[i], guest.factors[i].indices, bindings),
+    )
+  }
 
   Monomial {
     powers: copy @powers + guest.powers,
@@ -98,6 +112,9 @@ pub fn Monomial.with_inserted(self, at: Size, guest: Monomial, bindings: Binding
 
 // Gives each site the steps that come with its binding. `names` are the indices before renaming.
 fn with_bound_steps(factor: Factor, names: [Index], bindings: Bindings) -> Factor {
+  require names.size == factor.indices.size
+  claim has_bound_steps(factor, result, names, bindings)
+
   sites = List.filled_by(names.size, slot => {
     own = factor.site(slot)
     if names[slot] is :free(name) and bindings.get(name) is some(bound) {
@@ -175,12 +192,18 @@ pub fn Monomial.without_sums(self, dropped: [Size]) -> Monomial {
 
 // The terms of one sum, whose range ends at a number.
 pub fn Monomial.written_out(self, id: Size) -> List<Monomial> {
+  // There's one term for each value of the range, which has that value in place of the index.
+  claim @sums[id].last is :number(end) and result.size == range_list(@sums[id].first, end + 1).size
+  claim every at, term in result { has_value(self, id, @sums[id].first + at, term) }
+
   range = @sums[id]
   :number(last) = range.last else panic("a range that ends at a scalar can't be written out")
   List.filled_by(last - range.first + 1, at => @with_value(id, range.first + at))
 }
 
 fn Monomial.with_value(self, id: Size, value: Size) -> Monomial {
+  claim has_value(self, id, value, result)
+
   factors = @factors.map(factor => factor.with_replaced(:summed(id), :number(value)))
   Monomial { ..self, factors }.without_sums([id])
 }
@@ -207,6 +230,8 @@ pub fn Monomial.has_steps(self) -> Bool { @factors.any(factor => factor.has_step
 
 // Sorts each site's steps, and cancels opposite ones.
 pub fn Monomial.with_tidy_steps(take self) -> Monomial {
+  claim is_tidying(self, result)
+
   if not @has_steps() { return self }
 
   factors = @factors.map(factor => {
@@ -219,6 +244,16 @@ pub fn Monomial.with_tidy_steps(take self) -> Monomial {
 
 // Leaves out the steps whose directions are these sums' indices.
 pub fn Monomial.without_steps_along(take self, sums: [Size]) -> Monomial {
+  claim result.powers == @powers and result.sums == @sums and result.factors.size == @factors.size
+  claim every i, factor in @factors {
+    after = result.factors[i]
+    after.symbol == factor.symbol
+      and after.indices == factor.indices
+      and every slot in 0..factor.indices.size {
+        after.steps_at(slot) == factor.steps_at(slot).filter(step => not step.is_along(sums))
+      }
+  }
+
   if not @has_steps() { return self }
 
   factors = @factors.map(factor => {
@@ -233,10 +268,13 @@ pub fn Monomial.without_steps_along(take self, sums: [Size]) -> Monomial {
 
 // The number of times that an index appears, as a direction in a step or otherwise.
 pub fn Monomial.uses_of(self, index: Index) -> Int {
+  claim result >= 0 and (result > 0) == any factor in @factors { factor.has_use_of(index) }
+
   var count = 0
-  for factor in @factors {
-    count += factor.indices.count(other => other == index)
-    for steps in factor.step_lists() { count += steps.count(step => step.direction == index) }
+  for at, factor in @factors {
+    invariant count >= 0 and (count > 0) == any done in @factors[..at] { done.has_use_of(index) }
+
+    count += factor.uses_of(index)
   }
 
   count
@@ -266,8 +304,8 @@ pub spec fn Monomial.use_count(self, index: Index) -> Int {
   @factors.flat_map(factor => factor.indices).count(other => other == index)
 }
 
-// Says that the factors are the same, in the same order, except that each index of `before` has
-// become one that `becomes` allows.
+// Says that the factors are the same, in the same order, except that each index of `before`, and
+// each direction of a step, has become one that `becomes` allows.
 pub spec fn is_renamed(
   before: [Factor],
   after: [Factor],
@@ -276,7 +314,67 @@ pub spec fn is_renamed(
   after.size == before.size and every i, factor in before {
     after[i].symbol == factor.symbol
       and after[i].indices.size == factor.indices.size
-      and every slot, index in factor.indices { becomes(index, after[i].indices[slot]) }
+      and (every slot, index in factor.indices { becomes(index, after[i].indices[slot]) })
+      and has_steps_renamed(factor, after[i], becomes)
+  }
+}
+
+spec fn has_steps_renamed(
+  before: Factor,
+  after: Factor,
+  becomes: fn(Index, Index) -> Bool,
+) -> Bool {
+  lists = after.step_lists()
+  after.has_steps() == before.has_steps()
+    and lists.size == before.step_lists().size
+    and every slot, steps in before.step_lists() {
+      lists[slot].size == steps.size and every k, step in steps {
+        lists[slot][k].count == step.count and becomes(step.direction, lists[slot][k].direction)
+      }
+    }
+}
+
+// Says that each site has gained the steps that are bound to its name in `names`, and no others.
+spec fn has_bound_steps(before: Factor, after: Factor, names: [Index], bindings: Bindings) -> Bool {
+  after.symbol == before.symbol
+    and after.indices == before.indices
+    and names.size == before.indices.size
+    and every slot, index in names {
+      every direction: Index {
+        gain = if index is :free(name) and bindings.get(name) is some(bound) {
+          site.distance(bound.steps, direction)
+        } else {
+          0
+        }
+
+        site.distance(after.steps_at(slot), direction)
+          == site.distance(before.steps_at(slot), direction) + gain
+      }
+    }
+}
+
+// Says that the steps are at most written another way, and lead to the same sites.
+pub spec fn is_tidying(before: Monomial, after: Monomial) -> Bool {
+  if not before.has_steps() { return after == before }
+  after.powers == before.powers
+    and after.sums == before.sums
+    and after.factors.size == before.factors.size
+    and every i, factor in before.factors { is_moved(factor, after.factors[i], (_, _) => 0) }
+}
+
+// Says that `after` has `value` in place of one summed index, and has lost just that sum.
+spec fn has_value(before: Monomial, id: Size, value: Int, after: Monomial) -> Bool {
+  any substituted: Monomial {
+    substituted.powers == before.powers
+      and substituted.sums == before.sums
+      and is_renamed(before.factors, substituted.factors, (index, placed) => {
+        if index == :summed(id) {
+          placed is :number(number) and number == value
+        } else {
+          placed == index
+        }
+      })
+      and is_renumbered(substituted, sums_left(before.sums.size, [id]), after)
   }
 }
 

@@ -1,10 +1,10 @@
 // The normal form of a term, which is the same for all the terms that should be collected with it.
-import ./factor { Factor, Index, Symbol }
+import ./factor { Factor, Index, Symbol, is_moved }
 import ./fraction { Fraction, Sign }
 import ./monomial { Monomial, Power, Term, is_renamed, is_renumbered, sums_left }
 import ./renaming
 import ./shifting
-import ./site { Site, Step, Steps }
+import ./site { Step, Steps }
 
 // `swap_sign` is what reordering cost. It's already part of the term's coefficient.
 pub type Normal { pub readonly term: Term, pub readonly swap_sign: Sign }
@@ -13,18 +13,22 @@ pub type ExponentTooLarge {}
 
 // Returns none if the term is zero.
 pub fn of(take term: Term) -> Normal? {
-  // Once its deltas are applied, the term only loses its idle sums, and is renamed and sorted at
-  // the cost of `swap_sign`. It's only dropped if that shows it to be zero.
-  claim if succeeds and with_deltas_applied(term.monomial) returns some(contracted) {
+  // Once its deltas are applied and its sites are shifted, the term only loses its idle sums, is
+  // renamed and sorted at the cost of `swap_sign`, and is shifted again for printing. It's only
+  // dropped if that shows it to be zero.
+  claim if succeeds
+      and with_deltas_applied(term.monomial) returns some(contracted)
+      and shifting.to_corner(contracted) returns shifted {
     if result is some(found) {
       any reduced: Monomial {
-        is_reduction(contracted, reduced)
-          and renaming.is_equivalent(reduced, found.term.monomial, found.swap_sign)
+        is_reduction(shifted, reduced) and any standard: Monomial {
+          renaming.is_equivalent(reduced, standard, found.swap_sign)
+            and is_printed_form(standard, found.term.monomial)
+        }
       }
     } else {
-      term.coefficient.top() == 0 or any reduced: Monomial {
-        is_reduction(contracted, reduced) and renaming.is_zero(reduced)
-      }
+      term.coefficient.top() == 0
+        or any reduced: Monomial { is_reduction(shifted, reduced) and renaming.is_zero(reduced) }
     }
   }
 
@@ -32,8 +36,9 @@ pub fn of(take term: Term) -> Normal? {
   // else.
   claim if succeeds
       and result is some(found)
-      and with_deltas_applied(term.monomial) returns some(contracted) {
-    size = idle_size(contracted, contracted.sums.size)
+      and with_deltas_applied(term.monomial) returns some(contracted)
+      and shifting.to_corner(contracted) returns shifted {
+    size = idle_size(shifted, shifted.sums.size)
     found.term.coefficient.is_multiple_of(term.coefficient, found.swap_sign.value() * size)
   }
 
@@ -42,15 +47,10 @@ pub fn of(take term: Term) -> Normal? {
   spec given = term.coefficient
   var monomial = try with_deltas_applied(take term.monomial)
   monomial = shifting.to_corner(monomial)
-  spec contracted = monomial
+  spec shifted = monomial
   multiplier = take_idle_sums(edit monomial)
   coefficient = term.coefficient.times(multiplier)
-  proof fraction.times_whole(
-    coefficient,
-    given,
-    multiplier,
-    idle_size(contracted, contracted.sums.size),
-  )
+  proof fraction.times_whole(coefficient, given, multiplier, idle_size(shifted, shifted.sums.size))
   monomial.powers = merged(monomial.powers)
 
   found = try renaming.canonical(monomial)
@@ -65,6 +65,8 @@ pub fn of(take term: Term) -> Normal? {
 
 // Shifting a site to its first use can change the order in which directions first appear.
 fn as_printed(take monomial: Monomial) -> Monomial {
+  claim is_printed_form(monomial, result)
+
   if not monomial.has_steps() { return monomial }
   renaming.numbered_as_read(shifting.to_first_use(monomial))
 }
@@ -98,13 +100,14 @@ pub fn with_deltas_applied(take monomial: Monomial) -> Monomial? {
 fn with_delta_applied(take monomial: Monomial, at: Size) -> Monomial? {
   proved require monomial.factors.get(at) is some(factor) and factor.symbol.symmetry is :kronecker
 
-  // A term is only lost to a delta between two different numbers.
+  // A term is only lost to a delta between two different numbers, or to a loop that can't close.
   claim monomial.factors[at].indices is [left, right, ..]
     and if result is some(after) {
-      is_contraction(monomial, at, left, right, after)
-        or is_contraction(monomial, at, right, left, after)
+      is_contraction(monomial, at, 0, 1, after) or is_contraction(monomial, at, 1, 0, after)
     } else {
-      left is :number(_) and right is :number(_) and left != right
+      (left is :number(_) and right is :number(_) and left != right)
+        or (left == right
+          and never_meet(monomial.factors[at].steps_at(0), monomial.factors[at].steps_at(1)))
     }
 
   claim if result is some(after) {
@@ -117,21 +120,44 @@ fn with_delta_applied(take monomial: Monomial, at: Size) -> Monomial? {
   if lesser != greater and greater is :number(_) { return none }
 
   path = path_to(greater, delta)
-  if lesser == greater and not path.is_empty() { return none }
+  if lesser == greater and not path.is_empty() {
+    if is_undecided(path) { panic("a delta that may hold was applied") }
+    return none
+  }
 
   var others = monomial.factors[..at] + monomial.factors[at + 1..]
+  spec unmoved = others
   if not path.is_empty() {
     others = others.map(factor => factor.with_moved(greater, path))
   }
 
-  var factors = others.map(factor => factor.with_replaced(greater, lesser))
-  if lesser != greater and greater is :free(_) { factors.push(delta) }
-  prove symbols_of(others)
+  spec (kept, gone) = if greater == delta.indices[1] { (0, 1) } else { (1, 0) }
+  prove are_carried(unmoved, delta, kept, gone, others)
+  prove symbols_of(others) == symbols_of(unmoved)
+  prove symbols_of(unmoved)
     == symbols_of(monomial.factors)[..at] + symbols_of(monomial.factors)[at + 1..]
   prove symbols_of(monomial.factors)
     == symbols_of(monomial.factors)[..at] + [delta.symbol] + symbols_of(monomial.factors)[at + 1..]
-  prove symbols_of(factors) == symbols_of(others)
-    or symbols_of(factors) == symbols_of(others) + [delta.symbol]
+
+  with_index_replaced(monomial, at, others, lesser, greater)
+}
+
+// Returns the term with `others` for all its factors but the delta at `at`, and one index replaced.
+fn with_index_replaced(
+  monomial: Monomial,
+  at: Size,
+  others: [Factor],
+  lesser: Index,
+  greater: Index,
+) -> Monomial {
+  proved require at < monomial.factors.size, lesser == greater or greater is not :number(_)
+  claim is_replacement(monomial, at, others, lesser, greater, result)
+  claim result.powers == monomial.powers
+  claim symbols_of(result.factors) == symbols_of(others)
+    or symbols_of(result.factors) == symbols_of(others) + [monomial.factors[at].symbol]
+
+  var factors = others.map(factor => factor.with_replaced(greater, lesser))
+  if lesser != greater and greater is :free(_) { factors.push(monomial.factors[at]) }
 
   var contracted = Monomial { ..monomial, factors }
   spec symbols = symbols_of(contracted.factors)
@@ -151,7 +177,20 @@ fn find_active_delta(monomial: Monomial) -> Size? {
 
 // Where the delta holds, these steps lead to `end`, which is one of its indices, from the other.
 pub fn path_to(end: Index, delta: Factor) -> Steps {
-  [left, right] = delta.step_lists() else return []
+  require delta.indices.size >= 2
+  spec to = Int(end == delta.indices[1])
+  spec from = 1 - to
+  claim every direction: Index {
+    site.distance(result, direction) == gap_along(delta, from, to, direction)
+  }
+
+  claim site.net_count(result)
+    == site.net_count(delta.steps_at(from)) - site.net_count(delta.steps_at(to))
+  claim every step in result { site.distance(result, step.direction) != 0 }
+
+  if not delta.has_steps() { return [] }
+
+  (left, right) = (delta.steps_at(0), delta.steps_at(1))
   if end == delta.indices[1] { site.difference(left, right) } else { site.difference(right, left) }
 }
 
@@ -258,17 +297,82 @@ spec fn is_strictly_sorted(powers: [Power]) -> Bool {
   }
 }
 
-// Says that the factors around the delta at `at` have `kept` in place of `gone`. The delta goes if
-// those are the same, or together with the sum over `gone`, and otherwise it stays.
+spec fn is_printed_form(before: Monomial, after: Monomial) -> Bool {
+  if not before.has_steps() { return after == before }
+  any shifted: Monomial {
+    shifting.is_shift(before, shifted) and renaming.is_renaming(shifted, after)
+  }
+}
+
+// Says that two paths from one site end apart, whatever values their directions have: they're
+// unequal in length, or they differ, and only in numbered directions.
+spec fn never_meet(left: [Step], right: [Step]) -> Bool {
+  site.net_count(left) != site.net_count(right)
+    or ((any direction: Index {
+      site.distance(left, direction) != site.distance(right, direction)
+    })
+      and every direction: Index {
+        direction is :number(_) or site.distance(left, direction) == site.distance(right, direction)
+      })
+}
+
+// Says that around the delta at `at`, each use of the index in its slot `gone` becomes the site
+// that the delta makes it equal to, which has the index in its slot `kept`.
 spec fn is_contraction(
   before: Monomial,
   at: Size,
+  kept: Size,
+  gone: Size,
+  after: Monomial,
+) -> Bool {
+  delta = before.factors.get(at) else return false
+  kept < delta.indices.size and gone < delta.indices.size and any moved: List<Factor> {
+    are_carried(before.factors[..at] + before.factors[at + 1..], delta, kept, gone, moved)
+      and is_replacement(before, at, moved, delta.indices[kept], delta.indices[gone], after)
+  }
+}
+
+// Says that each use of the index in the delta's slot `gone` trades that slot's steps for those of
+// `kept`. If both slots have the same index, there must be nothing to trade.
+spec fn are_carried(
+  before: [Factor],
+  delta: Factor,
+  kept: Size,
+  gone: Size,
+  after: [Factor],
+) -> Bool {
+  if kept >= delta.indices.size or gone >= delta.indices.size { return false }
+  if every direction: Index { gap_along(delta, kept, gone, direction) == 0 } {
+    return after == before
+  }
+
+  delta.indices[kept] != delta.indices[gone]
+    and after.size == before.size
+    and every i, factor in before {
+      is_moved(factor, after[i], (index, direction) => {
+        if index == delta.indices[gone] { gap_along(delta, kept, gone, direction) } else { 0 }
+      })
+    }
+}
+
+// How much further one of a delta's slots steps in this direction than the other.
+spec fn gap_along(delta: Factor, one: Size, other: Size, direction: Index) -> Int {
+  if one >= delta.indices.size or other >= delta.indices.size { return 0 }
+  site.distance(delta.steps_at(one), direction) - site.distance(delta.steps_at(other), direction)
+}
+
+// Says that `others` have `kept` in place of `gone`. The delta at `at` goes if those are the same,
+// or together with the sum over `gone`, and otherwise it stays.
+spec fn is_replacement(
+  before: Monomial,
+  at: Size,
+  others: [Factor],
   kept: Index,
   gone: Index,
   after: Monomial,
 ) -> Bool {
+  opaque
   delta = before.factors.get(at) else return false
-  others = before.factors[..at] + before.factors[at + 1..]
   if kept != gone and gone is :summed(id) {
     return any substituted: Monomial {
       substituted.sums == before.sums
@@ -308,7 +412,7 @@ spec fn used_sums(monomial: Monomial) -> [Size] {
 }
 
 spec fn is_idle(monomial: Monomial, id: Size) -> Bool {
-  every factor in monomial.factors { not factor.indices.has(:summed(id)) }
+  every factor in monomial.factors { not factor.has_use_of(:summed(id)) }
 }
 
 // How many values the idle sums among the first `count` run over together, if they end at numbers.

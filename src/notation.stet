@@ -196,7 +196,7 @@ fn Printer.choose_names(self, monomial: Monomial) -> List<IndexName> {
   claim result.size == monomial.sums.size and result.all_distinct(name => name)
   claim every name in result {
     not @free_names.has(name)
-      and every factor in monomial.factors { not factor.indices.has(:free(name)) }
+      and every factor in monomial.factors { not factor.has_use_of(:free(name)) }
   }
 
   // A history also shows terms that canceled, whose names may be missing from `free_names`.

@@ -1,5 +1,5 @@
 // Puts a product's factors, and the indices of its symmetric ones, into their standard order.
-import ./factor { Factor, Index, IndexKey, SymbolKey, zones }
+import ./factor { Factor, IndexKey, SymbolKey, zones }
 import ./fraction { Sign }
 import ./monomial { Monomial }
 import ./site { Site }
@@ -67,10 +67,28 @@ fn sort_indices(edit factor: Factor) -> Sign? {
 
   if factor.symbol.symmetry is :unsymmetric { return :plus }
 
-  if not factor.has_steps() and is_ascending(factor.indices) { return :plus }
+  // Most are deltas that have been sorted before, and needn't be taken apart.
+  is_antisymmetric = factor.symbol.symmetry is :antisymmetric
+  if not is_antisymmetric and factor.indices is [left, right] and left.key() < right.key() {
+    return :plus
+  }
 
-  var sign = Sign.plus, sites = factor.sites()
-  if factor.symbol.symmetry is :antisymmetric {
+  var sites = factor.sites()
+  sign = try sort_sites(edit sites, is_antisymmetric)
+  factor = Factor.of_sites(factor.symbol, sites)
+  sign
+}
+
+fn sort_sites(edit sites: List<Site>, is_antisymmetric: Bool) -> Sign? {
+  claim (result is none) == (is_antisymmetric and not (old sites).all_distinct(each => each))
+  claim if result is some(sign) {
+    is_permutation(sites, old sites)
+      and is_ascending(sites)
+      and (sign is :plus) == (not is_antisymmetric or index_inversions(old sites) % 2 == 0)
+  }
+
+  var sign = Sign.plus
+  if is_antisymmetric {
     for slot, later in sites {
       invariant (sign is :plus) == (index_inversions(sites[..slot]) % 2 == 0)
 
@@ -86,17 +104,7 @@ fn sort_indices(edit factor: Factor) -> Sign? {
   }
 
   sites.sort_by(each => each.key())
-  factor = Factor.of_sites(factor.symbol, sites)
   sign
-}
-
-// Most factors have been sorted before, and needn't be taken apart.
-fn is_ascending(indices: [Index]) -> Bool {
-  for slot in 1..indices.size {
-    if indices[slot - 1].key() >= indices[slot].key() { return false }
-  }
-
-  true
 }
 
 // Ranks factors by zone, then symbol, then indices. The order of a symmetric or antisymmetric
@@ -116,7 +124,7 @@ pub fn rank_factors(factors: [Factor]) -> List<Size> {
 pub fn factor_key(factor: Factor) -> (SymbolKey, List<IndexKey>) {
   is_symmetric = factor.symbol.symmetry is not :unsymmetric
   if factor.has_steps() {
-    var site_keys = factor.sites().map(each => each.key())
+    var site_keys = factor.sites().map(flat_key)
     if is_symmetric { site_keys.sort() }
     return (factor.symbol.key(), site_keys.flat_map(key => key))
   }
@@ -124,6 +132,19 @@ pub fn factor_key(factor: Factor) -> (SymbolKey, List<IndexKey>) {
   var keys = factor.indices.map(index => index.key())
   if is_symmetric { keys.sort() }
   (factor.symbol.key(), keys)
+}
+
+// A site's key in the same form as an index's, whatever order its steps are in. Each step sorts
+// after any index, so the keys of a factor's sites can be joined.
+fn flat_key(keyed: Site) -> List<IndexKey> {
+  (index, steps) = keyed.key()
+  var key: List<IndexKey> = [index]
+  for ((kind, name, suffix), is_backward, count) in steps.sorted() {
+    key.push((3 + kind, name, suffix))
+    key.push((Int(is_backward), count, 0))
+  }
+
+  key
 }
 
 // Returns, for each key, how many of the keys are smaller.
@@ -186,7 +207,11 @@ spec fn has_indices_sorted(before: Factor, after: Factor) -> Bool {
   if before.symbol.symmetry is :unsymmetric { return after == before }
   after.symbol == before.symbol
     and is_permutation(after.sites(), before.sites())
-    and every i in 1..after.indices.size { after.site(i - 1).key() <= after.site(i).key() }
+    and is_ascending(after.sites())
+}
+
+spec fn is_ascending(sites: [Site]) -> Bool {
+  every i in 1..sites.size { sites[i - 1].key() <= sites[i].key() }
 }
 
 // The product of the signs of the permutations that sort the antisymmetric factors' indices.

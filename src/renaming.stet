@@ -7,7 +7,7 @@
 import graph { Graph }
 import ./factor { Factor }
 import ./fraction { Sign }
-import ./monomial { Monomial, is_renumbered }
+import ./monomial { Monomial, is_renumbered, is_tidying }
 import ./ordering { Signed, ranks }
 
 // Each summed index's color, which is the number of indices that sort before it. Once all the
@@ -218,9 +218,11 @@ spec fn sorts_to(before: Monomial, after: Monomial, sign: Sign) -> Bool {
   }
 }
 
-spec fn is_renaming(before: Monomial, after: Monomial) -> Bool {
+pub spec fn is_renaming(before: Monomial, after: Monomial) -> Bool {
   after == before or any kept: List<Size> {
-    lists_each_once(kept, before.sums.size) and is_renumbered(before, kept, after)
+    lists_each_once(kept, before.sums.size) and any renumbered: Monomial {
+      is_renumbered(before, kept, renumbered) and is_tidying(renumbered, after)
+    }
   }
 }
 

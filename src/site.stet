@@ -11,17 +11,9 @@ pub type Steps = List<Step>
 // An index with the steps that follow it. One that isn't a site just never has any.
 pub data Site { index: Index, steps: Steps = [] }
 
-// Sites sort by their index, and then by their steps, in whatever order those are listed. A step's
-// key sorts after any index's, so the keys of a factor's sites can be joined.
-pub fn Site.key(self) -> List<IndexKey> {
-  var key: List<IndexKey> = [@index.key()]
-  for step in @steps.sorted_by(step => (step.direction.key(), step.count)) {
-    (kind, name, suffix) = step.direction.key()
-    key.push((3 + kind, name, suffix))
-    key.push((Int(step.count < 0), step.count.abs(), 0))
-  }
-
-  key
+// Sites sort by their index, and then by their steps, of which forward ones come first.
+pub fn Site.key(self) -> (IndexKey, List<(IndexKey, Bool, Int)>) {
+  (@index.key(), @steps.map(step => (step.direction.key(), step.count < 0, step.count)))
 }
 
 pub fn Site.tidied(self) -> Site { Site { index: @index, steps: tidied(@steps) } }
@@ -36,6 +28,13 @@ pub fn Site.minus(self, steps: [Step]) -> Site {
 }
 
 pub fn difference(left: [Step], right: [Step]) -> Steps {
+  claim every direction: Index {
+    distance(result, direction) == distance(left, direction) - distance(right, direction)
+  }
+
+  claim net_count(result) == net_count(left) - net_count(right)
+  claim every step in result { distance(result, step.direction) != 0 }
+
   tidied(left + right.map(step => Step { ..step, count: -step.count }))
 }
 
@@ -46,8 +45,26 @@ pub fn count_along(steps: [Step], direction: Index) -> Int {
 
 // Returns one step for each direction, in order, and none for those that cancel.
 pub fn tidied(steps: [Step]) -> Steps {
+  claim every direction: Index { distance(result, direction) == distance(steps, direction) }
+  claim net_count(result) == net_count(steps)
+  claim every step in result { distance(result, step.direction) != 0 }
+
   var totals = Steps()
-  for step in steps.sorted_by(step => step.direction.key()) {
+  by_direction = steps.sorted_by(step => step.direction.key())
+  for at, step in by_direction {
+    invariant every direction: Index {
+      distance(totals, direction) == distance(by_direction[..at], direction)
+    }
+
+    invariant net_count(totals) == net_count(by_direction[..at])
+    invariant if at == 0 {
+      totals.is_empty()
+    } else {
+      totals.last()?.direction == by_direction[at - 1].direction
+    }
+
+    invariant is_strictly_sorted(totals)
+
     if edit totals.last() is some(total) and total.direction == step.direction {
       total.count += step.count
     } else {
@@ -56,9 +73,31 @@ pub fn tidied(steps: [Step]) -> Steps {
   }
 
   totals.retain(total => total.count != 0)
+  proof each_direction_once(totals)
   totals
 }
 
 pub fn renamed(steps: [Step], rename: fn(Index) -> Index) -> Steps {
   steps.map(step => Step { direction: rename(step.direction), count: step.count })
+}
+
+// How far the steps go in one direction.
+pub spec fn distance(steps: [Step], direction: Index) -> Int {
+  steps.sum(step => if step.direction == direction { step.count } else { 0 })
+}
+
+// The number of forward steps, less that of backward ones.
+pub spec fn net_count(steps: [Step]) -> Int { steps.sum(step => step.count) }
+
+spec fn is_strictly_sorted(steps: [Step]) -> Bool {
+  every i in 0..steps.size {
+    every j in 0..i { steps[j].direction.key() < steps[i].direction.key() }
+  }
+}
+
+proof fn each_direction_once(steps: [Step]) {
+  require is_strictly_sorted(steps)
+  claim every step in steps { distance(steps, step.direction) == step.count }
+
+  if steps.size > 0 { each_direction_once(steps[..steps.size - 1]) }
 }
