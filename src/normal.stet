@@ -219,7 +219,7 @@ fn take_idle_sums(edit monomial: Monomial) -> Fraction {
         == exponent_of(symbol, given.powers) + idle_exponent(symbol, given, id)
     }
 
-    if monomial.uses_of(:summed(id)) > 0 { continue }
+    if monomial.factors.any(factor => factor.uses_of(:summed(id)) > 0) { continue }
     idle.push(id)
     range = monomial.sums[id]
     match range.last {

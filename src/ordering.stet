@@ -1,5 +1,5 @@
 // Puts a product's factors, and the indices of its symmetric ones, into their standard order.
-import ./factor { Factor, IndexKey, SymbolKey, zones }
+import ./factor { Factor, Index, IndexKey, SymbolKey, zones }
 import ./fraction { Sign }
 import ./monomial { Monomial }
 import ./site { Site }
@@ -67,9 +67,10 @@ fn sort_indices(edit factor: Factor) -> Sign? {
 
   if factor.symbol.symmetry is :unsymmetric { return :plus }
 
-  // Most are deltas that have been sorted before, and needn't be taken apart.
+  // Most factors have been sorted before, and needn't be taken apart.
   is_antisymmetric = factor.symbol.symmetry is :antisymmetric
-  if not is_antisymmetric and factor.indices is [left, right] and left.key() < right.key() {
+  if not factor.has_steps() and are_in_order(factor.indices, may_repeat: not is_antisymmetric) {
+    proof has_no_inversions(factor.sites())
     return :plus
   }
 
@@ -77,6 +78,29 @@ fn sort_indices(edit factor: Factor) -> Sign? {
   sign = try sort_sites(edit sites, is_antisymmetric)
   factor = Factor.of_sites(factor.symbol, sites)
   sign
+}
+
+fn are_in_order(indices: [Index], may_repeat: Bool) -> Bool {
+  claim if result {
+    every i in 0..indices.size {
+      every j in 0..i {
+        indices[j].key() < indices[i].key() or (may_repeat and indices[j] == indices[i])
+      }
+    }
+  }
+
+  for slot in 1..indices.size {
+    invariant every i in 0..min(slot, indices.size) {
+      every j in 0..i {
+        indices[j].key() < indices[i].key() or (may_repeat and indices[j] == indices[i])
+      }
+    }
+
+    (left, right) = (indices[slot - 1], indices[slot])
+    if left.key() >= right.key() and not (may_repeat and left == right) { return false }
+  }
+
+  true
 }
 
 fn sort_sites(edit sites: List<Site>, is_antisymmetric: Bool) -> Sign? {
@@ -234,4 +258,14 @@ spec fn index_inversions(indices: [Site]) -> Int {
 
 spec fn count_greater(indices: [Site], than: Site) -> Int {
   indices.count(index => index.key() > than.key())
+}
+
+proof fn has_no_inversions(sites: [Site]) {
+  require every i in 0..sites.size {
+    every j in 0..i { sites[j].key() <= sites[i].key() }
+  }
+
+  claim index_inversions(sites) == 0
+
+  if sites.size > 0 { has_no_inversions(sites[..sites.size - 1]) }
 }
