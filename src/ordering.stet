@@ -160,7 +160,7 @@ pub fn factor_key(factor: Factor) -> (SymbolKey, List<IndexKey>) {
 
 // A site's key in the same form as an index's, whatever order its steps are in. Each step sorts
 // after any index, so the keys of a factor's sites can be joined.
-fn flat_key(keyed: Site) -> List<IndexKey> {
+pub fn flat_key(keyed: Site) -> List<IndexKey> {
   (index, steps) = keyed.key()
   var key: List<IndexKey> = [index]
   for ((kind, name, suffix), is_backward, count) in steps.sorted() {

@@ -94,25 +94,22 @@ fn recolored(factors: [Factor], colors: [Size]) -> List<Factor> {
   })
 }
 
-// Splits each color by the factors and slots in which its indices appear, until none splits. A
-// forward step and a backward one each count as a slot.
+// Splits each color by the factors, slots and steps in which its indices appear, until none splits.
 fn refined(monomial: Monomial, take colors: Colors) -> Colors {
   claim result.size == colors.size
 
   while first_shared(colors) is not none {
-    factor_ranks = ordering.rank_factors(recolored(monomial.factors, colors))
+    colored = recolored(monomial.factors, colors)
+    factor_ranks = ordering.rank_factors(colored)
     var signatures = colors.map(color => (color, List<(Int, Int)>()))
     for at, factor in monomial.factors {
       for slot, index in factor.indices {
-        :summed(id) = index else continue
-        role = if factor.symbol.symmetry is :unsymmetric { slot } else { 0 }
-        signatures[id].1.push((factor_ranks[at], role))
-      }
+        role = role_of(colored[at], slot)
+        if index is :summed(id) { signatures[id].1.push((factor_ranks[at], role)) }
 
-      for steps in factor.step_lists() {
-        for step in steps {
+        for step in factor.steps_at(slot) {
           :summed(id) = step.direction else continue
-          signatures[id].1.push((factor_ranks[at], if step.count > 0 { -1 } else { -2 }))
+          signatures[id].1.push((factor_ranks[at], role + step.count * factor.indices.size))
         }
       }
     }
@@ -124,6 +121,12 @@ fn refined(monomial: Monomial, take colors: Colors) -> Colors {
   }
 
   colors
+}
+
+// What tells a slot from the factor's others. With a symmetry, only steps can.
+fn role_of(factor: Factor, slot: Size) -> Int {
+  if factor.symbol.symmetry is :unsymmetric { return slot }
+  if factor.has_steps() { ranks(factor.sites().map(ordering.flat_key))[slot] } else { 0 }
 }
 
 // The least color that several indices have.

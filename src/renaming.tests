@@ -109,3 +109,12 @@ test "twenty equal sums don't need 20! numberings" {
   for _ in 0..20 { power = power.times(product("sum(i) psi(i) chi(i)")) }
   expect canonical(power)?.monomial.sums.size == 20
 }
+
+test "twenty sums whose indices only differ by their steps don't need 2^20 numberings" {
+  base = product(
+    each("sum(mu, nu) P(w+mu, z+nu)", "sum(mu, nu) f(w+mu+mu+nu)", "sum(w, z) P(w, z+1) f(w) f(z)")
+  ).with_tidy_steps()
+  var power = Monomial {}
+  for _ in 0..20 { power = power.times(base) }
+  expect canonical(power)?.monomial.sums.size == 40
+}
