@@ -57,8 +57,10 @@
 - A history starts from each summand's net share, so `x y` has none in `(x + y)^2` if it cancels
   there. Partway through a stage that doesn't repeat, it shows new factors apart from those still to
   be replaced, as in `m m` for `m^2`.
-- Sites sort by name and then by their steps, with no steps first. A delta of sites is printed with
-  no steps on its first site, as in `delta(x, y-mu)` and `delta(x, x-mu+nu)`.
+- Sites sort by name and then by their steps, with no steps first. Factors are sorted before a summed
+  site is shifted for printing, so `sum(x) phi(x) chi(x-mu) chi(x)` is in order.
+- A delta of sites is printed with no steps on its first site, as in `delta(x, y-mu)` and
+  `delta(x, x-mu+nu)`.
 - A match never depends on how a term's summed sites or deltas happen to be shifted. So
   `sum(mu) U(x+mu, mu)` finds `sum(y, mu) U(y, mu)`, which is `sum(y, mu) U(y+mu, mu)`.
 - A delta between free sites passes its steps to the other factors before patterns are matched. So
@@ -66,5 +68,5 @@
 - A pattern is refused for a direction that's only in steps even if they cancel, as in
   `phi(x+mu-mu)`, or if it's only left so by contracting the pattern's deltas. A numbered step needs
   no other use. A condition is refused if either side is a site.
-- A stage that writes out names one index, and `--max-rounds` doesn't limit it. A history shows it
-  writing out one sum at a time.
+- A stage that writes out names one index, and `--max-rounds` doesn't limit it.
+- A file with no sites refuses `v(i+1)` as a wrong number of indices, and not as a step.

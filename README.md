@@ -42,7 +42,7 @@ Build it with `stet release`, which writes the command to out/main. This is exam
               +4 from (2) by rule square, times 4
       (3) is term 1 of the result.
 
-examples/ also has an SU(N) color factor and a Grassmann integral.
+examples/ also has an SU(N) color factor, a Grassmann integral and a lattice hopping expansion.
 
 ## The command
 With no file, it reads standard input, so shared identities can be put in front with `cat`.
@@ -51,13 +51,13 @@ With no file, it reads standard input, so shared identities can be put in front 
   `--history 'sum(nu) p(nu) gamma(nu)'`. Writing it out also finds a term that was replaced or
   canceled on the way, unless it canceled inside one product of the input. The constant term is
   `'(1)'`. The option can be repeated.
-- `--max-rounds N` gives up on a stage that needs more than N rounds.
+- `--max-rounds N` gives up on a stage that needs more than N rounds of replacements.
 
 It exits with 1 for a mistake in the file or a stage that can't finish, with 2 for a wrong command
 line or an unreadable file, with 101 if its output can't be written and with 102 if memory runs out.
 
 All terms are held in memory, and with `--history` so are all the intermediate ones. The 40,320 Wick
-contractions of eight fermion pairs take about 10 seconds and 300 MB, or 2 GB with a history. A
+contractions of eight fermion pairs take about 10 seconds and 300 MB, or 2.4 GB with a history. A
 pattern that ties ten or more indices of one symmetric or antisymmetric factor to other factors can
 take seconds or far longer on each term that nearly matches.
 
@@ -83,7 +83,8 @@ is contracted automatically.
 **Expressions** have `+`, `-`, `*` (or a space), `/`, `^` and parentheses. A file has one `expand`.
 A name can't touch the digits before it, so `1/2N` and `1/g^2N` are refused: write `1/(g^2 N)`.
 `sum(mu, nu)` covers the rest of its product. **A repeated index isn't summed unless you write `sum`.**
-A sum whose index no longer appears becomes the size of its range. Sums are never written out.
+A sum whose index no longer appears becomes the size of its range. Only a stage that you ask
+for writes sums out.
 
 **Rules** are `rule NAME: PRODUCT -> EXPRESSION`. The product is found in any order that the
 declarations allow, with the sign that it costs.
@@ -106,6 +107,10 @@ until nothing matches. Both work in *rounds*, which replace one match in each te
 listed rule that has one. Rules that go in circles are reported. Rules that make terms grow forever
 run until you stop them, or until `--max-rounds`.
 
+`stage NAME: sum(mu)` writes out every sum over mu's kind of index, and collects the terms. It takes
+no rules and no `repeat`, and is refused if the range ends at a scalar. Histories go through it, one
+sum at a time.
+
 `N -> 3` doesn't change the range `1..N`, so a sum that falls away afterward brings N back. Put such
 a rule in a last stage of its own.
 
@@ -114,6 +119,84 @@ then stops with an error if a term that it starts with has a negative power of m
 of its rules. One that repeats also checks the collected terms after each round, and one that doesn't
 leaves alone a `1/m` that it brings in itself. `m/m` and `1/m - 1/m` are worked out before any stage.
 `a^2 -> 0` only cuts a series, and leaves `1/a^2` alone, as `N^-1 -> 0` does N.
+
+## Lattices
+This is examples/plaquette.ops:
+
+    # tr H^4 for the hopping matrix H in four directions. P is the mean plaquette.
+    commuting V, P
+    indices mu, nu in 1..4
+    indices x, y, z, w in 1..V along mu
+    commuting delta(x, y) kronecker
+    ordered H(x, y), U(x, mu), Ud(x, mu)
+
+    rule hop: H(x, y) -> sum(mu) (U(x, mu) delta(x+mu, y) + Ud(x-mu, mu) delta(x-mu, y))
+    rule out: U(x, mu) Ud(x, mu) -> 1
+    rule back: Ud(x, mu) U(x, mu) -> 1
+    rule p1: sum(x) U(x, mu) U(x+mu, nu) Ud(x+nu, mu) Ud(x, nu) -> V P
+    rule p2: sum(x) U(x+mu, nu) Ud(x+nu, mu) Ud(x, nu) U(x, mu) -> V P
+    rule p3: sum(x) Ud(x+nu, mu) Ud(x, nu) U(x, mu) U(x+mu, nu) -> V P
+    rule p4: sum(x) Ud(x, nu) U(x, mu) U(x+mu, nu) Ud(x+nu, mu) -> V P
+
+    expand sum(x, y, z, w) H(x, y) H(y, z) H(z, w) H(w, x)
+
+    stage hops: hop
+    stage directions: sum(mu)
+    stage unitarity: repeat out, back
+    stage plaquettes: p1, p2, p3, p4
+
+It prints:
+
+    input: 1 term
+    stage hops: 6 terms
+    stage directions: 168 terms
+    stage unitarity: 49 terms
+    stage plaquettes: 2 terms
+
+    result:
+      [1] + 120 V
+      [2] + 48 V P
+
+**Sites.** `indices x, y in 1..V along mu` declares sites whose directions are mu's kind of index.
+The lattice is periodic, has V sites, and is so large that no path wraps around it. The range must
+end at a scalar, directions can't be sites, and a number can't stand as a site. `along` can still be
+used as a name.
+
+**Steps** may follow a site in an expression, a rule or `--history`, as in `x+mu-nu`. A step is a
+direction's name or a number in its range, so `x+2` is one step in direction 2. Any other step is
+refused, and so is one on an index that isn't a site. Steps commute, and opposite ones cancel.
+They're printed in the order that their directions sort, and a double step twice: `x+2+2-mu`. A
+direction in a step is summed, renamed and contracted like any other use of its index.
+
+**Shifts.** Adding the same steps to all the uses of a summed site gives the same term. So
+`sum(x) phi(x+mu) chi(x)` is collected with `sum(x) phi(x) chi(x-mu)`, and in four directions
+`sum(x, mu) phi(x+mu)` is `4 sum(x) phi(x)`. A summed site is printed without steps where it first
+appears. A free site is never shifted.
+
+**Deltas** of sites are unchanged by the same steps on both sides, so `delta(x+mu, y)` is
+`delta(x, y-mu)`. One between different sites is applied like any other, and carries its steps
+along. With the same site on both sides, the steps that they share cancel, and then:
+- It's 1 if no step is left.
+- It's 0 if the forward and backward steps are unequal in number, or if all are numbered directions.
+- Otherwise it stays, until contracting or writing out its directions settles it.
+
+**Patterns.**
+- A free site matches any site, with or without steps, so long as all its uses agree:
+  `U(x, mu) U(x+mu, nu)` finds `U(y-1, 1) U(y, 2)`.
+- A site that the pattern sums over matches at any shift, and so does a delta.
+- A direction that the pattern sums over may not end up in the steps of what a free site matches.
+  `sum(mu) U(x+mu, mu)` doesn't find `sum(mu) U(y, mu)`, unless y is summed too and can be shifted.
+- A rule is refused if its pattern names a direction only in steps, or if a condition compares sites.
+
+**Limits.**
+- Terms that are equal only because an unsettled delta holds may not be collected, as with
+  `delta(x+mu, x+nu) phi(x+mu)` and `delta(x+mu, x+nu) phi(x+nu)`. Which of those a closed loop of
+  deltas leaves can depend on the order in which you wrote them, and on the names of its sites.
+  Write out the directions before you compare such terms.
+- Ordered factors aren't a trace, so each starting point of a loop takes its own rule, as above.
+- Nothing is known about loops that wrap around a small lattice.
+- Writing out n sums in four directions can make 4^n terms from one. tr H^6 takes about a second,
+  and tr H^8 about a minute and a half and 3.3 GB.
 
 ## What's proved, and what's tested
 Each proof is about one step, and no proof joins the steps into a whole run.
@@ -124,26 +207,36 @@ Proved:
   neighbors. Its coefficient changes sign once for each swap of two anticommuting factors, and once
   for each swap of an antisymmetric factor's indices. Ordered factors keep their order, and no
   anticommuting factor passes one.
-- **Standard form.** Besides that sorting, and its Kronecker deltas, a term only has its summed
-  indices renamed and its unused sums removed. Each of those multiplies it by the size of its range,
-  and each scalar otherwise keeps its total power. Deltas aside, it's only dropped if it has a zero
-  coefficient, a repeated antisymmetric index or an anticommuting square, or equals its own negative.
+- **Standard form.** Besides that sorting, its shifts and its Kronecker deltas, a term only has its
+  summed indices renamed and its unused sums removed. Each of those multiplies it by the size of its
+  range, and each scalar otherwise keeps its total power. Deltas aside, it's only dropped if it has a
+  zero coefficient, a repeated antisymmetric index or an anticommuting square, or equals its own
+  negative.
+- **Shifts.** Sorting and canceling steps keeps how far they go in each direction. When a term is put
+  in its standard form, a shift moves all the uses of a summed site alike, or both sides of a delta,
+  and nothing else.
 - **Deltas.** Applying one puts one of its indices in place of the other in the remaining factors,
-  and moves none of them. The delta only goes if its indices are the same, or together with the sum
-  over the replaced one. It only gives zero between two different numbers. That every delta gets
-  applied is only tested.
+  with the steps that lie between them, and reorders none. The delta only goes if its two sides are
+  the same, or together with the sum over the replaced one. It only gives zero between two different
+  numbers, or with one site on both sides in the two cases above. That every delta gets applied is
+  only tested.
 - **Matches.** The factors that a rule replaces are its pattern's, with one index of the term for
   each of the pattern's. They're gathered by allowed swaps. The sign of those swaps, and that of
   reordering antisymmetric indices to fit, each multiply the new coefficient once. The matched
   indices meet the rule's conditions. An index that the pattern sums over matches a summed one that
-  the term uses just as often, and the term loses just the pattern's scalars. That a match is found
-  whenever there is one is only tested, and so is contracting a pattern's deltas.
+  the term uses just as often outside steps, and the term loses just the pattern's scalars. All that
+  concerns a match's steps is only tested: that they agree, and the shift that removes a direction
+  that the pattern sums over. So is that a match is found whenever there is one, and so is
+  contracting a pattern's deltas.
 - **Ordered factors.** No rule is accepted whose replacement has one unless its pattern does too.
   That no other rule is refused for this reason is only tested.
 - **Indices.** When a replacement or a second product is put into a term, its summed indices are new
   to the term, and its sums catch no other index. A rule's free indices become the ones that they
-  matched, and both sides' scalars are kept. A `sum` catches every free use of its name and nothing
-  else. Renumbering sums keeps different indices apart, and so do the names chosen to print them.
+  matched, with their steps, and both sides' scalars are kept. A `sum` catches every free use of its
+  name and nothing else. Renumbering sums keeps different indices apart, and so do the names chosen
+  to print them. All of this covers the directions in steps too.
+- **Writing out** one sum gives one product for each value of its range, with that value in place of
+  the index. That a stage does so for every sum of the kind, and keeps the coefficient, is only tested.
 - **Division by zero.** A stage never finishes if it's given a term that's divided by a scalar that
   it zeroes, and one that repeats starts no round with such a term. That no other stage is stopped
   is only tested, and so are building a stage from your rules and what the message names.
@@ -154,14 +247,18 @@ Checked at run time, on every call:
 - Canceling a common divisor leaves no remainder.
 - Each summed index has a sum, and no sum is dropped while its index is in use.
 - A match's factors did come together.
+- No delta is applied while its directions have yet to settle it.
 
 Only tested:
 - A whole run keeps an expression's value. A separate model writes out every sum in numbers, over
   ranges that start at 0, 1 or 2. It's compared with the program on random terms, on random written
   expressions with brackets, powers, division and nested sums, and on random replacement rules.
-- Terms that differ only by allowed swaps and renaming come out identical.
-- A rule replaces its own left side, and a pattern is found wherever it has been multiplied in. With
-  no ordered factors, it is found just where a slow search finds it.
+  For sites, it uses a periodic lattice of 25 sites in two directions. The counts for tr H^4 and
+  tr H^6 are checked in four.
+- Terms that differ only by shifts, allowed swaps and renaming come out identical, unless several
+  deltas close a loop.
+- A rule replaces its own left side, and a pattern with no delta is found wherever it has been
+  multiplied in. With no ordered factors or sites, it is found just where a slow search finds it.
 - An exponent is only called too large if it doesn't fit.
 - Stages apply their rules as described above, and circles are reported.
 - Histories add up to the result, and their multipliers and notes about signs account for each step.
