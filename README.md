@@ -236,7 +236,8 @@ Proved:
   name and nothing else. Renumbering sums keeps different indices apart, and so do the names chosen
   to print them. All of this covers the directions in steps too.
 - **Writing out** one sum gives one product for each value of its range, with that value in place of
-  the index. That a stage does so for every sum of the kind, and keeps the coefficient, is only tested.
+  the index. That a stage does so for every sum of the kind, and keeps the coefficient, is only
+  tested.
 - **Division by zero.** A stage never finishes if it's given a term that's divided by a scalar that
   it zeroes, and one that repeats starts no round with such a term. That no other stage is stopped
   is only tested, and so are building a stage from your rules and what the message names.

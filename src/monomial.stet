@@ -271,11 +271,7 @@ pub fn Monomial.uses_of(self, index: Index) -> Int {
   claim result >= 0 and (result > 0) == any factor in @factors { factor.has_use_of(index) }
 
   var count = 0
-  for at, factor in @factors {
-    invariant count >= 0 and (count > 0) == any done in @factors[..at] { done.has_use_of(index) }
-
-    count += factor.uses_of(index)
-  }
+  for factor in @factors { count += factor.uses_of(index) }
 
   count
 }

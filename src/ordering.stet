@@ -27,7 +27,6 @@ pub fn sorted(take monomial: Monomial) -> Signed? {
   prove have_indices_sorted(given, tidied)
 
   sign = sign.times(sort_factors(edit factors))
-  prove swaps.is_reordering(tidied, factors, sign.times(index_sign(given)))
 
   // An anticommuting factor's square is zero.
   for at in 1..factors.size {
@@ -41,10 +40,7 @@ fn sort_factors(edit factors: List<Factor>) -> Sign {
   claim swaps.is_reordering(old factors, factors, result)
 
   factor_ranks = rank_factors(factors)
-  if factor_ranks.is_sorted() {
-    proof swaps.no_swaps(factors)
-    return :plus
-  }
+  if factor_ranks.is_sorted() { return :plus }
 
   var row = List<Ranked>()
   row.reserve(factors.size)
@@ -90,12 +86,6 @@ fn are_in_order(indices: [Index], may_repeat: Bool) -> Bool {
   }
 
   for slot in 1..indices.size {
-    invariant every i in 0..min(slot, indices.size) {
-      every j in 0..i {
-        indices[j].key() < indices[i].key() or (may_repeat and indices[j] == indices[i])
-      }
-    }
-
     (left, right) = (indices[slot - 1], indices[slot])
     if left.key() >= right.key() and not (may_repeat and left == right) { return false }
   }

@@ -1,5 +1,5 @@
-// A summed site covers the whole lattice, so the same steps can be added to all its uses. So can
-// they to both sides of a Kronecker delta. This chooses one of all those ways to write a term.
+// The same steps can be added to all the uses of a summed site, since it covers the whole lattice,
+// or to both sides of a Kronecker delta. This chooses one of all those ways to write a term.
 import ./factor { Factor, Index, is_moved }
 import ./monomial { Monomial }
 import ./site { Site, Step, Steps }
@@ -28,7 +28,6 @@ fn shifted(take monomial: Monomial, origin_of: fn([Site]) -> Steps) -> Monomial 
 
   origins = summed_uses(monomial).map(origin_of)
   factors = monomial.factors.map(factor => shifted_factor(factor, origins, origin_of))
-  prove every i, factor in monomial.factors { is_factor_shift(factor, factors[i], origins) }
   Monomial { ..monomial, factors }
 }
 

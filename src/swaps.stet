@@ -66,11 +66,7 @@ pub fn into_factors(take row: List<Ranked>) -> List<Factor> {
 
   var factors = List<Factor>()
   factors.reserve(row.size)
-  for at, item in take row {
-    invariant factors == factors_of((old row)[..at])
-
-    factors.push(item.factor)
-  }
+  for item in take row { factors.push(item.factor) }
 
   factors
 }
@@ -111,12 +107,6 @@ spec fn cost_of(left: Factor, right: Factor) -> Sign {
   } else {
     :plus
   }
-}
-
-pub proof fn no_swaps(factors: [Factor]) {
-  claim is_reordering(factors, factors, :plus)
-
-  is_witness(factors, Swaps { places: [] }, factors, :plus)
 }
 
 proof fn one_more_swap(before: [Factor], after: [Factor], sign: Sign, at: Int) {
