@@ -1,11 +1,11 @@
 # Notes
 
 ## Open questions about the spec
-- Two deltas that join the same sites leave a delta with one site on both sides, and the other
-  factors get the steps of whichever was applied first. So `sum(y) delta(x+mu, y) delta(x+nu, y)
-  phi(y)` has `phi(x+mu)`, but has `phi(x+nu)` with its deltas swapped. I took these for terms that
-  are "equal only because such a delta holds", so they aren't collected until it's settled. Is that
-  the exception to rule 5 that was meant?
+- Do two different names count as "different" for `!=`? I took it that they don't, since they may
+  have the same value, and rule 6 would break: `p(mu) -> 0 if mu != 4` would drop p(4) from
+  `sum(mu) p(mu)`. So the rule leaves `p(nu)` alone whether nu is summed or free, and
+  `G(x, y) -> 0 if x != y` leaves `G(x, y)` and `G(z+mu, z+nu)`. Do you want a way to say that two
+  free indices are different?
 
 ## Rules that must always hold
 1. My coefficients are exact fractions, however large they grow.
@@ -15,7 +15,7 @@
 5. Terms that differ only by shifts of summed sites, allowed swaps and the names of summed indices
    are collected into one, with the right sign, and collecting never changes the value of my
    expression. Terms that are equal only because a delta with one site on both sides holds needn't
-   be collected.
+   be collected until it's settled, and nor need those whose deltas close a loop and leave one.
 6. If my identities are true, the result equals the expression that I wrote.
 7. A term's history accounts for the whole of its coefficient.
 8. No rule puts an ordered factor into a term except in place of a match that had one.
@@ -23,6 +23,8 @@
    that scalar.
 10. Shifting, contracting, matching true identities and writing out never change my expression's
     value on a large periodic lattice.
+11. A rule is applied only where all of its conditions hold. `!=` only holds if its sides are
+    different for every value of the term's free and summed indices.
 
 ## Other rules
 - An anticommuting factor passes an ordered one only by a rule, since the ordered one may itself be
@@ -67,6 +69,13 @@
   `sum(mu) delta(x+mu, y) U(y, mu)` isn't found beside `phi(y)`, which has become `phi(x+mu)`.
 - A pattern is refused for a direction that's only in steps even if they cancel, as in
   `phi(x+mu-mu)`, or if it's only left so by contracting the pattern's deltas. A numbered step needs
-  no other use. A condition is refused if either side is a site.
+  no other use. `<` and `>` are refused if either side is a site.
 - A stage that writes out names one index, and `--max-rounds` doesn't limit it.
 - A file with no sites refuses `v(i+1)` as a wrong number of indices, and not as a step.
+- `!=` holds just where a Kronecker delta of its two sides would be 0. So `z+mu+mu` and `z+1+2` aren't
+  taken to differ until mu is written out, though no value makes them equal.
+- `!=` compares the sites that the replacement would get. One that the pattern uses only in a delta
+  gets the shift that the delta is printed with, less any steps that the pattern sums over.
+- `if mu != mu` is accepted and never holds, like `if mu < mu`.
+- A condition with no comparison that's known, such as `if i = j`, is refused with "expected `<` or
+  `>`", which doesn't mention `!=`.
