@@ -8,8 +8,13 @@ import ./placement { Fit, Placement, Use }
 import ./site { Site }
 import ./swaps { Ranked }
 
-// Requires what one of the pattern's indices has matched to sort before what another has.
-pub data Condition { lesser: Index, greater: Index }
+pub type Relation = sorts_before | differs
+
+// Requires a relation between what two of the pattern's indices have matched. A number stands for
+// itself.
+pub data Condition { left: Index, relation: Relation, right: Index }
+
+fn Condition.sides(self) -> [Index; 2] { [@left, @right] }
 
 // Each free index of a pattern is a variable. Each summed one only matches an index that the term
 // sums over, and uses nowhere else. `wildcards` are the variables that nothing restricts: they're
@@ -24,14 +29,13 @@ pub type Pattern {
 // others have fewer places to be.
 pub fn Pattern.new(product: Monomial, take conditions: List<Condition>) -> Pattern {
   require conditions.all(condition => {
-    product.uses_of(condition.lesser) > 0 and product.uses_of(condition.greater) > 0
+    condition.sides().all(side => side is :number(_) or product.uses_of(side) > 0)
   })
 
   require not product.has_direction_only_in_steps()
 
   wildcards = product.free_names().map(name => Index.free(name)).filter(index => {
-    product.uses_of(index) == 1
-      and conditions.all(condition => index != condition.lesser and index != condition.greater)
+    product.uses_of(index) == 1 and conditions.all(condition => not condition.sides().has(index))
   })
 
   factors = product.factors.sorted_by(factor => factor.commutes())
@@ -314,10 +318,18 @@ fn Search.breaks_a_condition(self) -> Bool {
   claim result or @meets_conditions()
 
   @pattern.conditions.any(condition => {
-    @value_of(condition.lesser) is some(lesser)
-      and @value_of(condition.greater) is some(greater)
-      and lesser.key() >= greater.key()
+    @value_of(condition.left) is some(left)
+      and @value_of(condition.right) is some(right)
+      and match condition.relation {
+        :sorts_before => left.key() >= right.key()
+        :differs => not can_be_told_apart(left, right)
+      }
   })
+}
+
+// Different names aren't enough, since they may have the same value.
+fn can_be_told_apart(left: Index, right: Index) -> Bool {
+  left is :number(_) and right is :number(_) and left != right
 }
 
 // Whether some other factor is trapped between those of the match.
@@ -442,7 +454,9 @@ spec fn Search.meets_conditions(self) -> Bool {
   every condition in @pattern.conditions {
     every left in @bound {
       every right in @bound {
-        if left.0 == condition.lesser and right.0 == condition.greater {
+        if condition.relation is :sorts_before
+            and left.0 == condition.left
+            and right.0 == condition.right {
           left.1.key() < right.1.key()
         }
       }

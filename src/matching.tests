@@ -125,7 +125,12 @@ test "a chain of conditions isn't tried in every order" {
   var indices = lookalikes.factors.map(factor => factor.indices[0])
   if each(false, true) { indices.reverse() }
 
-  chain = List.filled_by(13, at => Condition { lesser: indices[at], greater: indices[at + 1] })
+  chain = List.filled_by(13, at => Condition {
+    left: indices[at],
+    relation: :sorts_before,
+    right: indices[at + 1],
+  })
+
   expect Pattern(lookalikes, chain).cut_from(lookalikes) is not none
 }
 
@@ -138,8 +143,36 @@ test "a pattern is found if, and only if, some choice of its indices fits" (seed
 
     var conditions = List<Condition>()
     variables = wanted.free_names().map(name => Index.free(name))
-    if (rng.choice(variables), rng.choice(variables)) is (some(lesser), some(greater)) {
-      if rng.chance(0.5) { conditions.push(Condition { lesser, greater }) }
+    if (rng.choice(variables), rng.choice(variables)) is (some(left), some(right)) {
+      if rng.chance(0.5) {
+        conditions.push(Condition { left, relation: :sorts_before, right })
+      }
+    }
+
+    pattern = Pattern(wanted, conditions)
+    expect (pattern.cut_from(term) is not none) == fits_somehow(pattern, term, Map())
+  }
+}
+
+test "a pattern with `!=` is found if, and only if, some choice of its indices fits" (seed: u32) {
+  var rng = random.new(seed)
+  for names in ["S", "F v", "eps psi", "M", "psi chi", "v"] {
+    drawn = with_random_names(edit rng, model.random_product(edit rng, names, 6))
+    numbered = drawn.factors.map(factor => factor.renamed(index => {
+      if rng.chance(0.8) { :number(1 + rng.below(3)) } else { index }
+    }))
+
+    term = normal.of(once(Monomial { factors: numbered }))?.term.monomial else continue
+    wanted = with_random_names(edit rng, model.random_product(edit rng, names, 2))
+    variables = wanted.free_names().map(name => Index.free(name))
+
+    var conditions = List<Condition>()
+    for _ in 0..=rng.below(2) {
+      var left = variables[rng.below(variables.size)], right = variables[rng.below(variables.size)]
+      relation: Relation = if rng.chance(0.8) { :differs } else { :sorts_before }
+      if relation is :differs and rng.chance(0.4) { right = :number(1 + rng.below(3)) }
+      if rng.chance(0.5) { swap(edit left, edit right) }
+      conditions.push(Condition { left, relation, right })
     }
 
     pattern = Pattern(wanted, conditions)
@@ -189,8 +222,16 @@ fn fits_somehow(pattern: Pattern, term: Monomial, chosen: Map<Index, Index>) -> 
         and chosen.count((_, other) => other == index) == 1)
   })
 
-  are_sums_whole
-    and pattern.conditions.all(
-      condition => chosen[condition.lesser].key() < chosen[condition.greater].key()
-    )
+  are_sums_whole and pattern.conditions.all(condition => {
+    left = chosen.get(condition.left) else condition.left
+    right = chosen.get(condition.right) else condition.right
+    match condition.relation {
+      :sorts_before => left.key() < right.key()
+      :differs => not possible_values(left).any(value => possible_values(right).has(value))
+    }
+  })
+}
+
+fn possible_values(index: Index) -> List<Int> {
+  if index is :number(value) { [value] } else { [1, 2, 3] }
 }

@@ -71,7 +71,8 @@ fn wrong_count(input: Scanner, entry: DeclaredSymbol) -> scan.ParseError {
   input.error("{entry.name} takes {entry.slots.size.with_noun("index", "indices")} in parentheses")
 }
 
-fn read_index(edit input: Scanner, declared: Declarations, range: Range) -> Index {
+// Reads a name or a number of this range, with no steps.
+pub fn read_index(edit input: Scanner, declared: Declarations, range: Range) -> Index {
   at = tokens.next_offset(edit input)
   example = declared.index_text(IndexName { id: range.id })
   if input.peek() is some(c) and c.is_digit() {

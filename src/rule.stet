@@ -5,7 +5,7 @@ import ./expression { Expression }
 import ./factor { Factor, Index, Symbol }
 import ./fraction { Fraction }
 import ./matching { Condition, Pattern }
-import ./monomial { Monomial, Term }
+import ./monomial { Monomial, Range, Term }
 import ./normal
 import ./notation
 import ./tokens
@@ -200,14 +200,16 @@ fn is_odd(product: Monomial) -> Bool? {
 }
 
 fn read_condition(edit input: Scanner, pattern: Monomial, declared: Declarations) -> Condition {
+  if is_at_inequality(input) { return read_inequality(edit input, pattern, declared) }
+
   left = read_operand(edit input, pattern, declared)
   is_less = input.eat_token("<")
   if not is_less and not input.eat_token(">") { fail input.error("expected `<` or `>`") }
   right = read_operand(edit input, pattern, declared)
   if is_less {
-    Condition { lesser: left, greater: right }
+    Condition { left, relation: :sorts_before, right }
   } else {
-    Condition { lesser: right, greater: left }
+    Condition { left: right, relation: :sorts_before, right: left }
   }
 }
 
@@ -215,9 +217,62 @@ fn read_operand(edit input: Scanner, pattern: Monomial, declared: Declarations) 
   at = tokens.next_offset(edit input)
   name = declared.read_index_name(edit input)
   if declared.is_site(name) { fail input.error_at(at, "a condition can't compare sites") }
-  if not pattern.free_names().has(name) {
-    fail input.error_at(at, "a condition can only compare indices that are free in the pattern")
+  if not pattern.free_names().has(name) { fail not_free(input, at) }
+  :free(name)
+}
+
+fn not_free(input: Scanner, at: Size) -> scan.ParseError {
+  input.error_at(at, "a condition can only compare indices that are free in the pattern")
+}
+
+// Whether `!=` follows the next name or number. This looks past steps, so that they're refused as
+// steps.
+fn is_at_inequality(input: Scanner) -> Bool {
+  var ahead = input
+  loop {
+    _ = ahead.skip_to_token()
+    _ = ahead.eat_chars_while(tokens.continues_word)
+    if not ahead.eat_token("+") and not ahead.eat_token("-") { return ahead.eat_token("!=") }
+  }
+}
+
+fn read_inequality(edit input: Scanner, pattern: Monomial, declared: Declarations) -> Condition {
+  range = compared_range(input, declared)
+  if declared.directions_of(range) is not none {
+    fail input.error("a condition can't compare sites")
   }
 
-  :free(name)
+  left = read_side(edit input, range, pattern, declared)
+  input.expect_token("!=")
+  Condition { left, relation: :differs, right: read_side(edit input, range, pattern, declared) }
+}
+
+// Both sides of the `!=` that comes next have to be of the kind of its first name.
+fn compared_range(input: Scanner, declared: Declarations) -> Range {
+  var ahead = input
+  at = tokens.next_offset(edit ahead)
+  if not ahead.eat_word(tokens.digits).is_empty() {
+    ahead.expect_token("!=")
+    if not ahead.eat_word(tokens.digits).is_empty() {
+      fail input.error_at(at, "a condition can't compare two numbers")
+    }
+  }
+
+  declared.range_of(declared.read_index_name(edit ahead))
+}
+
+fn read_side(
+  edit input: Scanner,
+  range: Range,
+  pattern: Monomial,
+  declared: Declarations,
+) -> Index {
+  at = tokens.next_offset(edit input)
+  side = notation.read_index(edit input, declared, range)
+  if side is :free(name) and not pattern.free_names().has(name) { fail not_free(input, at) }
+  if tokens.peek_byte(input) is some('+' | '-') {
+    fail input.error_at(at, "an index in a condition is written without steps")
+  }
+
+  side
 }

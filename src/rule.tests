@@ -31,6 +31,32 @@ test refusal {
   "L(w, mu) -> 1 if mu < w"         => "23: a condition can't compare sites"
 }
 
+fn condition_refusal(condition: Text) -> Text {
+  refusal("sum(k) M(i, j) U(k, a) H(x, y) L(w, mu) f(z) -> 0 if\n{condition}")
+}
+
+test condition_refusal {
+  "i!=j"                  => "accepted"
+  "i != i"                => "accepted"
+  "i < j, j != i, 3 != i" => "accepted"
+  "0 != x, y != 2, x > y" => "accepted"
+  "a != 1000"             => "accepted"
+  "i != a"                => "6: expected an index of the same kind as i"
+  "mu != w"               => "7: expected an index of the same kind as mu"
+  "1 != 2"                => "1: a condition can't compare two numbers"
+  "i != 4"                => "6: 4 is outside the range of i"
+  "0 != i"                => "1: 0 is outside the range of i"
+  "a != 0"                => "6: 0 is outside the range of a"
+  "i != k"                => "6: a condition can only compare indices that are free in the pattern"
+  "l != 1"                => "1: a condition can only compare indices that are free in the pattern"
+  "1 != e"                => "6: the index e isn't declared"
+  "i+1 != j"              => "1: an index in a condition is written without steps"
+  "i != j - 1"            => "6: an index in a condition is written without steps"
+  "i != -1"               => "6: expected an index"
+  "1 < i"                 => "1: expected an index"
+  "i > 1"                 => "5: expected an index"
+}
+
 expect refusal("theta -> 1 + psi(1)").ends_with("the sign would be arbitrary")
 expect refusal("psi(i) -> sum(j) M(i, j) chi(j) + B").ends_with("gives the replacement a place")
 

@@ -362,3 +362,31 @@ test "a delta with a summed step is found whichever of its sites the other facto
   expect applied(rule_text, left) == "+ Q(w, z)"
   expect applied(rule_text, left.replace("w", "u-1")) == "- Q(z, u-1)"
 }
+
+test "`!=` leaves alone indices that may have the same value" {
+  term = each("M(i, j)", "M(1, i)", "M(i, i)", "M(2, 2)", "sum(i, j) M(i, j)", "sum(i) M(i, 2)")
+  expect applied("M(i, j) -> 0 if {each("i != j", "j != i")}", term) == "+ {term}"
+  expect applied("v(i) -> 0 if i != 3", "v(1) + v(3) + v(j) + sum(k) v(k)")
+    == "+ v(3) + v(j) + sum(i) v(i)"
+}
+
+test "`!=` tries a symmetric or antisymmetric factor's indices in either order" {
+  expect applied("S(i, j) -> v(i) if i != 1", "S(1, 2)") == "+ v(2)"
+  expect applied("F(i, j) -> v(i) if 1 != i", "F(1, 2)") == "- v(2)"
+}
+
+test "identities that are only true for different indices keep an expression's value" (seed: u32) {
+  var rng = random.new(seed)
+  rules = """
+    rule swap: gamma(j) gamma(i) -> -gamma(i) gamma(j) if i != j, i < j
+    rule last: v(i) -> v(i) - delta(i, 3) m if i != 3
+    rule apart: M(i, j) -> M(i, j) + delta(i, j) if j != i
+    """
+  stages = "stage s: last, apart  stage t: repeat swap"
+  for names in ["gamma", "gamma v M", "v M delta psi"] {
+    given = [once(model.random_product(edit rng, names, 5))]
+    for first in ["", "stage values: sum(i)"] {
+      expect model.are_equal(given, result_of("{rules} expand {text_of(given)} {first} {stages}"))
+    }
+  }
+}
