@@ -690,3 +690,25 @@ test "`!=` is refused between different kinds, or with a number that's out of ra
       == refused(1, "<stdin>:3:29: 5 is outside the range of mu")
   })
 }
+
+test "`!=` counts the steps that two sites matched" with scenarios {
+  source = """
+    commuting V, P
+    indices mu, nu in 1..4
+    indices x, y, z in 1..V along mu
+    commuting G(x, y)
+    rule local: G(x, y) -> 0 if x != y
+    expand G(z, z+1) + G(z+1, z+1) + sum(x) (G(x+1+2, x+2+1) + 2 G(x+1, x+2) + 3 G(x-4, x+4))
+    stage s: local
+    """
+  with_tool(() => {
+    expect run_command("", input: source) == printed("""
+      input: 5 terms
+      stage s: 2 terms
+
+      result:
+        [1] + G(z+1, z+1)
+        [2] + sum(x) G(x, x)
+      """)
+  })
+}

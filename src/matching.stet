@@ -164,7 +164,8 @@ fn Search.match_factors(edit self) -> Sign? {
 
   if @breaks_a_condition() { return none }
   if @positions.size == @pattern.product.factors.size {
-    return if @is_interrupted() or @leaks_a_direction() { none } else { :plus }
+    is_refused = @is_interrupted() or @leaks_a_direction() or @breaks_an_inequality()
+    return if is_refused { none } else { :plus }
   }
 
   for at in 0..@term.factors.size {
@@ -217,7 +218,7 @@ fn Search.match_indices(edit self, used: [Size]) -> Sign? {
     if @has_steps {
       @sites.truncate(latest)
       @sites.push(used.map(slot => @term.factors[@positions[latest]].site(slot)))
-      if placement.of(@fits()) is none { return none }
+      if @pattern.rules_out(try placement.of(@fits())) { return none }
     }
 
     return @match_factors()
@@ -312,7 +313,8 @@ fn Search.leaks_a_direction(self) -> Bool {
   not @placement().can_drop_steps(sums, unmatched)
 }
 
-// A condition is tested as soon as both of its indices are matched.
+// A condition is tested as soon as both of its indices are matched, as far as it can be without
+// their steps.
 fn Search.breaks_a_condition(self) -> Bool {
   proved require @is_consistent()
   claim result or @meets_conditions()
@@ -322,14 +324,45 @@ fn Search.breaks_a_condition(self) -> Bool {
       and @value_of(condition.right) is some(right)
       and match condition.relation {
         :sorts_before => left.key() >= right.key()
-        :differs => not can_be_told_apart(left, right)
+        :differs => not @can_tell_apart(left, right)
       }
   })
 }
 
-// Different names aren't enough, since they may have the same value.
-fn can_be_told_apart(left: Index, right: Index) -> Bool {
-  left is :number(_) and right is :number(_) and left != right
+// Different names may have the same value, and one name only differs from itself by steps.
+fn Search.can_tell_apart(self, left: Index, right: Index) -> Bool {
+  if left is :number(_) {
+    right is :number(_) and left != right
+  } else {
+    left == right and @has_steps
+  }
+}
+
+// Whether the sites that are placed so far already break a `!=`. This only cuts the search short.
+fn Pattern.rules_out(self, placed: Placement) -> Bool {
+  @conditions.any(condition => {
+    condition.relation is :differs and placed.may_meet(condition.left, condition.right)
+  })
+}
+
+// Once the match is whole, each `!=` is tested on just what the replacement would get.
+fn Search.breaks_an_inequality(self) -> Bool {
+  proved require @is_consistent()
+
+  if @pattern.conditions.all(condition => condition.relation is not :differs) { return false }
+
+  (bindings, matched_sums) = @bindings_and_sums()
+  @pattern.conditions.any(condition => {
+    condition.relation is :differs
+      and not matched_site(condition.left, bindings, matched_sums)
+        .differs_from(matched_site(condition.right, bindings, matched_sums))
+  })
+}
+
+fn matched_site(side: Index, bindings: Bindings, matched_sums: [Size]) -> Site {
+  :free(name) = side else return Site { index: side }
+  bound = bindings[name]
+  Site { index: bound.index, steps: bound.steps.filter(step => not step.is_along(matched_sums)) }
 }
 
 // Whether some other factor is trapped between those of the match.
@@ -389,6 +422,15 @@ fn Search.gap(self, index_sign: Sign) -> Gap {
     == swaps.factors_of(gathered)
   rest = Monomial { powers: @powers_left(), sums: @term.sums, factors: swaps.into_factors(row) }
 
+  (bindings, matched_sums) = @bindings_and_sums()
+  Gap { sign, rest, at, bindings, matched_sums }
+}
+
+// What the pattern's free indices have matched, and the sums that its summed ones have.
+fn Search.bindings_and_sums(self) -> (Bindings, List<Size>) {
+  proved require @is_consistent()
+  claim are_bindings_of(@bound, result.0, result.1)
+
   placed = if @has_steps { some(@placement()) } else { none }
   var bindings: Bindings = Map(), matched_sums = List<Size>()
   for done, (variable, index) in @bound {
@@ -401,7 +443,7 @@ fn Search.gap(self, index_sign: Sign) -> Gap {
     if variable is :summed(_) and index is :summed(id) { matched_sums.push(id) }
   }
 
-  Gap { sign, rest, at, bindings, matched_sums }
+  (bindings, matched_sums)
 }
 
 fn Search.powers_left(self) -> List<Power> {

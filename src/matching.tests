@@ -134,6 +134,21 @@ test "a chain of conditions isn't tried in every order" {
   expect Pattern(lookalikes, chain).cut_from(lookalikes) is not none
 }
 
+test "a chain of `!=` isn't tried in every order" {
+  (wanted, template, different) =
+    each(("v(j#)", "v(j#)", "v(1) v(2)"), ("f(w#)", "f(w+mu#)", "f(w)"))
+  lookalikes = product(series(wanted, 14))
+  indices = lookalikes.factors.map(factor => factor.indices[0])
+  chain = List.filled_by(13, at => Condition {
+    left: indices[at],
+    relation: :differs,
+    right: indices[at + 1],
+  })
+
+  term = expansion("{different} {series(template, 14)}")[0].monomial
+  expect Pattern(lookalikes, chain).cut_from(term) is none
+}
+
 test "a pattern is found if, and only if, some choice of its indices fits" (seed: u32) {
   var rng = random.new(seed)
   for names in ["S", "F v", "eps psi", "M", "psi chi", "eta"] {

@@ -107,7 +107,7 @@ fn with_delta_applied(take monomial: Monomial, at: Size) -> Monomial? {
     } else {
       (left is :number(_) and right is :number(_) and left != right)
         or (left == right
-          and never_meet(monomial.factors[at].steps_at(0), monomial.factors[at].steps_at(1)))
+          and site.never_meet(monomial.factors[at].steps_at(0), monomial.factors[at].steps_at(1)))
     }
 
   claim if result is some(after) {
@@ -121,7 +121,7 @@ fn with_delta_applied(take monomial: Monomial, at: Size) -> Monomial? {
 
   path = path_to(greater, delta)
   if lesser == greater and not path.is_empty() {
-    if is_undecided(path) { panic("a delta that may hold was applied") }
+    if site.is_undecided(path) { panic("a delta that may hold was applied") }
     return none
   }
 
@@ -170,7 +170,7 @@ fn find_active_delta(monomial: Monomial) -> Size? {
   monomial.factors.find_where(factor => {
     if factor.symbol.symmetry is not :kronecker { return false }
     (lesser, greater) = in_order(factor.indices[0], factor.indices[1])
-    if lesser == greater { return not is_undecided(path_to(greater, factor)) }
+    if lesser == greater { return not site.is_undecided(path_to(greater, factor)) }
     greater is not :free(_) or monomial.uses_of(greater) > 1
   })
 }
@@ -192,11 +192,6 @@ pub fn path_to(end: Index, delta: Factor) -> Steps {
 
   (left, right) = (delta.steps_at(0), delta.steps_at(1))
   if end == delta.indices[1] { site.difference(left, right) } else { site.difference(right, left) }
-}
-
-// Whether it takes the values of its directions to tell if a path ends where it began.
-fn is_undecided(path: [Step]) -> Bool {
-  path.sum(step => step.count) == 0 and path.any(step => step.direction is not :number(_))
 }
 
 fn in_order(a: Index, b: Index) -> (Index, Index) {
@@ -302,18 +297,6 @@ spec fn is_printed_form(before: Monomial, after: Monomial) -> Bool {
   any shifted: Monomial {
     shifting.is_shift(before, shifted) and renaming.is_renaming(shifted, after)
   }
-}
-
-// Says that two paths from one site end apart, whatever values their directions have: they're
-// unequal in length, or they differ, and only in numbered directions.
-spec fn never_meet(left: [Step], right: [Step]) -> Bool {
-  site.net_count(left) != site.net_count(right)
-    or ((any direction: Index {
-      site.distance(left, direction) != site.distance(right, direction)
-    })
-      and every direction: Index {
-        direction is :number(_) or site.distance(left, direction) == site.distance(right, direction)
-      })
 }
 
 // Says that around the delta at `at`, each use of the index in its slot `gone` becomes the site

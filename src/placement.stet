@@ -56,6 +56,14 @@ fn Placement.add(edit self, uses: [Use], shift: [Step], frame: Frame?) -> Bool {
 
 pub fn Placement.steps_of(self, variable: Index) -> Steps { @places[variable].site.steps }
 
+// Whether both have a place, and may be the same site however they're shifted. Only those that are
+// shifted together can be judged yet.
+pub fn Placement.may_meet(self, left: Index, right: Index) -> Bool {
+  one = @places.get(left) else return false
+  other = @places.get(right) else return false
+  one.frame == other.frame and not one.site.differs_from(other.site)
+}
+
 // Whether shifts can take every step along these sums out of what the pattern's free indices stand
 // for, and out of the factors that it hasn't matched. They can if all that's shifted together has
 // the same such steps, so shifting just comes to leaving them out.

@@ -238,10 +238,6 @@ fn is_at_inequality(input: Scanner) -> Bool {
 
 fn read_inequality(edit input: Scanner, pattern: Monomial, declared: Declarations) -> Condition {
   range = compared_range(input, declared)
-  if declared.directions_of(range) is not none {
-    fail input.error("a condition can't compare sites")
-  }
-
   left = read_side(edit input, range, pattern, declared)
   input.expect_token("!=")
   Condition { left, relation: :differs, right: read_side(edit input, range, pattern, declared) }

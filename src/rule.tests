@@ -43,6 +43,13 @@ test condition_refusal {
   "a != 1000"             => "accepted"
   "i != a"                => "6: expected an index of the same kind as i"
   "mu != w"               => "7: expected an index of the same kind as mu"
+  "w != z"                => "accepted"
+  "w != mu"               => "6: expected an index of the same kind as w"
+  "w != 1"                => "6: a number can't stand as a site"
+  "1 != w"                => "1: a number can't stand as a site"
+  "w+mu-1 != z"           => "1: an index in a condition is written without steps"
+  "w != z+1-1"            => "6: an index in a condition is written without steps"
+  "w != z, w < z"         => "9: a condition can't compare sites"
   "1 != 2"                => "1: a condition can't compare two numbers"
   "i != 4"                => "6: 4 is outside the range of i"
   "0 != i"                => "1: 0 is outside the range of i"

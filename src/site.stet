@@ -27,6 +27,14 @@ pub fn Site.minus(self, steps: [Step]) -> Site {
   Site { index: @index, steps: difference(@steps, steps) }
 }
 
+// Whether the two are different whatever values their indices have. Different names aren't enough.
+pub fn Site.differs_from(self, other: Site) -> Bool {
+  if @index != other.index { return @index is :number(_) and other.index is :number(_) }
+
+  path = difference(@steps, other.steps)
+  not path.is_empty() and not is_undecided(path)
+}
+
 pub fn difference(left: [Step], right: [Step]) -> Steps {
   claim every direction: Index {
     distance(result, direction) == distance(left, direction) - distance(right, direction)
@@ -36,6 +44,11 @@ pub fn difference(left: [Step], right: [Step]) -> Steps {
   claim every step in result { distance(result, step.direction) != 0 }
 
   tidied(left + right.map(step => Step { ..step, count: -step.count }))
+}
+
+// Whether it takes the values of its directions to tell if a path ends where it began.
+pub fn is_undecided(path: [Step]) -> Bool {
+  path.sum(step => step.count) == 0 and path.any(step => step.direction is not :number(_))
 }
 
 // How far the steps go in one direction.
@@ -88,6 +101,16 @@ pub spec fn distance(steps: [Step], direction: Index) -> Int {
 
 // The number of forward steps, less that of backward ones.
 pub spec fn net_count(steps: [Step]) -> Int { steps.sum(step => step.count) }
+
+// Says that two paths from one site end apart, whatever values their directions have: they're
+// unequal in length, or they differ, and only in numbered directions.
+pub spec fn never_meet(left: [Step], right: [Step]) -> Bool {
+  net_count(left) != net_count(right)
+    or ((any direction: Index { distance(left, direction) != distance(right, direction) })
+      and every direction: Index {
+        direction is :number(_) or distance(left, direction) == distance(right, direction)
+      })
+}
 
 spec fn is_strictly_sorted(steps: [Step]) -> Bool {
   every i in 0..steps.size {
