@@ -104,6 +104,11 @@ pub fn Pattern.cut_from(self, term: Monomial) -> Gap? {
     }
   }
 
+  // The sides of each `!=` are different, as the replacement gets them.
+  claim if result is some(gap) {
+    meets_inequalities(@conditions, gap.bindings, gap.matched_sums)
+  }
+
   // The term has each of the pattern's scalars, and loses just those.
   claim if result is some(gap) {
     has_powers(term.powers, @product.powers)
@@ -155,7 +160,7 @@ type Search {
 fn Search.match_factors(edit self) -> Sign? {
   proved require @is_consistent()
   claim @is_consistent() and @continues(old self)
-  claim if result is not none { @meets_conditions() }
+  claim if result is not none { @meets_conditions() and @binds_different_sides() }
   claim if result is some(sign) {
     @positions.size == @pattern.product.factors.size and @matches_from((old @positions).size, sign)
   } else {
@@ -204,7 +209,7 @@ fn Search.can_be_next(self, at: Size) -> Bool {
 fn Search.match_indices(edit self, used: [Size]) -> Sign? {
   proved require @is_consistent(), @positions.size > 0, used.all_distinct(slot => slot)
   claim @is_consistent() and @continues(old self)
-  claim if result is not none { @meets_conditions() }
+  claim if result is not none { @meets_conditions() and @binds_different_sides() }
   claim if result is some(sign) {
     @positions.size == @pattern.product.factors.size
       and any slots: List<Size> { @matches_by((old @positions).size - 1, used, slots, sign) }
@@ -348,6 +353,7 @@ fn Pattern.rules_out(self, placed: Placement) -> Bool {
 // Once the match is whole, each `!=` is tested on just what the replacement would get.
 fn Search.breaks_an_inequality(self) -> Bool {
   proved require @is_consistent()
+  claim result or @binds_different_sides()
 
   if @pattern.conditions.all(condition => condition.relation is not :differs) { return false }
 
@@ -388,6 +394,7 @@ fn Search.anchor(self) -> Size {
 fn Search.gap(self, index_sign: Sign) -> Gap {
   proved require @is_consistent()
   claim @leaves(result, index_sign)
+  claim @bindings_and_sums() == (result.bindings, result.matched_sums)
   claim is_quotient(result.rest.powers, @term.powers, @pattern.product.powers)
 
   anchor = @anchor()
@@ -504,6 +511,29 @@ spec fn Search.meets_conditions(self) -> Bool {
       }
     }
   }
+}
+
+spec fn Search.binds_different_sides(self) -> Bool {
+  if @is_consistent() and @bindings_and_sums() returns (bindings, matched_sums) {
+    meets_inequalities(@pattern.conditions, bindings, matched_sums)
+  }
+}
+
+spec fn meets_inequalities(conditions: [Condition], bindings: Bindings, dropped: [Size]) -> Bool {
+  every condition in conditions {
+    if condition.relation is :differs {
+      side_value(condition.left, bindings, dropped) is some(left)
+        and side_value(condition.right, bindings, dropped) is some(right)
+        and site.are_different(left, right)
+    }
+  }
+}
+
+// What a side stands for in a replacement, which loses any steps along the `dropped` sums.
+spec fn side_value(side: Index, bindings: Bindings, dropped: [Size]) -> Site? {
+  :free(name) = side else return Site { index: side }
+  bindings.get(name)
+    .map(bound => Site { ..bound, steps: bound.steps.filter(step => not step.is_along(dropped)) })
 }
 
 // Says that allowed swaps gather the matched factors at the gap, in the pattern's order, and leave

@@ -29,6 +29,15 @@ pub fn Site.minus(self, steps: [Step]) -> Site {
 
 // Whether the two are different whatever values their indices have. Different names aren't enough.
 pub fn Site.differs_from(self, other: Site) -> Bool {
+  claim result == are_different(self, other)
+
+  // Nothing is said to differ from itself, however its steps are written.
+  claim if result {
+    @index != other.index or any direction: Index {
+      distance(@steps, direction) != distance(other.steps, direction)
+    }
+  }
+
   if @index != other.index { return @index is :number(_) and other.index is :number(_) }
 
   path = difference(@steps, other.steps)
@@ -110,6 +119,38 @@ pub spec fn never_meet(left: [Step], right: [Step]) -> Bool {
       and every direction: Index {
         direction is :number(_) or distance(left, direction) == distance(right, direction)
       })
+}
+
+pub spec fn are_different(one: Site, other: Site) -> Bool {
+  (one.index is :number(a) and other.index is :number(b) and a != b)
+    or (one.index == other.index and never_meet(one.steps, other.steps))
+}
+
+// No value of a free or summed index can undo a difference that a rule has relied on.
+pub proof fn stay_different(one: Site, other: Site, name: Index, value: Index) {
+  require name is not :number(_), are_different(one, other)
+  claim are_different(with_value(one, name, value), with_value(other, name, value))
+
+  steps_follow_value(one, name, value)
+  steps_follow_value(other, name, value)
+}
+
+// The steps along `name` become steps along `value`, and no others change.
+proof fn steps_follow_value(given: Site, name: Index, value: Index) {
+  spec after = with_value(given, name, value).steps
+  claim net_count(after) == net_count(given.steps)
+  claim every direction: Index {
+    distance(after, direction)
+      == (if direction == name { 0 } else { distance(given.steps, direction) })
+        + (if direction == value { distance(given.steps, name) } else { 0 })
+  }
+}
+
+spec fn with_value(given: Site, name: Index, value: Index) -> Site {
+  Site {
+    index: if given.index == name { value } else { given.index },
+    steps: renamed(given.steps, index => if index == name { value } else { index }),
+  }
 }
 
 spec fn is_strictly_sorted(steps: [Step]) -> Bool {
