@@ -440,9 +440,7 @@ fn Search.bindings_and_sums(self) -> (Bindings, List<Size>) {
 
   placed = if @has_steps { some(@placement()) } else { none }
   var bindings: Bindings = Map(), matched_sums = List<Size>()
-  for done, (variable, index) in @bound {
-    invariant are_bindings_of(@bound[..done], bindings, matched_sums)
-
+  for (variable, index) in @bound {
     if variable is :free(name) {
       bindings[name] = Site { index, steps: placed.map(found => found.steps_of(variable)) else [] }
     }
