@@ -96,6 +96,7 @@ declarations allow, with the sign that it costs.
 - `if mu < nu, nu < rho` restricts a rule by how the matched indices *sort*, not by their values:
   numbers, then free indices as declared, then summed ones as they first appear in the term. Use it
   to aim an identity that holds for all values.
+- `if mu != nu` is for an identity that only holds for different *values*. See "Different indices".
 - If the expanded replacement has an ordered factor, the pattern needs one too, to give it a place.
   Otherwise the rule is refused, even if no stage uses it. Declare the replaced symbol `ordered`.
 - Anticommuting factors that replace a commuting one go to the front of the term, and don't pass an
@@ -186,7 +187,7 @@ along. With the same site on both sides, the steps that they share cancel, and t
 - A site that the pattern sums over matches at any shift, and so does a delta.
 - A direction that the pattern sums over may not end up in the steps of what a free site matches.
   `sum(mu) U(x+mu, mu)` doesn't find `sum(mu) U(y, mu)`, unless y is summed too and can be shifted.
-- A rule is refused if its pattern names a direction only in steps, or if a condition compares sites.
+- A rule is refused if its pattern names a direction only in steps, or if `<` or `>` compares sites.
 
 **Limits.**
 - Terms that are equal only because an unsettled delta holds may not be collected, as with
@@ -197,6 +198,37 @@ along. With the same site on both sides, the steps that they share cancel, and t
 - Nothing is known about loops that wrap around a small lattice.
 - Writing out n sums in four directions can make 4^n terms from one. tr H^6 takes about a second,
   and tr H^8 about a minute and a half and 3.3 GB.
+
+## Different indices
+A rule with `if mu != nu` applies only where the two matched indices are sure to be different. Where
+they aren't, another match in the same term may still be taken. This is examples/directions.ops,
+whose result is `4 V + 12 V P`:
+
+    # A plaquette needs two different directions. The other four paths go out and back.
+    commuting V, P
+    indices mu, nu in 1..4
+    indices x in 1..V along mu
+    ordered U(x, mu), Ud(x, mu)
+
+    rule plaquette: sum(x) U(x, mu) U(x+mu, nu) Ud(x+nu, mu) Ud(x, nu) -> V P if mu != nu
+    rule out: U(x, mu) Ud(x, mu) -> 1
+
+    expand sum(x, mu, nu) U(x, mu) U(x+mu, nu) Ud(x+nu, mu) Ud(x, nu)
+
+    stage directions: sum(mu)
+    stage plaquettes: plaquette
+    stage unitarity: repeat out
+
+- Two different numbers are different. **A free or summed index might equal another index or a
+  number,** so `p(mu) -> 0 if mu != 4` removes `p(1)`, and leaves `p(4)`, `p(nu)` and
+  `sum(nu) p(nu)`. Write out the sums first, as above.
+- Two sites are different where a delta between them would be 0: they have the same name, and their
+  steps can't meet. So `G(x, y) -> 0 if x != y` removes `G(z, z+1)`, `G(z, z+mu)` and `G(z+1, z+2)`.
+  It leaves `G(z+1, z+1)`, and also `G(z+mu, z+nu)` and `G(z, w+1)`, whose sites might be the same.
+- Each side is the name of an index that's free in the pattern, without steps, and both are of one
+  kind. Either side may instead be a number in the other's range, unless that's a site. Anything
+  else is refused.
+- It can stand anywhere in a list of conditions, as in `if mu != nu, nu < rho`.
 
 ## What's proved, and what's tested
 Each proof is about one step, and no proof joins the steps into a whole run.
@@ -223,11 +255,15 @@ Proved:
 - **Matches.** The factors that a rule replaces are its pattern's, with one index of the term for
   each of the pattern's. They're gathered by allowed swaps. The sign of those swaps, and that of
   reordering antisymmetric indices to fit, each multiply the new coefficient once. The matched
-  indices meet the rule's conditions. An index that the pattern sums over matches a summed one that
+  indices meet the rule's `<` and `>`. An index that the pattern sums over matches a summed one that
   the term uses just as often outside steps, and the term loses just the pattern's scalars. All that
   concerns a match's steps is only tested: that they agree, and the shift that removes a direction
   that the pattern sums over. So is that a match is found whenever there is one, and so is
   contracting a pattern's deltas.
+- **Different indices.** In a match, the sides of each `!=` stand for two different numbers, or for
+  one site with steps that can't meet, as the replacement gets them. They stay different whatever
+  value is put in for a free or summed index. Working out which steps a site matched is only tested,
+  and so are reading the condition and finding a match whenever there is one.
 - **Ordered factors.** No rule is accepted whose replacement has one unless its pattern does too.
   That no other rule is refused for this reason is only tested.
 - **Indices.** When a replacement or a second product is put into a term, its summed indices are new
@@ -255,7 +291,7 @@ Only tested:
   ranges that start at 0, 1 or 2. It's compared with the program on random terms, on random written
   expressions with brackets, powers, division and nested sums, and on random replacement rules.
   For sites, it uses a periodic lattice of 25 sites in two directions. The counts for tr H^4 and
-  tr H^6 are checked in four.
+  tr H^6 are checked in four. It also checks rules that are only true where their `!=` holds.
 - Terms that differ only by shifts, allowed swaps and renaming come out identical, unless several
   deltas close a loop.
 - A rule replaces its own left side, and a pattern with no delta is found wherever it has been

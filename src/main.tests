@@ -364,6 +364,7 @@ test "a stage that writes out takes one range that ends at a number, and nothing
 const gamma: [u8] = embed "../examples/gamma.ops"
 const fierz: [u8] = embed "../examples/fierz.ops"
 const determinant: [u8] = embed "../examples/determinant.ops"
+const directions: [u8] = embed "../examples/directions.ops"
 
 fn result_lines(source: [u8]) -> List<Text> {
   write_file("example", source)
@@ -377,6 +378,7 @@ test "the examples give the textbook results" with scenarios {
     expect result_lines(gamma) == ["+ 4 m", "- 2 sum(mu) p(mu) gamma(mu)"]
     expect result_lines(fierz) == ["+ 1/4 N^-1", "- 1/4 N"]
     expect result_lines(determinant) == ["+ M(1, 1) M(2, 2)", "- M(1, 2) M(2, 1)"]
+    expect result_lines(directions) == ["+ 4 V", "+ 12 V P"]
   })
 }
 

@@ -110,3 +110,17 @@ END
 expect_lines 1 '^stage hops: 20 terms$'
 expect_lines 1 '^stage directions: 5120 terms$'
 expect_lines 1 '] + 2192 V$'
+
+# Of the 4^7 paths of seven forward steps, 4 * 3^6 turn at every step.
+timeout 60 "$PROGRAM" > out <<END
+commuting zigzag
+indices mu in 1..4
+ordered U(mu)
+rule turns: $(for_each_number 7 'U(mu%d) ') -> zigzag
+  if mu1 != mu2, mu2 != mu3, mu3 != mu4, mu4 != mu5, mu5 != mu6, mu6 != mu7
+expand (sum(mu) U(mu))^7
+stage directions: sum(mu)
+stage paths: turns
+END
+expect_lines 1 '^stage directions: 16384 terms$'
+expect_lines 1 '] + 2916 zigzag$'
