@@ -231,52 +231,57 @@ whose result is `4 V + 12 V P`:
 - It can stand anywhere in a list of conditions, as in `if mu != nu, nu < rho`.
 
 ## What's proved, and what's tested
-Each proof is about one step, and no proof joins the steps into a whole run.
+Each proof is about one step, and no proof joins the steps into a whole run. The proofs also start
+from terms and rules that have already been read. So reading a rule, contracting its pattern's deltas
+and handing it to a stage with all of its conditions are only tested.
 
 Proved:
 - **Fractions.** Adding, multiplying, negating and inverting them is exact, and so is their sign.
-- **Signs.** When a term is put in its standard form, its factors only move by allowed swaps of
-  neighbors. Its coefficient changes sign once for each swap of two anticommuting factors, and once
-  for each swap of an antisymmetric factor's indices. Ordered factors keep their order, and no
-  anticommuting factor passes one.
-- **Standard form.** Besides that sorting, its shifts and its Kronecker deltas, a term only has its
-  summed indices renamed and its unused sums removed. Each of those multiplies it by the size of its
-  range, and each scalar otherwise keeps its total power. Deltas aside, it's only dropped if it has a
-  zero coefficient, a repeated antisymmetric index or an anticommuting square, or equals its own
-  negative.
+- **Standard form.** Before a term is collected, it's put in a standard form. That only applies its
+  deltas, shifts its sites, sorts it, renames its summed indices and removes its unused sums. An
+  unused sum multiplies the term by the size of its range, and nothing else changes a scalar's power.
+  Unless a delta makes it zero, a term is only dropped if it has a zero coefficient, a repeated
+  antisymmetric index or an anticommuting square, or equals its own negative.
+- **Signs.** Sorting a term only moves its factors by allowed swaps of neighbors. Its coefficient
+  changes sign once for each swap of two anticommuting factors, and once for each swap of an
+  antisymmetric factor's indices. Ordered factors keep their order, and no anticommuting factor
+  passes one.
 - **Shifts.** Sorting and canceling steps keeps how far they go in each direction. When a term is put
   in its standard form, a shift moves all the uses of a summed site alike, or both sides of a delta,
   and nothing else.
-- **Deltas.** Applying one puts one of its indices in place of the other in the remaining factors,
-  with the steps that lie between them, and reorders none. The delta only goes if its two sides are
-  the same, or together with the sum over the replaced one. It only gives zero between two different
-  numbers, or with one site on both sides in the two cases above. That every delta gets applied is
-  only tested.
-- **Matches.** The factors that a rule replaces are its pattern's, with one index of the term for
-  each of the pattern's. They're gathered by allowed swaps. The sign of those swaps, and that of
-  reordering antisymmetric indices to fit, each multiply the new coefficient once. The matched
-  indices meet the rule's `<` and `>`. An index that the pattern sums over matches a summed one that
-  the term uses just as often outside steps, and the term loses just the pattern's scalars. All that
-  concerns a match's steps is only tested: that they agree, and the shift that removes a direction
-  that the pattern sums over. So is that a match is found whenever there is one, and so is
-  contracting a pattern's deltas.
-- **Different indices.** In a match, the sides of each `!=` stand for two different numbers, or for
-  one site with steps that can't meet, as the replacement gets them. They stay different whatever
-  value is put in for a free or summed index. Working out which steps a site matched is only tested,
-  and so are reading the condition and finding a match whenever there is one.
-- **Ordered factors.** No rule is accepted whose replacement has one unless its pattern does too.
+- **Deltas.** Applying one delta puts one of its indices in place of the other in the remaining
+  factors, with the steps that lie between them, and reorders none. The delta only goes if its two
+  sides are the same, or together with the sum over the replaced index. It only gives zero if its
+  sides are two different numbers, or one site with steps that can't meet. That all of a term's
+  deltas are applied, and only in this way, is only tested.
+- **Matches.** Steps aside, what a rule replaces is its pattern:
+  - The factors are the pattern's, and each of its indices stands for one index of the term.
+  - An index that the pattern sums over stands for a summed one, which the term uses just as often
+    as the pattern does.
+  - The matched indices meet the pattern's `<` and `>`, and the term loses just the pattern's
+    scalars.
+  - The factors are gathered by allowed swaps. The sign of those swaps, and that of reordering
+    antisymmetric indices to fit, each multiply the new coefficient once.
+
+  That a match is found whenever there is one is only tested. So is everything about a match's steps:
+  that they agree with the pattern's, which ones each site gets, and the shift that removes a
+  direction that the pattern sums over.
+- **Different indices.** In a match, the two sides of each `!=` reach the replacement as two different
+  numbers, or as one site with steps that can't meet. They stay different whatever value is put in
+  for a free or summed index.
+- **Ordered factors.** A rule whose replacement has one is only accepted if its pattern has one too.
   That no other rule is refused for this reason is only tested.
 - **Indices.** When a replacement or a second product is put into a term, its summed indices are new
   to the term, and its sums catch no other index. A rule's free indices become the ones that they
   matched, with their steps, and both sides' scalars are kept. A `sum` catches every free use of its
-  name and nothing else. Renumbering sums keeps different indices apart, and so do the names chosen
-  to print them. All of this covers the directions in steps too.
+  name and nothing else. Different indices stay different when summed ones are renamed, and get
+  different names for printing. All of this covers the directions in steps too.
 - **Writing out** one sum gives one product for each value of its range, with that value in place of
   the index. That a stage does so for every sum of the kind, and keeps the coefficient, is only
   tested.
-- **Division by zero.** A stage never finishes if it's given a term that's divided by a scalar that
-  it zeroes, and one that repeats starts no round with such a term. That no other stage is stopped
-  is only tested, and so are building a stage from your rules and what the message names.
+- **Division by zero.** A stage that zeroes m never finishes if it's given a term with a negative
+  power of m, and one that repeats starts no round with such a term. That no other stage is stopped
+  is only tested, and so is what the message names.
 - **Collecting** a term adds exactly its coefficient to the identical term, changes no other, and
   keeps no zero.
 
