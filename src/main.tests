@@ -182,6 +182,68 @@ test "cutting a series doesn't divide by zero" with scenarios {
   })
 }
 
+test "a stage that shifts a scalar stops rather than leave its old negative power" with scenarios {
+  with_tool(() => {
+    expect run_command("", input: """
+      commuting m, g
+      rule counterterm: m -> m + g
+      expand m + 1/m
+      stage renormalize: counterterm
+      """)
+      == CommandResult { ..half_shifted("+ m^-1"), stdout: "input: 2 terms\n" }
+
+    expect run_command("", input: """
+      commuting m, g, a
+      rule scale: a -> 2 a
+      rule counterterm: m^2 -> m^2 + g
+      expand a m^2 + 1/(a m^3)
+      stage rescale: scale
+      stage renormalize: counterterm
+      """)
+      == CommandResult {
+        ..half_shifted("+ 1/2 m^-3 a^-1"),
+        stdout: "input: 2 terms\nstage rescale: 2 terms\n",
+      }
+  })
+}
+
+fn half_shifted(term: Str) -> CommandResult {
+  refused(
+    1,
+    "stage renormalize would mix the old m with the new: "
+      + "rule counterterm can't replace its negative power in the term {term}",
+  )
+}
+
+test "a negative power may be replaced by another rule, or stay if its scalar isn't shifted"
+    with scenarios {
+  with_tool(() => {
+    expect run_command("", input: """
+      commuting m, g, D, e
+      anticommuting c
+      rule counterterm: m -> m + g
+      rule series: m^-1 -> m^-1 - g m^-2
+      rule dimension: D -> 4 - 2 e
+      rule nil: c c -> 0
+      expand m + 1/m + D + 1/D
+      stage renormalize: counterterm, series, dimension, nil
+      """)
+      == printed("""
+        input: 4 terms
+        stage renormalize: 7 terms
+
+        result:
+          [1] + 4
+          [2] - m^-2 g
+          [3] + m^-1
+          [4] + m
+          [5] + g
+          [6] + D^-1
+          [7] - 2 e
+        """)
+  })
+}
+
 test "a file that can't be read exits with 2" with scenarios {
   with_tool(() => {
     expect run_command("x") == refused(2, "\"x\": no such file or folder")
