@@ -141,6 +141,54 @@ fn is_stopped(statements: Text) -> Bool {
   false
 }
 
+// Each rule, with `#` for the m that it brings in. One that shifts m has the power that it's for.
+const mass_rules: List<(Text, Int?)> = [
+  ("m -> # + N", 1),
+  ("m -> # v(1)", 1),
+  ("m -> 1 + N/#", 1),
+  ("m^2 -> #^2 + N", 2),
+  ("delta(1, 1) m^4 m^-1 -> 1 - #", 3),
+  ("m -> 1 + N + # - #", none),
+  ("m^2 -> 2 #^2", none),
+  ("m^-1 -> 1/# - N/#^2", none),
+  ("m^-2 -> N", none),
+  ("m N -> # + N", none),
+  ("m B -> B + # B", none),
+  ("m^-1 B -> 1", none),
+  ("N -> 1/#", none),
+  ("N -> #", none),
+  ("B -> 0", none),
+  ("B -> -1", none),
+]
+
+// With V for the new m, the result shows which of the old one's powers are left.
+test "a stage that shifts m stops just if it would leave an old negative power" (seed: u32) {
+  var rng = random.new(seed)
+  for _ in 0..10 {
+    var rules = "", names = List<Text>(), shifted = List<Int>(), input = "0"
+    for at in 0..=rng.below(4) {
+      (rule_text, exponent) = mass_rules[rng.below(mass_rules.size)]
+      rules += " rule r{at}: {rule_text}"
+      names.push("r{at}")
+      if exponent is some(found) { shifted.push(found) }
+    }
+
+    for _ in 0..=rng.below(3) {
+      input += " + m^{rng.between(-3, 3)} N^{rng.below(2)} {["", "B", "(1 + B)"][rng.below(3)]}"
+    }
+
+    statements = "{rules} expand {input} stage s: {names.join(", ")}"
+    apart = result_of(statements.replace("#", "V"))
+    is_mixed = apart.flat_map(term => term.monomial.powers).any(power => {
+      samples.declared.symbols[power.symbol.id].name == "m"
+        and shifted.any(exponent => power.exponent <= -exponent)
+    })
+
+    found = some(result_of(statements.replace("#", "m"))) catch StageError(_) { none }
+    expect found == if is_mixed { none } else { some(expansion(text_of(apart).replace("V", "m"))) }
+  }
+}
+
 // These hold in the model.
 const identities = """
   rule square: gamma(i) gamma(i) -> 1
