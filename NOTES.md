@@ -1,11 +1,9 @@
 # Notes
 
 ## Open questions about the spec
-- Do two different names count as "different" for `!=`? I took it that they don't, since they may
-  have the same value, and rule 6 would break: `p(mu) -> 0 if mu != 4` would drop p(4) from
-  `sum(mu) p(mu)`. So the rule leaves `p(nu)` alone whether nu is summed or free, and
-  `G(x, y) -> 0 if x != y` leaves `G(x, y)` and `G(z+mu, z+nu)`. Do you want a way to say that two
-  free indices are different?
+- Should `m^2 -> m^2 + g` stop at `1/m`? I took it that it shouldn't, since it wouldn't replace that
+  power even with an inverse. It leaves an old `m` too, as in `m^3`. Read strictly, rule 12 would
+  stop it.
 
 ## Rules that must always hold
 1. My coefficients are exact fractions, however large they grow.
@@ -25,6 +23,7 @@
     value on a large periodic lattice.
 11. A rule is applied only where all of its conditions hold. `!=` only holds if its sides are
     different for every value of the term's free and summed indices.
+12. A stage that shifts m never mixes the new m with an old `1/m`.
 
 ## Other rules
 - An anticommuting factor passes an ordered one only by a rule, since the ordered one may itself be
@@ -46,8 +45,9 @@
   one, or else at the front of the term.
 - A rule is refused if it turns an odd number of anticommuting factors into an even one, or back,
   with no ordered factor on either side.
-- `N -> 3` also replaces `N^-1`. If the replacement has no inverse, as with `N -> 1 + m`, negative
-  powers stay, unless the stage zeroes N.
+- A shift's negative powers are looked for once the stage's terms are collected, so those that are
+  dropped or cancel each other don't stop it. An old one never cancels a new one. If several rules
+  miss it, the error names the first one listed.
 - A pattern is simplified before it's judged to zero a scalar, so `m^2 m^-1 -> 0` and
   `delta(1, 1) m -> 0` both zero m. If several rules zero it, the error names the first one listed.
 - A division by zero that's made in a round beyond `--max-rounds` is reported as too many rounds.
@@ -72,6 +72,7 @@
   no other use. `<` and `>` are refused if either side is a site.
 - A stage that writes out names one index, and `--max-rounds` doesn't limit it.
 - A file with no sites refuses `v(i+1)` as a wrong number of indices, and not as a step.
+- Two different names don't count as different for `!=`, and there's no way to declare them so.
 - `!=` holds just where a Kronecker delta of its two sides would be 0. So `z+mu+mu` and `z+1+2` aren't
   taken to differ until mu is written out, though no value makes them equal.
 - `!=` compares the sites that the replacement would get. One that the pattern uses only in a delta

@@ -121,6 +121,13 @@ of its rules. One that repeats also checks the collected terms after each round,
 leaves alone a `1/m` that it brings in itself. `m/m` and `1/m - 1/m` are worked out before any stage.
 `a^2 -> 0` only cuts a series, and leaves `1/a^2` alone, as `N^-1 -> 0` does N.
 
+`N -> 3` also replaces `1/N`, but a replacement such as `m + g` has no inverse to put there.
+- `D -> 4 - 2 e` leaves `1/D` as it is. D still means what it did, so the result stays true.
+- `m -> m + g` *shifts* m, since its expanded replacement has m too, and a `1/m` that was left would
+  mix the old m with the new. So a stage that doesn't repeat stops with an error instead. It goes on
+  if another of its rules replaces that power, as `m^-1 -> m^-1 - g m^-2` does, or if it brought the
+  power in itself. `m^2 -> m^2 + g` stops at `1/m^2` and `1/m^3`, and leaves `1/m` as it does m.
+
 ## Lattices
 This is examples/plaquette.ops:
 

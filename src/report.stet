@@ -16,6 +16,11 @@ pub fn stage_problem(error: StageError, printer: Printer) -> Text {
       "stage {name} divides by zero: rule {rule} sets {zeroed} to 0 in the term "
         + printer.term_text(term)
     }
+    :leaves_old_divisor(name, rule, scalar, term) => {
+      shifted = printer.declared.symbols[scalar.id].name
+      "stage {name} would mix the old {shifted} with the new: "
+        + "rule {rule} can't replace its negative power in the term {printer.term_text(term)}"
+    }
   }
 }
 

@@ -5,7 +5,7 @@ import ./expression { Expression }
 import ./factor { Factor, Index, Symbol }
 import ./fraction { Fraction }
 import ./matching { Condition, Pattern }
-import ./monomial { Monomial, Range, Term }
+import ./monomial { Monomial, Power, Range, Term }
 import ./normal
 import ./notation
 import ./tokens
@@ -155,6 +155,20 @@ pub fn Rule.zeroes(self, scalar: Symbol) -> Bool {
     and @pattern.product.powers is [power]
     and power.symbol.id == scalar.id
     and power.exponent == 1
+}
+
+// Whether this shifts a scalar, as `m -> m + g` does, and would have replaced this negative power
+// of it if the replacement had an inverse.
+pub fn Rule.misses(self, divisor: Power) -> Bool {
+  @pattern.product.factors.is_empty()
+    and @pattern.product.powers is [power]
+    and power.symbol.id == divisor.symbol.id
+    and power.exponent > 0
+    and divisor.exponent <= -power.exponent
+    and @replacement.any(
+      term => term.monomial.powers.any(kept => kept.symbol.id == power.symbol.id)
+    )
+    and expression.inverse(@replacement) is none
 }
 
 // Marks or unmarks the pattern's factors and powers.

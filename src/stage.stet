@@ -3,11 +3,12 @@
 // A stage works in rounds. In each, every term has one match replaced, by the first rule that has
 // one, and the new terms are collected before the next. A term that no rule matches is finished.
 // Sums are written out in rounds too, one at a time, so that equal terms are collected early.
+import ./expression
 import ./factor { Symbol }
 import ./fraction { Fraction, Sign }
 import ./history { Cause, History, Pool }
 import ./matching { Gap }
-import ./monomial { Monomial, Range, Term }
+import ./monomial { Monomial, Power, Range, Term }
 import ./normal
 import ./polynomial { Polynomial }
 import ./rule { Rule }
@@ -26,6 +27,7 @@ pub type StageError =
   | loops(stage: Text)
   | too_many_rounds(stage: Text)
   | divides_by_zero(stage: Text, rule: Text, scalar: Symbol, term: Term)
+  | leaves_old_divisor(stage: Text, rule: Text, scalar: Symbol, term: Term)
 
 // Stages are numbered from 1.
 pub fn Stage.new(name: Str, number: Size, repeats: Bool, rules: [Rule]) -> Stage {
@@ -47,6 +49,9 @@ pub fn Stage.apply(
   // A stage never finishes if it was given a term that's divided by a scalar that it zeroes.
   claim if succeeds { not @divides_by_zero(old terms) }
 
+  // Nor does it finish with an old negative power of a scalar that it shifts.
+  claim if succeeds { not @has_old_divisor(result) }
+
   var finished = Polynomial(), round = 0, checkpoint = Polynomial()
   while terms.term_count() > 0 {
     if @to_write_out is none and max_rounds is some(limit) and round > limit {
@@ -63,6 +68,7 @@ pub fn Stage.apply(
     round += 1
   }
 
+  @check_old_divisors(finished)
   finished
 }
 
@@ -78,6 +84,45 @@ fn Stage.check_divisors(self, terms: Polynomial) {
       fail StageError.divides_by_zero(@name, zeroing.name, power.symbol, term)
     }
   })
+}
+
+// This comes last, since another rule may replace such a power, and its terms may cancel.
+fn Stage.check_old_divisors(self, finished: Polynomial) {
+  claim fails == @has_old_divisor(finished)
+
+  finished.each_term((monomial, coefficient) => {
+    for power in monomial.powers {
+      shift = @rule_that_misses(power) else continue
+      term = Term { coefficient, monomial }
+      fail StageError.leaves_old_divisor(@name, shift.name, power.symbol, term)
+    }
+  })
+}
+
+fn Stage.rule_that_misses(self, power: Power) -> read Rule? {
+  claim (result is not none) == @is_old_divisor(power)
+
+  if not power.symbol.is_pending or power.exponent >= 0 { return none }
+  @rules.first_where(listed => listed.misses(power))
+}
+
+// A finished term loses its marks. Only an old divisor keeps one, so that it's never collected with
+// a new power of the same scalar.
+fn Stage.as_finished(self, monomial: Monomial) -> Monomial {
+  claim every at, power in monomial.powers {
+    result.powers.get(at)
+      == Power { ..power, symbol: Symbol { ..power.symbol, is_pending: @is_old_divisor(power) } }
+  }
+
+  claim result.powers.size == monomial.powers.size and result.sums == monomial.sums
+  claim result.factors == monomial.with_pending(false).factors
+
+  var unmarked = monomial.with_pending(false)
+  for at, power in monomial.powers {
+    if @rule_that_misses(power) is not none { unmarked.powers[at] = power }
+  }
+
+  unmarked
 }
 
 // Returns the replacements of the terms that are rewritten, and adds the others to `finished`.
@@ -113,7 +158,7 @@ fn Stage.run_round(
           history.record(next_pool, added, :derived(parent, cause, sign.times(added.swap_sign)))
         }
       }
-    } else if normal.of(Term { coefficient, monomial: subject.with_pending(false) }) is some(kept) {
+    } else if normal.of(Term { coefficient, monomial: @as_finished(subject) }) is some(kept) {
       finished.collect(kept)
       if recorded_as is some(parent) {
         history.record(Pool { stage: @number }, kept, :derived(parent, none, kept.swap_sign))
@@ -177,4 +222,27 @@ spec fn is_zeroed_by(scalar: Symbol, listed: Rule) -> Bool {
     and product.factors.size == 0
     and product.powers.size == 1
     and every power in product.powers { power.symbol.id == scalar.id and power.exponent == 1 }
+}
+
+spec fn Stage.has_old_divisor(self, terms: Polynomial) -> Bool {
+  any monomial in terms.monomials() {
+    any power in monomial.powers { @is_old_divisor(power) }
+  }
+}
+
+// Says that the stage was given this power, and shifts its scalar by a rule that's for no higher a
+// power than it divides by.
+spec fn Stage.is_old_divisor(self, divisor: Power) -> Bool {
+  divisor.symbol.is_pending and any listed in @rules {
+    product = listed.pattern.product
+    product.factors.size == 0
+      and product.powers.size == 1
+      and (every power in product.powers {
+        power.symbol.id == divisor.symbol.id and 0 < power.exponent <= -divisor.exponent
+      })
+      and expression.inverse(listed.replacement) is none
+      and any term in listed.replacement {
+        any power in term.monomial.powers { power.symbol.id == divisor.symbol.id }
+      }
+  }
 }

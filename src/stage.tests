@@ -184,9 +184,23 @@ test "a stage that shifts m stops just if it would leave an old negative power" 
         and shifted.any(exponent => power.exponent <= -exponent)
     })
 
-    found = some(result_of(statements.replace("#", "m"))) catch StageError(_) { none }
+    found = some(result_of(statements.replace("#", "m"))) catch :leaves_old_divisor(_, _, _, _) {
+      none
+    }
+
     expect found == if is_mixed { none } else { some(expansion(text_of(apart).replace("V", "m"))) }
   }
+}
+
+test "old negative powers may cancel each other, but not a new one" {
+  rules = "rule shift: m -> m + 1  rule r: A(1) -> A(2)  rule pole: N -> 1/m"
+  stage = "stage s: shift, r, pole"
+  expect result_of("{rules} expand A(1)/m - A(2)/m + N {stage}") == expansion("1/m")
+  expect result_of("{rules} expand 1/m - N {stage}") fails :leaves_old_divisor("s", "shift", _, _)
+}
+
+test "a stage that repeats leaves a negative power that it can't replace" {
+  expect result_of("rule r: m -> m + 1  expand 1/m  stage s: repeat r") == expansion("1/m")
 }
 
 // These hold in the model.
