@@ -91,6 +91,34 @@ test "a rule that would give an ordered factor no place is refused, used or not"
   })
 }
 
+test "a rule whose pattern is 0 by the declarations is refused, used or not" with scenarios {
+  with_tool(() => {
+    expect run_command("", input: """
+      indices mu in 1..4
+      anticommuting gamma(mu)
+      rule square: gamma(mu) gamma(mu) -> 1
+      expand (gamma(1) + gamma(2))^2
+      stage s: repeat square
+      """)
+      == refused(
+        1,
+        "<stdin>:3:14: this pattern is 0, and its replacement isn't: it has the square of an "
+          + "anticommuting factor, so declare that symbol `ordered` if its square isn't 0",
+      )
+    expect run_command("", input: """
+      indices mu, nu in 1..4
+      commuting m, p(mu), F(mu, nu) antisymmetric
+      rule harmless: F(mu, mu) -> 0
+      rule unused: sum(mu, nu) F(mu, nu) p(mu) p(nu) -> m
+      expand m
+      """)
+      == refused(
+        1,
+        "<stdin>:4:14: this pattern is 0, and its replacement isn't: it equals its own negative",
+      )
+  })
+}
+
 test "a rule may have ordered factors in its pattern, or none once it's expanded" with scenarios {
   with_tool(() => {
     expect run_command("", input: """
