@@ -268,6 +268,31 @@ test "a rule with sites replaces its own left side, unless its deltas get it ref
   }
 }
 
+// Each right side is as odd or even as its pattern, and is never 0.
+test "a rule that's accepted turns its left side into its right side" (seed: u32) {
+  var rng = random.new(seed)
+  for names in ["psi theta", "F S v", "eps psi", "delta psi F", "eta G", "q Q n", "at q", "d Q L"] {
+    pattern = model.random_pattern(edit rng, names)
+    left = text_of([once(pattern)]).replace("+ ", "")
+    is_odd = pattern.factors.count(factor => factor.anticommutes()) % 2 == 1
+    right = if is_odd { "chi(1)" } else { "m" }
+    found = result_of(
+      "rule r: {left} -> {right}  expand {left}  stage s: r"
+    ) catch scan.ParseError(e) {
+      if e.message.starts_with("this pattern is 0") {
+        expect model.are_equal([once(pattern)], [])
+      } else {
+        expect pattern.factors.any(factor => factor.symbol.symmetry is :kronecker)
+        expect e.message.ends_with("come to a number") or e.message.ends_with("only in steps")
+      }
+
+      continue
+    }
+
+    expect found == expansion(right)
+  }
+}
+
 // Whether a delta shares no named index with a factor of another kind.
 fn has_detached_delta(product: Monomial) -> Bool {
   others = product.factors.filter(factor => factor.symbol.symmetry is not :kronecker)
