@@ -40,6 +40,8 @@
   is `delta(i, j) v(i)`. Patterns are matched after that. Each kind of index has at most one delta.
 - A rule that only restates a delta's contraction is accepted, and does nothing. Any other is refused
   if contracting leaves its pattern 0 or 1, with an unused sum, or without one of its free indices.
+- A pattern's deltas are contracted before it's judged to be 0, so `delta(i, j) psi(i) psi(j)` is a
+  square. Its conditions play no part.
 - A range that ends at a scalar starts at 1, and is taken to include any number used as its index.
 - A replacement goes where the match's first ordered factor was, or else its first anticommuting
   one, or else at the front of the term.

@@ -99,6 +99,9 @@ declarations allow, with the sign that it costs.
 - `if mu != nu` is for an identity that only holds for different *values*. See "Different indices".
 - If the expanded replacement has an ordered factor, the pattern needs one too, to give it a place.
   Otherwise the rule is refused, even if no stage uses it. Declare the replaced symbol `ordered`.
+- A rule whose pattern is 0 by your declarations is refused, even if no stage uses it, unless its
+  replacement is 0 too. That's an anticommuting square, a repeated antisymmetric index, or a product
+  that equals its own negative. Gamma matrices don't square to 0, so declare them `ordered`.
 - Anticommuting factors that replace a commuting one go to the front of the term, and don't pass an
   ordered factor from there. So with A ordered, `S -> p q` leaves `A S - A p q` as two terms.
 

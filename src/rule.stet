@@ -8,6 +8,7 @@ import ./matching { Condition, Pattern }
 import ./monomial { Monomial, Power, Range, Term }
 import ./normal
 import ./notation
+import ./ordering
 import ./tokens
 
 pub type Rule {
@@ -32,6 +33,10 @@ pub fn read(edit input: Scanner, name: Str, declared: Declarations) -> Rule {
 
   at = tokens.next_offset(edit input)
   replacement = expression.read(edit input, declared).expanded().terms()
+  if not replacement.is_empty() and why_zero(product) is some(reason) {
+    fail input.error_at(pattern_at, "this pattern is 0, and its replacement isn't: {reason}")
+  }
+
   for term in replacement {
     if mismatch(product, term.monomial, declared) is some(problem) {
       fail input.error_at(at, problem)
@@ -65,6 +70,21 @@ pub fn read(edit input: Scanner, name: Str, declared: Declarations) -> Rule {
   }
 
   Rule { name, pattern: Pattern(sought, conditions), replacement }
+}
+
+// Returns none unless the declarations make the pattern 0. A delta that's 0 is refused as a number.
+fn why_zero(pattern: Monomial) -> Text? {
+  contracted = (try normal.with_deltas_applied(pattern)).with_tidy_steps()
+  if normal.of(Term { coefficient: Fraction(1), monomial: contracted }) is not none { return none }
+
+  has_repeated_index = contracted.factors.any(factor => {
+    factor.symbol.symmetry is :antisymmetric and Set.of(factor.sites()).size < factor.indices.size
+  })
+
+  if has_repeated_index { return "an antisymmetric factor has the same index twice" }
+  if ordering.sorted(contracted) is not none { return "it equals its own negative" }
+  "it has the square of an anticommuting factor, so declare that symbol `ordered` if its square "
+    + "isn't 0"
 }
 
 fn has_ordered_factor(product: Monomial) -> Bool {

@@ -67,7 +67,8 @@ test condition_refusal {
 expect refusal("theta -> 1 + psi(1)").ends_with("the sign would be arbitrary")
 expect refusal("psi(i) -> sum(j) M(i, j) chi(j) + B").ends_with("gives the replacement a place")
 
-// No index is free, and every term without an ordered factor is even, so there's no other mistake.
+// No index is free, and every term without an ordered factor is even, so the only other mistake is
+// a pattern with theta twice.
 test "a rule is refused just if it makes ordered factors out of unordered ones" (seed: u32) {
   var rng = random.new(seed)
   unordered = ["m", "N^-1", "v(1)", "psi(1) chi(1)", "theta psi(2)", "B^0 m"]
@@ -86,7 +87,9 @@ test "a rule is refused just if it makes ordered factors out of unordered ones" 
     if rng.chance(0.5) { right = "{pick(edit rng, vanishing)} + {right}" }
 
     outcome = refusal("{left} -> {right}")
-    if needs_place and not has_place {
+    if left.ends_with("theta v(2) theta psi(2)") {
+      expect outcome.starts_with("1: this pattern is 0")
+    } else if needs_place and not has_place {
       expect outcome.starts_with("{left.size + 5}: the pattern has no ordered factor")
     } else {
       expect outcome == "accepted"
@@ -106,6 +109,28 @@ test "a pattern whose deltas come to a number is refused" {
   )
   expect refusal(rule_text)
     == "1: deltas are contracted before any rule is tried, and this pattern's come to a number"
+}
+
+// The start of the reason that a pattern is refused as 0.
+fn zero_reason(rule_text: Text) -> Text {
+  outcome = refusal(rule_text).trim_prefix("1: this pattern is 0, and its replacement isn't: ")
+  outcome.cut(',').0
+}
+
+test zero_reason {
+  "theta v(i) psi(1) theta -> 1"      => "it has the square of an anticommuting factor"
+  "eta(a, b) eta(b, a) -> m"          => "it has the square of an anticommuting factor"
+  "delta(i, j) psi(i) psi(j) -> m"    => "it has the square of an anticommuting factor"
+  "q(w+1-1) q(w) -> m"                => "it has the square of an anticommuting factor"
+  "G(i, i) -> B"                      => "an antisymmetric factor has the same index twice"
+  "sum(j) delta(i, j) F(i, j) -> m"   => "an antisymmetric factor has the same index twice"
+  "Q(w+1+2, w+2+1) -> m"              => "an antisymmetric factor has the same index twice"
+  "sum(i, j) psi(i) psi(j) -> m"      => "it equals its own negative"
+  "sum(w, z) Q(w+1, z) -> m"          => "it equals its own negative"
+  "theta B theta -> m"                => "accepted"
+  "psi(i) psi(j) -> S(i, j)"          => "accepted"
+  "theta theta -> m - m"              => "accepted"
+  "F(i, i) -> sum(j) S(i, j) F(j, j)" => "accepted"
 }
 
 test "a pattern that names a direction only in steps is refused" {

@@ -289,7 +289,9 @@ test "a rule that's accepted turns its left side into its right side" (seed: u32
       continue
     }
 
-    expect found == expansion(right)
+    // `psi(j) psi(i) -> m` gives either sign, by which of its free indices stands for which.
+    may_trade = Set.of(pattern.free_names()).size > 1
+    expect found == expansion(right) or (may_trade and found == expansion("-{right}"))
   }
 }
 
