@@ -135,6 +135,38 @@ test "a rule may have ordered factors in its pattern, or none once it's expanded
   })
 }
 
+test "a rule that restates a contraction doesn't get in another's way" with scenarios {
+  with_tool(() => {
+    expect run_command("", input: """
+      indices i, j in 1..3
+      commuting u(i), v(i), w(i), delta(i, j) kronecker
+      rule contract: delta(i, j) v(j) -> delta(i, j) v(i)
+      rule r: v(i) -> w(i)
+      rule again: delta(i, j) w(j) -> delta(i, j) w(i)
+      rule q: w(i) -> 2 u(i)
+      expand delta(i, j) v(j)
+      stage once: contract, r
+      stage over: repeat again, q
+      """)
+      == printed("""
+        input: 1 term
+        stage once: 1 term
+        stage over: 1 term
+
+        result:
+          [1] + 2 u(i) delta(i, j)
+        """)
+    expect run_command("", input: """
+      indices i, j, k in 1..3
+      commuting delta(i, j) kronecker
+      rule chain: delta(i, j) delta(j, k) -> delta(i, j) delta(i, k)
+      expand delta(i, j) delta(j, k)
+      stage s: repeat chain
+      """)
+      == printed("input: 1 term\nstage s: 1 term\n\nresult:\n  [1] + delta(i, j) delta(i, k)")
+  })
+}
+
 test "a stage that doesn't finish is reported after the counts so far" with scenarios {
   with_tool(() => {
     counts = "input: 4 terms\n"
