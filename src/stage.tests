@@ -47,6 +47,38 @@ test "a rule that only restates a delta's contraction changes nothing" {
   expect result_of("{rules} expand v(1) stage s: {each("", "repeat")} r, s") == expansion("M(1, 1)")
 }
 
+// The right side is the left side's expansion, and another rule waits for each of their factors.
+test "a stage does the same with a rule that restates a contraction as without it" (seed: u32) {
+  var rng = random.new(seed)
+  others = """
+    rule v: v(i) -> S(i, i)  rule psi: psi(i) -> chi(i)  rule A: A(i) -> gamma(i)
+    rule f: f(w) -> h(w)  rule L: L(w, mu) -> h(w) n(mu)  rule delta: delta(i, j) -> S(i, j)
+    """
+  for names in ["delta", "delta v", "delta psi A", "at f", "at L", "d L"] {
+    pattern = model.random_pattern(edit rng, names)
+    has_contraction = pattern.factors.any(factor => {
+      factor.symbol.symmetry is :kronecker
+        and factor.indices.any(index => pattern.uses_of(index) > 1)
+    })
+
+    left = text_of([once(pattern)]).replace("+ ", "")
+    if not has_contraction or expansion(left).is_empty() { continue }
+
+    input = "{left} {text_of([once(model.random_product(edit rng, names, 4))])}"
+    for repeat in ["", "repeat"] {
+      rest = "{others} expand {input} stage s: {repeat}"
+      found = result_of(
+        "rule r: {left} -> {text_of(expansion(left))} {rest} r, v, psi, A, f, L, delta"
+      ) catch scan.ParseError(e) {
+        expect e.message.ends_with("only in steps")
+        continue
+      }
+
+      expect found == result_of("{rest} v, psi, A, f, L, delta")
+    }
+  }
+}
+
 test "a stage that doesn't repeat makes its replacements at the same time" {
   exchange = "rule p: psi(i) -> chi(i)  rule c: chi(i) -> psi(i)  expand psi(1) chi(1)"
   expect result_of("{exchange} stage both: p, c") == expansion("chi(1) psi(1)")
