@@ -40,6 +40,9 @@
   is `delta(i, j) v(i)`. Patterns are matched after that. Each kind of index has at most one delta.
 - A rule that only restates a delta's contraction is accepted, and does nothing. Any other is refused
   if contracting leaves its pattern 0 or 1, with an unused sum, or without one of its free indices.
+- A rule whose pattern contracts to 0, as in `delta(x, y) F(x, y) -> 0` with F antisymmetric, still
+  drops a term whose delta isn't settled. One with nothing to contract, such as `v(1) -> v(1)`, is
+  applied like any other.
 - A pattern's deltas are contracted before it's judged to be 0, so `delta(i, j) psi(i) psi(j)` is a
   square. Its conditions play no part.
 - A range that ends at a scalar starts at 1, and is taken to include any number used as its index.

@@ -11,10 +11,12 @@ import ./notation
 import ./ordering
 import ./tokens
 
+// A rule that `does_nothing` only restates a contraction, so no stage tries it.
 pub type Rule {
   pub readonly name: Text,
   pub readonly pattern: Pattern,
   pub readonly replacement: List<Term>,
+  pub readonly does_nothing: Bool = false,
 }
   // An ordered factor only goes into a term in place of a match that had one.
   claim every term in @replacement {
@@ -50,7 +52,8 @@ pub fn read(edit input: Scanner, name: Str, declared: Declarations) -> Rule {
     })
   }
 
-  sought = as_found_in_terms(product, replacement) else fail input.error_at(
+  is_restatement = restates_contraction(product, replacement)
+  sought = as_found_in_terms(product, is_restatement) else fail input.error_at(
     pattern_at,
     "deltas are contracted before any rule is tried, and this pattern's come to a number",
   )
@@ -69,7 +72,9 @@ pub fn read(edit input: Scanner, name: Str, declared: Declarations) -> Rule {
     )
   }
 
-  Rule { name, pattern: Pattern(sought, conditions), replacement }
+  // One that comes to 0 can't get in the way, and may drop a term whose delta isn't settled.
+  does_nothing = is_restatement and not replacement.is_empty()
+  Rule { name, pattern: Pattern(sought, conditions), replacement, does_nothing }
 }
 
 // Returns none unless the declarations make the pattern 0. A delta that's 0 is refused as a number.
@@ -91,15 +96,26 @@ fn has_ordered_factor(product: Monomial) -> Bool {
   product.factors.any(factor => factor.is_ordered())
 }
 
+// Whether the pattern has a delta to contract, and then comes to the replacement by itself.
+fn restates_contraction(pattern: Monomial, replacement: [Term]) -> Bool {
+  has_contraction = pattern.factors.any(factor => {
+    factor.symbol.symmetry is :kronecker
+      and (not can_survive_contraction(factor, pattern)
+        or factor.indices.any(index => pattern.uses_of(index) > 1))
+  })
+
+  left_side = Expression.term(Term { coefficient: Fraction(1), monomial: pattern })
+  has_contraction and left_side.expanded().terms() == replacement
+}
+
 // A term's deltas are contracted, so `sum(i, j) delta(i, j) M(i, j)` has to be looked for as
 // `sum(i) M(i, i)`. Returns none if a term would keep no trace of some part of the pattern.
-fn as_found_in_terms(pattern: Monomial, replacement: [Term]) -> Monomial? {
+fn as_found_in_terms(pattern: Monomial, is_restatement: Bool) -> Monomial? {
   if pattern.factors.all(factor => can_survive_contraction(factor, pattern)) { return pattern }
 
   // A rule that only restates the contraction has nothing left to do. Contracted, it would turn a
   // term into itself.
-  left_side = Expression.term(Term { coefficient: Fraction(1), monomial: pattern })
-  if left_side.expanded().terms() == replacement { return pattern }
+  if is_restatement { return pattern }
 
   contracted = try normal.with_deltas_applied(pattern)
   has_lost_index = pattern.free_names().any(name => contracted.uses_of(:free(name)) == 0)

@@ -31,7 +31,8 @@ pub type StageError =
 
 // Stages are numbered from 1.
 pub fn Stage.new(name: Str, number: Size, repeats: Bool, rules: [Rule]) -> Stage {
-  Stage { name, number, repeats, rules: rules.map(listed => listed.with_pending(not repeats)) }
+  tried = rules.filter(listed => not listed.does_nothing)
+  Stage { name, number, repeats, rules: tried.map(listed => listed.with_pending(not repeats)) }
 }
 
 pub fn Stage.writing_out(name: Str, number: Size, range: Range) -> Stage {

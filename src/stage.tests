@@ -47,6 +47,17 @@ test "a rule that only restates a delta's contraction changes nothing" {
   expect result_of("{rules} expand v(1) stage s: {each("", "repeat")} r, s") == expansion("M(1, 1)")
 }
 
+test "a rule that turns its pattern into itself is still applied, if it contracts nothing" {
+  left = each("v(1)", "delta(i, j)", "delta(i, j) v(k)")
+  expect result_of("rule r: {left} -> {left}  expand {left}  stage s: repeat r") fails :loops("s")
+  expect result_of("rule r: v(1) -> v(1)  rule s: v(i) -> m  expand v(1) v(2)  stage s: r, s")
+    == expansion("m v(1)")
+}
+
+test "a pattern that contracts to 0 still drops a term whose delta isn't settled" {
+  expect applied("at(w, z) Q(w, z) -> 0", "at(u+mu, u+nu) Q(u+mu, u+nu)") == "0"
+}
+
 // The right side is the left side's expansion, and another rule waits for each of their factors.
 test "a stage does the same with a rule that restates a contraction as without it" (seed: u32) {
   var rng = random.new(seed)
@@ -67,13 +78,8 @@ test "a stage does the same with a rule that restates a contraction as without i
     input = "{left} {text_of([once(model.random_product(edit rng, names, 4))])}"
     for repeat in ["", "repeat"] {
       rest = "{others} expand {input} stage s: {repeat}"
-      found = result_of(
-        "rule r: {left} -> {text_of(expansion(left))} {rest} r, v, psi, A, f, L, delta"
-      ) catch scan.ParseError(e) {
-        expect e.message.ends_with("only in steps")
-        continue
-      }
-
+      found =
+        result_of("rule r: {left} -> {text_of(expansion(left))} {rest} r, v, psi, A, f, L, delta")
       expect found == result_of("{rest} v, psi, A, f, L, delta")
     }
   }
