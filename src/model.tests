@@ -198,13 +198,14 @@ fn append(edit word: List<Letter>, symbol: Symbol, take values: List<Int>) -> In
   sign
 }
 
-// Grassmann numbers anticommute and square to 0. Gamma matrices anticommute and square to 1.
-// Nothing else moves. Returns the sign, or 0.
+// Grassmann numbers anticommute and square to 0. Gamma matrices anticommute and square to 1, and
+// so do sigma matrices. Nothing else moves. Returns the sign, or 0.
 fn simplify(edit word: List<Letter>) -> Int {
   for at in 1..word.size {
     (left, right) = (word[at - 1], word[at])
     are_grassmann = left.exchange is :anticommuting and right.exchange is :anticommuting
-    if not are_grassmann and not (left.name == "gamma" and right.name == "gamma") { continue }
+    are_gammas = left.name == right.name and left.name is "gamma" | "sigma"
+    if not are_grassmann and not are_gammas { continue }
     if left == right {
       word.remove_range(at - 1, at + 1)
       return if are_grassmann { 0 } else { simplify(edit word) }

@@ -25,7 +25,7 @@ pub const prelude = """
   commuting d(mu, nu) kronecker, at(w, z) kronecker, f(w), h(w), L(w, mu), n(mu)
   commuting P(w, z) symmetric, Q(w, z) antisymmetric, R(mu, nu)
   anticommuting q(w), qbar(w)
-  ordered W(w, mu)
+  ordered W(w, mu), sigma(mu)
   """
 
 pub const all_names = "delta unit eps S F M v U psi chi theta eta A B G"

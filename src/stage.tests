@@ -265,6 +265,55 @@ test "true identities keep an expression's value" (seed: u32) {
   }
 }
 
+// Fields that a shuffle of the directions turns into each other, around a sigma for each direction.
+// Only the sigmas' order tells such directions apart.
+fn sigmas_among_fields(edit rng: random.Rng, fields: [Str]) -> Text {
+  count = 2 + rng.below(4)
+  var next = List<Int>.filled_by(count, id => id), factors = List<Text>()
+  rng.shuffle(edit next)
+  for _ in 0..=rng.below(2) {
+    field = fields[rng.below(fields.size)]
+    first = List<Int>.filled_by(3, _ => rng.below(count))
+    var ids = first
+    loop {
+      factors.push(
+        field.replace("#", "mu{ids[0]}").replace("%", "mu{ids[1]}").replace("&", "mu{ids[2]}")
+      )
+      ids = ids.map(id => next[id])
+      if ids == first { break }
+    }
+  }
+
+  names = List.filled_by(count, id => "mu{id}")
+  var sigmas = names.map(name => "sigma({name})")
+  if rng.chance(0.3) {
+    sigmas.push(["sigma(mu0)", "sigma(nu)", "sigma(1)"][rng.below(3)])
+  }
+
+  rng.shuffle(edit sigmas)
+  factors.insert(rng.below(factors.size + 1), sigmas.join(" "))
+  "sum(w, {names.join(", ")}) {factors.join(" ")}"
+}
+
+test "gamma matrices beside any shifted fields end up in order, and keep their value" (seed: u32) {
+  var rng = random.new(seed)
+  rules = """
+    rule square: sigma(mu) sigma(mu) -> 1
+    rule clifford: sigma(nu) sigma(mu) -> 2 d(mu, nu) - sigma(mu) sigma(nu) if mu < nu
+    """
+  for fields in [
+    ["f(w-#)", "f(w+#)", "h(w) f(w+#-%)", "f(w-#-#)"],
+    ["L(w-#, #)", "L(w+#, %)", "L(z+#-%, &)", "h(w) R(#, %)"],
+    ["P(w, w-#)", "Q(w+#, w-%)", "Q(z+#, w+%-&)", "at(w+#, w+%)"],
+    ["q(w-#)", "qbar(w+#+%)", "W(w-#, %)", "f(w-#)"],
+  ] {
+    given = sigmas_among_fields(edit rng, fields)
+    found = result_of("{rules} expand {given} stage s: repeat square, clifford")
+    expect model.value(found, 0) == model.value(expansion(given), 0)
+    expect result_of("{rules} expand {text_of(found)} stage s: square, clifford") == found
+  }
+}
+
 test "an identity that brings in new sums keeps an expression's value" {
   input = each("F(k, i1)", "sum(k) F(k, 1) F(k, j)", "sum(i1, j1) F(i1, j1) psi(i1) psi(j1)")
   expect model.are_equal(expansion(input), result_of("{identities} expand {input} stage s: dual"))
