@@ -4,6 +4,10 @@
 - Should `m^2 -> m^2 + g` stop at `1/m`? I took it that it shouldn't, since it wouldn't replace that
   power even with an inverse. It leaves an old `m` too, as in `m^3`. Read strictly, rule 12 would
   stop it.
+- May a term with no steps be spelled differently too? I took it that it may not, so the gamma rules
+  still go in circles on a few of those, where fields on several summed sites mirror each other:
+  `sum(x, y, mu, nu) Y(x, x, mu) Y(y, y, nu) Y(x, y, nu)^2 Y(y, x, mu)^2 gamma(mu) gamma(nu)`.
+  Numbering them as terms with steps are numbered would mend that, and change how others print.
 
 ## Rules that must always hold
 1. My coefficients are exact fractions, however large they grow.
@@ -66,6 +70,9 @@
   be replaced, as in `m m` for `m^2`.
 - Sites sort by name and then by their steps, with no steps first. Factors are sorted before a summed
   site is shifted for printing, so `sum(x) phi(x) chi(x-mu) chi(x)` is in order.
+- If a term with steps would be printed with neighboring one-index ordered factors out of order, its
+  other factors are written without regard to that order. Where they leave a choice of names, the
+  earlier of those factors get the earlier names.
 - A delta of sites is printed with no steps on its first site, as in `delta(x, y-mu)` and
   `delta(x, x-mu+nu)`.
 - A match never depends on how a term's summed sites or deltas happen to be shifted. So

@@ -182,7 +182,8 @@ direction in a step is summed, renamed and contracted like any other use of its 
 **Shifts.** Adding the same steps to all the uses of a summed site gives the same term. So
 `sum(x) phi(x+mu) chi(x)` is collected with `sum(x) phi(x) chi(x-mu)`, and in four directions
 `sum(x, mu) phi(x+mu)` is `4 sum(x) phi(x)`. A summed site is printed without steps where it first
-appears. A free site is never shifted.
+appears. A free site is never shifted. Of the ways to write a term with steps, one is chosen that
+lets `square` and `clifford` from examples/gamma.ops finish, whatever fields are beside the gammas.
 
 **Deltas** of sites are unchanged by the same steps on both sides, so `delta(x+mu, y)` is
 `delta(x, y-mu)`. One between different sites is applied like any other, and carries its steps

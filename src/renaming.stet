@@ -4,11 +4,14 @@
 // by where they appear, until the colors stop splitting. If some still share a color, each of them
 // is singled out in turn. Every branch ends in a numbering, and the least product of those wins.
 // Two branches that end in the same product reveal a symmetry, which prunes the search.
+part matrices
+
 import graph { Graph }
-import ./factor { Factor }
+import ./factor { Factor, Symbol, Symmetry, zones }
 import ./fraction { Sign }
 import ./monomial { Monomial, is_renumbered, is_tidying }
 import ./ordering { Signed, ranks }
+import ./shifting
 
 // Each summed index's color, which is the number of indices that sort before it. Once all the
 // colors differ, they're a numbering.
@@ -32,6 +35,23 @@ pub fn canonical(take monomial: Monomial) -> Signed? {
 
   if monomial.sums.size <= 1 { return ordering.sorted(monomial) }
 
+  (form, leaf) = try least_leaf(monomial)
+  if has_matrices_to_sort(form) {
+    found = try sorted_under(monomial, numbering_by_frame(monomial))
+    return Signed { sign: found.sign, monomial: numbered_as_read(found.monomial) }
+  }
+
+  Signed { sign: leaf.sign, monomial: numbered_as_read(form) }
+}
+
+// The least of the sorted products that the search ends in. Returns none if the product is zero.
+fn least_leaf(monomial: Monomial) -> (Monomial, Leaf)? {
+  claim if result is some((form, leaf)) {
+    sorts_to(monomial, form, leaf.sign)
+  } else {
+    is_zero(monomial)
+  }
+
   var search = Search { leaves: Map(), symmetries: [] }
   _ = search.explore(monomial, first_colors(monomial), []) catch Vanishes(_) { return none }
 
@@ -40,23 +60,28 @@ pub fn canonical(take monomial: Monomial) -> Signed? {
     panic("the search ended without a numbering")
   }
 
-  Signed { sign: least.value.sign, monomial: numbered_as_read(least.key) }
+  (least.key, least.value)
 }
 
 // This only makes the product easier to read, since it's canonical already.
 pub fn numbered_as_read(monomial: Monomial) -> Monomial {
   claim is_renaming(monomial, result)
 
-  var order = Set.of(monomial.factors.flat_map(summed_ids))
-  for id in 0..monomial.sums.size { order.add(id) }
-
-  kept = order.keys()
+  kept = reading_order(monomial)
   renamed = monomial.with_sums(kept).with_tidy_steps()
 
   // Every id is there, none twice and none out of range, so that's all that there is.
   proof pigeonhole_in_range(kept, id => id, 0, monomial.sums.size)
   prove lists_each_once(kept, monomial.sums.size)
   renamed
+}
+
+// The sums, in the order that their indices first appear.
+fn reading_order(monomial: Monomial) -> List<Size> {
+  var order = Set.of(monomial.factors.flat_map(summed_ids))
+  for id in 0..monomial.sums.size { order.add(id) }
+
+  order.keys()
 }
 
 fn summed_ids(factor: Factor) -> List<Size> {
@@ -158,13 +183,19 @@ fn Search.explore(edit self, monomial: Monomial, colors: Colors, path: List<Size
   for chosen, color in colors {
     if color != shared or @images_of(tried, path).has(chosen) { continue }
 
-    singled_out = ranks(List.filled_by(colors.size, id => (colors[id], id != chosen)))
-    depth = @explore(monomial, refined(monomial, singled_out), copy path + [chosen])
+    depth = @explore(monomial, singled_out(monomial, colors, chosen), copy path + [chosen])
     if depth < path.size { return depth }
     tried.push(chosen)
   }
 
   path.size
+}
+
+// Gives one index a color of its own, before the others that had its color.
+fn singled_out(monomial: Monomial, colors: Colors, chosen: Size) -> Colors {
+  claim result.size == colors.size
+
+  refined(monomial, ranks(List.filled_by(colors.size, id => (colors[id], id != chosen))))
 }
 
 // The indices that `tried` can be turned into by known symmetries that leave `path` alone.
@@ -174,15 +205,10 @@ fn Search.images_of(self, tried: [Size], path: [Size]) -> Set<Size> {
 }
 
 fn Search.add_leaf(edit self, monomial: Monomial, numbering: Colors, path: List<Size>) -> Int {
-  proved require numbering.size == monomial.sums.size, numbering.all_distinct(number => number)
-  proved require @has_only_forms_of(monomial)
+  proved require is_numbering(numbering, monomial), @has_only_forms_of(monomial)
   claim if succeeds { @has_only_forms_of(monomial) } else { is_zero(monomial) }
 
-  var by_number = List<Size>.filled(numbering.size, 0)
-  for id, number in numbering { by_number[number] = id }
-
-  prove lists_each_once(by_number, monomial.sums.size)
-  found = ordering.sorted(monomial.with_sums(by_number).with_tidy_steps()) else fail Vanishes {}
+  found = sorted_under(monomial, numbering) else fail Vanishes {}
   twin = @leaves.get(found.monomial) else {
     @leaves[found.monomial] = Leaf { path, numbering, sign: found.sign }
     return path.size
@@ -191,10 +217,37 @@ fn Search.add_leaf(edit self, monomial: Monomial, numbering: Colors, path: List<
   if twin.sign != found.sign { fail Vanishes {} }
 
   // From where the two paths part, this branch mirrors the twin's, which has been searched.
+  by_number = inverse(numbering)
   @symmetries.push(twin.numbering.map(number => by_number[number]))
   var depth = 0
   while twin.path[depth] == path[depth] { depth += 1 }
   depth
+}
+
+// Renames the sums and sorts the product. Returns none if that shows it to be zero.
+fn sorted_under(monomial: Monomial, numbering: Colors) -> Signed? {
+  proved require is_numbering(numbering, monomial)
+  claim if result is some(found) {
+    sorts_to(monomial, found.monomial, found.sign)
+  } else {
+    is_zero(monomial)
+  }
+
+  by_number = inverse(numbering)
+  prove lists_each_once(by_number, monomial.sums.size)
+  ordering.sorted(monomial.with_sums(by_number).with_tidy_steps())
+}
+
+// The index that has each number.
+fn inverse(numbering: Colors) -> List<Size> {
+  var by_number = List<Size>.filled(numbering.size, 0)
+  for id, number in numbering { by_number[number] = id }
+
+  by_number
+}
+
+spec fn is_numbering(numbering: Colors, monomial: Monomial) -> Bool {
+  numbering.size == monomial.sums.size and numbering.all_distinct(number => number)
 }
 
 // Says that `before` is `sign` times `after`: it's renamed, sorted at that cost, and renamed again.

@@ -51,7 +51,17 @@ fn expect_recognized(edit rng: random.Rng, given: Monomial) {
 
 test "a term is recognized however it's shifted, swapped and named" (seed: u32) {
   var rng = random.new(seed)
-  for names in ["d f h L n P Q R q qbar W", "f", "q", "q qbar n", "P Q", "L R", "W f"] {
+  for names in [
+    "d f h L n P Q R q qbar W",
+    "f",
+    "q",
+    "q qbar n",
+    "P Q",
+    "L R",
+    "W f",
+    "sigma f",
+    "sigma q L",
+  ] {
     expect_recognized(edit rng, model.random_product(edit rng, names, 6))
   }
 }

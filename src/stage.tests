@@ -265,6 +265,11 @@ test "true identities keep an expression's value" (seed: u32) {
   }
 }
 
+const sorting_sigmas = """
+  rule square: sigma(mu) sigma(mu) -> 1
+  rule clifford: sigma(nu) sigma(mu) -> 2 d(mu, nu) - sigma(mu) sigma(nu) if mu < nu
+  """
+
 // Fields that a shuffle of the directions turns into each other, around a sigma for each direction.
 // Only the sigmas' order tells such directions apart.
 fn sigmas_among_fields(edit rng: random.Rng, fields: [Str]) -> Text {
@@ -297,10 +302,6 @@ fn sigmas_among_fields(edit rng: random.Rng, fields: [Str]) -> Text {
 
 test "gamma matrices beside any shifted fields end up in order, and keep their value" (seed: u32) {
   var rng = random.new(seed)
-  rules = """
-    rule square: sigma(mu) sigma(mu) -> 1
-    rule clifford: sigma(nu) sigma(mu) -> 2 d(mu, nu) - sigma(mu) sigma(nu) if mu < nu
-    """
   for fields in [
     ["f(w-#)", "f(w+#)", "h(w) f(w+#-%)", "f(w-#-#)"],
     ["L(w-#, #)", "L(w+#, %)", "L(z+#-%, &)", "h(w) R(#, %)"],
@@ -308,10 +309,31 @@ test "gamma matrices beside any shifted fields end up in order, and keep their v
     ["q(w-#)", "qbar(w+#+%)", "W(w-#, %)", "f(w-#)"],
   ] {
     given = sigmas_among_fields(edit rng, fields)
-    found = result_of("{rules} expand {given} stage s: repeat square, clifford")
+    found = result_of("{sorting_sigmas} expand {given} stage s: repeat square, clifford")
     expect model.value(found, 0) == model.value(expansion(given), 0)
-    expect result_of("{rules} expand {text_of(found)} stage s: square, clifford") == found
+    expect result_of("{sorting_sigmas} expand {text_of(found)} stage s: square, clifford") == found
   }
+}
+
+// Nothing tells the pair of directions from the three, until one is singled out.
+test "gamma matrices are sorted, and collected, beside loops of lookalike directions" (seed: u32) {
+  var rng = random.new(seed), sigmas = List.filled_by(5, id => "sigma(mu{id})")
+  rng.shuffle(edit sigmas)
+  fields = "f(w+mu0-mu1) f(w+mu1-mu0) f(w+mu2-mu3) f(w+mu3-mu4) f(w+mu4-mu2)"
+  given = samples.product("sum(w, mu0, mu1, mu2, mu3, mu4) {fields} {sigmas.join(" ")}")
+  text = text_of([once(given)])
+  expect expansion(text) == expansion(text_of(samples.terms_of(model.disguised(edit rng, given))))
+
+  found = result_of("{sorting_sigmas} expand {text} stage s: repeat square, clifford")
+  expect model.value(found, 0) == model.value([once(given)], 0)
+}
+
+test "rules that really go in circles are still reported beside shifted fields" {
+  back = "rule back: sigma(mu) sigma(nu) -> 2 d(mu, nu) - sigma(nu) sigma(mu) if mu < nu"
+  term = "sum(w, mu, nu) f(w) f(w-mu) {each("f", "h")}(w-nu) sigma(mu) sigma(nu)"
+  expect result_of(
+    "{sorting_sigmas} {back} expand {term} stage s: repeat square, clifford, back"
+  ) fails :loops("s")
 }
 
 test "an identity that brings in new sums keeps an expression's value" {
