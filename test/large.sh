@@ -91,6 +91,19 @@ stage contract: shared
 END
 expect_lines 1 '^stage contract: 1 term$'
 
+# Twelve equal sums are found in one term of thirteen, and mustn't be tried in every order in the rest.
+timeout 10 "$PROGRAM" > out <<END
+commuting V, X
+indices x in 1..V
+commuting phi(x)
+rule r: sum($(for_each_number 11 'x%d, ') x12) $(for_each_number 12 'phi(x%d) ') -> X
+expand (sum(x) phi(x) + sum(x) phi(x)^2)^12
+stage s: r
+END
+expect_lines 1 '^stage s: 13 terms$'
+expect_lines 1 'X'
+expect_lines 1 '] + X$'
+
 # tr H^6 in four directions. With every link 1, it counts the 5,120 closed walks of six steps. Of
 # those, 2,192 only retrace themselves, as on a tree with eight branches at each site.
 timeout 60 "$PROGRAM" > out <<'END'
