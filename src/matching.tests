@@ -120,6 +120,49 @@ test "lookalike factors and indices aren't tried in every order" {
   expect marked(series(alike, 14), "{series(alike, 14)} {odd_one}") != "no match"
 }
 
+// A group of a pattern, one that it's found in, and one that it nearly is. `#` numbers the copies.
+const repeatable: List<(Text, Text, Text)> = [
+  ("sum(i, j) psi(i) M(i, j) chi(j)", "", "sum(i, j) psi(i) M(j, i) chi(j)"),
+  ("psi(i#) M(i#, j#) chi(j#)", "", "psi(i#) M(j#, i#) chi(j#)"),
+  ("sum(i) v(i)", "", "sum(i) v(i) v(i)"),
+  ("sum(i, j, k) M(i, j) M(j, k) M(k, i)", "", "sum(i, j, k, l) M(i, j) M(j, k) M(k, l) M(l, i)"),
+  ("sum(i, j) S(i, j) v(i) v(j)", "", "sum(i, j) S(i, i) v(j) v(j)"),
+  ("sum(i, j) F(i, j) psi(i) chi(j)", "", "sum(i) F(i, 1) psi(i) chi(i#)"),
+  ("sum(i) psi(i) chi(i) U(i, a)", "", "sum(i) psi(i) chi(i) U(i, b)"),
+  ("sum(w, mu) qbar(w) L(w, mu) q(w+mu)", "", "sum(w, mu) qbar(w) L(w, mu) q(w-mu)"),
+  ("f(w#) h(w#+1)", "", "f(w#) h(w#+2)"),
+  ("sum(mu) L(w#+mu, mu)", "", "sum(mu) L(w#, mu)"),
+  ("v(i#) v(i#)", "v(i#)^3", "v(i#)"),
+]
+
+fn copies(template: Text, first: Int, count: Int) -> Monomial {
+  var all = Monomial {}
+  for number in first..first + count { all = all.times(product(template.replace("#", "{number}"))) }
+  all
+}
+
+// Trying 12! orders, or every choice of twelve groups among more, would pass the time limit.
+test "a repeated group is found quickly if there are enough, and missed quickly if not" (
+  seed: u32,
+) {
+  var rng = random.new(seed)
+  (group, host, near_miss) = repeatable[rng.below(repeatable.size)]
+  var pattern = copies(group, 1, 12)
+  if rng.chance(0.3) { pattern.factors.sort_by(factor => factor.symbol.id) }
+
+  count = [11, 12, 18][rng.below(3)]
+  var term = copies(near_miss, 1, 1 + rng.below(4))
+    .times(copies(if host.is_empty() { group } else { host }, 10, count))
+
+  // The pattern's last factor may be the one that's missing.
+  has_last = rng.chance(0.7)
+  pattern = pattern.times(product("H(x, x)"))
+  term = term.times(product(if has_last { "H(0, 0)" } else { "H(0, 1)" }))
+
+  found = Pattern(pattern, []).cut_from(expansion(text_of([once(term)]))[0].monomial)
+  expect (found is not none) == (count >= 12 and has_last)
+}
+
 test "a chain of conditions isn't tried in every order" {
   lookalikes = product(series(each("v(j#)", "psi(j#)"), 14))
   var indices = lookalikes.factors.map(factor => factor.indices[0])
