@@ -57,9 +57,15 @@ It exits with 1 for a mistake in the file or a stage that can't finish, with 2 f
 line or an unreadable file, with 101 if its output can't be written and with 102 if memory runs out.
 
 All terms are held in memory, and with `--history` so are all the intermediate ones. The 40,320 Wick
-contractions of eight fermion pairs take about 10 seconds and 300 MB, or 2.4 GB with a history. A
-pattern that ties ten or more indices of one symmetric or antisymmetric factor to other factors can
-take seconds or far longer on each term that nearly matches.
+contractions of eight fermion pairs take about 10 seconds and 300 MB, or 2.4 GB with a history.
+
+Repeating a group of factors doesn't make a pattern slow: twelve fermion bilinears are found, or
+missed, in a few hundredths of a second. Two kinds of pattern can still take seconds or far longer
+on each term that nearly matches:
+- One that ties ten or more indices of one symmetric or antisymmetric factor to other factors.
+- One that repeats a group with free indices a dozen times or more, where the term's candidates for
+  it overlap and too few fit at once. Each `M(1, 2) M(2, 3) M(3, 4)` has `M(i, j) M(j, k)` in two
+  ways, with room for one, and it takes 4 seconds to see that eleven of them don't hold twelve.
 
 ## The language
 Names are declared before they're used, and may be Greek. `#` starts a comment, and a statement may

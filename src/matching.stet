@@ -1,6 +1,7 @@
 // Finds a rule's pattern in a term, up to the swaps that the declarations allow, and cuts it out.
-part proofs/gathering
+part outlook, twins, proofs/gathering
 
+import graph { Graph, Network }
 import ./factor { Factor, Index, zones }
 import ./fraction { Sign }
 import ./monomial { Bindings, Monomial, Power, is_renumbered, sums_left }
@@ -18,11 +19,12 @@ fn Condition.sides(self) -> [Index; 2] { [@left, @right] }
 
 // Each free index of a pattern is a variable. Each summed one only matches an index that the term
 // sums over, and uses nowhere else. `wildcards` are the variables that nothing restricts: they're
-// used once, and in no condition.
+// used once, and in no condition. `twins` has the factor that each one is only matched after.
 pub type Pattern {
   pub readonly product: Monomial,
   pub readonly conditions: List<Condition>,
   wildcards: List<Index>,
+  twins: List<Size?>,
 }
 
 // `product` has at most one power of each scalar. Its commuting factors are matched last, since the
@@ -39,30 +41,16 @@ pub fn Pattern.new(product: Monomial, take conditions: List<Condition>) -> Patte
   })
 
   factors = product.factors.sorted_by(factor => factor.commutes())
-  Pattern { product: Monomial { ..product, factors }, conditions, wildcards }
+  twins = earlier_twins(factors, conditions)
+  Pattern { product: Monomial { ..product, factors }, conditions, wildcards, twins }
 }
 
-// Two indices or factors are alike if they differ only in their wildcards. They could trade what
+// Two indices of a factor are alike if they differ only in their wildcards. They could trade what
 // they match, so the search only tries them from left to right, and not in every order.
-fn Pattern.are_indices_alike(
-  self,
-  one: Factor,
-  slot: Size,
-  other: Factor,
-  other_slot: Size,
-) -> Bool {
-  (left, right) = (one.indices[slot], other.indices[other_slot])
+fn Pattern.are_indices_alike(self, factor: Factor, slot: Size, other_slot: Size) -> Bool {
+  (left, right) = (factor.indices[slot], factor.indices[other_slot])
   (left == right or (@wildcards.has(left) and @wildcards.has(right)))
-    and one.steps_at(slot) == other.steps_at(other_slot)
-}
-
-fn Pattern.are_factors_alike(self, one: Factor, other: Factor) -> Bool {
-  if one.symbol != other.symbol { return false }
-  for slot in 0..one.indices.size {
-    if not @are_indices_alike(one, slot, other, slot) { return false }
-  }
-
-  true
+    and factor.steps_at(slot) == factor.steps_at(other_slot)
 }
 
 // A term with a match cut out. The term equals `sign` times `rest` with the pattern put in at `at`.
@@ -117,14 +105,7 @@ pub fn Pattern.cut_from(self, term: Monomial) -> Gap? {
 
   if not has_enough_of_each_symbol(term, @product) { return none }
 
-  var search = Search {
-    pattern: self,
-    term,
-    pattern_zones: zones(@product.factors),
-    term_zones: zones(term.factors),
-    has_steps: term.has_steps() or @product.has_steps(),
-  }
-
+  var search = Search.start(self, term, patience: 4 * @product.factors.size * term.factors.size)
   search.gap(try search.match_factors())
 }
 
@@ -144,16 +125,31 @@ fn divides(part: Power, whole: Power) -> Bool {
 
 // A search with backtracking. `positions` says where in the term each of the pattern's first few
 // factors is, and `bound` pairs their indices with the term's. If either has steps, `sites` has
-// those of each matched factor, in the pattern's order.
+// those of each matched factor, with its place in the pattern. Looking ahead only pays once the
+// search has made more `tries` than its `patience`.
 type Search {
   pattern: read Pattern,
   term: read Monomial,
   pattern_zones: List<Int>,
   term_zones: List<Int>,
   has_steps: Bool,
+  patience: Int,
+  tries: Int = 0,
+  last_hopeful_try: Int = 0,
   positions: List<Size> = [],
   bound: List<(Index, Index)> = [],
-  sites: List<List<Site>> = [],
+  sites: List<(Size, List<Site>)> = [],
+}
+
+fn Search.start(pattern: Pattern, term: Monomial, patience: Int) -> Search {
+  Search {
+    pattern,
+    term,
+    pattern_zones: zones(pattern.product.factors),
+    term_zones: zones(term.factors),
+    has_steps: term.has_steps() or pattern.product.has_steps(),
+    patience,
+  }
 }
 
 // Matches the rest of the pattern, and returns the sign from reordering antisymmetric indices.
@@ -167,16 +163,21 @@ fn Search.match_factors(edit self) -> Sign? {
     @positions == old @positions and @bound == old @bound
   }
 
-  if @breaks_a_condition() { return none }
+  if @breaks_a_condition() or @is_interrupted() { return none }
   if @positions.size == @pattern.product.factors.size {
-    is_refused = @is_interrupted() or @leaks_a_direction() or @breaks_an_inequality()
+    is_refused = @leaks_a_direction(@bound, @positions) or @breaks_an_inequality()
     return if is_refused { none } else { :plus }
   }
+
+  @tries += 1
+  if @has_broken_a_group() { return none }
 
   for at in 0..@term.factors.size {
     invariant @continues(old self) and @positions == old @positions and @bound == old @bound
 
     if not @can_be_next(at) { continue }
+    if @has_lost_hope() { return none }
+
     @positions.push(at)
     if @match_indices([]) is some(sign) { return sign }
     _ = @positions.pop()
@@ -190,18 +191,21 @@ fn Search.can_be_next(self, at: Size) -> Bool {
   candidate = @term.factors[at]
   wanted = @pattern.product.factors
   if candidate.symbol != wanted[next].symbol or @positions.has(at) { return false }
-
-  for earlier, position in @positions {
-    if position > at and @pattern.are_factors_alike(wanted[earlier], wanted[next]) { return false }
-  }
+  if @pattern.twins[next] is some(twin) and @positions[twin] > at { return false }
 
   // Of several equal factors, it's enough to try the first that's unused.
   if candidate.commutes() {
     return at == 0 or @term.factors[at - 1] != candidate or @positions.has(at - 1)
   }
 
-  next == 0
-    or @term_zones[at] - @term_zones[@positions[0]] == @pattern_zones[next] - @pattern_zones[0]
+  @is_in_zone(next, at)
+}
+
+// Once the pattern's first factor is placed, that fixes the zones of all that don't commute.
+fn Search.is_in_zone(self, k: Size, at: Size) -> Bool {
+  @positions.is_empty()
+    or @term.factors[at].commutes()
+    or @term_zones[at] - @term_zones[@positions[0]] == @pattern_zones[k] - @pattern_zones[0]
 }
 
 // Matches the rest of the latest factor's indices, and then the rest of the pattern. `used` has the
@@ -220,13 +224,12 @@ fn Search.match_indices(edit self, used: [Size]) -> Sign? {
   latest = @positions.size - 1
   wanted = @pattern.product.factors[latest]
   if used.size == wanted.indices.size {
-    if @has_steps {
-      @sites.truncate(latest)
-      @sites.push(used.map(slot => @term.factors[@positions[latest]].site(slot)))
-      if @pattern.rules_out(try placement.of(@fits())) { return none }
-    }
+    if not @has_steps { return @match_factors() }
 
-    return @match_factors()
+    @sites.push((latest, used.map(slot => @term.factors[@positions[latest]].site(slot))))
+    if @do_steps_fit() and @match_factors() is some(sign) { return sign }
+    _ = @sites.pop()
+    return none
   }
 
   symmetry = wanted.symbol.symmetry
@@ -234,6 +237,7 @@ fn Search.match_indices(edit self, used: [Size]) -> Sign? {
   for slot in 0..wanted.indices.size {
     if used.has(slot) or (symmetry is :unsymmetric and slot != used.size) { continue }
     if @pattern.is_left_of_alike_index(wanted, used, slot) { continue }
+    if symmetry is not :unsymmetric and @has_lost_hope() { return none }
 
     index = @term.factors[@positions[latest]].indices[slot]
     if @bind(wanted.indices[used.size], index)
@@ -255,7 +259,7 @@ fn Search.match_indices(edit self, used: [Size]) -> Sign? {
 // Whether matching the next index of `wanted` at `slot` would put it before one that's like it.
 fn Pattern.is_left_of_alike_index(self, wanted: Factor, used: [Size], slot: Size) -> Bool {
   for earlier, taken in used {
-    if taken > slot and @are_indices_alike(wanted, earlier, wanted, used.size) { return true }
+    if taken > slot and @are_indices_alike(wanted, earlier, used.size) { return true }
   }
 
   false
@@ -286,7 +290,7 @@ fn Search.bind(edit self, variable: Index, index: Index) -> Bool {
 // A factor's steps are tested as soon as all of their directions are matched.
 fn Search.fits(self) -> List<Fit> {
   var fits = List<Fit>()
-  for k, found in @sites {
+  for (k, found) in @sites {
     wanted = @pattern.product.factors[k]
     if wanted.uses().any(index => @value_of(index) is none) { continue }
 
@@ -301,18 +305,23 @@ fn Search.fits(self) -> List<Fit> {
   fits
 }
 
+fn Search.do_steps_fit(self) -> Bool {
+  placement.of(@fits()) is some(placed) and not @pattern.rules_out(placed)
+}
+
 fn Search.placement(self) -> Placement {
   placement.of(@fits()) else panic("the uses of a matched site disagree")
 }
 
-// Whether a direction that the pattern sums over would be left in steps outside the match.
-fn Search.leaks_a_direction(self) -> Bool {
+// Whether a direction that the pattern sums over, among those in `pairs`, would be left in steps
+// outside the factors that are `taken`.
+fn Search.leaks_a_direction(self, pairs: [(Index, Index)], taken: [Size]) -> Bool {
   if not @has_steps { return false }
 
-  sums = @bound.filter_map(pair => if pair is (:summed(_), :summed(id)) { some(id) } else { none })
+  sums = pairs.filter_map(pair => if pair is (:summed(_), :summed(id)) { some(id) } else { none })
   var unmatched = List<Factor>()
   for at, factor in @term.factors {
-    if not @positions.has(at) { unmatched.push(factor) }
+    if not taken.has(at) { unmatched.push(factor) }
   }
 
   not @placement().can_drop_steps(sums, unmatched)
@@ -371,15 +380,15 @@ fn matched_site(side: Index, bindings: Bindings, matched_sums: [Size]) -> Site {
   Site { index: bound.index, steps: bound.steps.filter(step => not step.is_along(matched_sums)) }
 }
 
-// Whether some other factor is trapped between those of the match.
+// Whether some other factor would be trapped between those of the match. That's known as soon as
+// the first is placed.
 fn Search.is_interrupted(self) -> Bool {
-  spanned = @positions.filter(at => not @term.factors[at].commutes()).map(at => @term_zones[at])
-  (some(first), some(last)) = (spanned.first(), spanned.last()) else return false
-  for at, zone in @term_zones {
-    if first < zone < last and not @positions.has(at) { return true }
-  }
-
-  false
+  [start] = @positions else return false
+  first = @pattern_zones[0]
+  last = @pattern_zones.max() else first
+  offset = @term_zones[start] - first
+  @term_zones.count(zone => first < zone - offset < last)
+    > @pattern_zones.count(zone => first < zone < last)
 }
 
 // The position at which the match is gathered: its first ordered factor, which can't move, or else

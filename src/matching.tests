@@ -163,6 +163,73 @@ test "a repeated group is found quickly if there are enough, and missed quickly 
   expect (found is not none) == (count >= 12 and has_last)
 }
 
+// Where the pattern's factors are first found, what its indices stand for, and with what sign.
+fn first_match(
+  pattern: Pattern,
+  term: Monomial,
+  patience: Int,
+) -> (List<Size>, List<(Index, Index)>, Sign)? {
+  var search = Search.start(pattern, term, patience)
+  search.tries = 100  // This leaves a trial enough of its own.
+  sign = try search.match_factors()
+  (search.positions, search.bound, sign)
+}
+
+// A copy of the group. The indices with even ids are shared, and the others are its own.
+fn renamed_copy(group: Monomial, number: Size) -> Monomial {
+  Monomial {
+    ..group,
+    factors: group.factors.map(factor => factor.renamed(index => own_index(index, number))),
+  }
+}
+
+fn own_index(index: Index, number: Size) -> Index {
+  if index is :free(name) and name.id % 2 == 1 {
+    :free(IndexName { ..name, suffix: number })
+  } else {
+    index
+  }
+}
+
+test "looking ahead and keeping twins in order never change the match that's found" (seed: u32) {
+  var rng = random.new(seed)
+  for names in ["psi chi M", "S F v", "psi A v", "eps v", "f L", "q qbar Q", "at L", "W q n"] {
+    group = model.random_pattern(edit rng, names)
+    variables = group.free_names().map(name => Index.free(name))
+    compared = (rng.choice(variables), rng.choice(variables))
+    relation: Relation? = [none, none, some(Relation.differs), some(:sorts_before)][rng.below(4)]
+
+    var wanted = Monomial {}, conditions = List<Condition>(), given = Monomial {}
+    for number in 0..if group.factors.size > 2 { 2 } else { 3 } {
+      wanted = wanted.times(renamed_copy(group, number))
+      given = given.times(renamed_copy(group, rng.below(4)))
+      if rng.chance(0.5) {
+        given = given.times(model.random_product(edit rng, names, 2))
+      }
+
+      if (compared, relation) is ((some(left), some(right)), some(kind)) {
+        conditions.push(Condition {
+          left: own_index(left, number),
+          relation: kind,
+          right: own_index(right, number),
+        })
+      }
+    }
+
+    // A stray factor may use one of the sums, or take the place of another.
+    if rng.chance(0.5) {
+      extra = given.factors[rng.below(given.factors.size)]
+      given.factors[rng.below(given.factors.size)] = extra
+    }
+
+    term = normal.of(once(given))?.term.monomial else continue
+    pattern = Pattern(wanted, conditions)
+    plain = Pattern { ..pattern, twins: List.filled(wanted.factors.size, none) }
+    expect first_match(pattern, term, patience: 0)
+      == first_match(plain, term, patience: 1_000_000_000)
+  }
+}
+
 test "a chain of conditions isn't tried in every order" {
   lookalikes = product(series(each("v(j#)", "psi(j#)"), 14))
   var indices = lookalikes.factors.map(factor => factor.indices[0])
