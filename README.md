@@ -211,6 +211,8 @@ along. With the same site on both sides, the steps that they share cancel, and t
   `delta(x+mu, x+nu) phi(x+mu)` and `delta(x+mu, x+nu) phi(x+nu)`. Which of those a closed loop of
   deltas leaves can depend on the order in which you wrote them, and on the names of its sites.
   Write out the directions before you compare such terms.
+- The gamma rules can still go in circles on a rare term with no steps at all, whose fields have
+  three or more indices and mirror each other. Write out the directions first.
 - Ordered factors aren't a trace, so each starting point of a loop takes its own rule, as above.
 - Nothing is known about loops that wrap around a small lattice.
 - Writing out n sums in four directions can make 4^n terms from one. tr H^6 takes about a second,
@@ -307,6 +309,9 @@ Checked at run time, on every call:
 - Each summed index has a sum, and no sum is dropped while its index is in use.
 - A match's factors did come together.
 - No delta is applied while its directions have yet to settle it.
+- A stage's result has no old negative power of a scalar that it shifts. It's proved that this check
+  stops at just the powers that are marked as old and that such a rule misses. That the marks follow
+  the old powers through the stage is only tested.
 
 Only tested:
 - A whole run keeps an expression's value. A separate model writes out every sum in numbers, over
@@ -317,7 +322,11 @@ Only tested:
 - Terms that differ only by shifts, allowed swaps and renaming come out identical, unless several
   deltas close a loop.
 - A rule replaces its own left side, and a pattern with no delta is found wherever it has been
-  multiplied in. With no ordered factors or sites, it is found just where a slow search finds it.
+  multiplied in. With no ordered factors or sites, it is found just where a slow search finds it. The
+  shortcuts for repeated groups never change which match is found.
+- A rule is refused if its pattern is 0 and its replacement isn't, and one that only restates a
+  contraction does nothing.
+- The gamma rules finish beside fields with steps, and keep the term's value.
 - An exponent is only called too large if it doesn't fit.
 - Stages apply their rules as described above, and circles are reported.
 - Histories add up to the result, and their multipliers and notes about signs account for each step.
