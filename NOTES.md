@@ -5,7 +5,7 @@
   power even with an inverse. It leaves an old `m` too, as in `m^3`. Read strictly, rule 12 would
   stop it.
 - May a term with no steps be spelled differently too? I took it that it may not, so the gamma rules
-  still go in circles on a few of those, whose fields have three indices and mirror each other:
+  still go in circles on a few of those, such as
   `sum(x, y, mu, nu) Y(x, x, mu) Y(y, y, nu) Y(x, y, nu)^2 Y(y, x, mu)^2 gamma(mu) gamma(nu)`.
   Numbering them as terms with steps are numbered would mend that, and change how others print.
 

@@ -211,8 +211,8 @@ along. With the same site on both sides, the steps that they share cancel, and t
   `delta(x+mu, x+nu) phi(x+mu)` and `delta(x+mu, x+nu) phi(x+nu)`. Which of those a closed loop of
   deltas leaves can depend on the order in which you wrote them, and on the names of its sites.
   Write out the directions before you compare such terms.
-- The gamma rules can still go in circles on a rare term with no steps at all, whose fields have
-  three or more indices and mirror each other. Write out the directions first.
+- The gamma rules can still go in circles on a rare term with no steps at all. In those that are
+  known, fields with three or more indices mirror each other. Write out the directions first.
 - Ordered factors aren't a trace, so each starting point of a loop takes its own rule, as above.
 - Nothing is known about loops that wrap around a small lattice.
 - Writing out n sums in four directions can make 4^n terms from one. tr H^6 takes about a second,
