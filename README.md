@@ -213,6 +213,8 @@ along. With the same site on both sides, the steps that they share cancel, and t
   Write out the directions before you compare such terms.
 - The gamma rules can still go in circles on a rare term with no steps at all. In those that are
   known, fields with three or more indices mirror each other. Write out the directions first.
+- Sorting the gammas in `sum(x) (sum(mu) gamma(mu) (phi(x+mu) - phi(x-mu)))^8` takes under a second,
+  and in the twelfth power half a minute.
 - Ordered factors aren't a trace, so each starting point of a loop takes its own rule, as above.
 - Nothing is known about loops that wrap around a small lattice.
 - Writing out n sums in four directions can make 4^n terms from one. tr H^6 takes about a second,
