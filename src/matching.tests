@@ -127,7 +127,7 @@ const repeatable: List<(Text, Text, Text)> = [
   ("sum(i) v(i)", "", "sum(i) v(i) v(i)"),
   ("sum(i, j, k) M(i, j) M(j, k) M(k, i)", "", "sum(i, j, k, l) M(i, j) M(j, k) M(k, l) M(l, i)"),
   ("sum(i, j) S(i, j) v(i) v(j)", "", "sum(i, j) S(i, i) v(j) v(j)"),
-  ("sum(i, j) F(i, j) psi(i) chi(j)", "", "sum(i) F(i, 1) psi(i) chi(i#)"),
+  ("sum(i, j) F(i, j) psi(i) chi(j)", "", "sum(i) F(i, i#) psi(i) chi(i#)"),
   ("sum(i) psi(i) chi(i) U(i, a)", "", "sum(i) psi(i) chi(i) U(i, b)"),
   ("sum(w, mu) qbar(w) L(w, mu) q(w+mu)", "", "sum(w, mu) qbar(w) L(w, mu) q(w-mu)"),
   ("f(w#) h(w#+1)", "", "f(w#) h(w#+2)"),

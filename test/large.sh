@@ -91,7 +91,7 @@ stage contract: shared
 END
 expect_lines 1 '^stage contract: 1 term$'
 
-# Twelve equal sums are found in one term of thirteen, and mustn't be tried in every order in the rest.
+# Twelve equal sums are in one term of thirteen, and mustn't be tried in every order in the rest.
 timeout 10 "$PROGRAM" > out <<END
 commuting V, X
 indices x in 1..V
