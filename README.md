@@ -212,7 +212,11 @@ along. With the same site on both sides, the steps that they share cancel, and t
   deltas leaves can depend on the order in which you wrote them, and on the names of its sites.
   Write out the directions before you compare such terms.
 - The gamma rules can still go in circles on a rare term with no steps at all. In those that are
-  known, fields with three or more indices mirror each other. Write out the directions first.
+  known, fields with three or more indices mirror each other, as in
+  `sum(x, y, mu, nu) Y(x, x, mu) Y(y, y, nu) Y(x, y, nu)^2 Y(y, x, mu)^2 gamma(mu) gamma(nu)`.
+  Write out the directions first.
+- Beside a delta of free sites, a match can depend on their names, since the delta passes its steps
+  to the other factors first.
 - Sorting the gammas in `sum(x) (sum(mu) gamma(mu) (phi(x+mu) - phi(x-mu)))^8` takes under a second,
   and in the twelfth power half a minute.
 - Ordered factors aren't a trace, so each starting point of a loop takes its own rule, as above.
