@@ -1,6 +1,6 @@
 import random
 import ./model
-import ./samples { expansion, text_of }
+import ./samples { expansion, pick, text_of }
 import ./written { Written }
 
 fn expanded_text(text: Text) -> Text {
@@ -113,7 +113,7 @@ test "an expansion with sites has the value of the expression as it's written" (
       written.random_expression(edit rng, names, 2),
       written.random_symbol(edit rng, names),
     )
-    given = written.summed(["w", "z mu", "w mu nu"][rng.below(3)], body)
+    given = written.summed(pick(edit rng, ["w", "z mu", "w mu nu"]), body)
     expect written.has_value(given, expansion(given.text()))
   }
 }

@@ -3,7 +3,7 @@ import ./factor { IndexName }
 import ./model
 import ./normal
 import ./ordering { Signed }
-import ./samples { expansion, once, product, terms_of, text_of }
+import ./samples { expansion, once, pick, product, product_text, terms_of, text_of }
 
 // Puts the ordered symbol B where the match was.
 fn marked(pattern: Text, term: Text) -> Text {
@@ -69,7 +69,7 @@ fn planted(edit rng: random.Rng, pattern: Monomial, host: Monomial) -> Monomial 
       }
     }
 
-    bindings[name] = choices[rng.below(choices.size)]
+    bindings[name] = pick(edit rng, choices)
   }
 
   host.with_inserted(rng.below(host.factors.size + 1), pattern, bindings)
@@ -102,9 +102,11 @@ test "any match of a pattern with sites has the term's value" (seed: u32) {
   }
 }
 
-// Puts each number from 1 to `count` in place of the #.
-fn series(template: Text, count: Int, separator: Text = " ") -> Text {
-  List.filled_by(count, at => template.replace("#", "{at + 1}")).join(separator)
+// The product of copies of the template, with their numbers in place of its #.
+fn copies(template: Text, count: Int, first: Int = 1) -> Monomial {
+  var all = Monomial {}
+  for number in first..first + count { all = all.times(product(template.replace("#", "{number}"))) }
+  all
 }
 
 // Trying 13! orders would pass the time limit.
@@ -116,8 +118,9 @@ test "lookalike factors and indices aren't tried in every order" {
     ("psi(j#)", "B psi(k)"),
     ("L(w+1, mu#)", "L(w, mu)"),
   )
-  expect marked(series(alike, 14), "{series(alike, 13)} {odd_one}") == "no match"
-  expect marked(series(alike, 14), "{series(alike, 14)} {odd_one}") != "no match"
+  pattern = product_text(copies(alike, 14))
+  expect marked(pattern, "{product_text(copies(alike, 13))} {odd_one}") == "no match"
+  expect marked(pattern, "{pattern} {odd_one}") != "no match"
 }
 
 // A group of a pattern, one that it's found in, and one that it nearly is. `#` numbers the copies.
@@ -135,24 +138,18 @@ const repeatable: List<(Text, Text, Text)> = [
   ("v(i#) v(i#)", "v(i#)^3", "v(i#)"),
 ]
 
-fn copies(template: Text, first: Int, count: Int) -> Monomial {
-  var all = Monomial {}
-  for number in first..first + count { all = all.times(product(template.replace("#", "{number}"))) }
-  all
-}
-
 // Trying 12! orders, or every choice of twelve groups among more, would pass the time limit.
 test "a repeated group is found quickly if there are enough, and missed quickly if not" (
   seed: u32,
 ) {
   var rng = random.new(seed)
-  (group, host, near_miss) = repeatable[rng.below(repeatable.size)]
-  var pattern = copies(group, 1, 12)
+  (group, host, near_miss) = pick(edit rng, repeatable)
+  var pattern = copies(group, 12)
   if rng.chance(0.3) { pattern.factors.sort_by(factor => factor.symbol.id) }
 
-  count = [11, 12, 18][rng.below(3)]
-  var term = copies(near_miss, 1, 1 + rng.below(4))
-    .times(copies(if host.is_empty() { group } else { host }, 10, count))
+  count = pick(edit rng, [11, 12, 18])
+  var term = copies(near_miss, 1 + rng.below(4))
+    .times(copies(if host.is_empty() { group } else { host }, count, first: 10))
 
   // The pattern's last factor may be the one that's missing.
   has_last = rng.chance(0.7)
@@ -197,7 +194,7 @@ test "looking ahead and keeping twins in order never change the match that's fou
     group = model.random_pattern(edit rng, names)
     variables = group.free_names().map(name => Index.free(name))
     compared = (rng.choice(variables), rng.choice(variables))
-    relation: Relation? = [none, none, some(Relation.differs), some(:sorts_before)][rng.below(4)]
+    relation: Relation? = pick(edit rng, [none, none, some(Relation.differs), some(:sorts_before)])
 
     var wanted = Monomial {}, conditions = List<Condition>(), given = Monomial {}
     for number in 0..if group.factors.size > 2 { 2 } else { 3 } {
@@ -218,7 +215,7 @@ test "looking ahead and keeping twins in order never change the match that's fou
 
     // A stray factor may use one of the sums, or take the place of another.
     if rng.chance(0.5) {
-      extra = given.factors[rng.below(given.factors.size)]
+      extra = pick(edit rng, given.factors)
       given.factors[rng.below(given.factors.size)] = extra
     }
 
@@ -231,7 +228,7 @@ test "looking ahead and keeping twins in order never change the match that's fou
 }
 
 test "a chain of conditions isn't tried in every order" {
-  lookalikes = product(series(each("v(j#)", "psi(j#)"), 14))
+  lookalikes = copies(each("v(j#)", "psi(j#)"), 14)
   var indices = lookalikes.factors.map(factor => factor.indices[0])
   if each(false, true) { indices.reverse() }
 
@@ -247,7 +244,7 @@ test "a chain of conditions isn't tried in every order" {
 test "a chain of `!=` isn't tried in every order" {
   (wanted, template, different) =
     each(("v(j#)", "v(j#)", "v(1) v(2)"), ("f(w#)", "f(w+mu#)", "f(w)"))
-  lookalikes = product(series(wanted, 14))
+  lookalikes = copies(wanted, 14)
   indices = lookalikes.factors.map(factor => factor.indices[0])
   chain = List.filled_by(13, at => Condition {
     left: indices[at],
@@ -255,7 +252,7 @@ test "a chain of `!=` isn't tried in every order" {
     right: indices[at + 1],
   })
 
-  term = expansion("{different} {series(template, 14)}")[0].monomial
+  term = expansion("{different} {product_text(copies(template, 14))}")[0].monomial
   expect Pattern(lookalikes, chain).cut_from(term) is none
 }
 
@@ -293,7 +290,7 @@ test "a pattern with `!=` is found if, and only if, some choice of its indices f
 
     var conditions = List<Condition>()
     for _ in 0..=rng.below(2) {
-      var left = variables[rng.below(variables.size)], right = variables[rng.below(variables.size)]
+      var left = pick(edit rng, variables), right = pick(edit rng, variables)
       relation: Relation = if rng.chance(0.8) { :differs } else { :sorts_before }
       if relation is :differs and rng.chance(0.4) { right = :number(1 + rng.below(3)) }
       if rng.chance(0.5) { swap(edit left, edit right) }

@@ -7,7 +7,7 @@ import ./declarations { DeclaredSymbol }
 import ./factor { Exchange, Factor, Index, IndexName, Symbol }
 import ./monomial { Monomial, Range, Term }
 import ./ordering { Signed }
-import ./samples
+import ./samples { pick }
 import ./site { Site, Step, Steps }
 
 const prime = 1_000_000_007
@@ -226,7 +226,7 @@ pub fn random_product(edit rng: random.Rng, names: Text, max_factors: Int) -> Mo
   entries = samples.symbols_named(names)
   var sums = List<Range>(), factors = List<Factor>(), step_count = 0
   for _ in 0..=rng.below(max_factors) {
-    entry = rng.choice(entries) else panic("no such symbols")
+    entry = pick(edit rng, entries)
     var sites = List<Site>()
     for range in entry.slots {
       index = random_index(edit rng, range, edit sums)
@@ -303,4 +303,14 @@ pub fn disguised(edit rng: random.Rng, monomial: Monomial) -> Signed {
     sign: if flips % 2 == 0 { :plus } else { :minus },
     monomial: Monomial { ..renamed, factors },
   }
+}
+
+// Expects a disguise to make no difference to a product's standard form.
+pub fn expect_recognized<E>(
+  edit rng: random.Rng,
+  given: Monomial,
+  standard_form: fn(Term) -> Term? fails E,
+) {
+  disguise = samples.terms_of(disguised(edit rng, given))[0]
+  expect standard_form(disguise) == standard_form(samples.once(given))
 }

@@ -78,7 +78,7 @@ test "the normal form has the term's value, and is its own normal form" (seed: u
     samples.all_names,
     "delta unit U psi A",
     "delta eps",
-    samples.lattice_names,
+    samples.offset_range_names,
     samples.site_names,
   ] {
     given = model.random_product(edit rng, names, 6)

@@ -1,7 +1,8 @@
 import random
 import ./factor { Index }
 import ./model
-import ./samples { once, product, terms_of, text_of }
+import ./monomial { Term }
+import ./samples { once, pick, product, terms_of, text_of }
 
 fn canonical_text(text: Text) -> Text { text_of(terms_of(canonical(product(text)))) }
 
@@ -24,17 +25,19 @@ test "renaming doesn't change a product's value" (seed: u32) {
   }
 }
 
-fn expect_recognized(edit rng: random.Rng, given: Monomial) {
-  disguise = model.disguised(edit rng, given)
-  found = canonical(disguise.monomial.with_tidy_steps())
-  expect found.map(signed => Signed { ..signed, sign: signed.sign.times(disguise.sign) })
-    == canonical(given)
+fn canonical_term(term: Term) -> Term? {
+  found = try canonical(term.monomial.with_tidy_steps())
+  Term { coefficient: term.coefficient.times_sign(found.sign), monomial: found.monomial }
 }
 
 test "a product is recognized however it's written" (seed: u32) {
   var rng = random.new(seed)
   for _ in 0..10 {
-    expect_recognized(edit rng, model.random_product(edit rng, samples.all_names, 8))
+    model.expect_recognized(
+      edit rng,
+      model.random_product(edit rng, samples.all_names, 8),
+      canonical_term,
+    )
   }
 }
 
@@ -42,7 +45,7 @@ test "a product with steps is recognized however it's written" (seed: u32) {
   var rng = random.new(seed)
   for names in [samples.site_names, "f", "q", "P Q", "L R"] {
     given = model.random_product(edit rng, names, 6).with_tidy_steps()
-    expect_recognized(edit rng, given)
+    model.expect_recognized(edit rng, given, canonical_term)
   }
 }
 
@@ -51,7 +54,7 @@ test "a product with steps is recognized however it's written" (seed: u32) {
 fn network(edit rng: random.Rng, size: Size) -> Monomial {
   var factors = List<Factor>()
   for _ in 0..=rng.below(2) {
-    link = product(["M(i, j)", "S(i, j)", "F(i, j)"][rng.below(3)]).factors[0].symbol
+    link = product(pick(edit rng, ["M(i, j)", "S(i, j)", "F(i, j)"])).factors[0].symbol
     var targets = List<Size>.filled_by(size, id => id)
     rng.shuffle(edit targets)
     for id, target in targets {
@@ -69,7 +72,9 @@ fn network(edit rng: random.Rng, size: Size) -> Monomial {
 
 test "a network of lookalike indices is recognized, and keeps its value" (seed: u32) {
   var rng = random.new(seed)
-  for size in 2..=10 { expect_recognized(edit rng, network(edit rng, size)) }
+  for size in 2..=10 {
+    model.expect_recognized(edit rng, network(edit rng, size), canonical_term)
+  }
 
   small = network(edit rng, 2 + rng.below(3))
   expect model.are_equal([once(small)], terms_of(canonical(small)))
@@ -95,7 +100,7 @@ fn torus(steps: [(Int, Int)]) -> Monomial {
 test "a product of lookalike lattices is recognized however it's written" {
   var rng = random.new(1)
   lattices = torus([(1, 0), (0, 1), (1, 1)]).times(torus([(1, 0), (0, 1), (2, 0), (0, 2)]))
-  for _ in 0..10 { expect_recognized(edit rng, lattices) }
+  for _ in 0..10 { model.expect_recognized(edit rng, lattices, canonical_term) }
 }
 
 test "a branch is only pruned by symmetries that leave the path to it alone" {

@@ -1,5 +1,6 @@
 import random
-import ./samples { expansion, product }
+import ./model
+import ./samples { expansion, once, pick, product }
 
 fn parsed(text: Str) -> Rule {
   var input = tokens.scanner(text)
@@ -68,7 +69,7 @@ expect refusal("theta -> 1 + psi(1)").ends_with("the sign would be arbitrary")
 expect refusal("psi(i) -> sum(j) M(i, j) chi(j) + B").ends_with("gives the replacement a place")
 
 // No index is free, and every term without an ordered factor is even, so the only other mistake is
-// a pattern with theta twice.
+// a pattern that's 0.
 test "a rule is refused just if it makes ordered factors out of unordered ones" (seed: u32) {
   var rng = random.new(seed)
   unordered = ["m", "N^-1", "v(1)", "psi(1) chi(1)", "theta psi(2)", "B^0 m"]
@@ -76,7 +77,7 @@ test "a rule is refused just if it makes ordered factors out of unordered ones" 
   vanishing = ["(B - B)", "0 B", "theta theta B", "G(1, 1)", "delta(1, 2) B"]
 
   for _ in 0..10 {
-    var left = pick(edit rng, unordered), right = pick(edit rng, unordered)
+    var left: Text = pick(edit rng, unordered), right: Text = pick(edit rng, unordered)
     has_place = rng.chance(0.5)
     if has_place {
       left = "{pick(edit rng, ordered)} v(2) {pick(edit rng, unordered)}"
@@ -87,7 +88,7 @@ test "a rule is refused just if it makes ordered factors out of unordered ones" 
     if rng.chance(0.5) { right = "{pick(edit rng, vanishing)} + {right}" }
 
     outcome = refusal("{left} -> {right}")
-    if left.ends_with("theta v(2) theta psi(2)") {
+    if model.are_equal([once(product(left))], []) {
       expect outcome.starts_with("1: this pattern is 0")
     } else if needs_place and not has_place {
       expect outcome.starts_with("{left.size + 5}: the pattern has no ordered factor")
@@ -96,8 +97,6 @@ test "a rule is refused just if it makes ordered factors out of unordered ones" 
     }
   }
 }
-
-fn pick(edit rng: random.Rng, choices: [Str]) -> Text { choices[rng.below(choices.size)] }
 
 test "a pattern whose deltas come to a number is refused" {
   rule_text = each(

@@ -1,4 +1,5 @@
-// The symbols that the tests share.
+// The symbols and small helpers that the tests share.
+import random
 import ./declarations { Declarations, DeclaredSymbol }
 import ./expression
 import ./fraction { Fraction }
@@ -31,7 +32,7 @@ pub const prelude = """
 pub const all_names = "delta unit eps S F M v U psi chi theta eta A B G"
 
 // These symbols' indices have ranges that don't start at 1.
-pub const lattice_names = "same H phi"
+pub const offset_range_names = "same H phi"
 
 pub const site_names = "d at f h L n P Q R q qbar W"
 
@@ -74,3 +75,8 @@ pub fn text_of(terms: [Term]) -> Text {
   printer = Printer { declared: declared, free_names }
   if terms.is_empty() { "0" } else { terms.map(term => printer.term_text(term)).join(" ") }
 }
+
+// The product with no sign before it, as a rule's left side is written.
+pub fn product_text(monomial: Monomial) -> Text { text_of([once(monomial)]).trim_prefix("+ ") }
+
+pub fn pick<T: Copy>(edit rng: random.Rng, choices: [T]) -> T { choices[rng.below(choices.size)] }

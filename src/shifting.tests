@@ -1,8 +1,9 @@
 import random
 import ./factor { Index, IndexName }
 import ./model
+import ./monomial { Term }
 import ./normal
-import ./samples { expansion, once, product, text_of }
+import ./samples { expansion, once, pick, product, text_of }
 
 fn expanded_text(text: Text) -> Text { text_of(expansion(text)) }
 
@@ -29,7 +30,7 @@ fn shifted_at_random(edit rng: random.Rng, monomial: Monomial) -> Monomial {
   for id, range in monomial.sums {
     if samples.declared.directions_of(range) is none { continue }
     for _ in 0..rng.below(4) {
-      step = Step { direction: directions[rng.below(directions.size)], count: rng.between(-2, 2) }
+      step = Step { direction: pick(edit rng, directions), count: rng.between(-2, 2) }
       for edit factor in factors {
         var sites = factor.sites()
         for edit each in sites {
@@ -44,9 +45,12 @@ fn shifted_at_random(edit rng: random.Rng, monomial: Monomial) -> Monomial {
   Monomial { ..monomial, factors }
 }
 
-fn expect_recognized(edit rng: random.Rng, given: Monomial) {
-  disguise = model.disguised(edit rng, shifted_at_random(edit rng, given))
-  expect normal.of(samples.terms_of(disguise)[0])?.term == normal.of(once(given))?.term
+fn normal_term(term: Term) -> Term? { normal.of(term)?.term }
+
+fn expect_recognized_when_shifted(edit rng: random.Rng, given: Monomial) {
+  moved = shifted_at_random(edit rng, given)
+  expect normal_term(once(moved)) == normal_term(once(given))
+  model.expect_recognized(edit rng, moved, normal_term)
 }
 
 test "a term is recognized however it's shifted, swapped and named" (seed: u32) {
@@ -62,7 +66,7 @@ test "a term is recognized however it's shifted, swapped and named" (seed: u32) 
     "sigma f",
     "sigma q L",
   ] {
-    expect_recognized(edit rng, model.random_product(edit rng, names, 6))
+    expect_recognized_when_shifted(edit rng, model.random_product(edit rng, names, 6))
   }
 }
 
@@ -72,7 +76,7 @@ test "so is one with deltas of sites, unless they close a loop together" (seed: 
   var rng = random.new(seed)
   for names in ["at", "at f", "at d q", "at L Q"] {
     given = model.random_product(edit rng, names, 5)
-    if not has_loop_of_deltas(given) { expect_recognized(edit rng, given) }
+    if not has_loop_of_deltas(given) { expect_recognized_when_shifted(edit rng, given) }
   }
 }
 

@@ -2,7 +2,7 @@ import random
 import scan
 import ./model
 import ./program
-import ./samples { expansion, once, text_of }
+import ./samples { expansion, once, pick, product_text, text_of }
 import ./written { Written }
 
 fn result_of(statements: Text) -> List<Term> {
@@ -72,7 +72,7 @@ test "a stage does the same with a rule that restates a contraction as without i
         and factor.indices.any(index => pattern.uses_of(index) > 1)
     })
 
-    left = text_of([once(pattern)]).replace("+ ", "")
+    left = product_text(pattern)
     if not has_contraction or expansion(left).is_empty() { continue }
 
     input = "{left} {text_of([once(model.random_product(edit rng, names, 4))])}"
@@ -138,7 +138,7 @@ const limits: List<(Text, Text)> = [
 test "a stage fails just if it zeroes a scalar that a term is divided by" (seed: u32) {
   var rng = random.new(seed), rules = "", names = List<Text>(), zeroed = List<Text>()
   for at in 0..=rng.below(4) {
-    (rule_text, scalar) = limits[rng.below(limits.size)]
+    (rule_text, scalar) = pick(edit rng, limits)
     rules += " rule r{at}: {rule_text}"
     names.push("r{at}")
     zeroed.push(scalar)
@@ -205,14 +205,14 @@ test "a stage that shifts m stops just if it would leave an old negative power" 
   for _ in 0..10 {
     var rules = "", names = List<Text>(), shifted = List<Int>(), input = "0"
     for at in 0..=rng.below(4) {
-      (rule_text, exponent) = mass_rules[rng.below(mass_rules.size)]
+      (rule_text, exponent) = pick(edit rng, mass_rules)
       rules += " rule r{at}: {rule_text}"
       names.push("r{at}")
       if exponent is some(found) { shifted.push(found) }
     }
 
     for _ in 0..=rng.below(3) {
-      input += " + m^{rng.between(-3, 3)} N^{rng.below(2)} {["", "B", "(1 + B)"][rng.below(3)]}"
+      input += " + m^{rng.between(-3, 3)} N^{rng.below(2)} {pick(edit rng, ["", "B", "(1 + B)"])}"
     }
 
     statements = "{rules} expand {input} stage s: {names.join(", ")}"
@@ -277,7 +277,7 @@ fn sigmas_among_fields(edit rng: random.Rng, fields: [Str]) -> Text {
   var next = List<Int>.filled_by(count, id => id), factors = List<Text>()
   rng.shuffle(edit next)
   for _ in 0..=rng.below(2) {
-    field = fields[rng.below(fields.size)]
+    field = pick(edit rng, fields)
     first = List<Int>.filled_by(3, _ => rng.below(count))
     var ids = first
     loop {
@@ -292,7 +292,7 @@ fn sigmas_among_fields(edit rng: random.Rng, fields: [Str]) -> Text {
   names = List.filled_by(count, id => "mu{id}")
   var sigmas = names.map(name => "sigma({name})")
   if rng.chance(0.3) {
-    sigmas.push(["sigma(mu0)", "sigma(nu)", "sigma(1)"][rng.below(3)])
+    sigmas.push(pick(edit rng, ["sigma(mu0)", "sigma(nu)", "sigma(1)"]))
   }
 
   rng.shuffle(edit sigmas)
@@ -346,9 +346,9 @@ test "an identity that brings in new sums keeps an expression's value" {
 
 test "a rule replaces its own left side, unless its deltas get it refused" (seed: u32) {
   var rng = random.new(seed)
-  for names in [samples.all_names, "delta M v", "delta eps psi A", samples.lattice_names] {
+  for names in [samples.all_names, "delta M v", "delta eps psi A", samples.offset_range_names] {
     pattern = model.random_pattern(edit rng, names)
-    left = text_of([once(pattern)]).replace("+ ", "")
+    left = product_text(pattern)
     found = result_of(
       "rule r: {left} -> m {left}  expand {left}  stage s: r"
     ) catch scan.ParseError(e) {
@@ -364,7 +364,7 @@ test "a rule with sites replaces its own left side, unless its deltas get it ref
   var rng = random.new(seed)
   for names in [samples.site_names, "at f", "at L", "at d W", "Q q"] {
     pattern = model.random_pattern(edit rng, names)
-    left = text_of([once(pattern)]).replace("+ ", "")
+    left = product_text(pattern)
     found = result_of(
       "rule r: {left} -> m {left}  expand {left}  stage s: r"
     ) catch scan.ParseError(e) {
@@ -382,7 +382,7 @@ test "a rule that's accepted turns its left side into its right side" (seed: u32
   var rng = random.new(seed)
   for names in ["psi theta", "F S v", "eps psi", "delta psi F", "eta G", "q Q n", "at q", "d Q L"] {
     pattern = model.random_pattern(edit rng, names)
-    left = text_of([once(pattern)]).replace("+ ", "")
+    left = product_text(pattern)
     is_odd = pattern.factors.count(factor => factor.anticommutes()) % 2 == 1
     right = if is_odd { "chi(1)" } else { "m" }
     found = result_of(
@@ -498,7 +498,7 @@ test "writing out keeps an expression's value, and leaves no sum of that kind" (
   var rng = random.new(seed)
   for (index, names) in [
     ("i", samples.all_names),
-    ("x", samples.lattice_names),
+    ("x", samples.offset_range_names),
     ("mu", samples.site_names),
   ] {
     given = [once(model.random_product(edit rng, names, 5))]
@@ -648,7 +648,7 @@ test "two sites are different just where a delta between them is 0" (seed: u32) 
 test "two different sites are found among others, if there are any" (seed: u32) {
   var rng = random.new(seed), sites = List<Text>()
   for _ in 0..=rng.below(4) {
-    sites.push(["z", "z+1", "z+mu", "z+2", "u", "u+nu", "u+mu-nu", "w"][rng.below(8)])
+    sites.push(pick(edit rng, ["z", "z+1", "z+mu", "z+2", "u", "u+nu", "u+mu-nu", "w"]))
   }
 
   term = "sum(u, nu) {sites.map(place => "f({place})").join(" ")}"

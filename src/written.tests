@@ -5,7 +5,7 @@ import ./declarations { DeclaredSymbol }
 import ./factor { IndexName }
 import ./model { Value }
 import ./monomial { Range, Term }
-import ./samples
+import ./samples { pick }
 
 pub type Slot =
   | number(Int)
@@ -160,7 +160,7 @@ pub fn random_expression(edit rng: random.Rng, names: Text, size: Int) -> Writte
     5..=8 if not ranges.is_empty() => {
       var summed = List<IndexName>()
       for _ in 0..min(part, 2) {
-        summed.push_unique(random_name(edit rng, ranges[rng.below(ranges.size)]))
+        summed.push_unique(random_name(edit rng, pick(edit rng, ranges)))
       }
 
       :sum(summed, random_expression(edit rng, names, size - summed.size))
@@ -173,7 +173,7 @@ pub fn random_expression(edit rng: random.Rng, names: Text, size: Int) -> Writte
 }
 
 pub fn random_symbol(edit rng: random.Rng, names: Text) -> Written {
-  entry = rng.choice(samples.symbols_named(names)) else panic("no such symbols")
+  entry = pick(edit rng, samples.symbols_named(names))
   :symbol(entry, entry.slots.map(range => random_slot(edit rng, range)))
 }
 
@@ -184,7 +184,7 @@ fn random_divisor(edit rng: random.Rng) -> Written {
     1 => :times(random_divisor(edit rng), random_divisor(edit rng))
     2 => :power(random_divisor(edit rng), rng.between(-2, 2))
     3 => :sum([IndexName { id: rng.below(samples.declared.indices.size) }], :number(1))
-    4..=6 => :symbol(samples.declared.symbols[rng.below(2)], [])
+    4..=6 => :symbol(pick(edit rng, samples.symbols_named("N m")), [])
     else => :number(rng.between(1, 6))
   }
 }
