@@ -344,63 +344,21 @@ test "an identity that brings in new sums keeps an expression's value" {
   ) == expansion(input)
 }
 
-test "a rule replaces its own left side, unless its deltas get it refused" (seed: u32) {
-  var rng = random.new(seed)
-  for names in [samples.all_names, "delta M v", "delta eps psi A", samples.offset_range_names] {
-    pattern = model.random_pattern(edit rng, names)
-    left = product_text(pattern)
-    found = result_of(
-      "rule r: {left} -> m {left}  expand {left}  stage s: r"
-    ) catch scan.ParseError(e) {
-      expect e.message.ends_with("come to a number") and has_detached_delta(pattern)
-      continue
-    }
-
-    expect found == expansion("m {left}")
-  }
-}
-
-test "a rule with sites replaces its own left side, unless its deltas get it refused" (seed: u32) {
-  var rng = random.new(seed)
-  for names in [samples.site_names, "at f", "at L", "at d W", "Q q"] {
-    pattern = model.random_pattern(edit rng, names)
-    left = product_text(pattern)
-    found = result_of(
-      "rule r: {left} -> m {left}  expand {left}  stage s: r"
-    ) catch scan.ParseError(e) {
+// Applies a rule to its own left side. Returns none if the rule is refused for a good reason.
+fn applied_to_itself(pattern: Monomial, right: Text) -> List<Term>? {
+  left = product_text(pattern)
+  some(result_of("rule r: {left} -> {right}  expand {left}  stage s: r")) catch scan.ParseError(e) {
+    equates_zero_with_more = expansion(left).is_empty() and not expansion(right).is_empty()
+    if e.message.starts_with("this pattern is 0") {
+      expect equates_zero_with_more and model.are_equal([once(pattern)], [])
+    } else if pattern.has_steps() or equates_zero_with_more {
       expect e.message.ends_with("come to a number") or e.message.ends_with("only in steps")
       expect pattern.factors.any(factor => factor.symbol.symmetry is :kronecker)
-      continue
+    } else {
+      expect e.message.ends_with("come to a number") and has_detached_delta(pattern)
     }
 
-    expect found == expansion("m {left}")
-  }
-}
-
-// Each right side is as odd or even as its pattern, and is never 0.
-test "a rule that's accepted turns its left side into its right side" (seed: u32) {
-  var rng = random.new(seed)
-  for names in ["psi theta", "F S v", "eps psi", "delta psi F", "eta G", "q Q n", "at q", "d Q L"] {
-    pattern = model.random_pattern(edit rng, names)
-    left = product_text(pattern)
-    is_odd = pattern.factors.count(factor => factor.anticommutes()) % 2 == 1
-    right = if is_odd { "chi(1)" } else { "m" }
-    found = result_of(
-      "rule r: {left} -> {right}  expand {left}  stage s: r"
-    ) catch scan.ParseError(e) {
-      if e.message.starts_with("this pattern is 0") {
-        expect model.are_equal([once(pattern)], [])
-      } else {
-        expect pattern.factors.any(factor => factor.symbol.symmetry is :kronecker)
-        expect e.message.ends_with("come to a number") or e.message.ends_with("only in steps")
-      }
-
-      continue
-    }
-
-    // `psi(j) psi(i) -> m` gives either sign, by which of its free indices stands for which.
-    may_trade = Set.of(pattern.free_names()).size > 1
-    expect found == expansion(right) or (may_trade and found == expansion("-{right}"))
+    none
   }
 }
 
@@ -412,6 +370,32 @@ fn has_detached_delta(product: Monomial) -> Bool {
       index is :number(_) or not others.any(other => other.indices.has(index))
     })
   })
+}
+
+test "a rule replaces its own left side, unless its deltas get it refused" (seed: u32) {
+  var rng = random.new(seed)
+  without_sites = [samples.all_names, "delta M v", "delta eps psi A", samples.offset_range_names]
+  with_sites = [samples.site_names, "at f", "at L", "at d W", "Q q"]
+  for names in without_sites[..] + with_sites {
+    pattern = model.random_pattern(edit rng, names)
+    right = "m {product_text(pattern)}"
+    if applied_to_itself(pattern, right) is some(found) { expect found == expansion(right) }
+  }
+}
+
+// Each right side is as odd or even as its pattern, and is never 0.
+test "a rule that's accepted turns its left side into its right side" (seed: u32) {
+  var rng = random.new(seed)
+  for names in ["psi theta", "F S v", "eps psi", "delta psi F", "eta G", "q Q n", "at q", "d Q L"] {
+    pattern = model.random_pattern(edit rng, names)
+    is_odd = pattern.factors.count(factor => factor.anticommutes()) % 2 == 1
+    right = if is_odd { "chi(1)" } else { "m" }
+    found = applied_to_itself(pattern, right) else continue
+
+    // `psi(j) psi(i) -> m` gives either sign, by which of its free indices stands for which.
+    may_trade = Set.of(pattern.free_names()).size > 1
+    expect found == expansion(right) or (may_trade and found == expansion("-{right}"))
+  }
 }
 
 // The definitions use the same names for their indices as the input does, and use each other.
