@@ -1,5 +1,7 @@
 // Sorting gamma matrices beside fields with steps.
 import random
+import server/scenarios { run_command }
+import ./main { on_lattice, printed, result_lines, with_tool }
 import ./model
 import ./runs { result_of }
 import ./samples { expansion, once, pick, text_of }
@@ -73,4 +75,47 @@ test "rules that really go in circles are still reported beside shifted fields" 
   expect result_of(
     "{sorting_sigmas} {back} expand {term} stage s: repeat square, clifford, back"
   ) fails :loops("s")
+}
+
+fn sorting_gammas(statements: Str) -> Text {
+  on_lattice(4, """
+    commuting phi(x), A(x, mu), delta(mu, nu) kronecker
+    ordered gamma(mu)
+    rule square: gamma(mu) gamma(mu) -> 1
+    rule clifford: gamma(nu) gamma(mu) -> 2 delta(mu, nu) - gamma(mu) gamma(nu) if mu < nu
+    {statements}
+    """)
+}
+
+test "gamma matrices are sorted beside shifted fields" with scenarios {
+  source = sorting_gammas("""
+    rule flat: phi(x) -> 1
+    rule both: sum(mu, nu) gamma(mu) gamma(nu) -> 4
+    expand sum(x, mu, nu) phi(x) phi(x-mu) phi(x-nu) gamma(mu) gamma(nu)
+    stage sort: repeat square, clifford
+    stage constant: repeat flat, both
+    """)
+  with_tool(() => {
+    expect run_command("", input: source) == printed("""
+      input: 1 term
+      stage sort: 1 term
+      stage constant: 1 term
+
+      result:
+        [1] + 4 V
+      """)
+  })
+}
+
+test "sorting the gamma matrices in a power of a difference keeps its value" with scenarios {
+  power = each(
+    "expand sum(x) (sum(mu) gamma(mu) (phi(x+mu) - phi(x-mu)))^3",
+    "expand sum(x) (sum(mu) gamma(mu) (A(x, mu) - A(x-mu, mu)))^2",
+  )
+  in_numbers = "stage directions: sum(mu)  stage numbers: repeat square, clifford"
+  with_tool(() => {
+    sorted = sorting_gammas("{power} stage sort: repeat square, clifford {in_numbers}")
+    expect result_lines(sorted) == result_lines(sorting_gammas("{power} {in_numbers}"))
+    expect not result_lines(sorted).is_empty()
+  })
 }

@@ -1,5 +1,7 @@
 import random
+import server/scenarios { run_command }
 import ./factor { IndexName }
+import ./main { printed, with_tool }
 import ./model
 import ./normal
 import ./ordering { Signed }
@@ -356,4 +358,27 @@ fn fits_somehow(pattern: Pattern, term: Monomial, chosen: Map<Index, Index>) -> 
 
 fn possible_values(index: Index) -> List<Int> {
   if index is :number(value) { [value] } else { [1, 2, 3] }
+}
+
+test "six fermion bilinears are found among eight, whatever the order of declaration"
+    with scenarios {
+  source = """
+    indices i, j in 1..12
+    commuting X, {each("M(i, j), K(i, j)", "K(i, j), M(i, j)")}
+    anticommuting pb(i), p(i)
+    rule r: sum(i1, j1, i2, j2, i3, j3, i4, j4, i5, j5, i6, j6)
+      pb(i1) K(i1, j1) p(j1) pb(i2) K(i2, j2) p(j2) pb(i3) K(i3, j3) p(j3)
+      pb(i4) K(i4, j4) p(j4) pb(i5) K(i5, j5) p(j5) pb(i6) K(i6, j6) p(j6) -> X
+    expand (sum(i, j) pb(i) M(i, j) p(j))^2 (sum(i, j) pb(i) K(i, j) p(j))^6
+    stage s: r
+    """
+  with_tool(() => {
+    expect run_command("", input: source) == printed("""
+      input: 1 term
+      stage s: 1 term
+
+      result:
+        [1] - X sum(i, j, i1, i2) M(i, j) M(i1, i2) pb(i) pb(i1) p(j) p(i2)
+      """)
+  })
 }

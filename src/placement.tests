@@ -1,3 +1,5 @@
+import server/scenarios { run_command }
+import ./main { on_lattice, printed, with_tool }
 import ./runs { applied }
 
 test "a free site matches any site, so long as its uses agree" {
@@ -44,4 +46,23 @@ test "a delta with a summed step is found whichever of its sites the other facto
   left = rule_text.cut_text(" ->").0
   expect applied(rule_text, left) == "+ Q(w, z)"
   expect applied(rule_text, left.replace("w", "u-1")) == "- Q(z, u-1)"
+}
+
+test "a direction that a pattern sums over isn't left in a free site's steps" with scenarios {
+  source = on_lattice(4, """
+    commuting F(x), U(x, mu)
+    rule r: sum(mu) U(x+mu, mu) -> F(x)
+    expand sum(mu) U(y-nu+mu, mu) + 5 sum(mu) U(y, mu)
+    stage s: r
+    """)
+  with_tool(() => {
+    expect run_command("", input: source) == printed("""
+      input: 2 terms
+      stage s: 2 terms
+
+      result:
+        [1] + F(y-nu)
+        [2] + 5 sum(mu) U(y, mu)
+      """)
+  })
 }

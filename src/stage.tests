@@ -1,4 +1,6 @@
 import random
+import server/scenarios { CommandResult, run_command }
+import ./main { history_of, printed, refused, square, with_tool }
 import ./model
 import ./runs { applied, identities, result_of }
 import ./samples { expansion, once, text_of }
@@ -132,4 +134,72 @@ test "writing out keeps an expression's value, and leaves no sum of that kind" (
 test "sixteen equal sums aren't written out in 3^16 ways" {
   expect result_of("expand (sum(i) v(i))^16 stage s: sum(i)")
     == expansion("(v(1) + v(2) + v(3))^16")
+}
+
+test "a stage that doesn't finish is reported after the counts so far" with scenarios {
+  with_tool(() => {
+    counts = "input: 4 terms\n"
+    expect run_command("", input: "{square} rule r: A -> -A  stage s: repeat r") == CommandResult {
+      ..refused(1, "stage s goes in circles: its rules turn a term back into itself"),
+      stdout: counts,
+    }
+
+    expect run_command("--max-rounds 1", input: "{square} rule r: A -> B  stage s: r")
+      == CommandResult {
+        ..refused(1, "stage s needs more rounds than --max-rounds allows"),
+        stdout: counts,
+      }
+
+    expect run_command("--max-rounds 2", input: "{square} rule r: A -> -m B  stage s: r")
+      == printed("{counts}stage s: 0 terms\n\nresult:\n  0")
+  })
+}
+
+test "a stage writes out sums in any number of rounds, and a history goes through it"
+    with scenarios {
+  source = """
+    indices i, j in 1..2  commuting F(i, j) antisymmetric  ordered A(i)
+    expand sum(i, j) F(i, j) A(i) A(j)
+    stage values: sum(j)
+    """
+  with_tool(() => {
+    expect run_command("--max-rounds 0", input: source) == printed("""
+      input: 1 term
+      stage values: 2 terms
+
+      result:
+        [1] + F(1, 2) A(1) A(2)
+        [2] - F(1, 2) A(2) A(1)
+      """)
+    expect history_of("2", source).lines() == [
+      "  input",
+      "    (1) + sum(i, j) F(i, j) A(i) A(j)",
+      "          +1 from line 2: sum(i, j) F(i, j) A(i) A(j)",
+      "  stage values",
+      "    (2) + sum(i) F(2, i) A(2) A(i)",
+      "          +1 from (1) by writing out a sum",
+      "    (3) - F(1, 2) A(2) A(1)",
+      "          -1 from (2) by writing out a sum, sign flipped by swaps",
+      "  (3) is term 2 of the result.",
+    ]
+    expect history_of("sum(i,j)F(i,j)A(i)A(j)", source)
+      .ends_with("(1) is written out in stage values.")
+  })
+}
+
+test "a stage that writes out takes one range that ends at a number, and nothing else"
+    with scenarios {
+  mixed = "a stage that writes out has one `sum`, and no rules or `repeat`"
+  (work, problem) = each(
+    ("sum(a)", "14: a range that ends at a scalar can't be written out"),
+    ("sum(k)", "14: the index k isn't declared"),
+    ("sum(i, j)", "15: expected `)`"),
+    ("repeat sum(i)", "17: {mixed}"),
+    ("sum(i), r", "16: {mixed}"),
+    ("r, sum(i)", "13: {mixed}"),
+  )
+  start = "commuting N  indices i, j in 1..2  indices a in 1..N  rule r: N -> 3  expand N"
+  with_tool(() => {
+    expect run_command("", input: "{start}\nstage s: {work}") == refused(1, "<stdin>:2:{problem}")
+  })
 }
