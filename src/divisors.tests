@@ -1,7 +1,7 @@
 // Stages that zero or shift a scalar, and the terms that are divided by it.
 import random
-import server/scenarios { CommandResult, run_command }
-import ./main { printed, refused, with_tool }
+import server/scenarios { CommandResult }
+import ./main { printed, refused, run_source, run_tool }
 import ./runs { result_of }
 import ./samples { expansion, pick, text_of }
 
@@ -129,59 +129,53 @@ test "a stage that repeats leaves a negative power that it can't replace" {
 }
 
 test "a stage that divides by zero is reported after the counts so far" with scenarios {
-  with_tool(() => {
-    expect run_command("--history 1", input: """
-      commuting m, N, g
-      rule weak: g -> 2
-      rule massless: m -> 0
-      rule empty: N -> 0
-      expand g m/N + 1
-      stage first: weak
-      stage limit: massless, empty
-      """)
-      == CommandResult {
-        ..refused(1, "stage limit divides by zero: rule empty sets N to 0 in the term + 2 m N^-1"),
-        stdout: "input: 2 terms\nstage first: 2 terms\n",
-      }
+  expect run_tool("--history 1", input: """
+    commuting m, N, g
+    rule weak: g -> 2
+    rule massless: m -> 0
+    rule empty: N -> 0
+    expand g m/N + 1
+    stage first: weak
+    stage limit: massless, empty
+    """)
+    == CommandResult {
+      ..refused(1, "stage limit divides by zero: rule empty sets N to 0 in the term + 2 m N^-1"),
+      stdout: "input: 2 terms\nstage first: 2 terms\n",
+    }
 
-    expect run_command("", input: """
-      commuting g, m
-      rule pole: g -> 1/m
-      rule massless: m -> 0
-      expand g + m
-      stage limit: repeat pole, massless
-      """)
-      == CommandResult {
-        ..refused(1, "stage limit divides by zero: rule massless sets m to 0 in the term + m^-1"),
-        stdout: "input: 2 terms\n",
-      }
-  })
+  expect run_source("""
+    commuting g, m
+    rule pole: g -> 1/m
+    rule massless: m -> 0
+    expand g + m
+    stage limit: repeat pole, massless
+    """)
+    == CommandResult {
+      ..refused(1, "stage limit divides by zero: rule massless sets m to 0 in the term + m^-1"),
+      stdout: "input: 2 terms\n",
+    }
 }
 
 test "a stage that doesn't repeat leaves alone a divisor that it brings in" with scenarios {
-  with_tool(() => {
-    expect run_command("", input: """
-      commuting g, m
-      rule pole: g -> 1/m
-      rule massless: m -> 0
-      expand g + m + 3 m/m + 1/m - 1/m
-      stage limit: pole, massless
-      """)
-      == printed("input: 3 terms\nstage limit: 2 terms\n\nresult:\n  [1] + 3\n  [2] + m^-1")
-  })
+  expect run_source("""
+    commuting g, m
+    rule pole: g -> 1/m
+    rule massless: m -> 0
+    expand g + m + 3 m/m + 1/m - 1/m
+    stage limit: pole, massless
+    """)
+    == printed("input: 3 terms\nstage limit: 2 terms\n\nresult:\n  [1] + 3\n  [2] + m^-1")
 }
 
 test "cutting a series doesn't divide by zero" with scenarios {
-  with_tool(() => {
-    expect run_command("", input: """
-      commuting a, N
-      rule cut: a^2 -> 0
-      rule planar: N^-1 -> 0
-      expand 1/a^2 N + a^3*N + 1/(a^2 N) + 1/N^2
-      stage limit: cut, planar
-      """)
-      == printed("input: 4 terms\nstage limit: 1 term\n\nresult:\n  [1] + a^-2 N")
-  })
+  expect run_source("""
+    commuting a, N
+    rule cut: a^2 -> 0
+    rule planar: N^-1 -> 0
+    expand 1/a^2 N + a^3*N + 1/(a^2 N) + 1/N^2
+    stage limit: cut, planar
+    """)
+    == printed("input: 4 terms\nstage limit: 1 term\n\nresult:\n  [1] + a^-2 N")
 }
 
 fn half_shifted(term: Str) -> CommandResult {
@@ -193,55 +187,51 @@ fn half_shifted(term: Str) -> CommandResult {
 }
 
 test "a stage that shifts a scalar stops rather than leave its old negative power" with scenarios {
-  with_tool(() => {
-    expect run_command("", input: """
-      commuting m, g
-      rule counterterm: m -> m + g
-      expand m + 1/m
-      stage renormalize: counterterm
-      """)
-      == CommandResult { ..half_shifted("+ m^-1"), stdout: "input: 2 terms\n" }
+  expect run_source("""
+    commuting m, g
+    rule counterterm: m -> m + g
+    expand m + 1/m
+    stage renormalize: counterterm
+    """)
+    == CommandResult { ..half_shifted("+ m^-1"), stdout: "input: 2 terms\n" }
 
-    expect run_command("", input: """
-      commuting m, g, a
-      rule scale: a -> 2 a
-      rule counterterm: m^2 -> m^2 + g
-      expand a m^2 + 1/(a m^3)
-      stage rescale: scale
-      stage renormalize: counterterm
-      """)
-      == CommandResult {
-        ..half_shifted("+ 1/2 m^-3 a^-1"),
-        stdout: "input: 2 terms\nstage rescale: 2 terms\n",
-      }
-  })
+  expect run_source("""
+    commuting m, g, a
+    rule scale: a -> 2 a
+    rule counterterm: m^2 -> m^2 + g
+    expand a m^2 + 1/(a m^3)
+    stage rescale: scale
+    stage renormalize: counterterm
+    """)
+    == CommandResult {
+      ..half_shifted("+ 1/2 m^-3 a^-1"),
+      stdout: "input: 2 terms\nstage rescale: 2 terms\n",
+    }
 }
 
 test "a negative power may be replaced by another rule, or stay if its scalar isn't shifted"
     with scenarios {
-  with_tool(() => {
-    expect run_command("", input: """
-      commuting m, g, D, e
-      anticommuting c
-      rule counterterm: m -> m + g
-      rule series: m^-1 -> m^-1 - g m^-2
-      rule dimension: D -> 4 - 2 e
-      rule nil: c c -> 0
-      expand m + 1/m + D + 1/D
-      stage renormalize: counterterm, series, dimension, nil
-      """)
-      == printed("""
-        input: 4 terms
-        stage renormalize: 7 terms
+  expect run_source("""
+    commuting m, g, D, e
+    anticommuting c
+    rule counterterm: m -> m + g
+    rule series: m^-1 -> m^-1 - g m^-2
+    rule dimension: D -> 4 - 2 e
+    rule nil: c c -> 0
+    expand m + 1/m + D + 1/D
+    stage renormalize: counterterm, series, dimension, nil
+    """)
+    == printed("""
+      input: 4 terms
+      stage renormalize: 7 terms
 
-        result:
-          [1] + 4
-          [2] - m^-2 g
-          [3] + m^-1
-          [4] + m
-          [5] + g
-          [6] + D^-1
-          [7] - 2 e
-        """)
-  })
+      result:
+        [1] + 4
+        [2] - m^-2 g
+        [3] + m^-1
+        [4] + m
+        [5] + g
+        [6] + D^-1
+        [7] - 2 e
+      """)
 }

@@ -1,7 +1,7 @@
 // Sorting gamma matrices beside fields with steps.
 import random
-import server/scenarios { run_command }
-import ./main { on_lattice, printed, result_lines, with_tool }
+import server/scenarios
+import ./main { on_lattice, printed, result_lines, run_source }
 import ./model
 import ./runs { result_of }
 import ./samples { expansion, once, pick, text_of }
@@ -95,16 +95,14 @@ test "gamma matrices are sorted beside shifted fields" with scenarios {
     stage sort: repeat square, clifford
     stage constant: repeat flat, both
     """)
-  with_tool(() => {
-    expect run_command("", input: source) == printed("""
-      input: 1 term
-      stage sort: 1 term
-      stage constant: 1 term
+  expect run_source(source) == printed("""
+    input: 1 term
+    stage sort: 1 term
+    stage constant: 1 term
 
-      result:
-        [1] + 4 V
-      """)
-  })
+    result:
+      [1] + 4 V
+    """)
 }
 
 test "sorting the gamma matrices in a power of a difference keeps its value" with scenarios {
@@ -113,9 +111,7 @@ test "sorting the gamma matrices in a power of a difference keeps its value" wit
     "expand sum(x) (sum(mu) gamma(mu) (A(x, mu) - A(x-mu, mu)))^2",
   )
   in_numbers = "stage directions: sum(mu)  stage numbers: repeat square, clifford"
-  with_tool(() => {
-    sorted = sorting_gammas("{power} stage sort: repeat square, clifford {in_numbers}")
-    expect result_lines(sorted) == result_lines(sorting_gammas("{power} {in_numbers}"))
-    expect not result_lines(sorted).is_empty()
-  })
+  sorted = sorting_gammas("{power} stage sort: repeat square, clifford {in_numbers}")
+  expect result_lines(sorted) == result_lines(sorting_gammas("{power} {in_numbers}"))
+  expect not result_lines(sorted).is_empty()
 }

@@ -1,6 +1,6 @@
 import random
-import server/scenarios { CommandResult, run_command }
-import ./main { history_of, on_lattice, refused, square, vectors, with_tool }
+import server/scenarios { CommandResult }
+import ./main { history_of, on_lattice, refused, run_tool, square, vectors }
 import ./model
 import ./runs { identities, recorded_result, result_of }
 import ./samples { once, text_of }
@@ -50,109 +50,95 @@ test "a history shows each rule and multiplier that led to a term" with scenario
     stage first: pair
     stage second: mass
     """
-  with_tool(() => {
-    expect history_of(each("1", "b"), source).starts_with("  input\n    (1) + 4 a b c\n")
-    expect history_of("1", source).lines() == [
-      "  input",
-      "    (1) + 4 a b c",
-      "          +4 from line 4: 4 a b c",
-      "    (2) + b",
-      "          +1 from line 5: + b",
-      "  stage first",
-      "    (3) + 2 m b",
-      "          +2 from (1) by rule pair, times 1/2",
-      "  stage second",
-      "    (4) + 6 b",
-      "          +6 from (3) by rule mass, times 3",
-      "    (5) + 7 b",
-      "          +1 from (2)",
-      "          +6 from (4)",
-      "  (5) is term 1 of the result.",
-    ]
-    expect history_of("b*m", source).ends_with("(2) is replaced by rule mass in stage second.")
-    expect history_of("a", source) == "  It's neither in the expanded input, nor made by any rule."
-  })
+  expect history_of(each("1", "b"), source).starts_with("  input\n    (1) + 4 a b c\n")
+  expect history_of("1", source).lines() == [
+    "  input",
+    "    (1) + 4 a b c",
+    "          +4 from line 4: 4 a b c",
+    "    (2) + b",
+    "          +1 from line 5: + b",
+    "  stage first",
+    "    (3) + 2 m b",
+    "          +2 from (1) by rule pair, times 1/2",
+    "  stage second",
+    "    (4) + 6 b",
+    "          +6 from (3) by rule mass, times 3",
+    "    (5) + 7 b",
+    "          +1 from (2)",
+    "          +6 from (4)",
+    "  (5) is term 1 of the result.",
+  ]
+  expect history_of("b*m", source).ends_with("(2) is replaced by rule mass in stage second.")
+  expect history_of("a", source) == "  It's neither in the expanded input, nor made by any rule."
 }
 
 test "a term that canceled has a history too" with scenarios {
-  with_tool(() => {
-    expect history_of("b*a", "anticommuting a, b, c  rule r: c -> a  expand a b + b c  stage s: r")
-        .lines()
-      == [
-        "  input",
-        "    (1) + a b",
-        "          +1 from line 1: a b",
-        "    (2) + b c",
-        "          +1 from line 1: + b c",
-        "  stage s",
-        "    (3) - a b",
-        "          -1 from (2) by rule r, sign flipped by swaps",
-        "    (4) + 0 a b",
-        "          +1 from (1)",
-        "          -1 from (3)",
-        "  (4) cancels.",
-      ]
+  expect history_of("b*a", "anticommuting a, b, c  rule r: c -> a  expand a b + b c  stage s: r")
+      .lines()
+    == [
+      "  input",
+      "    (1) + a b",
+      "          +1 from line 1: a b",
+      "    (2) + b c",
+      "          +1 from line 1: + b c",
+      "  stage s",
+      "    (3) - a b",
+      "          -1 from (2) by rule r, sign flipped by swaps",
+      "    (4) + 0 a b",
+      "          +1 from (1)",
+      "          -1 from (3)",
+      "  (4) cancels.",
+    ]
 
-    midway = "ordered A, B, C, X  rule p: A -> C  rule q: B -> C  expand (A - B) X  stage s: p, q"
-    expect history_of("C*X", midway).ends_with("(3) cancels.")
-  })
+  midway = "ordered A, B, C, X  rule p: A -> C  rule q: B -> C  expand (A - B) X  stage s: p, q"
+  expect history_of("C*X", midway).ends_with("(3) cancels.")
 }
 
 test "a term that's replaced partway through a stage names that stage" with scenarios {
-  with_tool(() => {
-    chain = "ordered A, B, C  rule p: A -> B  rule q: B -> C  expand A  stage s: repeat p, q"
-    expect history_of("B", "{chain}  stage t: p").ends_with("(2) is replaced by rule q in stage s.")
-  })
+  chain = "ordered A, B, C  rule p: A -> B  rule q: B -> C  expand A  stage s: repeat p, q"
+  expect history_of("B", "{chain}  stage t: p").ends_with("(2) is replaced by rule q in stage s.")
 }
 
 test "a sum doesn't catch a free index of a term that canceled in the input" with scenarios {
-  with_tool(() => {
-    term = "sum(j)v(j)A(i)"
-    expect history_of(term, "{vectors} expand {term} - {term}").lines()[1]
-      == "    (1) + 0 sum(j) v(j) A(i)"
-  })
+  term = "sum(j)v(j)A(i)"
+  expect history_of(term, "{vectors} expand {term} - {term}").lines()[1]
+    == "    (1) + 0 sum(j) v(j) A(i)"
 }
 
 test "a history can be chosen at any shift, and a wrong step there exits with 2" with scenarios {
   source =
     on_lattice(4, "commuting phi(x), chi(x)  expand sum(x, mu) phi(x+mu) chi(x)  stage s: sum(mu)")
-  with_tool(() => {
-    expect history_of("sum(y)chi(y-1)phi(y+2-1)", source).lines() == [
-      "  input",
-      "    (1) + sum(x, mu) phi(x) chi(x-mu)",
-      "          +1 from line 4: sum(x, mu) phi(x+mu) chi(x)",
-      "  stage s",
-      "    (2) + sum(x) phi(x) chi(x-2)",
-      "          +1 from (1) by writing out a sum",
-      "  (2) is term 2 of the result.",
-    ]
-    expect run_command("--history phi(x+5)", input: source)
-      == refused(2, "--history: 5 is outside the range of mu")
-  })
+  expect history_of("sum(y)chi(y-1)phi(y+2-1)", source).lines() == [
+    "  input",
+    "    (1) + sum(x, mu) phi(x) chi(x-mu)",
+    "          +1 from line 4: sum(x, mu) phi(x+mu) chi(x)",
+    "  stage s",
+    "    (2) + sum(x) phi(x) chi(x-2)",
+    "          +1 from (1) by writing out a sum",
+    "  (2) is term 2 of the result.",
+  ]
+  expect run_tool("--history phi(x+5)", input: source)
+    == refused(2, "--history: 5 is outside the range of mu")
 }
 
 test "a term that can't be chosen exits with 2" with scenarios {
-  with_tool(() => {
-    expect run_command("square --history C") == refused(2, "--history: the symbol C isn't declared")
-    expect run_command("square --history A+B")
-      == refused(2, "--history: A+B comes to 2 terms, and not one")
+  expect run_tool("square --history C") == refused(2, "--history: the symbol C isn't declared")
+  expect run_tool("square --history A+B")
+    == refused(2, "--history: A+B comes to 2 terms, and not one")
 
-    number = each(0, 5)
-    expect run_command("square --history {number}") == CommandResult {
-      ..refused(2, "--history: the result has no term {number}"),
-      stdout: run_command("square").stdout,
-    }
-  })
+  number = each(0, 5)
+  expect run_tool("square --history {number}") == CommandResult {
+    ..refused(2, "--history: the result has no term {number}"),
+    stdout: run_tool("square").stdout,
+  }
 }
 
 test "a choice that's too large to work out exits with 2" with scenarios {
-  with_tool(() => {
-    huge = "9".repeat(20)
-    expect run_command("--history {huge}", input: "expand 1")
-      == refused(2, "--history: the result has no term {huge}")
-    expect run_command("square --history (m^72057594037927936)^128")
-      == refused(2, "--history: an exponent doesn't fit in 64 bits")
-    expect run_command("square --history {"(".repeat(1001)}")
-      == refused(2, "--history: an expression is nested too deeply")
-  })
+  huge = "9".repeat(20)
+  expect run_tool("--history {huge}", input: "expand 1")
+    == refused(2, "--history: the result has no term {huge}")
+  expect run_tool("square --history (m^72057594037927936)^128")
+    == refused(2, "--history: an exponent doesn't fit in 64 bits")
+  expect run_tool("square --history {"(".repeat(1001)}")
+    == refused(2, "--history: an expression is nested too deeply")
 }

@@ -1,7 +1,7 @@
 // Rules with `!=`.
 import random
-import server/scenarios { run_command }
-import ./main { history_of, printed, refused, with_tool }
+import server/scenarios
+import ./main { history_of, printed, refused, run_source }
 import ./model
 import ./runs { applied, result_of }
 import ./samples { expansion, once, pick, text_of }
@@ -114,18 +114,16 @@ test "a plaquette needs two different directions" with scenarios {
     stage plaquettes: plaquette
     stage unitarity: repeat out
     """
-  with_tool(() => {
-    expect run_command("", input: source) == printed("""
-      input: 1 term
-      stage directions: 16 terms
-      stage plaquettes: 5 terms
-      stage unitarity: 2 terms
+  expect run_source(source) == printed("""
+    input: 1 term
+    stage directions: 16 terms
+    stage plaquettes: 5 terms
+    stage unitarity: 2 terms
 
-      result:
-        [1] + 4 V
-        [2] + 12 V P
-      """)
-  })
+    result:
+      [1] + 4 V
+      [2] + 12 V P
+    """)
 }
 
 test "a rule for different indices leaves equal ones alone" with scenarios {
@@ -136,17 +134,15 @@ test "a rule for different indices leaves equal ones alone" with scenarios {
     expand gamma(1) gamma(2) + 3 gamma(2) gamma(1) + 5 gamma(3) gamma(3) + 7 gamma(rho) gamma(rho)
     stage s: pair
     """
-  with_tool(() => {
-    expect run_command("", input: source) == printed("""
-      input: 4 terms
-      stage s: 3 terms
+  expect run_source(source) == printed("""
+    input: 4 terms
+    stage s: 3 terms
 
-      result:
-        [1] - 2 sigma(1, 2)
-        [2] + 5 gamma(3) gamma(3)
-        [3] + 7 gamma(rho) gamma(rho)
-      """)
-  })
+    result:
+      [1] - 2 sigma(1, 2)
+      [2] + 5 gamma(3) gamma(3)
+      [3] + 7 gamma(rho) gamma(rho)
+    """)
 }
 
 test "either side of `!=` may be a number" with scenarios {
@@ -160,17 +156,15 @@ test "either side of `!=` may be a number" with scenarios {
     stage directions: sum(mu)
     stage frame: rest, along_one
     """
-  with_tool(() => {
-    expect run_command("", input: source) == printed("""
-      input: 2 terms
-      stage directions: 8 terms
-      stage frame: 2 terms
+  expect run_source(source) == printed("""
+    input: 2 terms
+    stage directions: 8 terms
+    stage frame: 2 terms
 
-      result:
-        [1] + p(4) gamma(4)
-        [2] - q(1) gamma(1)
-      """)
-  })
+    result:
+      [1] + p(4) gamma(4)
+      [2] - q(1) gamma(1)
+    """)
 }
 
 test "`!=` can stand in a list of conditions" with scenarios {
@@ -181,18 +175,16 @@ test "`!=` can stand in a list of conditions" with scenarios {
     expand u(1) v(1) v(2) w(3) + 2 u(2) v(2) w(3) + 3 u(1) v(3) w(2) + 5 u(4) v(1) w(4)
     stage s: r
     """
-  with_tool(() => {
-    expect run_command("", input: source) == printed("""
-      input: 4 terms
-      stage s: 4 terms
+  expect run_source(source) == printed("""
+    input: 4 terms
+    stage s: 4 terms
 
-      result:
-        [1] + 5 m
-        [2] + m v(1)
-        [3] + 3 u(1) v(3) w(2)
-        [4] + 2 u(2) v(2) w(3)
-      """)
-  })
+    result:
+      [1] + 5 m
+      [2] + m v(1)
+      [3] + 3 u(1) v(3) w(2)
+      [4] + 2 u(2) v(2) w(3)
+    """)
 }
 
 test "where `!=` doesn't hold, another match is taken, with its sign and history" with scenarios {
@@ -204,47 +196,43 @@ test "where `!=` doesn't hold, another match is taken, with its sign and history
     expand chi(2) psi(1) chi(1)
     stage s: r
     """
-  with_tool(() => {
-    expect run_command("", input: source) == printed("""
-      input: 1 term
-      stage s: 1 term
+  expect run_source(source) == printed("""
+    input: 1 term
+    stage s: 1 term
 
-      result:
-        [1] - m chi(1)
-      """)
-    expect history_of("1", source).lines() == [
-      "  input",
-      "    (1) + psi(1) chi(1) chi(2)",
-      "          +1 from line 5: chi(2) psi(1) chi(1)",
-      "  stage s",
-      "    (2) - m chi(1)",
-      "          -1 from (1) by rule r, sign flipped by swaps",
-      "  (2) is term 1 of the result.",
-    ]
-  })
+    result:
+      [1] - m chi(1)
+    """)
+  expect history_of("1", source).lines() == [
+    "  input",
+    "    (1) + psi(1) chi(1) chi(2)",
+    "          +1 from line 5: chi(2) psi(1) chi(1)",
+    "  stage s",
+    "    (2) - m chi(1)",
+    "          -1 from (1) by rule r, sign flipped by swaps",
+    "  (2) is term 1 of the result.",
+  ]
 }
 
 test "`!=` is refused between different kinds, or with a number that's out of range"
     with scenarios {
-  with_tool(() => {
-    expect run_command("", input: """
-      indices mu, nu, rho in 1..4
-      indices i in 1..3
-      commuting M(mu, i)
-      rule r: M(mu, i) -> 0 if mu != i
-      expand M(1, 2)
-      stage s: r
-      """)
-      == refused(1, "<stdin>:4:32: expected an index of the same kind as mu")
-    expect run_command("", input: """
-      indices mu, nu, rho in 1..4
-      commuting p(mu)
-      rule r: p(mu) -> 0 if mu != 5
-      expand p(1)
-      stage s: r
-      """)
-      == refused(1, "<stdin>:3:29: 5 is outside the range of mu")
-  })
+  expect run_source("""
+    indices mu, nu, rho in 1..4
+    indices i in 1..3
+    commuting M(mu, i)
+    rule r: M(mu, i) -> 0 if mu != i
+    expand M(1, 2)
+    stage s: r
+    """)
+    == refused(1, "<stdin>:4:32: expected an index of the same kind as mu")
+  expect run_source("""
+    indices mu, nu, rho in 1..4
+    commuting p(mu)
+    rule r: p(mu) -> 0 if mu != 5
+    expand p(1)
+    stage s: r
+    """)
+    == refused(1, "<stdin>:3:29: 5 is outside the range of mu")
 }
 
 test "`!=` counts the steps that two sites matched" with scenarios {
@@ -257,14 +245,12 @@ test "`!=` counts the steps that two sites matched" with scenarios {
     expand G(z, z+1) + G(z+1, z+1) + sum(x) (G(x+1+2, x+2+1) + 2 G(x+1, x+2) + 3 G(x-4, x+4))
     stage s: local
     """
-  with_tool(() => {
-    expect run_command("", input: source) == printed("""
-      input: 5 terms
-      stage s: 2 terms
+  expect run_source(source) == printed("""
+    input: 5 terms
+    stage s: 2 terms
 
-      result:
-        [1] + G(z+1, z+1)
-        [2] + sum(x) G(x, x)
-      """)
-  })
+    result:
+      [1] + G(z+1, z+1)
+      [2] + sum(x) G(x, x)
+    """)
 }

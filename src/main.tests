@@ -10,8 +10,26 @@ pub fn on_lattice(direction_count: Int, statements: Str) -> Text {
   "commuting V\nindices mu, nu in 1..{direction_count}\nindices x, y, z, w in 1..V along mu\n{statements}"
 }
 
-pub fn with_tool(scene: fn()) {
+fn with_tool(scene: fn()) {
   scenarios.run(main, autostart: false, files: [("square", square)], scene)
+}
+
+pub fn run_tool(arguments: Str, input: [u8] = []) -> CommandResult {
+  var outcome = CommandResult {}
+  with_tool(() => { outcome = run_command(arguments, input) })
+  outcome
+}
+
+pub fn run_source(source: [u8]) -> CommandResult { run_tool("", input: source) }
+
+fn run_file(source: [u8]) -> CommandResult {
+  var outcome = CommandResult {}
+  with_tool(() => {
+    write_file("example", source)
+    outcome = run_command("example")
+  })
+
+  outcome
 }
 
 pub fn printed(text: Str) -> CommandResult { CommandResult { stdout: "{text}\n" } }
@@ -22,70 +40,54 @@ pub fn refused(exit_code: u8, message: Str) -> CommandResult {
 
 // What's printed below the heading of the history.
 pub fn history_of(choice: Str, source: Str) -> Text {
-  output = run_command("--history {choice}", input: source).stdout
+  output = run_tool("--history {choice}", input: source).stdout
   (output.cut_text("history of term {choice}:\n").1 else panic("no history was printed")).trim_end()
 }
 
 pub fn result_lines(source: [u8]) -> List<Text> {
-  write_file("example", source)
-  run_command("example").stdout
-    .lines()
-    .filter_map(line => line.cut_text("] ").1.map(term => "{term}"))
+  run_file(source).stdout.lines().filter_map(line => line.cut_text("] ").1.map(term => "{term}"))
 }
 
 test "an expression is expanded, from a file or standard input" with scenarios {
-  with_tool(() => {
-    expect run_command("square") == printed("""
-      input: 4 terms
+  expect run_tool("square") == printed("""
+    input: 4 terms
 
-      result:
-        [1] + A A
-        [2] + m A B
-        [3] + m B A
-        [4] + m^2 B B
-      """)
-    expect run_command("", input: "expand 1 - 1") == printed("input: 0 terms\n\nresult:\n  0")
-  })
+    result:
+      [1] + A A
+      [2] + m A B
+      [3] + m B A
+      [4] + m^2 B B
+    """)
+  expect run_source("expand 1 - 1") == printed("input: 0 terms\n\nresult:\n  0")
 }
 
 test "an unused sum counts both ends of its range" with scenarios {
-  with_tool(() => {
-    (range, size) = each(("0..3", 4), ("0..0", 1), ("5..7", 3))
-    expect run_command("", input: "indices mu in {range} expand sum(mu) 1")
-      == printed("input: 1 term\n\nresult:\n  [1] + {size}")
-  })
+  (range, size) = each(("0..3", 4), ("0..0", 1), ("5..7", 3))
+  expect run_source("indices mu in {range} expand sum(mu) 1")
+    == printed("input: 1 term\n\nresult:\n  [1] + {size}")
 }
 
 test "a mistake in the input exits with 1, and says where it is" with scenarios {
-  with_tool(() => {
-    expect run_command("", input: "commuting m\nexpand m n")
-      == refused(1, "<stdin>:2:10: the symbol n isn't declared")
-    expect run_command("", input: "")
-      == refused(1, "<stdin>:1:1: expected `expand` and an expression")
-    expect run_command("", input: "expand 1 000") == refused(
-      1,
-      "<stdin>:1:10: expected an operator, a declaration, `expand`, `rule` or `stage`",
-    )
-    expect run_command("", input: "stage s: r")
-      == refused(1, "<stdin>:1:10: no rule above is named r")
-    expect run_command("", input: "ordered A rule r: A -> 1 rule r: A -> 2")
-      == refused(1, "<stdin>:1:31: there's already a rule named r")
-    expect run_command("", input: "expand 1 expand 2")
-      == refused(1, "<stdin>:1:10: there can only be one `expand`")
-    expect run_command("", input: "expand " + "(".repeat(1001))
-      == refused(1, "an expression is nested too deeply")
-    expect run_command("", input: "commuting m expand {"(".repeat(20)}m{")^9".repeat(20)}")
-      == refused(1, "an exponent doesn't fit in 64 bits")
-  })
+  expect run_source("commuting m\nexpand m n")
+    == refused(1, "<stdin>:2:10: the symbol n isn't declared")
+  expect run_source("") == refused(1, "<stdin>:1:1: expected `expand` and an expression")
+  expect run_source("expand 1 000")
+    == refused(1, "<stdin>:1:10: expected an operator, a declaration, `expand`, `rule` or `stage`")
+  expect run_source("stage s: r") == refused(1, "<stdin>:1:10: no rule above is named r")
+  expect run_source("ordered A rule r: A -> 1 rule r: A -> 2")
+    == refused(1, "<stdin>:1:31: there's already a rule named r")
+  expect run_source("expand 1 expand 2")
+    == refused(1, "<stdin>:1:10: there can only be one `expand`")
+  expect run_source("expand " + "(".repeat(1001))
+    == refused(1, "an expression is nested too deeply")
+  expect run_source("commuting m expand {"(".repeat(20)}m{")^9".repeat(20)}")
+    == refused(1, "an exponent doesn't fit in 64 bits")
 }
 
 test "a name that touches an exponent is refused" with scenarios {
   problem = "expected a space or `*` after the number"
-  with_tool(() => {
-    expect run_command("", input: "commuting g, N\nexpand 1/g^2N\n")
-      == refused(1, "<stdin>:2:13: {problem}")
-    expect run_command("square --history m^2B*B") == refused(2, "--history: {problem}")
-  })
+  expect run_source("commuting g, N\nexpand 1/g^2N\n") == refused(1, "<stdin>:2:13: {problem}")
+  expect run_tool("square --history m^2B*B") == refused(2, "--history: {problem}")
 }
 
 test "a file that can't be read exits with 2" with scenarios {
@@ -105,10 +107,8 @@ test "a reader that goes away ends the tool with 141" with scenarios {
 }
 
 test "a summed index isn't printed with a name that's free in the input" with scenarios {
-  with_tool(() => {
-    expect run_command("", input: "{vectors} expand A(i) + A(j) sum(i) v(i)")
-      == printed("input: 2 terms\n\nresult:\n  [1] + A(i)\n  [2] + sum(k) v(k) A(j)")
-  })
+  expect run_source("{vectors} expand A(i) + A(j) sum(i) v(i)")
+    == printed("input: 2 terms\n\nresult:\n  [1] + A(i)\n  [2] + sum(k) v(k) A(j)")
 }
 
 const gamma: [u8] = embed "../examples/gamma.ops"
@@ -118,27 +118,22 @@ const directions: [u8] = embed "../examples/directions.ops"
 const plaquette: [u8] = embed "../examples/plaquette.ops"
 
 test "the examples give the textbook results" with scenarios {
-  with_tool(() => {
-    expect result_lines(gamma) == ["+ 4 m", "- 2 sum(mu) p(mu) gamma(mu)"]
-    expect result_lines(fierz) == ["+ 1/4 N^-1", "- 1/4 N"]
-    expect result_lines(determinant) == ["+ M(1, 1) M(2, 2)", "- M(1, 2) M(2, 1)"]
-    expect result_lines(directions) == ["+ 4 V", "+ 12 V P"]
-  })
+  expect result_lines(gamma) == ["+ 4 m", "- 2 sum(mu) p(mu) gamma(mu)"]
+  expect result_lines(fierz) == ["+ 1/4 N^-1", "- 1/4 N"]
+  expect result_lines(determinant) == ["+ M(1, 1) M(2, 2)", "- M(1, 2) M(2, 1)"]
+  expect result_lines(directions) == ["+ 4 V", "+ 12 V P"]
 }
 
 test "tr H^4 closes into plaquettes" with scenarios {
-  with_tool(() => {
-    write_file("example", plaquette)
-    expect run_command("example") == printed("""
-      input: 1 term
-      stage hops: 6 terms
-      stage directions: 168 terms
-      stage unitarity: 49 terms
-      stage plaquettes: 2 terms
+  expect run_file(plaquette) == printed("""
+    input: 1 term
+    stage hops: 6 terms
+    stage directions: 168 terms
+    stage unitarity: 49 terms
+    stage plaquettes: 2 terms
 
-      result:
-        [1] + 120 V
-        [2] + 48 V P
-      """)
-  })
+    result:
+      [1] + 120 V
+      [2] + 48 V P
+    """)
 }

@@ -1,7 +1,7 @@
 import random
-import server/scenarios { run_command }
+import server/scenarios
 import ./factor { IndexName }
-import ./main { printed, with_tool }
+import ./main { printed, run_source }
 import ./model
 import ./normal
 import ./ordering { Signed }
@@ -372,13 +372,11 @@ test "six fermion bilinears are found among eight, whatever the order of declara
     expand (sum(i, j) pb(i) M(i, j) p(j))^2 (sum(i, j) pb(i) K(i, j) p(j))^6
     stage s: r
     """
-  with_tool(() => {
-    expect run_command("", input: source) == printed("""
-      input: 1 term
-      stage s: 1 term
+  expect run_source(source) == printed("""
+    input: 1 term
+    stage s: 1 term
 
-      result:
-        [1] - X sum(i, j, i1, i2) M(i, j) M(i1, i2) pb(i) pb(i1) p(j) p(i2)
-      """)
-  })
+    result:
+      [1] - X sum(i, j, i1, i2) M(i, j) M(i1, i2) pb(i) pb(i1) p(j) p(i2)
+    """)
 }

@@ -1,5 +1,5 @@
-import server/scenarios { run_command }
-import ./main { on_lattice, printed, with_tool }
+import server/scenarios
+import ./main { on_lattice, printed, run_source }
 import ./runs { applied }
 
 test "a free site matches any site, so long as its uses agree" {
@@ -55,14 +55,12 @@ test "a direction that a pattern sums over isn't left in a free site's steps" wi
     expand sum(mu) U(y-nu+mu, mu) + 5 sum(mu) U(y, mu)
     stage s: r
     """)
-  with_tool(() => {
-    expect run_command("", input: source) == printed("""
-      input: 2 terms
-      stage s: 2 terms
+  expect run_source(source) == printed("""
+    input: 2 terms
+    stage s: 2 terms
 
-      result:
-        [1] + F(y-nu)
-        [2] + 5 sum(mu) U(y, mu)
-      """)
-  })
+    result:
+      [1] + F(y-nu)
+      [2] + 5 sum(mu) U(y, mu)
+    """)
 }

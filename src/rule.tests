@@ -1,6 +1,6 @@
 import random
-import server/scenarios { run_command }
-import ./main { on_lattice, printed, refused, with_tool }
+import server/scenarios
+import ./main { on_lattice, printed, refused, run_source }
 import ./model
 import ./runs { applied, result_of }
 import ./samples { expansion, once, pick, product, product_text, text_of }
@@ -278,107 +278,97 @@ test "a rule that's accepted turns its left side into its right side" (seed: u32
 test "a rule that would give an ordered factor no place is refused, used or not" with scenarios {
   problem = "the pattern has no ordered factor, so the replacement's could go anywhere: "
     + "declaring the replaced symbol `ordered` gives the replacement a place"
-  with_tool(() => {
-    expect run_command("", input: """
-      commuting X, Y
-      ordered A, B
-      rule a: X -> A
-      rule b: Y -> B
-      expand X Y
-      stage s: a, b
-      """)
-      == refused(1, "<stdin>:3:14: {problem}")
-    expect run_command("", input: """
-      anticommuting w, x, y, z
-      ordered A
-      rule unused: x y -> 1 + A
-      expand x y w z
-      """)
-      == refused(1, "<stdin>:3:21: {problem}")
-  })
+  expect run_source("""
+    commuting X, Y
+    ordered A, B
+    rule a: X -> A
+    rule b: Y -> B
+    expand X Y
+    stage s: a, b
+    """)
+    == refused(1, "<stdin>:3:14: {problem}")
+  expect run_source("""
+    anticommuting w, x, y, z
+    ordered A
+    rule unused: x y -> 1 + A
+    expand x y w z
+    """)
+    == refused(1, "<stdin>:3:21: {problem}")
 }
 
 test "a rule may have ordered factors in its pattern, or none once it's expanded" with scenarios {
-  with_tool(() => {
-    expect run_command("", input: """
-      commuting g, S
-      anticommuting p, q
-      ordered X, Y, A, B
-      rule x: g X -> A
-      rule y: Y -> B
-      rule s: S -> q p + A - A
-      expand X Y g + 2 S
-      stage all: x, y, s
-      """)
-      == printed("input: 2 terms\nstage all: 2 terms\n\nresult:\n  [1] - 2 p q\n  [2] + A B")
-  })
+  expect run_source("""
+    commuting g, S
+    anticommuting p, q
+    ordered X, Y, A, B
+    rule x: g X -> A
+    rule y: Y -> B
+    rule s: S -> q p + A - A
+    expand X Y g + 2 S
+    stage all: x, y, s
+    """)
+    == printed("input: 2 terms\nstage all: 2 terms\n\nresult:\n  [1] - 2 p q\n  [2] + A B")
 }
 
 test "a rule whose pattern is 0 by the declarations is refused, used or not" with scenarios {
-  with_tool(() => {
-    expect run_command("", input: """
-      indices mu in 1..4
-      anticommuting gamma(mu)
-      rule square: gamma(mu) gamma(mu) -> 1
-      expand (gamma(1) + gamma(2))^2
-      stage s: repeat square
-      """)
-      == refused(
-        1,
-        "<stdin>:3:14: this pattern is 0, and its replacement isn't: it has the square of an "
-          + "anticommuting factor, so declare that symbol `ordered` if its square isn't 0",
-      )
-    expect run_command("", input: """
-      indices mu, nu in 1..4
-      commuting m, p(mu), F(mu, nu) antisymmetric
-      rule harmless: F(mu, mu) -> 0
-      rule unused: sum(mu, nu) F(mu, nu) p(mu) p(nu) -> m
-      expand m
-      """)
-      == refused(
-        1,
-        "<stdin>:4:14: this pattern is 0, and its replacement isn't: it equals its own negative",
-      )
-  })
+  expect run_source("""
+    indices mu in 1..4
+    anticommuting gamma(mu)
+    rule square: gamma(mu) gamma(mu) -> 1
+    expand (gamma(1) + gamma(2))^2
+    stage s: repeat square
+    """)
+    == refused(
+      1,
+      "<stdin>:3:14: this pattern is 0, and its replacement isn't: it has the square of an "
+        + "anticommuting factor, so declare that symbol `ordered` if its square isn't 0",
+    )
+  expect run_source("""
+    indices mu, nu in 1..4
+    commuting m, p(mu), F(mu, nu) antisymmetric
+    rule harmless: F(mu, mu) -> 0
+    rule unused: sum(mu, nu) F(mu, nu) p(mu) p(nu) -> m
+    expand m
+    """)
+    == refused(
+      1,
+      "<stdin>:4:14: this pattern is 0, and its replacement isn't: it equals its own negative",
+    )
 }
 
 test "a direction that a pattern only names in steps is refused" with scenarios {
   source =
     on_lattice(4, "commuting phi(x)\nrule r: phi(x+mu) -> phi(x)\nexpand phi(y+1)\nstage s: r\n")
-  with_tool(() => {
-    expect run_command("", input: source)
-      == refused(1, "<stdin>:5:9: this pattern names a direction only in steps")
-  })
+  expect run_source(source)
+    == refused(1, "<stdin>:5:9: this pattern names a direction only in steps")
 }
 
 test "a rule that restates a contraction doesn't get in another's way" with scenarios {
-  with_tool(() => {
-    expect run_command("", input: """
-      indices i, j in 1..3
-      commuting u(i), v(i), w(i), delta(i, j) kronecker
-      rule contract: delta(i, j) v(j) -> delta(i, j) v(i)
-      rule r: v(i) -> w(i)
-      rule again: delta(i, j) w(j) -> delta(i, j) w(i)
-      rule q: w(i) -> 2 u(i)
-      expand delta(i, j) v(j)
-      stage once: contract, r
-      stage over: repeat again, q
-      """)
-      == printed("""
-        input: 1 term
-        stage once: 1 term
-        stage over: 1 term
+  expect run_source("""
+    indices i, j in 1..3
+    commuting u(i), v(i), w(i), delta(i, j) kronecker
+    rule contract: delta(i, j) v(j) -> delta(i, j) v(i)
+    rule r: v(i) -> w(i)
+    rule again: delta(i, j) w(j) -> delta(i, j) w(i)
+    rule q: w(i) -> 2 u(i)
+    expand delta(i, j) v(j)
+    stage once: contract, r
+    stage over: repeat again, q
+    """)
+    == printed("""
+      input: 1 term
+      stage once: 1 term
+      stage over: 1 term
 
-        result:
-          [1] + 2 u(i) delta(i, j)
-        """)
-    expect run_command("", input: """
-      indices i, j, k in 1..3
-      commuting delta(i, j) kronecker
-      rule chain: delta(i, j) delta(j, k) -> delta(i, j) delta(i, k)
-      expand delta(i, j) delta(j, k)
-      stage s: repeat chain
+      result:
+        [1] + 2 u(i) delta(i, j)
       """)
-      == printed("input: 1 term\nstage s: 1 term\n\nresult:\n  [1] + delta(i, j) delta(i, k)")
-  })
+  expect run_source("""
+    indices i, j, k in 1..3
+    commuting delta(i, j) kronecker
+    rule chain: delta(i, j) delta(j, k) -> delta(i, j) delta(i, k)
+    expand delta(i, j) delta(j, k)
+    stage s: repeat chain
+    """)
+    == printed("input: 1 term\nstage s: 1 term\n\nresult:\n  [1] + delta(i, j) delta(i, k)")
 }

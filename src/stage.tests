@@ -1,6 +1,6 @@
 import random
-import server/scenarios { CommandResult, run_command }
-import ./main { history_of, printed, refused, square, with_tool }
+import server/scenarios { CommandResult }
+import ./main { history_of, printed, refused, run_source, run_tool, square }
 import ./model
 import ./runs { applied, identities, result_of }
 import ./samples { expansion, once, text_of }
@@ -137,22 +137,19 @@ test "sixteen equal sums aren't written out in 3^16 ways" {
 }
 
 test "a stage that doesn't finish is reported after the counts so far" with scenarios {
-  with_tool(() => {
-    counts = "input: 4 terms\n"
-    expect run_command("", input: "{square} rule r: A -> -A  stage s: repeat r") == CommandResult {
-      ..refused(1, "stage s goes in circles: its rules turn a term back into itself"),
-      stdout: counts,
-    }
+  counts = "input: 4 terms\n"
+  expect run_source("{square} rule r: A -> -A  stage s: repeat r") == CommandResult {
+    ..refused(1, "stage s goes in circles: its rules turn a term back into itself"),
+    stdout: counts,
+  }
 
-    expect run_command("--max-rounds 1", input: "{square} rule r: A -> B  stage s: r")
-      == CommandResult {
-        ..refused(1, "stage s needs more rounds than --max-rounds allows"),
-        stdout: counts,
-      }
+  expect run_tool("--max-rounds 1", input: "{square} rule r: A -> B  stage s: r") == CommandResult {
+    ..refused(1, "stage s needs more rounds than --max-rounds allows"),
+    stdout: counts,
+  }
 
-    expect run_command("--max-rounds 2", input: "{square} rule r: A -> -m B  stage s: r")
-      == printed("{counts}stage s: 0 terms\n\nresult:\n  0")
-  })
+  expect run_tool("--max-rounds 2", input: "{square} rule r: A -> -m B  stage s: r")
+    == printed("{counts}stage s: 0 terms\n\nresult:\n  0")
 }
 
 test "a stage writes out sums in any number of rounds, and a history goes through it"
@@ -162,29 +159,27 @@ test "a stage writes out sums in any number of rounds, and a history goes throug
     expand sum(i, j) F(i, j) A(i) A(j)
     stage values: sum(j)
     """
-  with_tool(() => {
-    expect run_command("--max-rounds 0", input: source) == printed("""
-      input: 1 term
-      stage values: 2 terms
+  expect run_tool("--max-rounds 0", input: source) == printed("""
+    input: 1 term
+    stage values: 2 terms
 
-      result:
-        [1] + F(1, 2) A(1) A(2)
-        [2] - F(1, 2) A(2) A(1)
-      """)
-    expect history_of("2", source).lines() == [
-      "  input",
-      "    (1) + sum(i, j) F(i, j) A(i) A(j)",
-      "          +1 from line 2: sum(i, j) F(i, j) A(i) A(j)",
-      "  stage values",
-      "    (2) + sum(i) F(2, i) A(2) A(i)",
-      "          +1 from (1) by writing out a sum",
-      "    (3) - F(1, 2) A(2) A(1)",
-      "          -1 from (2) by writing out a sum, sign flipped by swaps",
-      "  (3) is term 2 of the result.",
-    ]
-    expect history_of("sum(i,j)F(i,j)A(i)A(j)", source)
-      .ends_with("(1) is written out in stage values.")
-  })
+    result:
+      [1] + F(1, 2) A(1) A(2)
+      [2] - F(1, 2) A(2) A(1)
+    """)
+  expect history_of("2", source).lines() == [
+    "  input",
+    "    (1) + sum(i, j) F(i, j) A(i) A(j)",
+    "          +1 from line 2: sum(i, j) F(i, j) A(i) A(j)",
+    "  stage values",
+    "    (2) + sum(i) F(2, i) A(2) A(i)",
+    "          +1 from (1) by writing out a sum",
+    "    (3) - F(1, 2) A(2) A(1)",
+    "          -1 from (2) by writing out a sum, sign flipped by swaps",
+    "  (3) is term 2 of the result.",
+  ]
+  expect history_of("sum(i,j)F(i,j)A(i)A(j)", source)
+    .ends_with("(1) is written out in stage values.")
 }
 
 test "a stage that writes out takes one range that ends at a number, and nothing else"
@@ -199,7 +194,5 @@ test "a stage that writes out takes one range that ends at a number, and nothing
     ("r, sum(i)", "13: {mixed}"),
   )
   start = "commuting N  indices i, j in 1..2  indices a in 1..N  rule r: N -> 3  expand N"
-  with_tool(() => {
-    expect run_command("", input: "{start}\nstage s: {work}") == refused(1, "<stdin>:2:{problem}")
-  })
+  expect run_source("{start}\nstage s: {work}") == refused(1, "<stdin>:2:{problem}")
 }
