@@ -235,3 +235,23 @@ test "a negative power may be replaced by another rule, or stay if its scalar is
         [7] - 2 e
       """)
 }
+
+test "a shift of m^2 leaves 1/m, and isn't stopped by powers that cancel" with scenarios {
+  source = """
+    commuting m, g
+    ordered A, B
+    rule shift: m^2 -> m^2 + g
+    rule same: B -> A
+    expand 1/m + m^3 + A/m^2 - B/m^2
+    stage s: shift, same
+    """
+  expect run_source(source) == printed("""
+    input: 4 terms
+    stage s: 3 terms
+
+    result:
+      [1] + m^-1
+      [2] + m g
+      [3] + m^3
+    """)
+}

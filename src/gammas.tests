@@ -115,3 +115,26 @@ test "sorting the gamma matrices in a power of a difference keeps its value" wit
   expect result_lines(sorted) == result_lines(sorting_gammas("{power} {in_numbers}"))
   expect not result_lines(sorted).is_empty()
 }
+
+test "gamma matrices are sorted in the square of a difference of links" with scenarios {
+  source = """
+    commuting V
+    indices mu, nu in 1..4
+    indices x in 1..V along mu
+    commuting A(x, mu), delta(mu, nu) kronecker
+    ordered gamma(mu)
+    rule square: gamma(mu) gamma(mu) -> 1
+    rule clifford: gamma(nu) gamma(mu) -> 2 delta(mu, nu) - gamma(mu) gamma(nu) if mu < nu
+    expand sum(x) (sum(mu) gamma(mu) (A(x, mu) - A(x-mu, mu)))^2
+    stage sort: repeat square, clifford
+    """
+  expect run_source(source) == printed("""
+    input: 4 terms
+    stage sort: 3 terms
+
+    result:
+      [1] - 2 sum(x, mu) A(x, mu) A(x+mu, mu)
+      [2] + sum(x, mu, nu) A(x, mu) A(x, nu) gamma(mu) gamma(nu)
+      [3] + sum(x, mu, nu) A(x, mu) A(x+mu-nu, nu) gamma(mu) gamma(nu)
+    """)
+}

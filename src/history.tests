@@ -1,6 +1,6 @@
 import random
 import server/scenarios { CommandResult }
-import ./main { history_of, on_lattice, refused, run_tool, square, vectors }
+import ./main { history_of, on_lattice, printed, refused, run_tool, square, vectors }
 import ./model
 import ./runs { identities, recorded_result, result_of }
 import ./samples { once, text_of }
@@ -141,4 +141,34 @@ test "a choice that's too large to work out exits with 2" with scenarios {
     == refused(2, "--history: an exponent doesn't fit in 64 bits")
   expect run_tool("square --history {"(".repeat(1001)}")
     == refused(2, "--history: an expression is nested too deeply")
+}
+
+test "a term that's written out may have spaces, and any order" with scenarios {
+  source = """
+    anticommuting a, b, c
+    rule r: c -> a
+    expand 3 a b + 3 b c
+    stage s: r
+    """
+  expect run_tool("--history 'b a'", input: source) == printed("""
+    input: 2 terms
+    stage s: 0 terms
+
+    result:
+      0
+
+    history of term b a:
+      input
+        (1) + 3 a b
+              +3 from line 3: 3 a b
+        (2) + 3 b c
+              +3 from line 3: + 3 b c
+      stage s
+        (3) - 3 a b
+              -3 from (2) by rule r, sign flipped by swaps
+        (4) + 0 a b
+              +3 from (1)
+              -3 from (3)
+      (4) cancels.
+    """)
 }

@@ -22,11 +22,11 @@ pub fn run_tool(arguments: Str, input: [u8] = []) -> CommandResult {
 
 pub fn run_source(source: [u8]) -> CommandResult { run_tool("", input: source) }
 
-fn run_file(source: [u8]) -> CommandResult {
+fn run_file(source: [u8], options: Str = "") -> CommandResult {
   var outcome = CommandResult {}
   with_tool(() => {
     write_file("example", source)
-    outcome = run_command("example")
+    outcome = run_command("example {options}")
   })
 
   outcome
@@ -135,5 +135,43 @@ test "tr H^4 closes into plaquettes" with scenarios {
     result:
       [1] + 120 V
       [2] + 48 V P
+    """)
+}
+
+test "the first example in README.md runs as shown" with scenarios {
+  expect run_file(gamma, "--history 1") == printed("""
+    input: 1 term
+    stage substitute: 2 terms
+    stage contract: 2 terms
+
+    result:
+      [1] + 4 m
+      [2] - 2 sum(mu) p(mu) gamma(mu)
+
+    history of term 1:
+      input
+        (1) + sum(mu) gamma(mu) D gamma(mu)
+              +1 from line 10: sum(mu) gamma(mu) D gamma(mu)
+      stage substitute
+        (2) + m sum(mu) gamma(mu) gamma(mu)
+              +1 from (1) by rule dirac
+      stage contract
+        (3) + 4 m
+              +4 from (2) by rule square, times 4
+      (3) is term 1 of the result.
+    """)
+}
+
+test "names may be Greek, and coefficients may outgrow 64 bits" with scenarios {
+  source = """
+    commuting λ
+    anticommuting ψ, χ
+    expand (2/3)^50 λ χ ψ + ψ χ λ/3^50
+    """
+  expect run_source(source) == printed("""
+    input: 1 term
+
+    result:
+      [1] - 375299968947541/239299329230617529590083 λ ψ χ
     """)
 }

@@ -68,6 +68,22 @@ test condition_refusal {
   "i > 1"                 => "5: expected an index"
 }
 
+test "of several mistakes in a rule, the same one is always reported" {
+  (rule_text, start) = each(
+    ("sum(j) v(i) -> )", "1: this pattern sums over"),
+    ("theta theta -> )", "16: expected a number"),
+    ("theta theta -> v(i) if", "1: this pattern is 0"),
+    ("v(i) -> v(j) if", "9: the index j has to be summed"),
+    ("delta(i, i) -> B if i", "22: expected `<` or `>`"),
+    ("delta(i, i) f(w+mu) -> B", "1: deltas are contracted"),
+    ("f(w+mu) -> B", "1: this pattern names a direction"),
+    ("v(i) -> 0 if 1+1 != 2", "15: expected `!=`"),
+    ("v(i) -> 0 if 9 != e", "19: the index e isn't declared"),
+    ("v(i) -> 0 if j+1 != e", "14: a condition can only compare"),
+  )
+  expect refusal(rule_text).starts_with(start)
+}
+
 expect refusal("theta -> 1 + psi(1)").ends_with("the sign would be arbitrary")
 expect refusal("psi(i) -> sum(j) M(i, j) chi(j) + B").ends_with("gives the replacement a place")
 

@@ -196,3 +196,59 @@ test "a stage that writes out takes one range that ends at a number, and nothing
   start = "commuting N  indices i, j in 1..2  indices a in 1..N  rule r: N -> 3  expand N"
   expect run_source("{start}\nstage s: {work}") == refused(1, "<stdin>:2:{problem}")
 }
+
+test "a last stage puts in a number for the size of a range" with scenarios {
+  source = """
+    commuting N, gluons
+    indices a, b, c, d in 1..N
+    indices A, B in 1..gluons
+    commuting T(A, a, b), delta(a, b) kronecker
+    rule fierz: sum(A) T(A, a, b) T(A, c, d)
+      -> 1/2 delta(a, d) delta(b, c) - 1/(2 N) delta(a, b) delta(c, d)
+    rule three: N -> 3
+    expand sum(A, B, a, b, c, d) T(A, a, b) T(B, b, c) T(A, c, d) T(B, d, a)
+    stage color: repeat fierz
+    stage su3: three
+    """
+  expect run_source(source) == printed("""
+    input: 1 term
+    stage color: 2 terms
+    stage su3: 1 term
+
+    result:
+      [1] - 2/3
+    """)
+}
+
+test "a commutator puts operators in normal order" with scenarios {
+  source = """
+    ordered a, ad
+    rule ccr: a ad -> ad a + 1
+    expand a^3 ad^3
+    stage order: repeat ccr
+    """
+  expect run_source(source) == printed("""
+    input: 1 term
+    stage order: 4 terms
+
+    result:
+      [1] + 6
+      [2] + 18 ad a
+      [3] + 9 ad ad a a
+      [4] + ad ad ad a a a
+    """)
+}
+
+test "a stage that makes a term grow forever is stopped by --max-rounds" with scenarios {
+  source = """
+    commuting m
+    rule grow: m -> m^2
+    expand m
+    stage once: grow
+    stage forever: repeat grow
+    """
+  expect run_tool("--max-rounds 5", input: source) == CommandResult {
+    ..refused(1, "stage forever needs more rounds than --max-rounds allows"),
+    stdout: "input: 1 term\nstage once: 1 term\n",
+  }
+}
