@@ -2,13 +2,14 @@
 import scan { Scanner }
 import ./declarations { Declarations }
 import ./expression { Expression }
-import ./factor { Factor, Index, Symbol }
+import ./factor { Factor, Symbol }
 import ./fraction { Fraction }
-import ./matching { Condition, Pattern }
-import ./monomial { Monomial, Power, Range, Term }
+import ./matching { Pattern }
+import ./monomial { Monomial, Power, Term }
 import ./normal
 import ./notation
 import ./ordering
+import ./rule_reading
 import ./tokens
 
 // A rule that `does_nothing` only restates a contraction, so no stage tries it.
@@ -45,13 +46,7 @@ pub fn read(edit input: Scanner, name: Str, declared: Declarations) -> Rule {
     }
   }
 
-  var conditions = List<Condition>()
-  if tokens.eat_word(edit input, "if") {
-    tokens.each_in_list(edit input, (edit item) => {
-      conditions.push(read_condition(edit item, product, declared))
-    })
-  }
-
+  conditions = rule_reading.read_conditions(edit input, product.free_names(), declared)
   is_restatement = restates_contraction(product, replacement)
   sought = as_found_in_terms(product, is_restatement) else fail input.error_at(
     pattern_at,
@@ -247,78 +242,4 @@ fn mismatch(pattern: Monomial, replacement: Monomial, declared: Declarations) ->
 fn is_odd(product: Monomial) -> Bool? {
   if has_ordered_factor(product) { return none }
   product.factors.count(factor => factor.anticommutes()) % 2 == 1
-}
-
-fn read_condition(edit input: Scanner, pattern: Monomial, declared: Declarations) -> Condition {
-  if is_at_inequality(input) { return read_inequality(edit input, pattern, declared) }
-
-  left = read_operand(edit input, pattern, declared)
-  is_less = input.eat_token("<")
-  if not is_less and not input.eat_token(">") { fail input.error("expected `<` or `>`") }
-  right = read_operand(edit input, pattern, declared)
-  if is_less {
-    Condition { left, relation: :sorts_before, right }
-  } else {
-    Condition { left: right, relation: :sorts_before, right: left }
-  }
-}
-
-fn read_operand(edit input: Scanner, pattern: Monomial, declared: Declarations) -> Index {
-  at = tokens.next_offset(edit input)
-  name = declared.read_index_name(edit input)
-  if declared.is_site(name) { fail input.error_at(at, "a condition can't compare sites") }
-  if not pattern.free_names().has(name) { fail not_free(input, at) }
-  :free(name)
-}
-
-fn not_free(input: Scanner, at: Size) -> scan.ParseError {
-  input.error_at(at, "a condition can only compare indices that are free in the pattern")
-}
-
-// Whether `!=` follows the next name or number. This looks past steps, so that they're refused as
-// steps.
-fn is_at_inequality(input: Scanner) -> Bool {
-  var ahead = input
-  loop {
-    _ = ahead.skip_to_token()
-    _ = ahead.eat_chars_while(tokens.continues_word)
-    if not ahead.eat_token("+") and not ahead.eat_token("-") { return ahead.eat_token("!=") }
-  }
-}
-
-fn read_inequality(edit input: Scanner, pattern: Monomial, declared: Declarations) -> Condition {
-  range = compared_range(input, declared)
-  left = read_side(edit input, range, pattern, declared)
-  input.expect_token("!=")
-  Condition { left, relation: :differs, right: read_side(edit input, range, pattern, declared) }
-}
-
-// Both sides of the `!=` that comes next have to be of the kind of its first name.
-fn compared_range(input: Scanner, declared: Declarations) -> Range {
-  var ahead = input
-  at = tokens.next_offset(edit ahead)
-  if not ahead.eat_word(tokens.digits).is_empty() {
-    ahead.expect_token("!=")
-    if not ahead.eat_word(tokens.digits).is_empty() {
-      fail input.error_at(at, "a condition can't compare two numbers")
-    }
-  }
-
-  declared.range_of(declared.read_index_name(edit ahead))
-}
-
-fn read_side(
-  edit input: Scanner,
-  range: Range,
-  pattern: Monomial,
-  declared: Declarations,
-) -> Index {
-  at = tokens.next_offset(edit input)
-  side = notation.read_index(edit input, declared, range)
-  if side is :free(name) and not pattern.free_names().has(name) { fail not_free(input, at) }
-  if tokens.peek_byte(input) is some('+' | '-') {
-    fail input.error_at(at, "an index in a condition is written without steps")
-  }
-
-  side
 }
