@@ -284,6 +284,16 @@ pub fn Monomial.slots_with(self, index: Index) -> Int {
   @factors.sum(factor => factor.indices.count(other => other == index))
 }
 
+pub fn Monomial.has_ordered_factor(self) -> Bool { @factors.any(factor => factor.is_ordered()) }
+
+pub fn Monomial.has_idle_sum(self) -> Bool {
+  for id in 0..@sums.size {
+    if @uses_of(:summed(id)) == 0 { return true }
+  }
+
+  false
+}
+
 pub fn Monomial.has_direction_only_in_steps(self) -> Bool {
   @factors
     .flat_map(factor => factor.uses())

@@ -7,6 +7,7 @@ import ./monomial { Range, Term }
 import ./normal
 import ./polynomial { Polynomial }
 import ./rule { Rule }
+import ./rule_reading
 import ./stage { Stage }
 import ./tokens
 
@@ -57,7 +58,7 @@ fn Draft.read_statement(edit self, edit input: Scanner) {
 
 fn Draft.read_rule(edit self, edit input: Scanner) {
   name = read_label(edit input, "rule", @rules.map(known => known.name))
-  written = rule.read(edit input, name, @declared)
+  written = rule_reading.read(edit input, name, @declared)
   @rules.push(written)
   @rules.append(written.mirrors())
   if written.reciprocal() is some(implied) { @rules.push(implied) }

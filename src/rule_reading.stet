@@ -1,14 +1,36 @@
-// Reads the conditions of a rule.
+// Reads a rule and its conditions.
 import scan { Scanner }
 import ./declarations { Declarations }
+import ./expression
 import ./factor { Index, IndexName }
+import ./left_side { LeftSide }
 import ./matching { Condition }
 import ./monomial { Range }
 import ./notation
+import ./refusal { Refusal }
+import ./rule { Rule }
 import ./tokens
 
+// Reads what follows `rule NAME:`. Each side is checked before what follows it is read, so that a
+// later mistake doesn't hide its own.
+pub fn read(edit input: Scanner, name: Str, declared: Declarations) -> Rule {
+  pattern_at = tokens.next_offset(edit input)
+  left = LeftSide(notation.read_monomial(edit input, declared))
+  refusal.check_left_side(left) catch e { fail input.error_at(pattern_at, e.reason) }
+  input.expect_token("->")
+
+  replacement_at = tokens.next_offset(edit input)
+  replacement = expression.read(edit input, declared).expanded().terms()
+  {
+    refusal.check_both_sides(left, replacement, declared)
+    Rule(name, left, replacement, read_conditions(edit input, left.written.free_names(), declared))
+  } catch Refusal(e) {
+    fail input.error_at(if e.culprit is :pattern { pattern_at } else { replacement_at }, e.reason)
+  }
+}
+
 // Reads the `if mu != nu, nu < rho` that may come next. `variables` are the pattern's free indices.
-pub fn read_conditions(
+fn read_conditions(
   edit input: Scanner,
   variables: [IndexName],
   declared: Declarations,
