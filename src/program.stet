@@ -58,10 +58,7 @@ fn Draft.read_statement(edit self, edit input: Scanner) {
 
 fn Draft.read_rule(edit self, edit input: Scanner) {
   name = read_label(edit input, "rule", @rules.map(known => known.name))
-  written = rule_reading.read(edit input, name, @declared)
-  @rules.push(written)
-  @rules.append(written.mirrors())
-  if written.reciprocal() is some(implied) { @rules.push(implied) }
+  @rules.push(rule_reading.read(edit input, name, @declared))
 }
 
 // Reads `NAME: [repeat] RULE, RULE, …` or `NAME: sum(mu)`.
@@ -79,12 +76,9 @@ fn Draft.read_stage(edit self, edit input: Scanner) {
   tokens.each_in_list(edit input, (edit item) => {
     if tokens.peek_word(item) == "sum" { fail mixed_stage(edit item) }
     wanted = tokens.read_name(edit item, "a rule's name")
-    found = @rules.filter(known => known.name == wanted.text)
-    if found.is_empty() {
-      fail item.error_at(wanted.at, "no rule above is named {wanted.text}")
-    }
-
-    chosen.append(found)
+    found = @rules.first_where(known => known.name == wanted.text)
+      else fail item.error_at(wanted.at, "no rule above is named {wanted.text}")
+    chosen.push(found)
   })
 
   @stages.push(Stage(name, @stages.size + 1, repeats, chosen))

@@ -8,12 +8,15 @@ import ./monomial { Monomial, Power, Term }
 import ./normal
 import ./refusal
 
-// A rule that `does_nothing` only restates a contraction, so no stage tries it.
-pub type Rule {
-  pub readonly name: Text,
+// One pattern can't always find all that a rule applies to, so a stage tries each of its `versions`
+// in turn: the one that was written, its mirrors, and its reciprocal. Most rules have just the
+// first, and one that only restates a contraction may have none.
+pub type Rule { pub readonly name: Text, pub readonly versions: List<Version> }
+
+pub type Version {
+  pub readonly rule_name: Text,
   pub readonly pattern: Pattern,
   pub readonly replacement: List<Term>,
-  pub readonly does_nothing: Bool = false,
 }
   // An ordered factor only goes into a term in place of a match that had one.
   claim every term in @replacement {
@@ -36,31 +39,22 @@ pub fn Rule.new(name: Str, left: LeftSide, replacement: [Term], conditions: [Con
 
   refusal.check_sought(left, sought, replacement)
 
-  // One that comes to 0 can't get in the way, and may drop a term whose delta isn't settled.
-  does_nothing = is_restatement and not replacement.is_empty()
-  Rule { name, pattern: Pattern(sought, conditions), replacement, does_nothing }
-}
+  // A restatement could only get in another rule's way. But one that comes to 0 can't, and may drop
+  // a term whose delta isn't settled.
+  if is_restatement and not replacement.is_empty() { return Rule { name, versions: [] } }
 
-// `N -> 3` also means `N^-1 -> 1/3`. This returns that second rule, if the pattern is a positive
-// power of one scalar and the replacement has an inverse.
-pub fn Rule.reciprocal(self) -> Rule? {
-  if not (@pattern.product.powers is [power] and power.exponent > 0) { return none }
-
-  pattern = try expression.inverse([Term { coefficient: Fraction(1), monomial: @pattern.product }])
-  replacement = try expression.inverse(@replacement)
-  Rule {
-    name: @name,
-    pattern: Pattern(pattern.monomial, @pattern.conditions),
-    replacement: [replacement],
-  }
+  written = Version { rule_name: name, pattern: Pattern(sought, conditions), replacement }
+  var versions = [written] + written.mirrors()
+  if written.reciprocal() is some(reciprocal) { versions.push(reciprocal) }
+  Rule { name, versions }
 }
 
 // A term's delta gives the other factors whichever of its sites sorts first. Matching one for the
 // other would bring in the delta's steps, so if any is summed, this returns the same rule with the
 // other site. Thus `sum(mu) delta(x+mu, y) U(y, mu)` is also sought with `U(x+mu, mu)`.
-pub fn Rule.mirrors(self) -> List<Rule> {
+fn Version.mirrors(self) -> List<Version> {
   product = @pattern.product
-  var found = List<Rule>()
+  var found = List<Version>()
   for at, delta in product.factors {
     if delta.symbol.symmetry is not :kronecker
         or delta.indices.any(index => index is not :free(_)) {
@@ -77,7 +71,7 @@ pub fn Rule.mirrors(self) -> List<Rule> {
       var factors =
         product.factors.map(factor => factor.with_moved(shared, path).with_replaced(shared, lone))
       factors[at] = delta
-      found.push(Rule {
+      found.push(Version {
         ..self,
         pattern: Pattern(Monomial { ..copy product, factors }, @pattern.conditions),
       })
@@ -87,22 +81,42 @@ pub fn Rule.mirrors(self) -> List<Rule> {
   found
 }
 
+// `N -> 3` also means `N^-1 -> 1/3`. This returns that version, if the replacement has an inverse.
+fn Version.reciprocal(self) -> Version? {
+  if @replaced_power() is none { return none }
+
+  pattern = try expression.inverse([Term { coefficient: Fraction(1), monomial: @pattern.product }])
+  replacement = try expression.inverse(@replacement)
+  Version {
+    rule_name: @rule_name,
+    pattern: Pattern(pattern.monomial, @pattern.conditions),
+    replacement: [replacement],
+  }
+}
+
+// Returns none unless this is a rule for one scalar, whose whole pattern is a positive power of it.
+fn Version.replaced_power(self) -> Power? {
+  product = @pattern.product
+  if product.factors.is_empty() and product.powers is [power] and power.exponent > 0 {
+    power
+  } else {
+    none
+  }
+}
+
 // Whether this is `m -> 0`, as opposed to `m^2 -> 0`, which only cuts a series.
-pub fn Rule.zeroes(self, scalar: Symbol) -> Bool {
+pub fn Version.zeroes(self, scalar: Symbol) -> Bool {
   @replacement.is_empty()
-    and @pattern.product.factors.is_empty()
-    and @pattern.product.powers is [power]
+    and @replaced_power() is some(power)
     and power.symbol.id == scalar.id
     and power.exponent == 1
 }
 
 // Whether this shifts a scalar, as `m -> m + g` does, and would have replaced this negative power
 // of it if the replacement had an inverse.
-pub fn Rule.misses(self, divisor: Power) -> Bool {
-  @pattern.product.factors.is_empty()
-    and @pattern.product.powers is [power]
+pub fn Version.misses(self, divisor: Power) -> Bool {
+  @replaced_power() is some(power)
     and power.symbol.id == divisor.symbol.id
-    and power.exponent > 0
     and divisor.exponent <= -power.exponent
     and @replacement.any(
       term => term.monomial.powers.any(kept => kept.symbol.id == power.symbol.id)
@@ -111,6 +125,9 @@ pub fn Rule.misses(self, divisor: Power) -> Bool {
 }
 
 // Marks or unmarks the pattern's factors and powers.
-pub fn Rule.with_pending(self, is_pending: Bool) -> Rule {
-  Rule { ..self, pattern: Pattern(@pattern.product.with_pending(is_pending), @pattern.conditions) }
+pub fn Version.with_pending(self, is_pending: Bool) -> Version {
+  Version {
+    ..self,
+    pattern: Pattern(@pattern.product.with_pending(is_pending), @pattern.conditions),
+  }
 }

@@ -8,7 +8,7 @@ import ./runs { applied, result_of }
 import ./samples { expansion, once, product, product_text, text_of }
 
 test "a condition compares how indices sort: numbers, then free ones, then summed ones" {
-  pattern = parsed(each("A(j) A(i) -> 0 if i < j", "A(j) A(i) -> 0 if j > i")).pattern
+  pattern = parsed(each("A(j) A(i) -> 0 if i < j", "A(j) A(i) -> 0 if j > i")).versions[0].pattern
   for term in [
     "A(2) A(1)",
     "A(i) A(3)",
@@ -24,11 +24,11 @@ test "a condition compares how indices sort: numbers, then free ones, then summe
   }
 }
 
-test "a rule for a scalar gives one for its inverse" {
-  reciprocal = parsed("N -> 3 m").reciprocal()
-  expect reciprocal?.pattern.product == product("N^-1")
-  expect reciprocal?.replacement == expansion("1/(3 m)")
-  expect parsed(each("N -> 0", "N -> 1 + m", "N^-1 -> m", "N B -> 2")).reciprocal() is none
+test "a rule for a scalar has a version for its inverse" {
+  [_, reciprocal] = parsed("N -> 3 m").versions else panic("expected two versions")
+  expect reciprocal.pattern.product == product("N^-1")
+  expect reciprocal.replacement == expansion("1/(3 m)")
+  expect parsed(each("N -> 0", "N -> 1 + m", "N^-1 -> m", "N B -> 2")).versions.size == 1
 }
 
 test "a pattern with a delta finds the term in which that delta has been contracted" {

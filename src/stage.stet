@@ -11,7 +11,7 @@ import ./matching { Gap }
 import ./monomial { Monomial, Power, Range, Term }
 import ./normal
 import ./polynomial { Polynomial }
-import ./rule { Rule }
+import ./rule { Rule, Version }
 
 // In a stage that doesn't repeat, the factors that it starts with are marked as pending, and so are
 // its patterns'. A replacement's factors aren't, so they're never matched.
@@ -19,7 +19,7 @@ pub type Stage {
   pub readonly name: Text,
   number: Size,
   repeats: Bool,
-  rules: List<Rule>,
+  versions: List<Version>,
   to_write_out: Range? = none,
 }
 
@@ -31,14 +31,15 @@ pub type StageError =
 
 // Stages are numbered from 1.
 pub fn Stage.new(name: Str, number: Size, repeats: Bool, rules: [Rule]) -> Stage {
-  tried = rules.filter(listed => not listed.does_nothing)
-  Stage { name, number, repeats, rules: tried.map(listed => listed.with_pending(not repeats)) }
+  versions =
+    rules.flat_map(listed => listed.versions.map(version => version.with_pending(not repeats)))
+  Stage { name, number, repeats, versions }
 }
 
 pub fn Stage.writing_out(name: Str, number: Size, range: Range) -> Stage {
   require range.last is :number(_)
 
-  Stage { name, number, repeats: true, rules: [], to_write_out: range }
+  Stage { name, number, repeats: true, versions: [], to_write_out: range }
 }
 
 pub fn Stage.apply(
@@ -80,9 +81,9 @@ fn Stage.check_divisors(self, terms: Polynomial) {
   terms.each_term((monomial, coefficient) => {
     for power in monomial.powers {
       if power.exponent >= 0 { continue }
-      zeroing = @rules.first_where(listed => listed.zeroes(power.symbol)) else continue
+      zeroing = @versions.first_where(listed => listed.zeroes(power.symbol)) else continue
       term = Term { coefficient, monomial }
-      fail StageError.divides_by_zero(@name, zeroing.name, power.symbol, term)
+      fail StageError.divides_by_zero(@name, zeroing.rule_name, power.symbol, term)
     }
   })
 }
@@ -95,16 +96,16 @@ fn Stage.check_old_divisors(self, finished: Polynomial) {
     for power in monomial.powers {
       shift = @rule_that_misses(power) else continue
       term = Term { coefficient, monomial }
-      fail StageError.leaves_old_divisor(@name, shift.name, power.symbol, term)
+      fail StageError.leaves_old_divisor(@name, shift.rule_name, power.symbol, term)
     }
   })
 }
 
-fn Stage.rule_that_misses(self, power: Power) -> read Rule? {
+fn Stage.rule_that_misses(self, power: Power) -> read Version? {
   claim (result is not none) == @is_old_divisor(power)
 
   if not power.symbol.is_pending or power.exponent >= 0 { return none }
-  @rules.first_where(listed => listed.misses(power))
+  @versions.first_where(listed => listed.misses(power))
 }
 
 // A finished term loses its marks. Only an old divisor keeps one, so that it's never collected with
@@ -183,13 +184,13 @@ fn Stage.rewrite(self, coefficient: Fraction, monomial: Monomial) -> Rewrite? {
   }
 
   (at, gap) = try @first_match(monomial)
-  parts = @rules[at].replacement.map(part => replaced(coefficient, gap, part))
-  Rewrite { cause: :rule(@rules[at].name), sign: gap.sign, parts }
+  parts = @versions[at].replacement.map(part => replaced(coefficient, gap, part))
+  Rewrite { cause: :rule(@versions[at].rule_name), sign: gap.sign, parts }
 }
 
 // Returns the position of the first rule that matches, and the gap that it leaves.
 fn Stage.first_match(self, monomial: Monomial) -> (Size, Gap)? {
-  for at, candidate in @rules {
+  for at, candidate in @versions {
     if candidate.pattern.cut_from(monomial) is some(gap) { return (at, gap) }
   }
 
@@ -212,12 +213,12 @@ fn replaced(coefficient: Fraction, gap: Gap, part: Term) -> Term {
 spec fn Stage.divides_by_zero(self, terms: Polynomial) -> Bool {
   any monomial in terms.monomials() {
     any power in monomial.powers {
-      power.exponent < 0 and any listed in @rules { is_zeroed_by(power.symbol, listed) }
+      power.exponent < 0 and any listed in @versions { is_zeroed_by(power.symbol, listed) }
     }
   }
 }
 
-spec fn is_zeroed_by(scalar: Symbol, listed: Rule) -> Bool {
+spec fn is_zeroed_by(scalar: Symbol, listed: Version) -> Bool {
   product = listed.pattern.product
   listed.replacement.size == 0
     and product.factors.size == 0
@@ -234,7 +235,7 @@ spec fn Stage.has_old_divisor(self, terms: Polynomial) -> Bool {
 // Says that the stage was given this power, and shifts its scalar by a rule that's for no higher a
 // power than it divides by.
 spec fn Stage.is_old_divisor(self, divisor: Power) -> Bool {
-  divisor.symbol.is_pending and any listed in @rules {
+  divisor.symbol.is_pending and any listed in @versions {
     product = listed.pattern.product
     product.factors.size == 0
       and product.powers.size == 1
