@@ -5,12 +5,13 @@
 // Sums are written out in rounds too, one at a time, so that equal terms are collected early.
 import ./expression
 import ./factor { Symbol }
-import ./fraction { Fraction, Sign }
-import ./history { Cause, History, Pool }
+import ./fraction { Fraction }
+import ./history { History }
 import ./matching { Gap }
 import ./monomial { Monomial, Power, Range, Term }
-import ./normal
+import ./normal { Normal }
 import ./polynomial { Polynomial }
+import ./round { Outcome, Round }
 import ./rule { Rule, Version }
 
 // In a stage that doesn't repeat, the factors that it starts with are marked as pending, and so are
@@ -66,7 +67,7 @@ pub fn Stage.apply(
     if round.count_ones() == 1 { checkpoint = copy terms }
 
     if round == 0 or @repeats { @check_divisors(terms) }
-    terms = @run_round(round, terms, edit finished, edit history)
+    terms = @run_round(Round { stage: @number, number: round }, terms, edit finished, edit history)
     round += 1
   }
 
@@ -130,71 +131,43 @@ fn Stage.as_finished(self, monomial: Monomial) -> Monomial {
 // Returns the replacements of the terms that are rewritten, and adds the others to `finished`.
 fn Stage.run_round(
   self,
-  round: Size,
+  round: Round,
   terms: Polynomial,
   edit finished: Polynomial,
   edit history: History,
 ) -> Polynomial {
   // No term is kept or dropped while it's divided by zero, unless this stage brought the divisor in
   // and won't replace it.
-  proved require if round == 0 or @repeats { not @divides_by_zero(terms) }
+  proved require if round.number == 0 or @repeats { not @divides_by_zero(terms) }
 
-  source_pool = if round == 0 {
-    Pool { stage: @number - 1 }
-  } else {
-    Pool { stage: @number, round }
-  }
+  round.run(terms, edit finished, edit history, (monomial, coefficient) => {
+    if round.number > 0 { return @rewrite(coefficient, monomial) }
+    @rewrite(coefficient, monomial.with_pending(not @repeats))
+  })
+}
 
-  next_pool = Pool { stage: @number, round: round + 1 }
-
-  var rewritten = Polynomial()
-  terms.each_term((monomial, coefficient) => {
-    recorded_as = history.find(source_pool, monomial)
-    subject = if round == 0 { monomial.with_pending(not @repeats) } else { monomial }
-    if @rewrite(coefficient, subject) is some(Rewrite { cause, sign, parts }) {
-      if recorded_as is some(parent) { history.record_replaced(parent, cause) }
-      for part in take parts {
-        added = normal.of(part) else continue
-        rewritten.collect(added)
-        if recorded_as is some(parent) {
-          history.record(next_pool, added, :derived(parent, cause, sign.times(added.swap_sign)))
-        }
-      }
-    } else if normal.of(Term { coefficient, monomial: @as_finished(subject) }) is some(kept) {
-      finished.collect(kept)
-      if recorded_as is some(parent) {
-        history.record(Pool { stage: @number }, kept, :derived(parent, none, kept.swap_sign))
+fn Stage.rewrite(self, coefficient: Fraction, monomial: Monomial) -> Outcome {
+  var parts = List<Normal>()
+  if @to_write_out is some(range) and monomial.sums.find(range) is some(id) {
+    for value in take monomial.written_out(id) {
+      if normal.of(Term { coefficient: copy coefficient, monomial: value }) is some(part) {
+        parts.push(part)
       }
     }
-  })
 
-  rewritten
-}
-
-// The terms that one term turns into. `sign` is what gathering a match cost, and is already in
-// them.
-data Rewrite { cause: Cause, sign: Sign, parts: List<Term> }
-
-// Returns none if the stage has nothing left to do to this term.
-fn Stage.rewrite(self, coefficient: Fraction, monomial: Monomial) -> Rewrite? {
-  if @to_write_out is some(range) {
-    values = monomial.written_out(try monomial.sums.find(range))
-    parts = values.map(value => Term { coefficient, monomial: value })
-    return Rewrite { cause: :writing_out, sign: :plus, parts }
+    return :replaced(:writing_out, :plus, parts)
   }
 
-  (at, gap) = try @first_match(monomial)
-  parts = @versions[at].replacement.map(part => replaced(coefficient, gap, part))
-  Rewrite { cause: :rule(@versions[at].rule_name), sign: gap.sign, parts }
-}
+  for version in @versions {
+    gap = version.pattern.cut_from(monomial) else continue
+    for term in version.replacement {
+      if normal.of(replaced(coefficient, gap, term)) is some(part) { parts.push(part) }
+    }
 
-// Returns the position of the first rule that matches, and the gap that it leaves.
-fn Stage.first_match(self, monomial: Monomial) -> (Size, Gap)? {
-  for at, candidate in @versions {
-    if candidate.pattern.cut_from(monomial) is some(gap) { return (at, gap) }
+    return :replaced(:rule(version.rule_name), gap.sign, parts)
   }
 
-  none
+  :finished(normal.of(Term { coefficient, monomial: @as_finished(monomial) }))
 }
 
 fn replaced(coefficient: Fraction, gap: Gap, part: Term) -> Term {
