@@ -6,7 +6,7 @@ import ./runs { result_of }
 import ./samples { expansion, pick, text_of }
 
 fn is_stopped(statements: Text) -> Bool {
-  _ = result_of(statements) catch :divides_by_zero(_, _, _, _) { return true }
+  _ = result_of(statements) catch :divides_by_zero(_, _, _) { return true }
   false
 }
 
@@ -109,7 +109,7 @@ test "a stage that shifts m stops just if it would leave an old negative power" 
         and shifted.any(exponent => power.exponent <= -exponent)
     })
 
-    found = some(result_of(statements.replace("#", "m"))) catch :leaves_old_divisor(_, _, _, _) {
+    found = some(result_of(statements.replace("#", "m"))) catch :leaves_old_divisor(_, _, _) {
       none
     }
 
@@ -121,7 +121,7 @@ test "old negative powers may cancel each other, but not a new one" {
   rules = "rule shift: m -> m + 1  rule r: A(1) -> A(2)  rule pole: N -> 1/m"
   stage = "stage s: shift, r, pole"
   expect result_of("{rules} expand A(1)/m - A(2)/m + N {stage}") == expansion("1/m")
-  expect result_of("{rules} expand 1/m - N {stage}") fails :leaves_old_divisor("s", "shift", _, _)
+  expect result_of("{rules} expand 1/m - N {stage}") fails :leaves_old_divisor("shift", _, _)
 }
 
 test "a stage that repeats leaves a negative power that it can't replace" {

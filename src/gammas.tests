@@ -74,7 +74,7 @@ test "rules that really go in circles are still reported beside shifted fields" 
   term = "sum(w, mu, nu) f(w) f(w-mu) {each("f", "h")}(w-nu) sigma(mu) sigma(nu)"
   expect result_of(
     "{sorting_sigmas} {back} expand {term} stage s: repeat square, clifford, back"
-  ) fails :loops("s")
+  ) fails :loops
 }
 
 fn sorting_gammas(statements: Str) -> Text {

@@ -8,7 +8,7 @@ import ./normal
 import ./notation { Printer }
 import ./program
 import ./report
-import ./stage { StageError }
+import ./rule_set { StageError }
 
 // Expands a sum of products, applies identities to it in stages, and collects equal terms.
 data Options {
@@ -32,7 +32,7 @@ fn run(options: Options, source: Str) {
   printer = Printer { declared: given.declared, free_names: current.free_names() }
   for next in given.stages {
     current = next.apply(current, options.max_rounds, edit history) catch StageError(e) {
-      fail UnfinishedStage { message: report.stage_problem(e, printer) }
+      fail UnfinishedStage { message: report.stage_problem(next.name, e, printer) }
     }
 
     print_now(report.count_line("stage {next.name}", current.term_count()))

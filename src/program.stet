@@ -3,12 +3,13 @@ import scan { Scanner }
 import ./declarations { Declarations }
 import ./expression { Summand }
 import ./history { History, Pool }
-import ./monomial { Range, Term }
+import ./monomial { Term }
 import ./normal
 import ./polynomial { Polynomial }
 import ./rule { Rule }
 import ./rule_reading
-import ./stage { Stage }
+import ./rule_set { RuleSet }
+import ./stage { FiniteRange, Stage, Work }
 import ./tokens
 
 pub data Program { declared: Declarations, input: List<Summand>, stages: List<Stage> }
@@ -64,12 +65,16 @@ fn Draft.read_rule(edit self, edit input: Scanner) {
 // Reads `NAME: [repeat] RULE, RULE, …` or `NAME: sum(mu)`.
 fn Draft.read_stage(edit self, edit input: Scanner) {
   name = read_label(edit input, "stage", @stages.map(known => known.name))
-  if tokens.eat_word(edit input, "sum") {
-    range = read_range_to_write_out(edit input, @declared)
-    @stages.push(Stage.writing_out(name, @stages.size + 1, range))
-    return
+  work: Work = if tokens.eat_word(edit input, "sum") {
+    :write_out(read_range_to_write_out(edit input, @declared))
+  } else {
+    :apply_rules(@read_rule_set(edit input))
   }
 
+  @stages.push(Stage { name, number: @stages.size + 1, work })
+}
+
+fn Draft.read_rule_set(self, edit input: Scanner) -> RuleSet {
   repeats = tokens.eat_word(edit input, "repeat")
 
   var chosen = List<Rule>()
@@ -81,11 +86,11 @@ fn Draft.read_stage(edit self, edit input: Scanner) {
     chosen.push(found)
   })
 
-  @stages.push(Stage(name, @stages.size + 1, repeats, chosen))
+  RuleSet(chosen, repeats)
 }
 
 // Reads the `(mu)` after a stage's `sum`.
-fn read_range_to_write_out(edit input: Scanner, declared: Declarations) -> Range {
+fn read_range_to_write_out(edit input: Scanner, declared: Declarations) -> FiniteRange {
   input.expect_token("(")
   at = tokens.next_offset(edit input)
   range = declared.range_of(declared.read_index_name(edit input))

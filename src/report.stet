@@ -1,22 +1,22 @@
 // The text of what the command prints.
 import ./monomial { Term }
 import ./notation { Printer }
-import ./stage { StageError }
+import ./rule_set { StageError }
 
 pub fn count_line(title: Str, term_count: Int) -> Text {
   "{title}: {term_count} {if term_count == 1 { "term" } else { "terms" }}"
 }
 
-pub fn stage_problem(error: StageError, printer: Printer) -> Text {
+pub fn stage_problem(name: Str, error: StageError, printer: Printer) -> Text {
   match error {
-    :loops(name) => "stage {name} goes in circles: its rules turn a term back into itself"
-    :too_many_rounds(name) => "stage {name} needs more rounds than --max-rounds allows"
-    :divides_by_zero(name, rule, scalar, term) => {
+    :loops => "stage {name} goes in circles: its rules turn a term back into itself"
+    :too_many_rounds => "stage {name} needs more rounds than --max-rounds allows"
+    :divides_by_zero(rule, scalar, term) => {
       zeroed = printer.declared.symbols[scalar.id].name
       "stage {name} divides by zero: rule {rule} sets {zeroed} to 0 in the term "
         + printer.term_text(term)
     }
-    :leaves_old_divisor(name, rule, scalar, term) => {
+    :leaves_old_divisor(rule, scalar, term) => {
       shifted = printer.declared.symbols[scalar.id].name
       "stage {name} would mix the old {shifted} with the new: "
         + "rule {rule} can't replace its negative power in the term {printer.term_text(term)}"

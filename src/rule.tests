@@ -45,7 +45,7 @@ test "a rule that only restates a delta's contraction changes nothing" {
 
 test "a rule that turns its pattern into itself is still applied, if it contracts nothing" {
   left = each("v(1)", "delta(i, j)", "delta(i, j) v(k)")
-  expect result_of("rule r: {left} -> {left}  expand {left}  stage s: repeat r") fails :loops("s")
+  expect result_of("rule r: {left} -> {left}  expand {left}  stage s: repeat r") fails :loops
   expect result_of("rule r: v(1) -> v(1)  rule s: v(i) -> m  expand v(1) v(2)  stage s: r, s")
     == expansion("m v(1)")
 }

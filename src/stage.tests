@@ -47,10 +47,8 @@ test "a stage that repeats goes on until no rule matches" {
 
 test "rules that never finish are stopped" {
   cycle = "rule p: A(1) -> A(2)  rule q: A(2) -> 2 A(3) + m  rule r: A(3) -> A(1)"
-  expect result_of("{cycle} expand A(1) stage s: repeat p, q, r") fails StageError.loops("s")
-  expect result_of(
-    "rule r: m -> m^2  expand m  stage s: repeat r"
-  ) fails StageError.too_many_rounds("s")
+  expect result_of("{cycle} expand A(1) stage s: repeat p, q, r") fails :loops
+  expect result_of("rule r: m -> m^2  expand m  stage s: repeat r") fails :too_many_rounds
 }
 
 test "true identities keep an expression's value" (seed: u32) {
