@@ -183,7 +183,7 @@ fn Declarations.symmetry_problem(self, declared: DeclaredSymbol) -> Text? {
   }
 
   // With two names for one delta, equal terms wouldn't be collected.
-  twin =
+  existing =
     try @symbols.first_where(other => other.symbol.symmetry is :kronecker and other.slots == slots)
-  "these indices already have the Kronecker delta {twin.name}"
+  "these indices already have the Kronecker delta {existing.name}"
 }

@@ -32,7 +32,7 @@ fn RuleSet.check_old_divisors(self, finished: Polynomial) {
 fn RuleSet.rule_that_misses(self, power: Power) -> read Version? {
   claim (result is not none) == @is_old_divisor(power)
 
-  if not power.symbol.is_pending or power.exponent >= 0 { return none }
+  if not power.symbol.is_old or power.exponent >= 0 { return none }
   @versions.first_where(listed => listed.misses(power))
 }
 
@@ -41,13 +41,13 @@ fn RuleSet.rule_that_misses(self, power: Power) -> read Version? {
 fn RuleSet.as_finished(self, monomial: Monomial) -> Monomial {
   claim every at, power in monomial.powers {
     result.powers.get(at)
-      == Power { ..power, symbol: Symbol { ..power.symbol, is_pending: @is_old_divisor(power) } }
+      == Power { ..power, symbol: Symbol { ..power.symbol, is_old: @is_old_divisor(power) } }
   }
 
   claim result.powers.size == monomial.powers.size and result.sums == monomial.sums
-  claim result.factors == monomial.with_pending(false).factors
+  claim result.factors == monomial.with_marks(false).factors
 
-  var unmarked = monomial.with_pending(false)
+  var unmarked = monomial.with_marks(false)
   for at, power in monomial.powers {
     if @rule_that_misses(power) is not none { unmarked.powers[at] = power }
   }
@@ -81,7 +81,7 @@ pub spec fn RuleSet.has_old_divisor(self, terms: Polynomial) -> Bool {
 // Says that the stage was given this power, and shifts its scalar by a rule that's for no higher a
 // power than it divides by.
 spec fn RuleSet.is_old_divisor(self, divisor: Power) -> Bool {
-  divisor.symbol.is_pending and any listed in @versions {
+  divisor.symbol.is_old and any listed in @versions {
     product = listed.pattern.product
     product.factors.size == 0
       and product.powers.size == 1

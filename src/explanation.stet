@@ -119,9 +119,9 @@ fn Run.entries_for(self, choice: Choice) -> List<Size> {
   }
 }
 
-// Partway through a stage, pending factors are sorted apart from the others.
+// Partway through a stage, old factors are sorted apart from the others.
 fn is_same_product(recorded: Monomial, wanted: Monomial) -> Bool {
-  unmarked = Term { coefficient: Fraction(1), monomial: recorded.with_pending(false) }
+  unmarked = Term { coefficient: Fraction(1), monomial: recorded.with_marks(false) }
   normal.of(unmarked) is some(found) and found.term.monomial == wanted
 }
 

@@ -9,18 +9,19 @@ pub type Exchange = commuting | anticommuting | ordered
 pub type Symmetry = unsymmetric | symmetric | antisymmetric | kronecker
 
 // Ids count in the order of declaration, which is also the order in which factors are sorted.
-// `is_pending` is only set during a stage that doesn't repeat, on factors that it may still
-// replace.
+// `is_old` tells the factors that a stage was given from those that it brings in, and is only set
+// during a stage that doesn't repeat. That stage only replaces old factors. A term that it finishes
+// loses the mark, except on a negative power that a shift has missed.
 pub data Symbol {
   id: Size,
   exchange: Exchange,
   symmetry: Symmetry = :unsymmetric,
-  is_pending: Bool = false,
+  is_old: Bool = false,
 }
 
 pub type SymbolKey = (Int, Bool)
 
-pub fn Symbol.key(self) -> SymbolKey { (@id, @is_pending) }
+pub fn Symbol.key(self) -> SymbolKey { (@id, @is_old) }
 
 // A declared index name and the number that may follow it, as in x or x2.
 pub data IndexName { id: Size, suffix: Size? = none }

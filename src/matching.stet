@@ -585,7 +585,7 @@ spec fn Search.is_consistent(self) -> Bool {
     and every pair in @bound {
       pair.0 is not :number(_)
         and if pair.0 is :summed(_) {
-          pair.1 is :summed(_) and @term.use_count(pair.1) == @pattern.product.use_count(pair.0)
+          pair.1 is :summed(_) and @term.slot_count(pair.1) == @pattern.product.slot_count(pair.0)
         }
     }
 }

@@ -208,21 +208,20 @@ fn Monomial.with_value(self, id: Size, value: Size) -> Monomial {
   Monomial { ..self, factors }.without_sums([id])
 }
 
-// Marks or unmarks every factor and power.
-pub fn Monomial.with_pending(self, is_pending: Bool) -> Monomial {
-  // Every term goes through here in every stage, and nothing but the marks may change.
+// Marks every factor and power as old, or unmarks them.
+pub fn Monomial.with_marks(self, is_old: Bool) -> Monomial {
+  // Every term goes through here in every stage of rules, and nothing but the marks may change.
   claim result.sums == @sums
-  claim result.powers == @powers.map(power => {
-    Power { ..power, symbol: Symbol { ..power.symbol, is_pending } }
-  })
+  claim result.powers
+    == @powers.map(power => { Power { ..power, symbol: Symbol { ..power.symbol, is_old } } })
 
   claim result.factors == @factors.map(factor => {
-    Factor { ..factor, symbol: Symbol { ..factor.symbol, is_pending } }
+    Factor { ..factor, symbol: Symbol { ..factor.symbol, is_old } }
   })
 
   var powers = @powers, factors = @factors
-  for edit power in powers { power.symbol.is_pending = is_pending }
-  for edit factor in factors { factor.symbol.is_pending = is_pending }
+  for edit power in powers { power.symbol.is_old = is_old }
+  for edit factor in factors { factor.symbol.is_old = is_old }
   Monomial { powers, sums: @sums, factors }
 }
 
@@ -278,7 +277,7 @@ pub fn Monomial.uses_of(self, index: Index) -> Int {
 
 // The number of times that an index appears outside steps.
 pub fn Monomial.slots_with(self, index: Index) -> Int {
-  claim result == @use_count(index)
+  claim result == @slot_count(index)
   claim result >= 0 and (result > 0) == any factor in @factors { factor.indices.has(index) }
 
   @factors.sum(factor => factor.indices.count(other => other == index))
@@ -306,7 +305,8 @@ pub fn Monomial.free_names(self) -> List<IndexName> {
   })
 }
 
-pub spec fn Monomial.use_count(self, index: Index) -> Int {
+// The number of slots that have this index, which leaves out its uses in steps.
+pub spec fn Monomial.slot_count(self, index: Index) -> Int {
   @factors.flat_map(factor => factor.indices).count(other => other == index)
 }
 

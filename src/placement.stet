@@ -9,15 +9,15 @@ pub data Use { variable: Index, site: Site }
 // The uses in one factor. A delta would fit as well with the same steps added to both.
 pub data Fit { is_delta: Bool, uses: List<Use> }
 
-// What a site can be shifted with. Nothing shifts a free one, unless it's only used in deltas, and
-// then those are known by a position in the term or the pattern.
-type Frame = fixed | summed(Size) | term_delta(Size) | pattern_delta(Size)
+// What carries a site along when it's shifted. Nothing shifts a free one, unless it's only used in
+// deltas, and then those are known by a position in the term or the pattern.
+type Carrier = fixed | summed(Size) | term_delta(Size) | pattern_delta(Size)
 
-fn frame_of(index: Index) -> Frame {
+fn carrier_of(index: Index) -> Carrier {
   if index is :summed(id) { :summed(id) } else { :fixed }
 }
 
-data Place { site: Site, frame: Frame }
+data Place { site: Site, carrier: Carrier }
 
 pub type Placement { places: Map<Index, Place> }
 
@@ -42,12 +42,12 @@ fn Placement.add_delta(edit self, uses: [Use], at: Size) -> Bool {
     else return @add(uses, [], :pattern_delta(at))
 
   known = copy @places[anchor.variable]
-  @add(uses, site.difference(known.site.steps, anchor.site.steps), known.frame)
+  @add(uses, site.difference(known.site.steps, anchor.site.steps), known.carrier)
 }
 
-fn Placement.add(edit self, uses: [Use], shift: [Step], frame: Frame?) -> Bool {
+fn Placement.add(edit self, uses: [Use], shift: [Step], carrier: Carrier?) -> Bool {
   for use in uses {
-    place = Place { site: use.site.plus(shift), frame: frame else frame_of(use.site.index) }
+    place = Place { site: use.site.plus(shift), carrier: carrier else carrier_of(use.site.index) }
     if @places.get_or_insert(use.variable, place).site != place.site { return false }
   }
 
@@ -61,7 +61,7 @@ pub fn Placement.steps_of(self, variable: Index) -> Steps { @places[variable].si
 pub fn Placement.may_meet(self, left: Index, right: Index) -> Bool {
   one = @places.get(left) else return false
   other = @places.get(right) else return false
-  one.frame == other.frame and not one.site.differs_from(other.site)
+  one.carrier == other.carrier and not one.site.differs_from(other.site)
 }
 
 // Whether shifts can take every step along these sums out of what the pattern's free indices stand
@@ -73,15 +73,15 @@ pub fn Placement.can_drop_steps(self, sums: [Size], unmatched: [Factor]) -> Bool
   for at, factor in unmatched {
     is_delta = factor.symbol.symmetry is :kronecker
     for each in take factor.sites() {
-      frame = if is_delta { Frame.term_delta(at) } else { frame_of(each.index) }
-      left.push(Place { site: each, frame })
+      carrier = if is_delta { Carrier.term_delta(at) } else { carrier_of(each.index) }
+      left.push(Place { site: each, carrier })
     }
   }
 
-  var shifts = Map.of_pairs([(Frame.fixed, Steps())])
+  var shifts = Map.of_pairs([(Carrier.fixed, Steps())])
   for place in left {
     steps = place.site.steps.filter(step => step.is_along(sums))
-    if shifts.get_or_insert(place.frame, steps) != steps { return false }
+    if shifts.get_or_insert(place.carrier, steps) != steps { return false }
   }
 
   true

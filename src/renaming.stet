@@ -4,7 +4,7 @@
 // by where they appear, until the colors stop splitting. If some still share a color, each of them
 // is singled out in turn. Every branch ends in a numbering, and the least product of those wins.
 // Two branches that end in the same product reveal a symmetry, which prunes the search.
-part matrices
+part gammas
 
 import graph { Graph }
 import ./factor { Factor, Symbol, Symmetry, zones }
@@ -21,7 +21,7 @@ type Colors = List<Size>
 data Leaf { path: List<Size>, numbering: Colors, sign: Sign }
 
 // Each symmetry maps every index to the one that it can trade places with.
-data Search { leaves: Map<Monomial, Leaf>, symmetries: List<List<Size>> }
+data Exploration { leaves: Map<Monomial, Leaf>, symmetries: List<List<Size>> }
 
 type Vanishes {}
 
@@ -36,7 +36,7 @@ pub fn canonical(take monomial: Monomial) -> Signed? {
   if monomial.sums.size <= 1 { return ordering.sorted(monomial) }
 
   (form, leaf) = try least_leaf(monomial)
-  if has_matrices_to_sort(form) {
+  if has_gammas_to_sort(form) {
     found = try sorted_under(monomial, numbering_by_frame(monomial))
     return Signed { sign: found.sign, monomial: numbered_as_read(found.monomial) }
   }
@@ -52,10 +52,10 @@ fn least_leaf(monomial: Monomial) -> (Monomial, Leaf)? {
     is_zero(monomial)
   }
 
-  var search = Search { leaves: Map(), symmetries: [] }
-  _ = search.explore(monomial, first_colors(monomial), []) catch Vanishes(_) { return none }
+  var exploration = Exploration { leaves: Map(), symmetries: [] }
+  _ = exploration.explore(monomial, first_colors(monomial), []) catch Vanishes(_) { return none }
 
-  leaves = search.leaves.entry_list()
+  leaves = exploration.leaves.entry_list()
   least = leaves.min_by(leaf => leaf.key.factors.map(ordering.factor_key)) else {
     panic("the search ended without a numbering")
   }
@@ -173,7 +173,7 @@ fn first_shared(colors: [Size]) -> Size? {
 }
 
 // Searches below `path`, and returns the depth at which the search should go on.
-fn Search.explore(edit self, monomial: Monomial, colors: Colors, path: List<Size>) -> Int {
+fn Exploration.explore(edit self, monomial: Monomial, colors: Colors, path: List<Size>) -> Int {
   proved require colors.size == monomial.sums.size, @has_only_forms_of(monomial)
   claim if succeeds { @has_only_forms_of(monomial) } else { is_zero(monomial) }
 
@@ -199,28 +199,28 @@ fn singled_out(monomial: Monomial, colors: Colors, chosen: Size) -> Colors {
 }
 
 // The indices that `tried` can be turned into by known symmetries that leave `path` alone.
-fn Search.images_of(self, tried: [Size], path: [Size]) -> Set<Size> {
+fn Exploration.images_of(self, tried: [Size], path: [Size]) -> Set<Size> {
   usable = @symmetries.filter(symmetry => path.all(id => symmetry[id] == id))
   graph.reachable(tried, id => usable.map(symmetry => symmetry[id]))
 }
 
-fn Search.add_leaf(edit self, monomial: Monomial, numbering: Colors, path: List<Size>) -> Int {
+fn Exploration.add_leaf(edit self, monomial: Monomial, numbering: Colors, path: List<Size>) -> Int {
   proved require is_numbering(numbering, monomial), @has_only_forms_of(monomial)
   claim if succeeds { @has_only_forms_of(monomial) } else { is_zero(monomial) }
 
   found = sorted_under(monomial, numbering) else fail Vanishes {}
-  twin = @leaves.get(found.monomial) else {
+  earlier = @leaves.get(found.monomial) else {
     @leaves[found.monomial] = Leaf { path, numbering, sign: found.sign }
     return path.size
   }
 
-  if twin.sign != found.sign { fail Vanishes {} }
+  if earlier.sign != found.sign { fail Vanishes {} }
 
-  // From where the two paths part, this branch mirrors the twin's, which has been searched.
+  // From where the two paths part, this branch mirrors the earlier one, which has been searched.
   by_number = inverse(numbering)
-  @symmetries.push(twin.numbering.map(number => by_number[number]))
+  @symmetries.push(earlier.numbering.map(number => by_number[number]))
   var depth = 0
-  while twin.path[depth] == path[depth] { depth += 1 }
+  while earlier.path[depth] == path[depth] { depth += 1 }
   depth
 }
 
@@ -287,6 +287,6 @@ spec fn lists_each_once(ids: [Size], count: Int) -> Bool {
   ids.size <= count and every id in 0..count { ids.has(id) }
 }
 
-spec fn Search.has_only_forms_of(self, monomial: Monomial) -> Bool {
+spec fn Exploration.has_only_forms_of(self, monomial: Monomial) -> Bool {
   every form, leaf in @leaves { sorts_to(monomial, form, leaf.sign) }
 }

@@ -104,9 +104,13 @@ test "a product of lookalike lattices is recognized however it's written" {
 }
 
 test "a branch is only pruned by symmetries that leave the path to it alone" {
-  search = Search { leaves: Map(), symmetries: [[0, 2, 1, 3], [3, 1, 2, 0], [1, 0, 2, 3]] }
-  expect search.images_of([1], [0]) == Set<Size>.of([1, 2])
-  expect search.images_of([1], []).size == 4
+  exploration = Exploration {
+    leaves: Map(),
+    symmetries: [[0, 2, 1, 3], [3, 1, 2, 0], [1, 0, 2, 3]],
+  }
+
+  expect exploration.images_of([1], [0]) == Set<Size>.of([1, 2])
+  expect exploration.images_of([1], []).size == 4
 }
 
 test "twenty equal sums don't need 20! numberings" {

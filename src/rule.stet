@@ -124,10 +124,7 @@ pub fn Version.misses(self, divisor: Power) -> Bool {
     and expression.inverse(@replacement) is none
 }
 
-// Marks or unmarks the pattern's factors and powers.
-pub fn Version.with_pending(self, is_pending: Bool) -> Version {
-  Version {
-    ..self,
-    pattern: Pattern(@pattern.product.with_pending(is_pending), @pattern.conditions),
-  }
+// Marks the pattern's factors and powers as old, or unmarks them.
+pub fn Version.with_marks(self, is_old: Bool) -> Version {
+  Version { ..self, pattern: Pattern(@pattern.product.with_marks(is_old), @pattern.conditions) }
 }

@@ -13,7 +13,7 @@ import ./polynomial { Polynomial }
 import ./round { Outcome, Round }
 import ./rule { Rule, Version }
 
-// In a stage that doesn't repeat, the factors that it starts with are marked as pending, and so are
+// In a stage that doesn't repeat, the factors that it starts with are marked as old, and so are
 // its patterns'. A replacement's factors aren't, so they're never matched.
 pub type RuleSet { repeats: Bool, versions: List<Version> }
 
@@ -26,7 +26,7 @@ pub type StageError =
 pub fn RuleSet.new(rules: [Rule], repeats: Bool) -> RuleSet {
   var versions = List<Version>()
   for listed in rules {
-    for version in listed.versions { versions.push(version.with_pending(not repeats)) }
+    for version in listed.versions { versions.push(version.with_marks(not repeats)) }
   }
 
   RuleSet { repeats, versions }
@@ -75,7 +75,7 @@ fn RuleSet.run_round(
 
   round.run(terms, edit finished, edit history, (monomial, coefficient) => {
     if round.number > 0 or @repeats { return @rewrite(monomial, coefficient) }
-    @rewrite(monomial.with_pending(true), coefficient)
+    @rewrite(monomial.with_marks(true), coefficient)
   })
 }
 

@@ -1,17 +1,17 @@
-// Numbers the sums of a product with steps so that sorting its matrices comes to an end.
+// Numbers the sums of a product with steps so that sorting its gamma matrices comes to an end.
 //
 // A rule such as `gamma(nu) gamma(mu) -> … if mu < nu` goes by the order in which the indices first
 // appear. If its swap could change how the other factors are written, that could undo it. So while
-// a product's matrices are out of order, it's numbered by its frame, which has forgotten their
-// order. Where the frame's symmetries leave a choice, each matrix in turn gets the index that's
-// read first. Then a swap leaves the matrices before it as they were, and lowers the next one's
+// a product's gammas are out of order, it's numbered by its frame, which has forgotten their
+// order. Where the frame's symmetries leave a choice, each gamma in turn gets the index that's
+// read first. Then a swap leaves the gammas before it as they were, and lowers the next one's
 // index, which can't go on forever.
 part of renaming
 
-// Whether a sorted product with steps would be printed with two neighboring matrices out of order.
-fn has_matrices_to_sort(form: Monomial) -> Bool {
+// Whether a sorted product with steps would be printed with two neighboring gammas out of order.
+fn has_gammas_to_sort(form: Monomial) -> Bool {
   if not form.has_steps() { return false }
-  pairs = neighboring_matrices(form.factors)
+  pairs = neighboring_gammas(form.factors)
   if pairs.is_empty() { return false }
 
   printed = form.with_sums(printed_order(form)).factors
@@ -32,39 +32,39 @@ fn numbering_by_frame(monomial: Monomial) -> Colors {
     form,
     numbering: leaf.numbering,
     as_read: printed_order(form).map(number => by_number[number]),
-    matrix_ids: monomial.factors.filter(is_matrix).flat_map(summed_ids),
+    gamma_ids: monomial.factors.filter(is_gamma_like).flat_map(summed_ids),
   }
 
   target.first_fit(colors, colors) else panic("a frame doesn't fit its own form")
 }
 
-// This is the kind of factor that `<` can sort, such as gamma(mu).
-fn is_matrix(factor: Factor) -> Bool {
+// A gamma, in this file, is any factor of the kind that `<` can sort, whatever it's called.
+fn is_gamma_like(factor: Factor) -> Bool {
   factor.is_ordered() and factor.indices.size == 1 and not factor.has_steps()
 }
 
-// The positions of each two matrices that have one symbol, and only commuting factors between them.
-fn neighboring_matrices(factors: [Factor]) -> List<(Size, Size)> {
+// The positions of each two gammas that have one symbol, and only commuting factors between them.
+fn neighboring_gammas(factors: [Factor]) -> List<(Size, Size)> {
   var pairs = List<(Size, Size)>(), previous: Size? = none
   for at, factor in factors {
     if factor.commutes() { continue }
-    if previous is some(left) and factors[left].symbol == factor.symbol and is_matrix(factor) {
+    if previous is some(left) and factors[left].symbol == factor.symbol and is_gamma_like(factor) {
       pairs.push((left, at))
     }
 
-    previous = if is_matrix(factor) { at } else { none }
+    previous = if is_gamma_like(factor) { at } else { none }
   }
 
   pairs
 }
 
-// The product with no signs, and no order among neighboring matrices. Its factors all commute, and
+// The product with no signs, and no order among neighboring gammas. Its factors all commute, and
 // have symbols that sort them as their zones did.
 fn frame_of(monomial: Monomial) -> Monomial {
   claim result.sums == monomial.sums
 
   var places = zones(monomial.factors)
-  for (left, right) in neighboring_matrices(monomial.factors) { places[right] = places[left] }
+  for (left, right) in neighboring_gammas(monomial.factors) { places[right] = places[left] }
 
   ids = ranks(List.filled_by(places.size, at => (places[at], monomial.factors[at].symbol.key())))
   var factors = monomial.factors
@@ -89,7 +89,7 @@ data Target {
   form: Monomial,
   numbering: Colors,
   as_read: List<Size>,
-  matrix_ids: List<Size>,
+  gamma_ids: List<Size>,
 }
 
 // Finds a numbering that gives the same form. Each index takes the number of one whose color in
@@ -99,7 +99,7 @@ fn Target.first_fit(self, colors: Colors, images: Colors) -> Colors? {
 
   if colors.sorted() != images.sorted() { return none }
 
-  chosen = first_tied(@matrix_ids, colors) else first_tied(@as_read, colors) else {
+  chosen = first_tied(@gamma_ids, colors) else first_tied(@as_read, colors) else {
     by_color = inverse(images)
     numbering = List.filled_by(@frame.sums.size, id => @numbering[by_color[colors[id]]])
     fits = first_shared(numbering) is none and sorted_under(@frame, numbering)?.monomial == @form
