@@ -1,0 +1,226 @@
+// Pairs a pattern's factors with a term's, in the pattern's order, and backtracks when one doesn't
+// fit.
+part of matching
+
+// A search with backtracking. `positions` says where in the term each of the pattern's first few
+// factors is, and `bound` pairs their indices with the term's. If either has steps, `sites` has
+// those of each matched factor, with its place in the pattern. Looking ahead only pays once the
+// search has made more `tries` than its `patience`.
+type Search {
+  pattern: read Pattern,
+  term: read Monomial,
+  pattern_zones: List<Int>,
+  term_zones: List<Int>,
+  has_steps: Bool,
+  patience: Int,
+  tries: Int = 0,
+  last_hopeful_try: Int = 0,
+  positions: List<Size> = [],
+  bound: List<(Index, Index)> = [],
+  sites: List<(Size, List<Site>)> = [],
+}
+
+fn Search.start(pattern: Pattern, term: Monomial, patience: Int) -> Search {
+  Search {
+    pattern,
+    term,
+    pattern_zones: zones(pattern.product.factors),
+    term_zones: zones(term.factors),
+    has_steps: term.has_steps() or pattern.product.has_steps(),
+    patience,
+  }
+}
+
+// Matches the rest of the pattern, and returns the sign from reordering antisymmetric indices.
+fn Search.match_factors(edit self) -> Sign? {
+  proved require @is_consistent()
+  claim @is_consistent() and @continues(old self)
+  claim if result is not none { @meets_conditions() and @binds_different_sides() }
+  claim if result is some(sign) {
+    @positions.size == @pattern.product.factors.size and @matches_from((old @positions).size, sign)
+  } else {
+    @positions == old @positions and @bound == old @bound
+  }
+
+  if @breaks_a_condition() or @is_interrupted() { return none }
+  if @positions.size == @pattern.product.factors.size {
+    is_refused = @leaks_a_direction(@bound, @positions) or @breaks_an_inequality()
+    return if is_refused { none } else { :plus }
+  }
+
+  @tries += 1
+  if @has_broken_a_group() { return none }
+
+  for at in 0..@term.factors.size {
+    invariant @continues(old self) and @positions == old @positions and @bound == old @bound
+
+    if not @can_be_next(at) { continue }
+    if @has_lost_hope() { return none }
+
+    @positions.push(at)
+    if @match_indices([]) is some(sign) { return sign }
+    _ = @positions.pop()
+  }
+
+  none
+}
+
+fn Search.can_be_next(self, at: Size) -> Bool {
+  next = @positions.size
+  candidate = @term.factors[at]
+  wanted = @pattern.product.factors
+  if candidate.symbol != wanted[next].symbol or @positions.has(at) { return false }
+  if @pattern.twins[next] is some(twin) and @positions[twin] > at { return false }
+
+  // Of several equal factors, it's enough to try the first that's unused.
+  if candidate.commutes() {
+    return at == 0 or @term.factors[at - 1] != candidate or @positions.has(at - 1)
+  }
+
+  @is_in_zone(next, at)
+}
+
+// Once the pattern's first factor is placed, that fixes the zones of all that don't commute.
+fn Search.is_in_zone(self, k: Size, at: Size) -> Bool {
+  @positions.is_empty()
+    or @term.factors[at].commutes()
+    or @term_zones[at] - @term_zones[@positions[0]] == @pattern_zones[k] - @pattern_zones[0]
+}
+
+// Whether some other factor would be trapped between those of the match. That's known as soon as
+// the first is placed.
+fn Search.is_interrupted(self) -> Bool {
+  [start] = @positions else return false
+  first = @pattern_zones[0]
+  last = @pattern_zones.max() else first
+  offset = @term_zones[start] - first
+  @term_zones.count(zone => first < zone - offset < last)
+    > @pattern_zones.count(zone => first < zone < last)
+}
+
+// Matches the rest of the latest factor's indices, and then the rest of the pattern. `used` has the
+// slots of the term's factor that are matched so far.
+fn Search.match_indices(edit self, used: [Size]) -> Sign? {
+  proved require @is_consistent(), @positions.size > 0, used.all_distinct(slot => slot)
+  claim @is_consistent() and @continues(old self)
+  claim if result is not none { @meets_conditions() and @binds_different_sides() }
+  claim if result is some(sign) {
+    @positions.size == @pattern.product.factors.size
+      and any slots: List<Size> { @matches_by((old @positions).size - 1, used, slots, sign) }
+  } else {
+    @positions == old @positions and @bound == old @bound
+  }
+
+  latest = @positions.size - 1
+  wanted = @pattern.product.factors[latest]
+  if used.size == wanted.indices.size {
+    if not @has_steps { return @match_factors() }
+
+    @sites.push((latest, used.map(slot => @term.factors[@positions[latest]].site(slot))))
+    if @do_steps_fit() and @match_factors() is some(sign) { return sign }
+    _ = @sites.pop()
+    return none
+  }
+
+  symmetry = wanted.symbol.symmetry
+  bound_before = @bound.size
+  for slot in 0..wanted.indices.size {
+    if used.has(slot) or (symmetry is :unsymmetric and slot != used.size) { continue }
+    if @pattern.is_left_of_alike_index(wanted, used, slot) { continue }
+    if symmetry is not :unsymmetric and @has_lost_hope() { return none }
+
+    index = @term.factors[@positions[latest]].indices[slot]
+    if @bind(wanted.indices[used.size], index)
+        and @match_indices(copy used + [slot]) is some(sign) {
+      is_flipped = symmetry is :antisymmetric and used.count(other => other > slot) % 2 == 1
+      spec longer = used + [slot]
+      prove slot_inversions(longer) == slot_inversions(used) + used.count(other => other > slot)
+      prove stands_for(@bound, wanted.indices[used.size], index)
+
+      return if is_flipped { sign.times(:minus) } else { sign }
+    }
+
+    @bound.truncate(bound_before)
+  }
+
+  none
+}
+
+// Whether matching the next index of `wanted` at `slot` would put it before one that's like it.
+fn Pattern.is_left_of_alike_index(self, wanted: Factor, used: [Size], slot: Size) -> Bool {
+  for earlier, taken in used {
+    if taken > slot and @are_indices_alike(wanted, earlier, used.size) { return true }
+  }
+
+  false
+}
+
+// Two indices of a factor are alike if they differ only in their wildcards. They could trade what
+// they match, so the search only tries them from left to right, and not in every order.
+fn Pattern.are_indices_alike(self, factor: Factor, slot: Size, other_slot: Size) -> Bool {
+  (left, right) = (factor.indices[slot], factor.indices[other_slot])
+  (left == right or (@wildcards.has(left) and @wildcards.has(right)))
+    and factor.steps_at(slot) == factor.steps_at(other_slot)
+}
+
+fn Search.value_of(self, variable: Index) -> Index? {
+  if variable is :number(_) { return variable }
+  @bound.first_where(pair => pair.0 == variable).map(pair => pair.1)
+}
+
+fn Search.bind(edit self, variable: Index, index: Index) -> Bool {
+  proved require @is_consistent()
+  claim @is_consistent() and @continues(old self) and @positions == old @positions
+  claim if result { stands_for(@bound, variable, index) }
+
+  if @value_of(variable) is some(value) { return value == index }
+
+  if variable is :summed(_) {
+    is_whole_sum =
+      index is :summed(_) and @term.slots_with(index) == @pattern.product.slots_with(variable)
+    if not is_whole_sum { return false }
+  }
+
+  @bound.push((variable, index))
+  true
+}
+
+// A factor's steps are tested as soon as all of their directions are matched.
+fn Search.fits(self) -> List<Fit> {
+  var fits = List<Fit>()
+  for (k, found) in @sites {
+    wanted = @pattern.product.factors[k]
+    if wanted.uses().any(index => @value_of(index) is none) { continue }
+
+    meant = wanted.renamed(index => @value_of(index) else panic("an index isn't matched"))
+    uses = List.filled_by(found.size, slot => {
+      Use { variable: wanted.indices[slot], site: found[slot].minus(meant.steps_at(slot)) }
+    })
+
+    fits.push(Fit { is_delta: wanted.symbol.symmetry is :kronecker, uses })
+  }
+
+  fits
+}
+
+fn Search.do_steps_fit(self) -> Bool {
+  placement.of(@fits()) is some(placed) and not @pattern.rules_out(placed)
+}
+
+fn Search.placement(self) -> Placement {
+  placement.of(@fits()) else panic("the uses of a matched site disagree")
+}
+
+// Whether a direction that the pattern sums over, among those in `pairs`, would be left in steps
+// outside the factors that are `taken`.
+fn Search.leaks_a_direction(self, pairs: [(Index, Index)], taken: [Size]) -> Bool {
+  if not @has_steps { return false }
+
+  sums = pairs.filter_map(pair => if pair is (:summed(_), :summed(id)) { some(id) } else { none })
+  var unmatched = List<Factor>()
+  for at, factor in @term.factors {
+    if not taken.has(at) { unmatched.push(factor) }
+  }
+
+  not @placement().can_drop_steps(sums, unmatched)
+}
