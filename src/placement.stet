@@ -56,12 +56,10 @@ fn Placement.add(edit self, uses: [Use], shift: [Step], carrier: Carrier?) -> Bo
 
 pub fn Placement.steps_of(self, variable: Index) -> Steps { @places[variable].site.steps }
 
-// Whether both have a place, and may be the same site however they're shifted. Only those that are
-// shifted together can be judged yet.
-pub fn Placement.may_meet(self, left: Index, right: Index) -> Bool {
-  one = @places.get(left) else return false
-  other = @places.get(right) else return false
-  one.carrier == other.carrier and not one.site.differs_from(other.site)
+// Returns none unless both have a place, and no shift can change the steps between them.
+pub fn Placement.sites_if_carried_together(self, left: Index, right: Index) -> (Site, Site)? {
+  (one, other) = (try @places.get(left), try @places.get(right))
+  if one.carrier == other.carrier { (one.site, other.site) } else { none }
 }
 
 // Whether shifts can take every step along these sums out of what the pattern's free indices stand

@@ -39,6 +39,7 @@ pub fn Site.differs_from(self, other: Site) -> Bool {
   }
 
   if @index != other.index { return @index is :number(_) and other.index is :number(_) }
+  if @steps == other.steps { return false }
 
   path = difference(@steps, other.steps)
   not path.is_empty() and not is_undecided(path)

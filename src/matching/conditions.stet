@@ -15,47 +15,51 @@ fn Search.breaks_a_condition(self) -> Bool {
   proved require @is_consistent()
   claim result or @meets_conditions()
 
-  @pattern.conditions.any(condition => {
-    @value_of(condition.left) is some(left)
+  is_out_of_order = @pattern.conditions.any(condition => {
+    condition.relation is :sorts_before
+      and @value_of(condition.left) is some(left)
       and @value_of(condition.right) is some(right)
-      and match condition.relation {
-        :sorts_before => left.key() >= right.key()
-        :differs => not @can_tell_apart(left, right)
-      }
+      and left.key() >= right.key()
+  })
+
+  is_out_of_order or @breaks_an_inequality(:indices)
+}
+
+// How much a search knows of what the pattern's indices stand for. A `!=` is only sure to hold once
+// it has the `whole_match`. It's also judged before that, to cut the search short.
+type Known = indices | steps(Placement) | whole_match(Bindings, matched_sums: List<Size>)
+
+fn Search.breaks_an_inequality(self, known: Known) -> Bool {
+  claim if known is :whole_match(bindings, matched_sums) {
+    result or meets_inequalities(@pattern.conditions, bindings, matched_sums)
+  }
+
+  @pattern.conditions.any(condition => {
+    condition.relation is :differs
+      and @comparable_sides(condition, known) is some((left, right))
+      and not left.differs_from(right)
   })
 }
 
-// Different names may have the same value, and one name only differs from itself by steps.
-fn Search.can_tell_apart(self, left: Index, right: Index) -> Bool {
-  if left is :number(_) {
-    right is :number(_) and left != right
-  } else {
-    left == right and @has_steps
+// Returns none if it's too early to tell whether the two sides differ.
+fn Search.comparable_sides(self, condition: Condition, known: Known) -> (Site, Site)? {
+  match known {
+    :indices => {
+      (left, right) = (try @value_of(condition.left), try @value_of(condition.right))
+
+      // Steps only count where both sides have one name.
+      if @has_steps and left == right and left is not :number(_) { return none }
+      (Site { index: left }, Site { index: right })
+    }
+    :steps(placed) => placed.sites_if_carried_together(condition.left, condition.right)
+    :whole_match(bindings, matched_sums) => (
+      matched_site(condition.left, bindings, matched_sums),
+      matched_site(condition.right, bindings, matched_sums),
+    )
   }
 }
 
-// Whether the sites that are placed so far already break a `!=`. This only cuts the search short.
-fn Pattern.rules_out(self, placed: Placement) -> Bool {
-  @conditions.any(condition => {
-    condition.relation is :differs and placed.may_meet(condition.left, condition.right)
-  })
-}
-
-// Once the match is whole, each `!=` is tested on just what the replacement would get.
-fn Search.breaks_an_inequality(self) -> Bool {
-  proved require @is_consistent()
-  claim result or @binds_different_sides()
-
-  if @pattern.conditions.all(condition => condition.relation is not :differs) { return false }
-
-  (bindings, matched_sums) = @bindings_and_sums()
-  @pattern.conditions.any(condition => {
-    condition.relation is :differs
-      and not matched_site(condition.left, bindings, matched_sums)
-        .differs_from(matched_site(condition.right, bindings, matched_sums))
-  })
-}
-
+// A side, as the replacement would get it.
 fn matched_site(side: Index, bindings: Bindings, matched_sums: [Size]) -> Site {
   :free(name) = side else return Site { index: side }
   bound = bindings[name]

@@ -44,8 +44,7 @@ fn Search.match_factors(edit self) -> Sign? {
 
   if @breaks_a_condition() or @is_interrupted() { return none }
   if @positions.size == @pattern.product.factors.size {
-    is_refused = @leaks_a_direction(@bound, @positions) or @breaks_an_inequality()
-    return if is_refused { none } else { :plus }
+    return if @accepts_whole_match() { :plus } else { none }
   }
 
   @tries += 1
@@ -63,6 +62,18 @@ fn Search.match_factors(edit self) -> Sign? {
   }
 
   none
+}
+
+// These are the tests that need all of the match.
+fn Search.accepts_whole_match(self) -> Bool {
+  proved require @is_consistent()
+  claim if result { @binds_different_sides() }
+
+  if @leaks_a_direction(@bound, @positions) { return false }
+  if @pattern.conditions.all(condition => condition.relation is not :differs) { return true }
+
+  (bindings, matched_sums) = @bindings_and_sums()
+  not @breaks_an_inequality(:whole_match(bindings, matched_sums))
 }
 
 fn Search.can_be_next(self, at: Size) -> Bool {
@@ -204,7 +215,8 @@ fn Search.fits(self) -> List<Fit> {
 }
 
 fn Search.do_steps_fit(self) -> Bool {
-  placement.of(@fits()) is some(placed) and not @pattern.rules_out(placed)
+  placed = placement.of(@fits()) else return false
+  not @breaks_an_inequality(:steps(placed))
 }
 
 fn Search.placement(self) -> Placement {
