@@ -10,6 +10,7 @@ part matching/specs, matching/gathering
 import graph { Graph, Network }
 import ./factor { Factor, Index, zones }
 import ./fraction { Sign }
+import ./matching/budget { Budget }
 import ./monomial { Bindings, Monomial, Power, is_renumbered, sums_left }
 import ./placement { Fit, Placement, Use }
 import ./site { Site }
@@ -68,7 +69,7 @@ pub fn Pattern.cut_from(self, term: Monomial) -> Gap? {
 
   if not has_enough_of_each_symbol(term, @product) { return none }
 
-  var search = Search.start(self, term, patience: 4 * @product.factors.size * term.factors.size)
+  var search = Search.start(self, term, Budget(@product.factors.size, term.factors.size))
   search.gap(try search.match_factors())
 }
 

@@ -2,6 +2,7 @@ import random
 import server/scenarios
 import ./factor { IndexName }
 import ./main { printed, run_source }
+import ./matching/budget { impatient, never_looking }
 import ./model
 import ./normal
 import ./ordering { Signed }
@@ -166,10 +167,9 @@ test "a repeated group is found quickly if there are enough, and missed quickly 
 fn first_match(
   pattern: Pattern,
   term: Monomial,
-  patience: Int,
+  budget: Budget,
 ) -> (List<Size>, List<(Index, Index)>, Sign)? {
-  var search = Search.start(pattern, term, patience)
-  search.tries = 100  // This leaves a trial enough of its own.
+  var search = Search.start(pattern, term, budget)
   sign = try search.match_factors()
   (search.positions, search.bound, sign)
 }
@@ -224,8 +224,7 @@ test "looking ahead and keeping twins in order never change the match that's fou
     term = normal.of(once(given))?.term.monomial else continue
     pattern = Pattern(wanted, conditions)
     plain = Pattern { ..pattern, twins: List.filled(wanted.factors.size, none) }
-    expect first_match(pattern, term, patience: 0)
-      == first_match(plain, term, patience: 1_000_000_000)
+    expect first_match(pattern, term, impatient) == first_match(plain, term, never_looking)
   }
 }
 

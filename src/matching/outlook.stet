@@ -9,15 +9,18 @@ part of matching
 // A symmetric factor with more indices has too many orders to try them all.
 const max_indices_to_reorder = 4
 
+// So few factors aren't split into groups, since a direction can only be judged with all its uses.
+const max_factors_tried_together = 3
+
 // A copy of a search, which places factors in any order. `taken` has their positions in the term.
 // Once it has no tries left, it takes anything to be possible.
-data Trial { search: Search, taken: List<Size>, tries_left: Int }
+data Trial { search: Search, taken: List<Size> }
 
 // Whether the groups that the latest factor has just tied down can't be found.
 fn Search.has_broken_a_group(edit self) -> Bool {
   proved require @is_consistent()
 
-  if @tries <= @patience { return false }
+  if not @budget.is_search_slow() { return false }
 
   wanted = @pattern.product.factors
   latest = wanted[..@positions.size].last() else return false
@@ -37,10 +40,10 @@ fn Search.has_broken_a_group(edit self) -> Bool {
 fn Search.has_lost_hope(edit self) -> Bool {
   proved require @is_consistent()
 
-  if @tries <= @last_hopeful_try + @patience { return false }
+  if not @budget.is_full_look_due() { return false }
   if not @may_find(@factors_left()) { return true }
 
-  @last_hopeful_try = @tries
+  @budget.put_off_full_look()
   false
 }
 
@@ -48,14 +51,14 @@ fn Search.factors_left(self) -> List<Size> {
   List.filled_by(@pattern.product.factors.size - @positions.size, k => @positions.size + k)
 }
 
-// A trial can be slower than the search that it's meant to save, so its tries are limited by the
-// search's. If they run out, the next trial waits until the search has had twice as many.
 fn Search.may_find(edit self, wanted: [Size]) -> Bool {
   proved require @is_consistent()
 
-  var trial = Trial { search: copy self, taken: copy @positions, tries_left: 16 * @tries }
+  @budget.start_trial()
+  var trial = Trial { search: copy self, taken: copy @positions }
   is_possible = trial.may_find(wanted)
-  if trial.tries_left == 0 { @patience = 2 * @tries }
+  @budget = trial.search.budget
+  @budget.end_trial()
   is_possible
 }
 
@@ -103,8 +106,7 @@ fn Trial.may_find(edit self, wanted: [Size]) -> Bool {
   proved require @search.is_consistent()
   claim @search.is_consistent()
 
-  // A few factors are tried together, since a direction can only be judged with all of its uses.
-  if wanted.size > 3 {
+  if wanted.size > max_factors_tried_together {
     groups = @search.groups(wanted)
     if groups.size > 1 { return @has_room(groups) }
   }
@@ -133,8 +135,7 @@ fn Trial.may_place(edit self, k: Size, at: Size, others: [Size]) -> Bool {
     return false
   }
 
-  if @tries_left == 0 { return true }
-  @tries_left -= 1
+  if not @search.budget.take_trial_try() { return true }
 
   @taken.push(at)
   is_possible = if wanted.symbol.symmetry is :unsymmetric

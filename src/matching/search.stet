@@ -4,30 +4,27 @@ part of matching
 
 // A search with backtracking. `positions` says where in the term each of the pattern's first few
 // factors is, and `bound` pairs their indices with the term's. If either has steps, `sites` has
-// those of each matched factor, with its place in the pattern. Looking ahead only pays once the
-// search has made more `tries` than its `patience`.
+// those of each matched factor, with its place in the pattern.
 type Search {
   pattern: read Pattern,
   term: read Monomial,
   pattern_zones: List<Int>,
   term_zones: List<Int>,
   has_steps: Bool,
-  patience: Int,
-  tries: Int = 0,
-  last_hopeful_try: Int = 0,
+  budget: Budget,
   positions: List<Size> = [],
   bound: List<(Index, Index)> = [],
   sites: List<(Size, List<Site>)> = [],
 }
 
-fn Search.start(pattern: Pattern, term: Monomial, patience: Int) -> Search {
+fn Search.start(pattern: Pattern, term: Monomial, budget: Budget) -> Search {
   Search {
     pattern,
     term,
     pattern_zones: zones(pattern.product.factors),
     term_zones: zones(term.factors),
     has_steps: term.has_steps() or pattern.product.has_steps(),
-    patience,
+    budget,
   }
 }
 
@@ -47,7 +44,7 @@ fn Search.match_factors(edit self) -> Sign? {
     return if @accepts_whole_match() { :plus } else { none }
   }
 
-  @tries += 1
+  @budget.count_try()
   if @has_broken_a_group() { return none }
 
   for at in 0..@term.factors.size {
