@@ -15,6 +15,8 @@ fn Search.breaks_a_condition(self) -> Bool {
   proved require @is_consistent()
   claim result or @meets_conditions()
 
+  if @pattern.conditions.is_empty() { return false }
+
   is_out_of_order = @pattern.conditions.any(condition => {
     condition.relation is :sorts_before
       and @value_of(condition.left) is some(left)
@@ -29,7 +31,7 @@ fn Search.breaks_a_condition(self) -> Bool {
 // it has the `whole_match`. It's also judged before that, to cut the search short.
 type Known = indices | steps(Placement) | whole_match(Bindings, matched_sums: List<Size>)
 
-fn Search.breaks_an_inequality(self, known: Known) -> Bool {
+inline fn Search.breaks_an_inequality(self, known: Known) -> Bool {
   claim if known is :whole_match(bindings, matched_sums) {
     result or meets_inequalities(@pattern.conditions, bindings, matched_sums)
   }
@@ -42,7 +44,7 @@ fn Search.breaks_an_inequality(self, known: Known) -> Bool {
 }
 
 // Returns none if it's too early to tell whether the two sides differ.
-fn Search.comparable_sides(self, condition: Condition, known: Known) -> (Site, Site)? {
+inline fn Search.comparable_sides(self, condition: Condition, known: Known) -> (Site, Site)? {
   match known {
     :indices => {
       (left, right) = (try @value_of(condition.left), try @value_of(condition.right))

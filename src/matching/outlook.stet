@@ -12,13 +12,10 @@ const max_indices_to_reorder = 4
 // So few factors aren't split into groups, since a direction can only be judged with all its uses.
 const max_factors_tried_together = 3
 
-// A copy of a search, which places factors in any order. `taken` has their positions in the term.
-// Once it has no tries left, it takes anything to be possible.
-data Trial { search: Search, taken: List<Size> }
-
 // Whether the groups that the latest factor has just tied down can't be found.
 fn Search.has_broken_a_group(edit self) -> Bool {
   proved require @is_consistent()
+  claim @is_back_at(old self)
 
   if not @budget.is_search_slow() { return false }
 
@@ -32,16 +29,17 @@ fn Search.has_broken_a_group(edit self) -> Bool {
   tied = @factors_left().filter(k => fresh.any(index => wanted[k].uses_of(index) > 0))
   if tied.is_empty() { return false }
   groups = @groups(@factors_left()).filter(group => group.any(k => tied.has(k)))
-  not @may_find(groups.flat_map(group => group))
+  not @passes_trial(groups.flat_map(group => group))
 }
 
 // Looks at all that's left, now and then. Once there's no hope, it looks on every call, until the
 // search has backed out.
 fn Search.has_lost_hope(edit self) -> Bool {
   proved require @is_consistent()
+  claim @is_back_at(old self)
 
   if not @budget.is_full_look_due() { return false }
-  if not @may_find(@factors_left()) { return true }
+  if not @passes_trial(@factors_left()) { return true }
 
   @budget.put_off_full_look()
   false
@@ -51,13 +49,14 @@ fn Search.factors_left(self) -> List<Size> {
   List.filled_by(@pattern.product.factors.size - @positions.size, k => @positions.size + k)
 }
 
-fn Search.may_find(edit self, wanted: [Size]) -> Bool {
+// A trial places some of the factors that are left, in any order, and takes them back. Once it's
+// out of tries, it takes anything to be possible.
+fn Search.passes_trial(edit self, wanted: [Size]) -> Bool {
   proved require @is_consistent()
+  claim @is_back_at(old self)
 
   @budget.start_trial()
-  var trial = Trial { search: copy self, taken: copy @positions }
-  is_possible = trial.may_find(wanted)
-  @budget = trial.search.budget
+  is_possible = @may_find(wanted)
   @budget.end_trial()
   is_possible
 }
@@ -76,11 +75,11 @@ fn Search.groups(self, wanted: [Size]) -> List<List<Size>> {
 }
 
 // Whether each factor can have a position of its own, among those where its group may be found.
-fn Trial.has_room(edit self, groups: [List<Size>]) -> Bool {
-  proved require @search.is_consistent()
-  claim @search.is_consistent()
+fn Search.has_room(edit self, groups: [List<Size>]) -> Bool {
+  proved require @is_consistent()
+  claim @is_back_at(old self)
 
-  term_size = @search.term.factors.size
+  term_size = @term.factors.size
   var edges = List<(Int, Int)>()
   for group in groups {
     // Only a group that may be repeated is worth trying again from each of its factors.
@@ -90,105 +89,79 @@ fn Trial.has_room(edit self, groups: [List<Size>]) -> Bool {
     for k in group {
       others = if is_lone { [] } else { group.filter(other => other != k) }
       for at in 0..term_size {
-        if @may_place(k, at, others) { edges.push((at, term_size + k)) }
+        if @is_candidate(k, at) and @may_place(k, at, others) { edges.push((at, term_size + k)) }
       }
     }
   }
 
-  network = Network.undirected(term_size + @search.pattern.product.factors.size, edges)
+  network = Network.undirected(term_size + @pattern.product.factors.size, edges)
     else panic("an edge has no factor")
   partners = network.maximum_matching()
   groups.all(group => group.all(k => partners[term_size + k] is not none))
 }
 
 // Whether all of these factors may be found.
-fn Trial.may_find(edit self, wanted: [Size]) -> Bool {
-  proved require @search.is_consistent()
-  claim @search.is_consistent()
+fn Search.may_find(edit self, wanted: [Size]) -> Bool {
+  proved require @is_consistent()
+  claim @is_back_at(old self)
 
   if wanted.size > max_factors_tried_together {
-    groups = @search.groups(wanted)
+    groups = @groups(wanted)
     if groups.size > 1 { return @has_room(groups) }
   }
 
   // Following the index that was matched last leaves a factor the fewest places to be.
   next = wanted.max_by(k => {
-    indices = @search.pattern.product.factors[k].indices
-    @search.bound.find_last_where(pair => indices.has(pair.0)) else -1
-  }) else return not @leaks_a_direction()
+    indices = @pattern.product.factors[k].indices
+    @bound.find_last_where(pair => indices.has(pair.0)) else -1
+  }) else return not @leaks_a_placed_direction()
 
   others = wanted.filter(k => k != next)
-  for at in 0..@search.term.factors.size {
-    if @may_place(next, at, others) { return true }
+  for at in 0..@term.factors.size {
+    if @is_candidate(next, at) and @may_place(next, at, others) { return true }
   }
 
   false
 }
 
-// Whether the pattern's factor `k` may be the term's at `at`, and the others be found too.
-fn Trial.may_place(edit self, k: Size, at: Size, others: [Size]) -> Bool {
-  proved require @search.is_consistent()
-  claim @search.is_consistent()
+inline fn Search.is_candidate(self, k: Size, at: Size) -> Bool {
+  @term.factors[at].symbol == @pattern.product.factors[k].symbol
+    and not @is_taken(at)
+    and @is_in_zone(k, at)
+}
 
-  (wanted, found) = (@search.pattern.product.factors[k], @search.term.factors[at])
-  if found.symbol != wanted.symbol or @taken.has(at) or not @search.is_in_zone(k, at) {
-    return false
-  }
+// Whether the pattern's factor `k` may be its candidate at `at`, and the others be found too.
+fn Search.may_place(edit self, k: Size, at: Size, others: [Size]) -> Bool {
+  proved require @is_consistent()
+  claim @is_back_at(old self)
 
-  if not @search.budget.take_trial_try() { return true }
+  if not @budget.take_trial_try() { return true }
 
-  @taken.push(at)
+  (wanted, found) = (@pattern.product.factors[k], @term.factors[at])
+  (bound_before, sites_before) = (@bound.size, @sites.size)
+  @on_trial.push(at)
   is_possible = if wanted.symbol.symmetry is :unsymmetric
       or wanted.indices.size <= max_indices_to_reorder {
-    @may_bind(k, at, [], others)
+    @match_indices(k, at, [], :trial_of(others)) is not none
   } else {
-    wanted.indices
-        .filter_map(index => @search.value_of(index))
-        .all(index => found.indices.has(index))
+    wanted.indices.filter_map(index => @value_of(index)).all(index => found.indices.has(index))
       and @may_find(others)
   }
 
-  _ = @taken.pop()
+  _ = @on_trial.pop()
+  @bound.truncate(bound_before)
+  @sites.truncate(sites_before)
   is_possible
 }
 
-// The same, once the factor's first few indices are matched with the slots in `used`.
-fn Trial.may_bind(edit self, k: Size, at: Size, used: [Size], others: [Size]) -> Bool {
-  proved require @search.is_consistent()
-  claim @search.is_consistent()
-
-  (wanted, found) = (@search.pattern.product.factors[k], @search.term.factors[at])
-  if used.size == wanted.indices.size {
-    if @search.breaks_a_condition() { return false }
-    if not @search.has_steps { return @may_find(others) }
-
-    @search.sites.push((k, used.map(slot => found.site(slot))))
-    is_possible = @search.do_steps_fit() and @may_find(others)
-    _ = @search.sites.pop()
-    return is_possible
-  }
-
-  bound_before = @search.bound.size
-  for slot, index in found.indices {
-    if used.has(slot) or (wanted.symbol.symmetry is :unsymmetric and slot != used.size) { continue }
-
-    is_possible = @search.bind(wanted.indices[used.size], index)
-      and @may_bind(k, at, copy used + [slot], others)
-    @search.bound.truncate(bound_before)
-    if is_possible { return true }
-  }
-
-  false
-}
-
 // A summed direction can only be judged once all of the factors that use it are placed.
-fn Trial.leaks_a_direction(self) -> Bool {
-  if not @search.has_steps { return false }
+fn Search.leaks_a_placed_direction(self) -> Bool {
+  if not @has_steps { return false }
 
-  product = @search.pattern.product
-  finished = @search.bound.filter(((variable, _)) => {
-    @search.sites.sum(((k, _)) => product.factors[k].uses_of(variable)) == product.uses_of(variable)
+  product = @pattern.product
+  finished = @bound.filter(((variable, _)) => {
+    @sites.sum(((k, _)) => product.factors[k].uses_of(variable)) == product.uses_of(variable)
   })
 
-  @search.leaks_a_direction(finished, @taken)
+  @leaks_a_direction(finished)
 }

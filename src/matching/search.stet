@@ -4,7 +4,8 @@ part of matching
 
 // A search with backtracking. `positions` says where in the term each of the pattern's first few
 // factors is, and `bound` pairs their indices with the term's. If either has steps, `sites` has
-// those of each matched factor, with its place in the pattern.
+// those of each matched factor, with its place in the pattern. `on_trial` has the positions of the
+// further factors that the outlook is trying.
 type Search {
   pattern: read Pattern,
   term: read Monomial,
@@ -15,6 +16,7 @@ type Search {
   positions: List<Size> = [],
   bound: List<(Index, Index)> = [],
   sites: List<(Size, List<Site>)> = [],
+  on_trial: List<Size> = [],
 }
 
 fn Search.start(pattern: Pattern, term: Monomial, budget: Budget) -> Search {
@@ -30,7 +32,7 @@ fn Search.start(pattern: Pattern, term: Monomial, budget: Budget) -> Search {
 
 // Matches the rest of the pattern, and returns the sign from reordering antisymmetric indices.
 fn Search.match_factors(edit self) -> Sign? {
-  proved require @is_consistent()
+  proved require @is_consistent(), @meets_conditions()
   claim @is_consistent() and @continues(old self)
   claim if result is not none { @meets_conditions() and @binds_different_sides() }
   claim if result is some(sign) {
@@ -39,7 +41,7 @@ fn Search.match_factors(edit self) -> Sign? {
     @positions == old @positions and @bound == old @bound
   }
 
-  if @breaks_a_condition() or @is_interrupted() { return none }
+  if @is_interrupted() { return none }
   if @positions.size == @pattern.product.factors.size {
     return if @accepts_whole_match() { :plus } else { none }
   }
@@ -54,7 +56,7 @@ fn Search.match_factors(edit self) -> Sign? {
     if @has_lost_hope() { return none }
 
     @positions.push(at)
-    if @match_indices([]) is some(sign) { return sign }
+    if @match_indices(@positions.size - 1, at, [], :rest_of_pattern) is some(sign) { return sign }
     _ = @positions.pop()
   }
 
@@ -66,7 +68,7 @@ fn Search.accepts_whole_match(self) -> Bool {
   proved require @is_consistent()
   claim if result { @binds_different_sides() }
 
-  if @leaks_a_direction(@bound, @positions) { return false }
+  if @leaks_a_direction(@bound) { return false }
   if @pattern.conditions.all(condition => condition.relation is not :differs) { return true }
 
   (bindings, matched_sums) = @bindings_and_sums()
@@ -106,40 +108,47 @@ fn Search.is_interrupted(self) -> Bool {
     > @pattern_zones.count(zone => first < zone < last)
 }
 
-// Matches the rest of the latest factor's indices, and then the rest of the pattern. `used` has the
-// slots of the term's factor that are matched so far.
-fn Search.match_indices(edit self, used: [Size]) -> Sign? {
-  proved require @is_consistent(), @positions.size > 0, used.all_distinct(slot => slot)
+// What has to be found once a factor's indices are matched. The search goes on with the rest of the
+// pattern, and a trial with just some of its factors.
+type Sequel = rest_of_pattern | trial_of([Size])
+
+// Matches the rest of the indices of the pattern's factor `k` with those of the term's at `at`, and
+// then finds the sequel. `used` has the slots of the term's factor that are matched so far.
+fn Search.match_indices(edit self, k: Size, at: Size, used: [Size], sequel: Sequel) -> Sign? {
+  proved require @is_consistent(), used.all_distinct(slot => slot)
+  proved require if sequel is :rest_of_pattern { @positions.size == k + 1 and @positions[k] == at }
   claim @is_consistent() and @continues(old self)
-  claim if result is not none { @meets_conditions() and @binds_different_sides() }
-  claim if result is some(sign) {
-    @positions.size == @pattern.product.factors.size
-      and any slots: List<Size> { @matches_by((old @positions).size - 1, used, slots, sign) }
-  } else {
-    @positions == old @positions and @bound == old @bound
+  claim if result is none { @is_back_at(old self) }
+  claim if sequel is :trial_of(_) { @positions == old @positions }
+  claim if sequel is :rest_of_pattern and result is some(sign) {
+    @meets_conditions()
+      and @binds_different_sides()
+      and @positions.size == @pattern.product.factors.size
+      and any slots: List<Size> { @matches_by(k, used, slots, sign) }
   }
 
-  latest = @positions.size - 1
-  wanted = @pattern.product.factors[latest]
+  wanted = @pattern.product.factors[k]
   if used.size == wanted.indices.size {
-    if not @has_steps { return @match_factors() }
+    if @breaks_a_condition() { return none }
+    if not @has_steps { return @find_sequel(sequel) }
 
-    @sites.push((latest, used.map(slot => @term.factors[@positions[latest]].site(slot))))
-    if @do_steps_fit() and @match_factors() is some(sign) { return sign }
+    @sites.push((k, used.map(slot => @term.factors[at].site(slot))))
+    if @do_steps_fit() and @find_sequel(sequel) is some(sign) { return sign }
     _ = @sites.pop()
     return none
   }
 
   symmetry = wanted.symbol.symmetry
+  may_look_ahead = sequel is :rest_of_pattern and symmetry is not :unsymmetric
   bound_before = @bound.size
   for slot in 0..wanted.indices.size {
     if used.has(slot) or (symmetry is :unsymmetric and slot != used.size) { continue }
     if @pattern.is_left_of_alike_index(wanted, used, slot) { continue }
-    if symmetry is not :unsymmetric and @has_lost_hope() { return none }
+    if may_look_ahead and @has_lost_hope() { return none }
 
-    index = @term.factors[@positions[latest]].indices[slot]
+    index = @term.factors[at].indices[slot]
     if @bind(wanted.indices[used.size], index)
-        and @match_indices(copy used + [slot]) is some(sign) {
+        and @match_indices(k, at, copy used + [slot], sequel) is some(sign) {
       is_flipped = symmetry is :antisymmetric and used.count(other => other > slot) % 2 == 1
       spec longer = used + [slot]
       prove slot_inversions(longer) == slot_inversions(used) + used.count(other => other > slot)
@@ -152,6 +161,23 @@ fn Search.match_indices(edit self, used: [Size]) -> Sign? {
   }
 
   none
+}
+
+fn Search.find_sequel(edit self, sequel: Sequel) -> Sign? {
+  proved require @is_consistent(), @meets_conditions()
+  claim @is_consistent() and @continues(old self)
+  claim if result is none or sequel is :trial_of(_) { @is_back_at(old self) }
+  claim if sequel is :rest_of_pattern and result is some(sign) {
+    @meets_conditions()
+      and @binds_different_sides()
+      and @positions.size == @pattern.product.factors.size
+      and @matches_from((old @positions).size, sign)
+  }
+
+  match sequel {
+    :rest_of_pattern => @match_factors()
+    :trial_of(others) => if @may_find(others) { :plus } else { none }
+  }
 }
 
 // Whether matching the next index of `wanted` at `slot` would put it before one that's like it.
@@ -221,15 +247,17 @@ fn Search.placement(self) -> Placement {
 }
 
 // Whether a direction that the pattern sums over, among those in `pairs`, would be left in steps
-// outside the factors that are `taken`.
-fn Search.leaks_a_direction(self, pairs: [(Index, Index)], taken: [Size]) -> Bool {
+// outside the factors that are taken.
+fn Search.leaks_a_direction(self, pairs: [(Index, Index)]) -> Bool {
   if not @has_steps { return false }
 
   sums = pairs.filter_map(pair => if pair is (:summed(_), :summed(id)) { some(id) } else { none })
   var unmatched = List<Factor>()
   for at, factor in @term.factors {
-    if not taken.has(at) { unmatched.push(factor) }
+    if not @is_taken(at) { unmatched.push(factor) }
   }
 
   not @placement().can_drop_steps(sums, unmatched)
 }
+
+fn Search.is_taken(self, at: Size) -> Bool { @positions.has(at) or @on_trial.has(at) }

@@ -128,6 +128,13 @@ spec fn Search.continues(self, earlier: Search) -> Bool {
     and earlier.bound.is_prefix_of(@bound)
 }
 
+spec fn Search.is_back_at(self, earlier: Search) -> Bool {
+  @pattern == earlier.pattern
+    and @term == earlier.term
+    and @positions == earlier.positions
+    and @bound == earlier.bound
+}
+
 spec fn stands_for(bound: [(Index, Index)], variable: Index, index: Index) -> Bool {
   if variable is :number(_) { index == variable } else { bound.has((variable, index)) }
 }
