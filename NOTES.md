@@ -7,7 +7,8 @@
    one into a term except in place of a match that had one.
 4. An index that a replacement brings in never collides with one that's already in the term.
 5. If my identities are true, the result equals the expression that I wrote. Collecting, shifting
-   sites, contracting deltas and writing out sums never change its value on a large periodic lattice.
+   sites, contracting deltas and writing out sums never change its value on a large periodic
+   lattice.
 6. Terms that differ only by shifts of summed sites, allowed swaps and the names of summed indices
    are collected into one, with the right sign. Terms that are equal only because a delta with one
    site on both sides holds needn't be collected until it's settled, and nor need those whose deltas
@@ -32,19 +33,20 @@
 - Each kind of index has at most one delta.
 
 ### Terms
-- A delta between free indices stays, and gives the other factors the lesser one, with the steps that
-  lead from it: `delta(i, j) v(j)` is `delta(i, j) v(i)`. Patterns are matched after that.
+- A delta between free indices stays, and gives the other factors the lesser one, with the steps
+  that lead from it: `delta(i, j) v(j)` is `delta(i, j) v(i)`. Patterns are matched after that.
 - Identities that depend on a range's size, such as Schouten's, take a rule.
 
 ### Rules that are refused
 - A rule is refused if it turns an odd number of anticommuting factors into an even one, or back,
   with no ordered factor on either side.
 - A pattern's deltas are contracted before it's judged, and its conditions play no part. So
-  `delta(i, j) psi(i) psi(j)` is a square, and `delta(1, 1) m -> 0` zeroes m, as `m^2 m^-1 -> 0` does.
-- A rule that only restates a delta's contraction is accepted, and does nothing, except that one that
-  contracts to 0, as `delta(x, y) F(x, y) -> 0` does with F antisymmetric, still drops a term whose
-  delta isn't settled. Any other rule is refused if contracting leaves its pattern 0 or 1, with an
-  unused sum, or without one of its free indices.
+  `delta(i, j) psi(i) psi(j)` is a square, and `delta(1, 1) m -> 0` zeroes m, as `m^2 m^-1 -> 0`
+  does.
+- A rule that only restates a delta's contraction is accepted, and does nothing, except that one
+  that contracts to 0, as `delta(x, y) F(x, y) -> 0` does with F antisymmetric, still drops a term
+  whose delta isn't settled. Any other rule is refused if contracting leaves its pattern 0 or 1,
+  with an unused sum, or without one of its free indices.
 - A pattern is refused for a direction that's only in steps even if they cancel, as in
   `phi(x+mu-mu)`, or if it's only left so by contracting the pattern's deltas. A numbered step needs
   no other use.
@@ -64,17 +66,17 @@
 - A shift's negative powers are looked for once the stage's terms are collected, so those that are
   dropped or cancel each other don't stop it. An old one never cancels a new one.
 - If several rules zero a scalar, or miss its negative power, the error names the first one listed.
-- `--max-rounds` doesn't limit a stage that writes out, and doesn't count a last round in which every
-  term that's replaced comes to zero. A division by zero that's made in a round beyond it is reported
-  as too many rounds.
+- `--max-rounds` doesn't limit a stage that writes out, and doesn't count a last round in which
+  every term that's replaced comes to zero. A division by zero that's made in a round beyond it is
+  reported as too many rounds.
 
 ### Printing
 - Terms are printed with the fewest factors first, not counting scalars. Ties, and the factors that
   may move, go by the order of declaration.
 - A summed index is printed with the first unused name of its kind that isn't free in the
   expanded input, or in its own term.
-- Sites sort by name and then by their steps, with no steps first. Factors are sorted before a summed
-  site is shifted for printing, so `sum(x) phi(x) chi(x-mu) chi(x)` is in order.
+- Sites sort by name and then by their steps, with no steps first. Factors are sorted before a
+  summed site is shifted for printing, so `sum(x) phi(x) chi(x-mu) chi(x)` is in order.
 - If a term with steps would be printed with neighboring one-index ordered factors out of order, its
   other factors are written without regard to that order. Where they leave a choice of names, the
   earlier of those factors get the earlier names.
