@@ -28,6 +28,11 @@ pub type Version {
   }
 
 pub fn Rule.new(name: Str, left: LeftSide, replacement: [Term], conditions: [Condition]) -> Rule {
+  // An ordered factor in the replacement needs one in the pattern, even if no version is left.
+  claim if succeeds and any term in replacement { is_partly_ordered(term.monomial) } {
+    is_partly_ordered(left.written) or (left.contracted is some(found) and is_partly_ordered(found))
+  }
+
   // A rule that only restates a contraction is kept as it's written. Contracted, it would turn a
   // term into itself.
   is_restatement = left.only_contracts_to(replacement)
@@ -127,4 +132,8 @@ pub fn Version.misses(self, divisor: Power) -> Bool {
 // Marks the pattern's factors and powers as old, or unmarks them.
 pub fn Version.with_marks(self, is_old: Bool) -> Version {
   Version { ..self, pattern: Pattern(@pattern.product.with_marks(is_old), @pattern.conditions) }
+}
+
+spec fn is_partly_ordered(product: Monomial) -> Bool {
+  any factor in product.factors { factor.symbol.exchange is :ordered }
 }
